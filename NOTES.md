@@ -1,0 +1,21 @@
+# Notes
+
+## Open questions about the spec
+- **Whose word is enough?** The spec doesn't say. A delivery counts on the word of the person who was
+  to receive it. An event, such as the harvest, counts towards a promise on the word of the person
+  who made that promise. A paralegal's finding counts for both.
+- **What if a promise's date passes while it's still waiting?** Its deadline moves to the day when
+  its last condition was known to be met, so its maker can be late from the day after that. To
+  allow longer, the parties agree on a number of days with `--within`, or on an extension.
+- **Can an agreement be abandoned, or a promise forgiven?** The spec has neither, so a promise is
+  followed up until it's kept.
+
+## Rules that must always hold
+1. Nobody is shown as late while a condition of their promise is unmet.
+2. Nobody is shown as late on or before a date that was agreed, including an extension.
+3. Conflicting accounts stay marked as disputed until a paralegal resolves them.
+4. Nobody's promise is kept, and nobody else's turn begins, just because they say so themselves.
+5. Quantities are totaled in their own units, and goods replace money only by a recorded agreement
+   of both sides.
+6. Nobody who is late or in a dispute is left off the visit list.
+7. Nothing that was recorded is lost.
