@@ -1,0 +1,77 @@
+// followup: tracks the linked promises in mediated village agreements.
+//
+// Exits with 1 if a command is refused, with 2 for a wrong command line, and with 3 if the book
+// can't be read or saved, or the output can't be written.
+import cli
+import io
+import system
+import time { Date }
+import zone
+import ./agreement { Agreement }
+import ./commands
+import ./entries { Book }
+import ./options { Command, Options }
+import ./status
+import ./storage { Unreadable }
+import ./words { Refusal }
+
+fn run(command: Command, path: Path, today: Date) -> Text {
+  match command {
+    :new(title, new) => {
+      storage.change(
+        path,
+        true,
+        (edit book) => commands.new_agreement(edit book, title, new, today),
+      )
+    }
+    :status(only) => {
+      agreements = replay(storage.load(path), only)
+      agreements.map(((number, agreement)) => status.report(number, agreement)).join("\n")
+    }
+  }
+}
+
+// Returns the agreement with that number, or else all of them, each with its number.
+fn replay(book: Book, only: Int?) -> List<(Int, Agreement)> {
+  var agreements = List<(Int, Agreement)>()
+  if only is some(number) { _ = book.position_of(number) }
+  for at, record in book.agreements {
+    if only is some(number) and number != at + 1 { continue }
+    agreement = Agreement.replay(record) catch e {
+      fail Unreadable.damaged("agreement {at + 1}: {e.reason}")
+    }
+
+    agreements.push((at + 1, agreement))
+  }
+
+  agreements
+}
+
+fn local_date() -> Date { zone.local(system.time_zone()).to_local(Clock.now()).date }
+
+fn report(exit_code: u8, message: Str) -> u8 {
+  io.report(exit_code, "followup: {system.unquoted_line(message)}")
+}
+
+fn main() -> u8 {
+  options = cli.read<Options>("followup", reject_repeats: true) catch e { return cli.report(e) }
+  path: Path = if options.book is some(file) { file.path() } else { "agreements.json" }
+  today = options.today else (local_date() catch _ {
+    return report(2, "this machine's time zone is unknown, so give the date with --today")
+  })
+
+  output = run(options.command, path, today) catch e {
+    return match e {
+      Refusal(refused) => report(1, refused.reason)
+      Unreadable(:missing) => report(3, "there's no book at {path}. `followup new` starts one")
+      Unreadable(:damaged(why)) => report(3, "{path} is damaged, and was left alone: {why}")
+      io.Error(failure) => report(3, "{failure}")
+    }
+  }
+
+  io.write_stdout(output) catch e {
+    return report(3, "the command was carried out, but its output was lost: {e}")
+  }
+
+  0
+}
