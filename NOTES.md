@@ -19,3 +19,10 @@
    of both sides.
 6. Nobody who is late or in a dispute is left off the visit list.
 7. Nothing that was recorded is lost.
+
+## Other rules
+- An amount has at most two decimal places, and is never rounded. Commas may only mark thousands.
+- Units that differ only in capitals, spacing or a plural "s" are the same unit. Any other spelling,
+  such as "Le" beside "leones", is another unit.
+- Names are matched without regard to capitals or spacing.
+- Nothing can be dated in the future.

@@ -1,0 +1,55 @@
+// Amounts of money or goods, each in its own unit. Nothing here converts between units.
+import unicode
+import ./words { is_one_line, name_key }
+
+type Hundredths = Decimal(2)
+pub type Amount = Hundredths where it >= 0
+
+// Such as "6 bags of rice" or "1,500.50 leones".
+pub data Quantity { amount: Amount, unit: Text }
+
+pub Quantity is Shown {
+  fn text(self) -> Text { "{amount_text(@amount)} {@unit}" }
+}
+
+pub Quantity is FromText {
+  misfit =
+    "must be a number with at most two decimal places and then a unit, as in '6 bags of rice'"
+
+  fn read(text: Str) -> Quantity? {
+    (number, rest) = unicode.trim(text).cut(' ')
+    unit = unicode.trim(try rest)
+
+    // Otherwise "1 500 leones" or "1 1/2 bags" would be read as one of something.
+    if not is_one_line(unit) or not unicode.is_letter(try unit.chars.first()) { return none }
+    Quantity { amount: try read_amount(number), unit }
+  }
+}
+
+// Commas have to mark thousands, so that "1,5" isn't taken for fifteen.
+fn read_amount(number: Str) -> Amount? {
+  (whole, _) = number.cut('.')
+  digits = whole.replace(",", "")
+  if not number.bytes.all(byte => byte.is_digit() or byte is '.' | ',') { return none }
+  if whole != digits and whole != digits.with_commas() { return none }
+  Amount.of(try Hundredths.read(digits + number[whole.size..]))
+}
+
+pub fn amount_text(amount: Amount) -> Text { hundredths_text(amount.units) }
+
+// A total can be larger than any Amount, so it's counted in hundredths.
+pub fn hundredths_text(hundredths: i128) -> Text {
+  require hundredths >= 0
+
+  whole = "{hundredths / 100}".with_commas()
+  fraction = Int(hundredths % 100)
+  if fraction == 0 { whole } else { "{whole}.{fraction.zero_pad(2)}" }
+}
+
+// Two units are the same if their keys are. A key ignores capitals, spacing and a plural's "s".
+pub fn unit_key(unit: Str) -> Text {
+  name_key(unit)
+    .words()
+    .map(word => if word.size > 2 { word.trim_suffix("s") } else { word })
+    .join(" ")
+}

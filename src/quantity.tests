@@ -1,0 +1,32 @@
+fn reprinted(text: Str) -> Text? { Quantity.read(text).map(quantity => "{quantity}") }
+
+test reprinted {
+  "6 bags of rice"            => "6 bags of rice"
+  " 1500.5  leones "          => "1,500.50 leones"
+  "1,234,567 Le"              => "1,234,567 Le"
+  "0 goats"                   => "0 goats"
+  "92233720368547758.07 cups" => "92,233,720,368,547,758.07 cups"
+  "92233720368547758.08 cups" => none
+  "6"                         => none
+  "six bags"                  => none
+  "-1 bags"                   => none
+  "1e3 bags"                  => none
+  "1,5 bags"                  => none
+  "1.500,00 leones"           => none
+  "0.125 kg"                  => none
+  "1 500 leones"              => none
+  "1 1/2 bags"                => none
+  "1 bag\nof rice"            => none
+}
+
+test "a quantity reads back as it's printed" (amount: Amount) {
+  quantity = Quantity { amount, unit: "bags of rice" }
+  expect Quantity.read("{quantity}") == quantity
+}
+
+test "only capitals, spacing and plurals are ignored in a unit" {
+  expect unit_key("Bags  of rice") == unit_key("bag of rice")
+  expect unit_key("bags of rice") != unit_key("bags of groundnuts")
+  expect unit_key("bags of rice") != unit_key("cups of rice")
+  expect unit_key("leones") != unit_key("old leones")
+}
