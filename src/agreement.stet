@@ -1,12 +1,14 @@
 // The state of one agreement, and the rules for changing it.
 import time { Date }
-import ./entries { Party, Record }
+import ./entries { Entry, Party, Record, Terms }
+import ./promise { Promise }
 import ./words { name_key, refusal }
 
 pub type Agreement {
   pub readonly title: Text,
   pub readonly made_on: Date,
   pub readonly parties: List<Party>,
+  pub readonly promises: Map<Int, Promise> = Map(),
 }
 
 // Works out where an agreement stands. Fails if its record breaks a rule.
@@ -20,5 +22,41 @@ pub fn Agreement.replay(record: Record) -> Agreement {
     }
   }
 
-  Agreement { title: record.title, made_on: record.made_on, parties: record.parties }
+  var agreement = Agreement {
+    title: record.title,
+    made_on: record.made_on,
+    parties: record.parties,
+  }
+
+  for at, entry in record.entries { agreement.apply(at + 1, entry) }
+  agreement
+}
+
+fn Agreement.apply(edit self, number: Int, entry: Entry) {
+  match entry.change {
+    :promise(terms) => @add_promise(number, terms)
+  }
+}
+
+fn Agreement.add_promise(edit self, number: Int, terms: Terms) {
+  by = @party(terms.by).name
+  to = @party(terms.to).name
+  if by == to { fail refusal("a promise is made by one party to another") }
+  if terms.obligation is :give(quantity) and quantity.amount == 0 {
+    fail refusal("a promise has to be for more than nothing")
+  }
+
+  if terms.due is some(due) and due < @made_on {
+    fail refusal("{due} is before the agreement was made, on {@made_on}")
+  }
+
+  @promises[number] = Promise(by, to, terms.obligation, terms.due)
+}
+
+pub fn Agreement.party(self, name: Str) -> Party {
+  key = name_key(name)
+  @parties.first_where(party => name_key(party.name) == key) else {
+    names = @parties.map(party => party.name).join(", ")
+    fail refusal("{name} isn't a party to this agreement, which is between {names}")
+  }
 }

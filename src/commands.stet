@@ -2,8 +2,8 @@
 import time { Date }
 import unicode
 import ./agreement { Agreement }
-import ./entries { Book, Party, Record }
-import ./options { New }
+import ./entries { Book, Entry, Obligation, Party, Record, Terms }
+import ./options { New, NewPromise }
 import ./status
 import ./words { Phrase, refusal }
 
@@ -13,6 +13,29 @@ pub fn new_agreement(edit book: Book, title: Phrase, new: New, today: Date) -> T
   agreement = Agreement.replay(record)
   book.agreements.push(record)
   "Recorded agreement {book.agreements.size}.\n" + status.heading(book.agreements.size, agreement)
+}
+
+// A promise is part of its agreement, so it has the agreement's date, whenever it's typed in.
+pub fn add_promise(edit book: Book, agreement: Int, new: NewPromise, today: Date) -> Text {
+  obligation: Obligation = match (new.give, new.act) {
+    (some(quantity), _) => :give(quantity)
+    (_, some(act)) => :act(act)
+    else => panic("the command line has one of them")
+  }
+
+  terms = Terms { by: new.by, to: new.to, obligation, due: new.due }
+  on = book.agreements[book.position_of(agreement)].made_on
+  add_entry(edit book, agreement, Entry { on, change: :promise(terms) }, today)
+}
+
+// Adds an entry if the rules allow it, and says what has changed as a result.
+fn add_entry(edit book: Book, number: Int, entry: Entry, today: Date) -> Text {
+  position = book.position_of(number)
+  edit record = book.agreements[position]
+  before = Agreement.replay(record)
+  record.entries.push(entry)
+  after = Agreement.replay(record)
+  "Recorded as {number}.{record.entries.size}.\n" + status.changes(number, before, after, today)
 }
 
 // Reads NAME or NAME@VILLAGE.

@@ -2,14 +2,25 @@
 // this on each run.
 import json { Json }
 import time { Date }
+import ./quantity { Quantity }
 import ./words { Phrase, refusal }
 
 pub data Book { agreements: List<Record> = [] }
 pub Book is Json { is_saved = true }
 
-pub data Record { title: Phrase, made_on: Date, parties: List<Party> }
+pub data Record { title: Phrase, made_on: Date, parties: List<Party>, entries: List<Entry> = [] }
 
 pub data Party { name: Phrase, village: Phrase }
+
+// An agreement's entries are numbered from 1, and are only ever added to. A promise is known by the
+// number of the entry that made it.
+pub data Entry { on: Date, change: Change }
+
+pub type Change = promise(Terms)
+
+pub data Terms { by: Phrase, to: Phrase, obligation: Obligation, due: Date? = none }
+
+pub type Obligation = give(Quantity) | act(Phrase)
 
 // Agreements are numbered from 1.
 pub fn Book.position_of(self, number: Int) -> Size {

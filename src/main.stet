@@ -20,13 +20,16 @@ fn run(command: Command, path: Path, today: Date) -> Text {
     :new(title, new) => {
       storage.change(
         path,
-        true,
         (edit book) => commands.new_agreement(edit book, title, new, today),
+        may_create: true,
       )
+    }
+    :promise(agreement, new) => {
+      storage.change(path, (edit book) => commands.add_promise(edit book, agreement, new, today))
     }
     :status(only) => {
       agreements = replay(storage.load(path), only)
-      agreements.map(((number, agreement)) => status.report(number, agreement)).join("\n")
+      agreements.map(((number, agreement)) => status.report(number, agreement, today)).join("\n")
     }
   }
 }

@@ -72,3 +72,42 @@ test "a damaged book is reported, and isn't written over" with scenarios {
     expect read_file("agreements.json") == damaged
   })
 }
+
+test "a promise is due up to its date, and late from the next day" with scenarios {
+  with_tool(() => {
+    start_agreement()
+    expect output("promise 1 --by musa --to FATU --give '6 bags of rice' --due 2027-03-01") == """
+      Recorded as 1.1.
+        1.1  Musa promised Fatu: 6 bags of rice
+             DUE: it's Musa's turn, by 2027-03-01
+
+      """
+    _ = output("promise 1 --by Fatu --to Musa --do 'return the field'")
+    expect output("status --today 2027-03-02") == """
+      Agreement 1: The swamp field
+        Made on 2027-01-04 by Musa of Mabang, Fatu of Rokel
+        1.1  Musa promised Fatu: 6 bags of rice
+             LATE by 1 day: it's Musa's turn, and was due by 2027-03-01
+        1.2  Fatu promised Musa: return the field
+             DUE: it's Fatu's turn, and no date was set
+
+      """
+  })
+}
+
+test "a promise that makes no sense is refused" with scenarios {
+  with_tool(() => {
+    start_agreement()
+    expect refused("promise 2 --by Musa --to Fatu --do x") == "there's no agreement 2"
+    expect refused("promise 1 --by Sorie --to Fatu --do x")
+      == "Sorie isn't a party to this agreement, which is between Musa, Fatu"
+    expect refused("promise 1 --by Musa --to musa --do x")
+      == "a promise is made by one party to another"
+    expect refused("promise 1 --by Musa --to Fatu --give '0 bags'")
+      == "a promise has to be for more than nothing"
+    expect refused("promise 1 --by Musa --to Fatu --do x --due 2027-01-03")
+      == "2027-01-03 is before the agreement was made, on 2027-01-04"
+    what = each("", "--give 6", "--give '6 bags' --do x")
+    expect run_command("promise 1 --by Musa --to Fatu {what}").exit_code == 2
+  })
+}

@@ -1,8 +1,63 @@
 // The report of where each agreement stands.
+import time { Date }
 import unicode/wrapping
 import ./agreement { Agreement }
+import ./entries { Obligation }
+import ./promise { Promise }
+import ./standing { standing }
 
-pub fn report(number: Int, agreement: Agreement) -> Text { heading(number, agreement) }
+pub fn report(number: Int, agreement: Agreement, today: Date) -> Text {
+  heading(number, agreement) + sections(number, agreement, today).values().join("")
+}
+
+// The parts of the report that an entry has added or altered.
+pub fn changes(number: Int, before: Agreement, after: Agreement, today: Date) -> Text {
+  earlier = sections(number, before, today)
+  var text = ""
+  for entry, section in sections(number, after, today) {
+    if earlier.get(entry) != section { text.add(section) }
+  }
+
+  text
+}
+
+// What the report says of each promise, by its entry's number.
+fn sections(number: Int, agreement: Agreement, today: Date) -> Map<Int, Text> {
+  var all = Map<Int, Text>()
+  for entry, promise in agreement.promises {
+    all[entry] = section("{number}.{entry}", promise_text(promise), [standing_text(promise, today)])
+  }
+
+  all
+}
+
+fn section(label: Str, title: Str, lines: [Text]) -> Text {
+  lead = "  {label}  "
+  indent = " ".repeat(lead.size)
+  paragraph(lead, title) + lines.map(line => paragraph(indent, line)).join("")
+}
+
+pub fn promise_text(promise: Promise) -> Text {
+  "{promise.by} promised {promise.to}: {obligation_text(promise.obligation)}"
+}
+
+pub fn obligation_text(obligation: Obligation) -> Text {
+  match obligation {
+    :give(quantity) => "{quantity}"
+    :act(act) => act
+  }
+}
+
+fn standing_text(promise: Promise, today: Date) -> Text {
+  match standing(promise, today) {
+    :due(none) => "DUE: it's {promise.by}'s turn, and no date was set"
+    :due(some(deadline)) => "DUE: it's {promise.by}'s turn, by {deadline}"
+    :late(deadline) => {
+      days = time.days_between(deadline, today).with_noun("day", "days")
+      "LATE by {days}: it's {promise.by}'s turn, and was due by {deadline}"
+    }
+  }
+}
 
 pub fn heading(number: Int, agreement: Agreement) -> Text {
   parties = agreement.parties.map(party => "{party.name} of {party.village}").join(", ")

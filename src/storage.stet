@@ -11,7 +11,11 @@ pub fn load(path: Path) -> Book {
 }
 
 // Saves the whole change or none of it, while other runs wait. Returns the change's reply.
-pub fn change<E>(path: Path, may_create: Bool, apply: pure fn(edit Book) -> Text fails E) -> Text {
+pub fn change<E>(
+  path: Path,
+  apply: pure fn(edit Book) -> Text fails E,
+  may_create: Bool = false,
+) -> Text {
   var reply = ""
   io.update(path, contents => {
     if contents is none and not may_create { fail Unreadable.missing }
