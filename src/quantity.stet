@@ -2,7 +2,7 @@
 import unicode
 import ./words { is_one_line, name_key }
 
-type Hundredths = Decimal(2)
+pub type Hundredths = Decimal(2)
 pub type Amount = Hundredths where it >= 0
 
 // Such as "6 bags of rice" or "1,500.50 leones".
