@@ -1,6 +1,6 @@
 // The state of one agreement, and the rules for changing it.
 import time { Date }
-import ./entries { Entry, Party, Record, Terms }
+import ./entries { Entry, Note, Party, Record, Terms }
 import ./promise { Promise }
 import ./words { name_key, refusal }
 
@@ -9,7 +9,11 @@ pub type Agreement {
   pub readonly made_on: Date,
   pub readonly parties: List<Party>,
   pub readonly promises: Map<Int, Promise> = Map(),
+  // By the number of what they're about.
+  pub readonly remarks: Map<Int, List<Remark>> = Map(),
 }
+
+pub data Remark { party: Text, on: Date, text: Text }
 
 // Works out where an agreement stands. Fails if its record breaks a rule.
 pub fn Agreement.replay(record: Record) -> Agreement {
@@ -33,8 +37,13 @@ pub fn Agreement.replay(record: Record) -> Agreement {
 }
 
 fn Agreement.apply(edit self, number: Int, entry: Entry) {
+  if entry.on < @made_on {
+    fail refusal("{entry.on} is before the agreement was made, on {@made_on}")
+  }
+
   match entry.change {
     :promise(terms) => @add_promise(number, terms)
+    :note(note) => @add_note(entry.on, note)
   }
 }
 
@@ -50,7 +59,16 @@ fn Agreement.add_promise(edit self, number: Int, terms: Terms) {
     fail refusal("{due} is before the agreement was made, on {@made_on}")
   }
 
-  @promises[number] = Promise(by, to, terms.obligation, terms.due)
+  @promises[number] = Promise(by, to, terms.obligation, terms.due, @made_on)
+}
+
+fn Agreement.add_note(edit self, on: Date, note: Note) {
+  party = @party(note.from).name
+  edit promise = @promises.get(note.about) else fail refusal("there's no such promise")
+  if note.says is some(says) { promise.hear(party, on, says) }
+  if note.remark is some(text) {
+    @remarks.get_or_insert(note.about, []).push(Remark { party, on, text })
+  }
 }
 
 pub fn Agreement.party(self, name: Str) -> Party {

@@ -2,8 +2,9 @@
 import time { Date }
 import unicode
 import ./agreement { Agreement }
-import ./entries { Book, Entry, Obligation, Party, Record, Terms }
-import ./options { New, NewPromise }
+import ./entries { Book, Entry, Note, Obligation, Party, Record, Terms }
+import ./options { New, NewNote, NewPromise, statements }
+import ./reference { Reference }
 import ./status
 import ./words { Phrase, refusal }
 
@@ -26,6 +27,21 @@ pub fn add_promise(edit book: Book, agreement: Int, new: NewPromise, today: Date
   terms = Terms { by: new.by, to: new.to, obligation, due: new.due }
   on = book.agreements[book.position_of(agreement)].made_on
   add_entry(edit book, agreement, Entry { on, change: :promise(terms) }, today)
+}
+
+pub fn add_note(edit book: Book, about: Reference, new: NewNote, today: Date) -> Text {
+  says = statements(new.so_far, new.done, new.not_yet).first()
+  if says is none and new.text is none {
+    fail refusal("a note needs --so-far, --done, --not-yet or --text")
+  }
+
+  note = Note { about: about.entry, from: new.from, says, remark: new.text }
+  add_entry(
+    edit book,
+    about.agreement,
+    Entry { on: date_of(new.on, today), change: :note(note) },
+    today,
+  )
 }
 
 // Adds an entry if the rules allow it, and says what has changed as a result.

@@ -2,7 +2,7 @@
 // this on each run.
 import json { Json }
 import time { Date }
-import ./quantity { Quantity }
+import ./quantity { Amount, Quantity }
 import ./words { Phrase, refusal }
 
 pub data Book { agreements: List<Record> = [] }
@@ -16,11 +16,28 @@ pub data Party { name: Phrase, village: Phrase }
 // number of the entry that made it.
 pub data Entry { on: Date, change: Change }
 
-pub type Change = promise(Terms)
+pub type Change = promise(Terms) | note(Note)
 
 pub data Terms { by: Phrase, to: Phrase, obligation: Obligation, due: Date? = none }
 
 pub type Obligation = give(Quantity) | act(Phrase)
+
+// What a party said on a visit. The remark is only for people to read.
+pub data Note { about: Int, from: Phrase, says: Statement? = none, remark: Phrase? = none }
+
+pub type Statement = so_far(Quantity) | done | not_yet
+
+pub fn Statement.unit(self) -> Str? {
+  if self is :so_far(quantity) { quantity.unit } else { none }
+}
+
+pub fn Statement.total(self) -> Amount {
+  match self {
+    :so_far(quantity) => quantity.amount
+    :done => 1
+    :not_yet => 0
+  }
+}
 
 // Agreements are numbered from 1.
 pub fn Book.position_of(self, number: Int) -> Size {

@@ -35,6 +35,8 @@ pub spec fn is_established(evidence: Evidence, total: Amount, witness: Str, day:
   }
 }
 
+pub fn Evidence.new() -> Evidence { Evidence {} }
+
 pub fn Evidence.hear(edit self, party: Str, on: Date, total: Amount) {
   // No party's account ends a dispute, even one that agrees with the other side.
   claim if old @is_disputed { @is_disputed }

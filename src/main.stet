@@ -27,6 +27,9 @@ fn run(command: Command, path: Path, today: Date) -> Text {
     :promise(agreement, new) => {
       storage.change(path, (edit book) => commands.add_promise(edit book, agreement, new, today))
     }
+    :note(about, new) => {
+      storage.change(path, (edit book) => commands.add_note(edit book, about, new, today))
+    }
     :status(only) => {
       agreements = replay(storage.load(path), only)
       agreements.map(((number, agreement)) => status.report(number, agreement, today)).join("\n")

@@ -80,6 +80,7 @@ test "a promise is due up to its date, and late from the next day" with scenario
       Recorded as 1.1.
         1.1  Musa promised Fatu: 6 bags of rice
              DUE: it's Musa's turn, by 2027-03-01
+             Received 0 of 6 bags of rice
 
       """
     _ = output("promise 1 --by Fatu --to Musa --do 'return the field'")
@@ -88,6 +89,7 @@ test "a promise is due up to its date, and late from the next day" with scenario
         Made on 2027-01-04 by Musa of Mabang, Fatu of Rokel
         1.1  Musa promised Fatu: 6 bags of rice
              LATE by 1 day: it's Musa's turn, and was due by 2027-03-01
+             Received 0 of 6 bags of rice
         1.2  Fatu promised Musa: return the field
              DUE: it's Fatu's turn, and no date was set
 
@@ -109,5 +111,50 @@ test "a promise that makes no sense is refused" with scenarios {
       == "2027-01-03 is before the agreement was made, on 2027-01-04"
     what = each("", "--give 6", "--give '6 bags' --do x")
     expect run_command("promise 1 --by Musa --to Fatu {what}").exit_code == 2
+  })
+}
+
+// Musa owes six bags of rice, as promise 1.1.
+fn start_rice() {
+  start_agreement()
+  _ = output("promise 1 --by Musa --to Fatu --give '6 bags of rice' --due 2027-02-15")
+}
+
+test "partial deliveries are remembered, and count once the receiver confirms them" with scenarios {
+  with_tool(() => {
+    start_rice()
+    _ = output("note 1.1 --from Fatu --so-far '1 bag of rice' --on 2027-01-20")
+    expect output(
+      "note 1.1 --from Musa --so-far '4 bags of rice' --text 'Birds ate the rest' --on 2027-02-01"
+    ) == """
+      Recorded as 1.3.
+        1.1  Musa promised Fatu: 6 bags of rice
+             LATE by 14 days: it's Musa's turn, and was due by 2027-02-15
+             Received 1 of 6 bags of rice
+             Not confirmed: Musa said on 2027-02-01: 4 bags of rice so far
+             Musa on 2027-02-01: "Birds ate the rest"
+
+      """
+    expect output("note 1.1 --from Musa --so-far '6 bags of rice'").contains("TO CONFIRM with Fatu")
+    expect output("note 1.1 --from Fatu --so-far '6 bags of rice'")
+      .contains("KEPT, as confirmed on 2027-03-01")
+  })
+}
+
+test "a note has to fit its promise" with scenarios {
+  with_tool(() => {
+    start_rice()
+    _ = output("promise 1 --by Fatu --to Musa --do 'return the field'")
+    expect refused("note 1.1 --from Fatu --so-far '6 cups of rice'")
+      == "that promise is counted in bags of rice, and it hasn't been agreed that cups of rice will do instead"
+    expect refused("note 1.1 --from Fatu --done")
+      == "that promise is counted in bags of rice, so give the total with --so-far"
+    expect refused("note 1.2 --from Musa --so-far '1 field'")
+      == "that promise is an act, so use --done or --not-yet"
+    expect refused("note 1.3 --from Musa --done") == "there's no such promise"
+    expect refused("note 1.2 --from Musa") == "a note needs --so-far, --done, --not-yet or --text"
+    expect refused("note 1.2 --from Musa --done --on 2026-01-01")
+      == "2026-01-01 is before the agreement was made, on 2027-01-04"
+    expect run_command("note 1.2 --from Musa --done --not-yet").exit_code == 2
   })
 }

@@ -1,7 +1,9 @@
 // The command line. The comments beside the fields and cases are its help.
 import cli
 import time { Date }
+import ./entries { Statement }
 import ./quantity { Quantity }
+import ./reference { Reference }
 import ./words { Phrase }
 
 // Follows up the promises in mediated village agreements.
@@ -14,6 +16,7 @@ pub data Options {
 pub type Command =
   | new(title: Phrase, New)              // record an agreement and its parties
   | promise(agreement: Int, NewPromise)  // record one of its promises
+  | note(about: Reference, NewNote)      // record what one party says on a visit
   | status(agreement: Int?)              // show where each promise stands
 
 pub data New {
@@ -30,6 +33,26 @@ pub data NewPromise {
   due: Date?,       // the last day for keeping it
 } where (give is none) != (act is none), "a promise needs either --give or --do"
 
+pub data NewNote {
+  from: Phrase,       // the party who says so
+  so_far: Quantity?,  // all that has been handed over up to now, such as '4 bags of rice'
+  done: Bool,         // it has happened
+  not_yet: Bool,      // it hasn't happened
+  text: Phrase?,      // anything else that they said
+  on: Date?,          // the day of the visit (default: today)
+}
+  where statements(so_far, done, not_yet).size <= 1,
+    "give only one of --so-far, --done and --not-yet"
+
+// What those three options say.
+pub fn statements(so_far: Quantity?, done: Bool, not_yet: Bool) -> List<Statement> {
+  var given = List<Statement>()
+  if so_far is some(quantity) { given.push(:so_far(quantity)) }
+  if done { given.push(:done) }
+  if not_yet { given.push(:not_yet) }
+  given
+}
+
 pub Options is cli.Cli {
   book as "--book FILE", today as "--today DATE", command as "COMMAND"
 }
@@ -44,4 +67,8 @@ NewPromise is cli.Cli {
   give as "--give QUANTITY",
   act as "--do TEXT",
   due as "--due DATE"
+}
+
+NewNote is cli.Cli {
+  from as "--from NAME", so_far as "--so-far QUANTITY", text as "--text TEXT", on as "--on DATE"
 }

@@ -1,9 +1,11 @@
 // The report of where each agreement stands.
 import time { Date }
 import unicode/wrapping
-import ./agreement { Agreement }
+import ./agreement { Agreement, Remark }
 import ./entries { Obligation }
+import ./evidence { Account, Evidence }
 import ./promise { Promise }
+import ./quantity { amount_text }
 import ./standing { standing }
 
 pub fn report(number: Int, agreement: Agreement, today: Date) -> Text {
@@ -25,7 +27,8 @@ pub fn changes(number: Int, before: Agreement, after: Agreement, today: Date) ->
 fn sections(number: Int, agreement: Agreement, today: Date) -> Map<Int, Text> {
   var all = Map<Int, Text>()
   for entry, promise in agreement.promises {
-    all[entry] = section("{number}.{entry}", promise_text(promise), [standing_text(promise, today)])
+    lines = [standing_text(promise, today)] + progress(promise) + remarks(agreement, entry)
+    all[entry] = section("{number}.{entry}", promise_text(promise), lines)
   }
 
   all
@@ -50,6 +53,9 @@ pub fn obligation_text(obligation: Obligation) -> Text {
 
 fn standing_text(promise: Promise, today: Date) -> Text {
   match standing(promise, today) {
+    :disputed => "DISPUTED until a paralegal resolves it"
+    :kept(day) => "KEPT, as confirmed on {day}"
+    :to_confirm => "TO CONFIRM with {promise.to}"
     :due(none) => "DUE: it's {promise.by}'s turn, and no date was set"
     :due(some(deadline)) => "DUE: it's {promise.by}'s turn, by {deadline}"
     :late(deadline) => {
@@ -58,6 +64,54 @@ fn standing_text(promise: Promise, today: Date) -> Text {
     }
   }
 }
+
+// How much has been received in each unit, and what's said beyond that.
+pub fn progress(promise: Promise) -> List<Text> {
+  var lines = List<Text>()
+  for part in promise.parts {
+    evidence = part.evidence
+    if evidence.is_disputed {
+      lines.append(accounts(evidence, part.unit))
+      continue
+    }
+
+    if part.unit is some(unit) {
+      received = amount_text(evidence.confirmed(promise.to))
+      lines.push("Received {received} of {amount_text(part.owed)} {unit}")
+    }
+
+    if evidence.unconfirmed(promise.to) is some(account) {
+      lines.push("Not confirmed: {account_text(account, part.unit)}")
+    }
+  }
+
+  lines
+}
+
+pub fn accounts(evidence: Evidence, unit: Str?) -> List<Text> {
+  evidence.accounts.sorted_by(account => account.on).map(account => account_text(account, unit))
+}
+
+pub fn account_text(account: Account, unit: Str?) -> Text {
+  who = match account.source {
+    :party(name) => "{name} said"
+    :paralegal(name) => "Paralegal {name} found"
+  }
+
+  what = match unit {
+    some(name) => "{amount_text(account.total)} {name} so far"
+    none => if account.total == 0 { "not yet" } else { "done" }
+  }
+
+  "{who} on {account.on}: {what}"
+}
+
+fn remarks(agreement: Agreement, entry: Int) -> List<Text> {
+  about_it = agreement.remarks.get(entry) else return []
+  about_it.sorted_by(remark => remark.on).map(remark => remark_text(remark))
+}
+
+pub fn remark_text(remark: Remark) -> Text { "{remark.party} on {remark.on}: \"{remark.text}\"" }
 
 pub fn heading(number: Int, agreement: Agreement) -> Text {
   parties = agreement.parties.map(party => "{party.name} of {party.village}").join(", ")
