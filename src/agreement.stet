@@ -1,6 +1,6 @@
 // The state of one agreement, and the rules for changing it.
 import time { Date }
-import ./entries { Entry, Note, Party, Record, Terms }
+import ./entries { Entry, Finding, Note, Party, Record, Terms }
 import ./promise { Promise }
 import ./words { name_key, refusal }
 
@@ -37,6 +37,15 @@ pub fn Agreement.replay(record: Record) -> Agreement {
 }
 
 fn Agreement.apply(edit self, number: Int, entry: Entry) {
+  require not @promises.has(number)
+
+  // A dispute outlasts every entry but a paralegal's finding on that very thing.
+  claim every about: Int {
+    if (old self).is_disputed(about) and not @is_disputed(about) {
+      entry.change is :finding(finding) and finding.about == about
+    }
+  }
+
   if entry.on < @made_on {
     fail refusal("{entry.on} is before the agreement was made, on {@made_on}")
   }
@@ -44,6 +53,7 @@ fn Agreement.apply(edit self, number: Int, entry: Entry) {
   match entry.change {
     :promise(terms) => @add_promise(number, terms)
     :note(note) => @add_note(entry.on, note)
+    :finding(finding) => @add_finding(entry.on, finding)
   }
 }
 
@@ -69,6 +79,15 @@ fn Agreement.add_note(edit self, on: Date, note: Note) {
   if note.remark is some(text) {
     @remarks.get_or_insert(note.about, []).push(Remark { party, on, text })
   }
+}
+
+fn Agreement.add_finding(edit self, on: Date, finding: Finding) {
+  edit promise = @promises.get(finding.about) else fail refusal("there's no such promise")
+  promise.resolve(finding.paralegal, on, finding.finds)
+}
+
+pub fn Agreement.is_disputed(self, about: Int) -> Bool {
+  @promises.get(about) is some(promise) and promise.is_disputed()
 }
 
 pub fn Agreement.party(self, name: Str) -> Party {

@@ -2,8 +2,8 @@
 import time { Date }
 import unicode
 import ./agreement { Agreement }
-import ./entries { Book, Entry, Note, Obligation, Party, Record, Terms }
-import ./options { New, NewNote, NewPromise, statements }
+import ./entries { Book, Entry, Finding, Note, Obligation, Party, Record, Terms }
+import ./options { New, NewFinding, NewNote, NewPromise, statements }
 import ./reference { Reference }
 import ./status
 import ./words { Phrase, refusal }
@@ -42,6 +42,13 @@ pub fn add_note(edit book: Book, about: Reference, new: NewNote, today: Date) ->
     Entry { on: date_of(new.on, today), change: :note(note) },
     today,
   )
+}
+
+pub fn resolve(edit book: Book, about: Reference, new: NewFinding, today: Date) -> Text {
+  [finds] = statements(new.so_far, new.done, new.not_yet) else panic("the command line has one")
+  finding = Finding { about: about.entry, paralegal: new.paralegal, finds, why: new.why }
+  entry = Entry { on: date_of(new.on, today), change: :finding(finding) }
+  add_entry(edit book, about.agreement, entry, today)
 }
 
 // Adds an entry if the rules allow it, and says what has changed as a result.

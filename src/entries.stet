@@ -16,7 +16,7 @@ pub data Party { name: Phrase, village: Phrase }
 // number of the entry that made it.
 pub data Entry { on: Date, change: Change }
 
-pub type Change = promise(Terms) | note(Note)
+pub type Change = promise(Terms) | note(Note) | finding(Finding)
 
 pub data Terms { by: Phrase, to: Phrase, obligation: Obligation, due: Date? = none }
 
@@ -24,6 +24,9 @@ pub type Obligation = give(Quantity) | act(Phrase)
 
 // What a party said on a visit. The remark is only for people to read.
 pub data Note { about: Int, from: Phrase, says: Statement? = none, remark: Phrase? = none }
+
+// What a paralegal has decided is true. It's the only thing that ends a dispute.
+pub data Finding { about: Int, paralegal: Phrase, finds: Statement, why: Phrase }
 
 pub type Statement = so_far(Quantity) | done | not_yet
 

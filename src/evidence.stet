@@ -4,6 +4,7 @@
 // something that's simply done or not, the total is 1 or 0.
 import time { Date }
 import ./quantity { Amount }
+import ./words { refusal }
 
 pub type Source = party(Text) | paralegal(Text)
 
@@ -52,8 +53,15 @@ pub fn Evidence.hear(edit self, party: Str, on: Date, total: Amount) {
 
 // A finding takes the place of all that was said before it.
 pub fn Evidence.resolve(edit self, paralegal: Str, on: Date, total: Amount) {
-  claim not @is_disputed
-  claim @accounts == [Account { source: :paralegal(paralegal), on, total }]
+  claim fails == any account in old @accounts { account.on > on }
+  claim if fails { @accounts == old @accounts }
+  claim if succeeds {
+    @accounts == [Account { source: :paralegal(paralegal), on, total }]
+  }
+
+  if @accounts.first_where(account => account.on > on) is some(later) {
+    fail refusal("a finding can't be dated before the account of {later.on} that it would settle")
+  }
 
   @accounts = [Account { source: :paralegal(paralegal), on, total }]
   @is_disputed = false

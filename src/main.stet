@@ -30,6 +30,9 @@ fn run(command: Command, path: Path, today: Date) -> Text {
     :note(about, new) => {
       storage.change(path, (edit book) => commands.add_note(edit book, about, new, today))
     }
+    :resolve(about, new) => {
+      storage.change(path, (edit book) => commands.resolve(edit book, about, new, today))
+    }
     :status(only) => {
       agreements = replay(storage.load(path), only)
       agreements.map(((number, agreement)) => status.report(number, agreement, today)).join("\n")

@@ -158,3 +158,31 @@ test "a note has to fit its promise" with scenarios {
     expect run_command("note 1.2 --from Musa --done --not-yet").exit_code == 2
   })
 }
+
+test "a dispute lasts until a paralegal resolves it, even if the sides come to agree"
+    with scenarios {
+  with_tool(() => {
+    start_rice()
+    _ = output("note 1.1 --from Musa --so-far '4 bags of rice' --on 2027-02-01")
+    _ = output("note 1.1 --from Fatu --so-far '3 bags of rice' --on 2027-02-03")
+    expect output("note 1.1 --from Fatu --so-far '4 bags of rice' --on 2027-02-10") == """
+      Recorded as 1.4.
+        1.1  Musa promised Fatu: 6 bags of rice
+             DISPUTED until a paralegal resolves it
+             Musa said on 2027-02-01: 4 bags of rice so far
+             Fatu said on 2027-02-03: 3 bags of rice so far
+             Fatu said on 2027-02-10: 4 bags of rice so far
+
+      """
+    resolve = "resolve 1.1 --so-far '4 bags of rice' --paralegal Aminata --why 'Counted them'"
+    expect refused("{resolve} --on 2027-02-09")
+      == "a finding can't be dated before the account of 2027-02-10 that it would settle"
+    expect output(resolve) == """
+      Recorded as 1.5.
+        1.1  Musa promised Fatu: 6 bags of rice
+             LATE by 14 days: it's Musa's turn, and was due by 2027-02-15
+             Received 4 of 6 bags of rice
+
+      """
+  })
+}

@@ -14,10 +14,11 @@ pub data Options {
 }
 
 pub type Command =
-  | new(title: Phrase, New)              // record an agreement and its parties
-  | promise(agreement: Int, NewPromise)  // record one of its promises
-  | note(about: Reference, NewNote)      // record what one party says on a visit
-  | status(agreement: Int?)              // show where each promise stands
+  | new(title: Phrase, New)                // record an agreement and its parties
+  | promise(agreement: Int, NewPromise)    // record one of its promises
+  | note(about: Reference, NewNote)        // record what one party says on a visit
+  | resolve(about: Reference, NewFinding)  // record a paralegal's finding, which ends a dispute
+  | status(agreement: Int?)                // show where each promise stands
 
 pub data New {
   village: Phrase,        // where the parties live
@@ -43,6 +44,15 @@ pub data NewNote {
 }
   where statements(so_far, done, not_yet).size <= 1,
     "give only one of --so-far, --done and --not-yet"
+
+pub data NewFinding {
+  so_far: Quantity?,  // all that has really been handed over up to now
+  done: Bool,         // it has happened
+  not_yet: Bool,      // it hasn't happened
+  paralegal: Phrase,  // who decided
+  why: Phrase,        // how they know
+  on: Date?,          // when they decided (default: today)
+} where statements(so_far, done, not_yet).size == 1, "give one of --so-far, --done and --not-yet"
 
 // What those three options say.
 pub fn statements(so_far: Quantity?, done: Bool, not_yet: Bool) -> List<Statement> {
@@ -71,4 +81,11 @@ NewPromise is cli.Cli {
 
 NewNote is cli.Cli {
   from as "--from NAME", so_far as "--so-far QUANTITY", text as "--text TEXT", on as "--on DATE"
+}
+
+NewFinding is cli.Cli {
+  so_far as "--so-far QUANTITY",
+  paralegal as "--paralegal NAME",
+  why as "--why TEXT",
+  on as "--on DATE"
 }

@@ -43,8 +43,15 @@ pub fn Promise.new(
 }
 
 pub fn Promise.hear(edit self, party: Str, on: Date, says: Statement) {
+  claim if (old self).is_disputed() { @is_disputed() }
+
   edit part = @parts[@position_of(says.unit())]
   part.evidence.hear(party, on, says.total())
+}
+
+pub fn Promise.resolve(edit self, paralegal: Str, on: Date, finds: Statement) {
+  edit part = @parts[@position_of(finds.unit())]
+  part.evidence.resolve(paralegal, on, finds.total())
 }
 
 // Returns the position of the part that's counted in this unit.
