@@ -1,6 +1,7 @@
 // The state of one agreement, and the rules for changing it.
 import time { Date }
 import ./entries { Entry, Finding, Note, Party, Record, Terms }
+import ./event { Event }
 import ./promise { Promise }
 import ./words { name_key, refusal }
 
@@ -8,12 +9,15 @@ pub type Agreement {
   pub readonly title: Text,
   pub readonly made_on: Date,
   pub readonly parties: List<Party>,
+  pub readonly events: Map<Int, Event> = Map(),
   pub readonly promises: Map<Int, Promise> = Map(),
   // By the number of what they're about.
   pub readonly remarks: Map<Int, List<Remark>> = Map(),
 }
 
 pub data Remark { party: Text, on: Date, text: Text }
+
+const no_such_thing = "there's no such promise or event"
 
 // Works out where an agreement stands. Fails if its record breaks a rule.
 pub fn Agreement.replay(record: Record) -> Agreement {
@@ -37,7 +41,7 @@ pub fn Agreement.replay(record: Record) -> Agreement {
 }
 
 fn Agreement.apply(edit self, number: Int, entry: Entry) {
-  require not @promises.has(number)
+  require not @events.has(number) and not @promises.has(number)
 
   // A dispute outlasts every entry but a paralegal's finding on that very thing.
   claim every about: Int {
@@ -51,6 +55,7 @@ fn Agreement.apply(edit self, number: Int, entry: Entry) {
   }
 
   match entry.change {
+    :event(event) => @events[number] = Event(event.what, event.expected)
     :promise(terms) => @add_promise(number, terms)
     :note(note) => @add_note(entry.on, note)
     :finding(finding) => @add_finding(entry.on, finding)
@@ -74,20 +79,30 @@ fn Agreement.add_promise(edit self, number: Int, terms: Terms) {
 
 fn Agreement.add_note(edit self, on: Date, note: Note) {
   party = @party(note.from).name
-  edit promise = @promises.get(note.about) else fail refusal("there's no such promise")
-  if note.says is some(says) { promise.hear(party, on, says) }
+  if edit @events.get(note.about) is some(event) {
+    if note.says is some(says) { event.hear(party, on, says) }
+  } else {
+    edit promise = @promises.get(note.about) else fail refusal(no_such_thing)
+    if note.says is some(says) { promise.hear(party, on, says) }
+  }
+
   if note.remark is some(text) {
     @remarks.get_or_insert(note.about, []).push(Remark { party, on, text })
   }
 }
 
 fn Agreement.add_finding(edit self, on: Date, finding: Finding) {
-  edit promise = @promises.get(finding.about) else fail refusal("there's no such promise")
-  promise.resolve(finding.paralegal, on, finding.finds)
+  if edit @events.get(finding.about) is some(event) {
+    event.resolve(finding.paralegal, on, finding.finds)
+  } else {
+    edit promise = @promises.get(finding.about) else fail refusal(no_such_thing)
+    promise.resolve(finding.paralegal, on, finding.finds)
+  }
 }
 
 pub fn Agreement.is_disputed(self, about: Int) -> Bool {
-  @promises.get(about) is some(promise) and promise.is_disputed()
+  (@events.get(about) is some(event) and event.evidence.is_disputed)
+    or (@promises.get(about) is some(promise) and promise.is_disputed())
 }
 
 pub fn Agreement.party(self, name: Str) -> Party {

@@ -2,8 +2,10 @@
 import time { Date }
 import unicode
 import ./agreement { Agreement }
-import ./entries { Book, Entry, Finding, Note, Obligation, Party, Record, Terms }
-import ./options { New, NewFinding, NewNote, NewPromise, statements }
+import ./entries {
+  Book, Change, Entry, Expectation, Finding, Note, Obligation, Party, Record, Terms,
+}
+import ./options { New, NewEvent, NewFinding, NewNote, NewPromise, statements }
 import ./reference { Reference }
 import ./status
 import ./words { Phrase, refusal }
@@ -16,7 +18,16 @@ pub fn new_agreement(edit book: Book, title: Phrase, new: New, today: Date) -> T
   "Recorded agreement {book.agreements.size}.\n" + status.heading(book.agreements.size, agreement)
 }
 
-// A promise is part of its agreement, so it has the agreement's date, whenever it's typed in.
+pub fn add_event(
+  edit book: Book,
+  agreement: Int,
+  what: Phrase,
+  new: NewEvent,
+  today: Date,
+) -> Text {
+  add_term(edit book, agreement, :event(Expectation { what, expected: new.expected }), today)
+}
+
 pub fn add_promise(edit book: Book, agreement: Int, new: NewPromise, today: Date) -> Text {
   obligation: Obligation = match (new.give, new.act) {
     (some(quantity), _) => :give(quantity)
@@ -25,8 +36,14 @@ pub fn add_promise(edit book: Book, agreement: Int, new: NewPromise, today: Date
   }
 
   terms = Terms { by: new.by, to: new.to, obligation, due: new.due }
+  add_term(edit book, agreement, :promise(terms), today)
+}
+
+// Promises and events are part of their agreement, so they have its date, whenever they're typed
+// in.
+fn add_term(edit book: Book, agreement: Int, change: Change, today: Date) -> Text {
   on = book.agreements[book.position_of(agreement)].made_on
-  add_entry(edit book, agreement, Entry { on, change: :promise(terms) }, today)
+  add_entry(edit book, agreement, Entry { on, change }, today)
 }
 
 pub fn add_note(edit book: Book, about: Reference, new: NewNote, today: Date) -> Text {

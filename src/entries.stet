@@ -12,11 +12,13 @@ pub data Record { title: Phrase, made_on: Date, parties: List<Party>, entries: L
 
 pub data Party { name: Phrase, village: Phrase }
 
-// An agreement's entries are numbered from 1, and are only ever added to. A promise is known by the
-// number of the entry that made it.
+// An agreement's entries are numbered from 1, and are only ever added to. A promise or an event is
+// known by the number of the entry that made it.
 pub data Entry { on: Date, change: Change }
 
-pub type Change = promise(Terms) | note(Note) | finding(Finding)
+pub type Change = event(Expectation) | promise(Terms) | note(Note) | finding(Finding)
+
+pub data Expectation { what: Phrase, expected: Date? = none }
 
 pub data Terms { by: Phrase, to: Phrase, obligation: Obligation, due: Date? = none }
 

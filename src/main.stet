@@ -24,6 +24,12 @@ fn run(command: Command, path: Path, today: Date) -> Text {
         may_create: true,
       )
     }
+    :event(agreement, what, new) => {
+      storage.change(
+        path,
+        (edit book) => commands.add_event(edit book, agreement, what, new, today),
+      )
+    }
     :promise(agreement, new) => {
       storage.change(path, (edit book) => commands.add_promise(edit book, agreement, new, today))
     }

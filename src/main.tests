@@ -151,7 +151,7 @@ test "a note has to fit its promise" with scenarios {
       == "that promise is counted in bags of rice, so give the total with --so-far"
     expect refused("note 1.2 --from Musa --so-far '1 field'")
       == "that promise is an act, so use --done or --not-yet"
-    expect refused("note 1.3 --from Musa --done") == "there's no such promise"
+    expect refused("note 1.3 --from Musa --done") == "there's no such promise or event"
     expect refused("note 1.2 --from Musa") == "a note needs --so-far, --done, --not-yet or --text"
     expect refused("note 1.2 --from Musa --done --on 2026-01-01")
       == "2026-01-01 is before the agreement was made, on 2027-01-04"
@@ -182,6 +182,32 @@ test "a dispute lasts until a paralegal resolves it, even if the sides come to a
         1.1  Musa promised Fatu: 6 bags of rice
              LATE by 14 days: it's Musa's turn, and was due by 2027-02-15
              Received 4 of 6 bags of rice
+
+      """
+  })
+}
+
+test "an event can be noted, disputed and resolved" with scenarios {
+  with_tool(() => {
+    start_agreement()
+    _ = output("event 1 'the harvest is in' --expected 2027-02-01")
+    expect refused("note 1.1 --from Musa --so-far '1 bag'")
+      == "that's an event, so use --done or --not-yet"
+    _ = output("note 1.1 --from Musa --done")
+    expect output("note 1.1 --from Fatu --not-yet") == """
+      Recorded as 1.3.
+        1.1  Event: the harvest is in
+             DISPUTED until a paralegal resolves it
+             Expected from 2027-02-01
+             Musa said on 2027-03-01: done
+             Fatu said on 2027-03-01: not yet
+
+      """
+    expect output("resolve 1.1 --done --paralegal Aminata --why 'Saw the field'") == """
+      Recorded as 1.4.
+        1.1  Event: the harvest is in
+             Expected from 2027-02-01
+             Paralegal Aminata found on 2027-03-01: done
 
       """
   })

@@ -14,8 +14,10 @@ pub data Options {
 }
 
 pub type Command =
-  | new(title: Phrase, New)                // record an agreement and its parties
-  | promise(agreement: Int, NewPromise)    // record one of its promises
+  | new(title: Phrase, New)  // record an agreement and its parties
+  // record something that promises wait for, such as the harvest
+  | event(agreement: Int, what: Phrase, NewEvent)
+  | promise(agreement: Int, NewPromise)    // record a promise and its conditions
   | note(about: Reference, NewNote)        // record what one party says on a visit
   | resolve(about: Reference, NewFinding)  // record a paralegal's finding, which ends a dispute
   | status(agreement: Int?)                // show where each promise stands
@@ -24,6 +26,10 @@ pub data New {
   village: Phrase,        // where the parties live
   parties: List<Phrase>,  // once for each party. NAME@VILLAGE is one who lives elsewhere
   on: Date?,              // when it was agreed (default: today)
+}
+
+pub data NewEvent {
+  expected: Date?,  // when to start asking about it (default: at once)
 }
 
 pub data NewPromise {
@@ -70,6 +76,8 @@ pub Options is cli.Cli {
 New is cli.Cli {
   village as "--village NAME", parties as "--party NAME", on as "--on DATE"
 }
+
+NewEvent is cli.Cli { expected as "--expected DATE" }
 
 NewPromise is cli.Cli {
   by as "--by NAME",

@@ -3,10 +3,13 @@ import time { Date }
 import unicode/wrapping
 import ./agreement { Agreement, Remark }
 import ./entries { Obligation }
+import ./event { Event }
 import ./evidence { Account, Evidence }
 import ./promise { Promise }
 import ./quantity { amount_text }
 import ./standing { standing }
+
+const disputed = "DISPUTED until a paralegal resolves it"
 
 pub fn report(number: Int, agreement: Agreement, today: Date) -> Text {
   heading(number, agreement) + sections(number, agreement, today).values().join("")
@@ -23,15 +26,20 @@ pub fn changes(number: Int, before: Agreement, after: Agreement, today: Date) ->
   text
 }
 
-// What the report says of each promise, by its entry's number.
+// What the report says of each event and promise, by its entry's number.
 fn sections(number: Int, agreement: Agreement, today: Date) -> Map<Int, Text> {
   var all = Map<Int, Text>()
+  for entry, event in agreement.events {
+    lines = event_lines(event) + remarks(agreement, entry)
+    all[entry] = section("{number}.{entry}", "Event: {event.what}", lines)
+  }
+
   for entry, promise in agreement.promises {
     lines = [standing_text(promise, today)] + progress(promise) + remarks(agreement, entry)
     all[entry] = section("{number}.{entry}", promise_text(promise), lines)
   }
 
-  all
+  Map.of_pairs(all.map((entry, text) => (entry, text)).sorted_by(pair => pair.0))
 }
 
 fn section(label: Str, title: Str, lines: [Text]) -> Text {
@@ -53,7 +61,7 @@ pub fn obligation_text(obligation: Obligation) -> Text {
 
 fn standing_text(promise: Promise, today: Date) -> Text {
   match standing(promise, today) {
-    :disputed => "DISPUTED until a paralegal resolves it"
+    :disputed => disputed
     :kept(day) => "KEPT, as confirmed on {day}"
     :to_confirm => "TO CONFIRM with {promise.to}"
     :due(none) => "DUE: it's {promise.by}'s turn, and no date was set"
@@ -63,6 +71,13 @@ fn standing_text(promise: Promise, today: Date) -> Text {
       "LATE by {days}: it's {promise.by}'s turn, and was due by {deadline}"
     }
   }
+}
+
+fn event_lines(event: Event) -> List<Text> {
+  var lines = List<Text>()
+  if event.evidence.is_disputed { lines.push(disputed) }
+  if event.expected is some(day) { lines.push("Expected from {day}") }
+  lines + accounts(event.evidence, none)
 }
 
 // How much has been received in each unit, and what's said beyond that.
