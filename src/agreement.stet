@@ -74,7 +74,15 @@ fn Agreement.add_promise(edit self, number: Int, terms: Terms) {
     fail refusal("{due} is before the agreement was made, on {@made_on}")
   }
 
-  @promises[number] = Promise(by, to, terms.obligation, terms.due, @made_on)
+  if not terms.conditions.all(condition => @events.has(condition) or @promises.has(condition)) {
+    fail refusal("a condition has to be an event or a promise that's already recorded")
+  }
+
+  if terms.within is not none and terms.conditions.is_empty() {
+    fail refusal("--within counts from when the conditions are met, so add --after or use --due")
+  }
+
+  @promises[number] = Promise(by, to, terms, @made_on)
 }
 
 fn Agreement.add_note(edit self, on: Date, note: Note) {

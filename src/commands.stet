@@ -35,7 +35,12 @@ pub fn add_promise(edit book: Book, agreement: Int, new: NewPromise, today: Date
     else => panic("the command line has one of them")
   }
 
-  terms = Terms { by: new.by, to: new.to, obligation, due: new.due }
+  if new.after.first_where(condition => condition.agreement != agreement) is some(stray) {
+    fail refusal("{stray} isn't part of agreement {agreement}")
+  }
+
+  conditions = Set.of(new.after.map(condition => condition.entry)).keys()
+  terms = Terms { by: new.by, to: new.to, obligation, conditions, due: new.due, within: new.within }
   add_term(edit book, agreement, :promise(terms), today)
 }
 

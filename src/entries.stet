@@ -20,7 +20,16 @@ pub type Change = event(Expectation) | promise(Terms) | note(Note) | finding(Fin
 
 pub data Expectation { what: Phrase, expected: Date? = none }
 
-pub data Terms { by: Phrase, to: Phrase, obligation: Obligation, due: Date? = none }
+pub data Terms {
+  by: Phrase,
+  to: Phrase,
+  obligation: Obligation,
+  conditions: List<Int> = [],  // Earlier events and promises, so there can't be a cycle.
+  due: Date? = none,
+  within: Days? = none,  // This counts from when the last condition is met.
+}
+
+pub type Days = Int where it >= 0
 
 pub type Obligation = give(Quantity) | act(Phrase)
 

@@ -212,3 +212,83 @@ test "an event can be noted, disputed and resolved" with scenarios {
       """
   })
 }
+
+// The spec's example. Fatu returns the field (1.3) after the harvest (1.1), once Musa has delivered
+// six bags of rice (1.2).
+fn start_field(timing: Str) {
+  start_agreement()
+  _ = output("event 1 'the harvest is in'")
+  _ = output("promise 1 --by Musa --to Fatu --give '6 bags of rice' --due 2027-02-15")
+  _ = output(
+    "promise 1 --by Fatu --to Musa --do 'return the field' --after 1.1 --after 1.2 {timing}"
+  )
+}
+
+// The line that says where Fatu's promise stands.
+fn field_standing(today: Str) -> Text {
+  (_, rest) = output("status --today {today}").cut_text("return the field\n")
+  (rest else panic("the promise is listed")).lines()[0].trim()
+}
+
+test "nobody is late while a condition is unmet, however long it takes" with scenarios {
+  with_tool(() => {
+    start_field("--due 2027-01-31")
+    waiting = "WAITING for its conditions, and then due by 2027-01-31"
+    expect field_standing("9999-12-31") == waiting
+
+    // Musa's word isn't enough for either condition.
+    _ = output("note 1.1 --from Musa --done --on 2027-02-01")
+    _ = output("note 1.2 --from Musa --so-far '6 bags of rice' --on 2027-02-01")
+    _ = output("note 1.2 --from Fatu --so-far '6 bags of rice' --on 2027-02-02")
+    expect field_standing("9999-12-31") == waiting
+
+    _ = output("note 1.1 --from Fatu --done --on 2027-02-10")
+    expect field_standing("2027-02-10") == "DUE: it's Fatu's turn, by 2027-02-10"
+    expect field_standing("2027-02-11")
+      == "LATE by 1 day: it's Fatu's turn, and was due by 2027-02-10"
+
+    // A condition that comes into dispute is unmet again.
+    _ = output("note 1.2 --from Fatu --so-far '5 bags of rice'")
+    expect field_standing("9999-12-31") == waiting
+  })
+}
+
+test "the note that meets the last condition says whose turn it is now" with scenarios {
+  with_tool(() => {
+    start_field("--within 14")
+    _ = output("note 1.1 --from Fatu --done --on 2027-02-01")
+    _ = output("note 1.2 --from Fatu --so-far '5.99 bags of rice' --on 2027-02-01")
+    expect output("note 1.2 --from Fatu --so-far '6 bags of rice'") == """
+      Recorded as 1.6.
+        1.2  Musa promised Fatu: 6 bags of rice
+             KEPT, as confirmed on 2027-03-01
+             Received 6 of 6 bags of rice
+        1.3  Fatu promised Musa: return the field
+             DUE: it's Fatu's turn, by 2027-03-15
+             After 1.1 (the harvest is in): met on 2027-02-01
+             After 1.2 (Musa promised Fatu: 6 bags of rice): met on 2027-03-01
+
+      """
+  })
+}
+
+test "more days than the calendar has never run out" with scenarios {
+  with_tool(() => {
+    start_field("--due 2027-01-31 --within 9223372036854775807")
+    _ = output("note 1.1 --from Fatu --done")
+    _ = output("note 1.2 --from Fatu --so-far '6 bags of rice'")
+    expect field_standing("9999-12-31").starts_with("DUE")
+  })
+}
+
+test "a condition is an earlier part of the same agreement" with scenarios {
+  with_tool(() => {
+    start_rice()
+    promise = "promise 1 --by Fatu --to Musa --do x"
+    expect refused("{promise} --after 2.1") == "2.1 isn't part of agreement 1"
+    expect refused("{promise} --after 1.2")
+      == "a condition has to be an event or a promise that's already recorded"
+    expect refused("{promise} --within 7")
+      == "--within counts from when the conditions are met, so add --after or use --due"
+  })
+}

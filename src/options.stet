@@ -1,7 +1,7 @@
 // The command line. The comments beside the fields and cases are its help.
 import cli
 import time { Date }
-import ./entries { Statement }
+import ./entries { Days, Statement }
 import ./quantity { Quantity }
 import ./reference { Reference }
 import ./words { Phrase }
@@ -37,7 +37,10 @@ pub data NewPromise {
   to: Phrase,       // who it's promised to
   give: Quantity?,  // money or goods, such as '6 bags of rice'
   act: Phrase?,     // or else something to do, such as 'return the field'
-  due: Date?,       // the last day for keeping it
+  // an event or a promise that has to come first, such as 1.2. Repeat it for each
+  after: List<Reference>,
+  due: Date?,     // the last day for keeping it
+  within: Days?,  // the days allowed once all its conditions are met
 } where (give is none) != (act is none), "a promise needs either --give or --do"
 
 pub data NewNote {
@@ -84,7 +87,9 @@ NewPromise is cli.Cli {
   to as "--to NAME",
   give as "--give QUANTITY",
   act as "--do TEXT",
-  due as "--due DATE"
+  after as "--after NUMBER",
+  due as "--due DATE",
+  within as "--within DAYS"
 }
 
 NewNote is cli.Cli {

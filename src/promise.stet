@@ -1,6 +1,6 @@
 // One promise, from one party to another, and how much of it has been kept.
 import time { Date }
-import ./entries { Obligation, Statement }
+import ./entries { Days, Obligation, Statement, Terms }
 import ./evidence { Evidence, is_established }
 import ./quantity { Amount, unit_key }
 import ./words { refusal }
@@ -13,7 +13,9 @@ pub type Promise {
   pub readonly to: Text,
   pub readonly obligation: Obligation,
   pub readonly parts: List<Part>,
+  pub readonly conditions: List<Int>,
   pub readonly due: Date?,
+  pub readonly within: Days?,
   // The day on which what's owed was last agreed.
   pub readonly agreed_on: Date,
 }
@@ -27,19 +29,15 @@ pub spec fn is_kept(promise: Promise, day: Date) -> Bool {
   }
 }
 
-pub fn Promise.new(
-  by: Str,
-  to: Str,
-  obligation: Obligation,
-  due: Date?,
-  agreed_on: Date,
-) -> Promise {
+// `by` and `to` are the parties' names as the agreement spells them.
+pub fn Promise.new(by: Str, to: Str, terms: Terms, agreed_on: Date) -> Promise {
+  Terms { obligation, conditions, due, within, .. } = terms
   part = match obligation {
     :give(quantity) => Part { unit: quantity.unit, owed: quantity.amount }
     :act(_) => Part { unit: none, owed: 1 }
   }
 
-  Promise { by, to, obligation, parts: [part], due, agreed_on }
+  Promise { by, to, obligation, parts: [part], conditions, due, within, agreed_on }
 }
 
 pub fn Promise.hear(edit self, party: Str, on: Date, says: Statement) {

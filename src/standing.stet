@@ -1,23 +1,89 @@
 // Works out where a promise stands on a given day. Every report gets that from here.
 import time { Date }
-import ./promise { Promise }
+import ./agreement { Agreement }
+import ./evidence { is_established }
+import ./promise { Promise, is_kept }
 
 pub type Standing =
   | disputed
   | kept(on: Date)
-  | to_confirm            // It's said to be kept, but not yet by its receiver.
-  | due(deadline: Date?)  // It's the maker's turn.
+  | to_confirm                         // It's said to be kept, but not yet by its receiver.
+  | waiting                            // One of its conditions is unmet.
+  | due(since: Date, deadline: Date?)  // It's the maker's turn.
   | late(deadline: Date)
 
-pub fn standing(promise: Promise, today: Date) -> Standing {
+// An event counts against the maker only on their own word or a paralegal's.
+spec fn is_met(agreement: Agreement, condition: Int, maker: Str, day: Date) -> Bool {
+  match agreement.events.get(condition) {
+    some(event) => is_established(event.evidence, 1, maker, day)
+    none => agreement.promises.get(condition) is some(other) and is_kept(other, day)
+  }
+}
+
+// By that day, the agreement had been made and all of the promise's conditions were met.
+spec fn is_turn(agreement: Agreement, promise: Promise, day: Date) -> Bool {
+  agreement.made_on <= day
+    and every condition in promise.conditions { is_met(agreement, condition, promise.by, day) }
+}
+
+pub fn standing(agreement: Agreement, promise: Promise, today: Date) -> Standing {
+  // Nobody is late while a condition is unmet, or on or before the agreed date.
+  claim if result is :late(_) { is_turn(agreement, promise, today) }
+  claim if result is :late(_) and promise.due is some(due) { due < today }
+
+  // Nobody is late with something that they've done, or that's in dispute.
+  claim if result is :late(_) { not is_kept(promise, today) and not promise.is_disputed() }
   claim (result is :disputed) == promise.is_disputed()
+  claim if result is :kept(day) { is_kept(promise, day) }
+
+  // Nobody is left waiting once their conditions are met.
+  claim if is_turn(agreement, promise, today) { result is not :waiting }
 
   if promise.is_disputed() { return :disputed }
   if promise.kept_on() is some(day) { return :kept(day) }
   if promise.is_claimed() { return :to_confirm }
-  if promise.due is some(deadline) and deadline < today {
-    :late(deadline)
-  } else {
-    :due(promise.due)
+
+  since = turn_began(agreement, promise) else return :waiting
+  last_day = deadline(promise, since)
+  if last_day is some(day) and day < today { :late(day) } else { :due(since, last_day) }
+}
+
+// The first day on which the condition was known to be met.
+pub fn met_on(agreement: Agreement, condition: Int, maker: Str) -> Date? {
+  claim every day: Date {
+    is_met(agreement, condition, maker, day) == (result is some(first) and first <= day)
   }
+
+  if agreement.events.get(condition) is some(event) {
+    return event.evidence.established_on(1, maker)
+  }
+
+  other = agreement.promises.get(condition) else panic("a condition is an earlier event or promise")
+  other.kept_on()
+}
+
+fn turn_began(agreement: Agreement, promise: Promise) -> Date? {
+  claim every day: Date {
+    is_turn(agreement, promise, day) == (result is some(first) and first <= day)
+  }
+
+  var latest = agreement.made_on
+  for condition in promise.conditions {
+    met = try met_on(agreement, condition, promise.by)
+    if met > latest { latest = met }
+  }
+
+  latest
+}
+
+// The last day for keeping a promise whose turn began on `since`. Where there's a date and also a
+// number of days, the later one holds. It's none if there's neither, or it's beyond the calendar.
+pub fn deadline(promise: Promise, since: Date) -> Date? {
+  claim if result is some(last) {
+    since <= last and time.days_between(since, last) >= (promise.within else 0)
+  }
+
+  if promise.due is none and promise.within is none { return none }
+  earliest = try since.plus_days(promise.within else 0)
+  if promise.due is some(due) and due > earliest { due } else { earliest }
 }

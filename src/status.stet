@@ -7,7 +7,7 @@ import ./event { Event }
 import ./evidence { Account, Evidence }
 import ./promise { Promise }
 import ./quantity { amount_text }
-import ./standing { standing }
+import ./standing { met_on, standing }
 
 const disputed = "DISPUTED until a paralegal resolves it"
 
@@ -35,7 +35,10 @@ fn sections(number: Int, agreement: Agreement, today: Date) -> Map<Int, Text> {
   }
 
   for entry, promise in agreement.promises {
-    lines = [standing_text(promise, today)] + progress(promise) + remarks(agreement, entry)
+    lines = [standing_text(agreement, promise, today)]
+      + conditions(number, agreement, promise)
+      + progress(promise)
+      + remarks(agreement, entry)
     all[entry] = section("{number}.{entry}", promise_text(promise), lines)
   }
 
@@ -59,13 +62,47 @@ pub fn obligation_text(obligation: Obligation) -> Text {
   }
 }
 
-fn standing_text(promise: Promise, today: Date) -> Text {
-  match standing(promise, today) {
+// What an event or a promise is, with its number.
+pub fn subject(number: Int, agreement: Agreement, entry: Int) -> Text {
+  what = match agreement.events.get(entry) {
+    some(event) => event.what
+    none => promise_text(agreement.promises[entry])
+  }
+
+  "{number}.{entry} ({what})"
+}
+
+fn conditions(number: Int, agreement: Agreement, promise: Promise) -> List<Text> {
+  promise.conditions.map(condition => {
+    state = match met_on(agreement, condition, promise.by) {
+      some(day) => "met on {day}"
+      none => if agreement.is_disputed(condition) { "DISPUTED" } else { "not met" }
+    }
+
+    "After {subject(number, agreement, condition)}: {state}"
+  })
+}
+
+// The time that's allowed for a promise whose turn hasn't come.
+pub fn timing_text(due: Date?, within: Int?) -> Text {
+  days = within.map(count => count.with_noun("day", "days"))
+  match (due, days) {
+    (none, none) => "with no date set"
+    (some(day), none) => "by {day}"
+    (none, some(span)) => "within {span}"
+    (some(day), some(span)) => "within {span} or by {day}, whichever is later"
+  }
+}
+
+pub fn standing_text(agreement: Agreement, promise: Promise, today: Date) -> Text {
+  match standing(agreement, promise, today) {
     :disputed => disputed
     :kept(day) => "KEPT, as confirmed on {day}"
     :to_confirm => "TO CONFIRM with {promise.to}"
-    :due(none) => "DUE: it's {promise.by}'s turn, and no date was set"
-    :due(some(deadline)) => "DUE: it's {promise.by}'s turn, by {deadline}"
+    :waiting =>
+      "WAITING for its conditions, and then due {timing_text(promise.due, promise.within)}"
+    :due(_, none) => "DUE: it's {promise.by}'s turn, and no date was set"
+    :due(_, some(deadline)) => "DUE: it's {promise.by}'s turn, by {deadline}"
     :late(deadline) => {
       days = time.days_between(deadline, today).with_noun("day", "days")
       "LATE by {days}: it's {promise.by}'s turn, and was due by {deadline}"
