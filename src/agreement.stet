@@ -1,9 +1,9 @@
 // The state of one agreement, and the rules for changing it.
 import time { Date }
-import ./entries { Entry, Finding, Note, Party, Record, Terms }
+import ./entries { Entry, Extension, Finding, Note, Party, Record, Terms }
 import ./event { Event }
 import ./promise { Promise }
-import ./words { name_key, refusal }
+import ./words { Phrase, name_key, refusal }
 
 pub type Agreement {
   pub readonly title: Text,
@@ -50,6 +50,22 @@ fn Agreement.apply(edit self, number: Int, entry: Entry) {
     }
   }
 
+  // An agreed date only ever moves later, and only by an extension that both sides agreed to.
+  claim every about, was in old @promises {
+    @promises.get(about) is some(now)
+      and (now.due == was.due
+        or (entry.change is :extension(extension)
+          and extension.about == about
+          and was.is_agreed_by(extension.agreed_by)
+          and (was.due is none or (was.due is some(due) and due < extension.until))
+          and now.due == extension.until))
+  }
+
+  // Once an extension is accepted, its date is the one that holds.
+  claim if succeeds and entry.change is :extension(extension) {
+    @promises.get(extension.about) is some(now) and now.due == extension.until
+  }
+
   if entry.on < @made_on {
     fail refusal("{entry.on} is before the agreement was made, on {@made_on}")
   }
@@ -59,6 +75,7 @@ fn Agreement.apply(edit self, number: Int, entry: Entry) {
     :promise(terms) => @add_promise(number, terms)
     :note(note) => @add_note(entry.on, note)
     :finding(finding) => @add_finding(entry.on, finding)
+    :extension(extension) => @extend(entry.on, extension)
   }
 }
 
@@ -105,6 +122,21 @@ fn Agreement.add_finding(edit self, on: Date, finding: Finding) {
   } else {
     edit promise = @promises.get(finding.about) else fail refusal(no_such_thing)
     promise.resolve(finding.paralegal, on, finding.finds)
+  }
+}
+
+fn Agreement.extend(edit self, on: Date, extension: Extension) {
+  @check_consent(extension.about, extension.agreed_by)
+  if extension.until < on { fail refusal("{extension.until} had already passed on {on}") }
+  @promises[extension.about].extend(extension.until)
+}
+
+// A promise can only be changed by both of its sides.
+fn Agreement.check_consent(self, about: Int, agreed_by: [Phrase]) {
+  promise = @promises.get(about) else fail refusal("there's no such promise")
+  for name in agreed_by { _ = @party(name) }
+  if not promise.is_agreed_by(agreed_by) {
+    fail refusal("both {promise.by} and {promise.to} have to agree, so give --agreed-by for each")
   }
 }
 

@@ -3,9 +3,9 @@ import time { Date }
 import unicode
 import ./agreement { Agreement }
 import ./entries {
-  Book, Change, Entry, Expectation, Finding, Note, Obligation, Party, Record, Terms,
+  Book, Change, Entry, Expectation, Extension, Finding, Note, Obligation, Party, Record, Terms,
 }
-import ./options { New, NewEvent, NewFinding, NewNote, NewPromise, statements }
+import ./options { New, NewEvent, NewExtension, NewFinding, NewNote, NewPromise, statements }
 import ./reference { Reference }
 import ./status
 import ./words { Phrase, refusal }
@@ -70,6 +70,12 @@ pub fn resolve(edit book: Book, about: Reference, new: NewFinding, today: Date) 
   [finds] = statements(new.so_far, new.done, new.not_yet) else panic("the command line has one")
   finding = Finding { about: about.entry, paralegal: new.paralegal, finds, why: new.why }
   entry = Entry { on: date_of(new.on, today), change: :finding(finding) }
+  add_entry(edit book, about.agreement, entry, today)
+}
+
+pub fn extend(edit book: Book, about: Reference, new: NewExtension, today: Date) -> Text {
+  extension = Extension { about: about.entry, until: new.until, agreed_by: new.agreed_by }
+  entry = Entry { on: date_of(new.on, today), change: :extension(extension) }
   add_entry(edit book, about.agreement, entry, today)
 }
 

@@ -16,7 +16,12 @@ pub data Party { name: Phrase, village: Phrase }
 // known by the number of the entry that made it.
 pub data Entry { on: Date, change: Change }
 
-pub type Change = event(Expectation) | promise(Terms) | note(Note) | finding(Finding)
+pub type Change =
+  | event(Expectation)
+  | promise(Terms)
+  | note(Note)
+  | finding(Finding)
+  | extension(Extension)
 
 pub data Expectation { what: Phrase, expected: Date? = none }
 
@@ -38,6 +43,8 @@ pub data Note { about: Int, from: Phrase, says: Statement? = none, remark: Phras
 
 // What a paralegal has decided is true. It's the only thing that ends a dispute.
 pub data Finding { about: Int, paralegal: Phrase, finds: Statement, why: Phrase }
+
+pub data Extension { about: Int, until: Date, agreed_by: List<Phrase> }
 
 pub type Statement = so_far(Quantity) | done | not_yet
 

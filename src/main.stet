@@ -39,6 +39,9 @@ fn run(command: Command, path: Path, today: Date) -> Text {
     :resolve(about, new) => {
       storage.change(path, (edit book) => commands.resolve(edit book, about, new, today))
     }
+    :extend(about, new) => {
+      storage.change(path, (edit book) => commands.extend(edit book, about, new, today))
+    }
     :status(only) => {
       agreements = replay(storage.load(path), only)
       agreements.map(((number, agreement)) => status.report(number, agreement, today)).join("\n")

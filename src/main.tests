@@ -292,3 +292,36 @@ test "a condition is an earlier part of the same agreement" with scenarios {
       == "--within counts from when the conditions are met, so add --after or use --due"
   })
 }
+
+const both = "--agreed-by Fatu --agreed-by musa"
+
+test "an extension that both sides agreed to moves the deadline" with scenarios {
+  with_tool(() => {
+    start_rice()
+    _ = output("extend 1.1 --until 2027-02-20 {both} --on 2027-02-10")
+    expect output("extend 1.1 --until 2027-03-31 {both}") == """
+      Recorded as 1.3.
+        1.1  Musa promised Fatu: 6 bags of rice
+             DUE: it's Musa's turn, by 2027-03-31
+             Extended from 2027-02-15 to 2027-02-20 to 2027-03-31
+             Received 0 of 6 bags of rice
+
+      """
+    expect not output("status --today 2027-03-31").contains("LATE")
+    expect output("status --today 2027-04-01").contains("LATE by 1 day")
+  })
+}
+
+test "an extension needs both sides, and a later date" with scenarios {
+  with_tool(() => {
+    start_rice()
+    one_side = each("", "--agreed-by Fatu", "--agreed-by Musa --agreed-by MUSA")
+    expect refused("extend 1.1 --until 2027-03-31 {one_side}")
+      == "both Musa and Fatu have to agree, so give --agreed-by for each"
+    expect refused("extend 1.1 --until 2027-02-15 {both} --on 2027-02-01")
+      == "an extension has to go past the date that's agreed now, 2027-02-15"
+    expect refused("extend 1.1 --until 2027-02-20 {both}")
+      == "2027-02-20 had already passed on 2027-03-01"
+    expect refused("extend 1.2 --until 2027-03-31 {both}") == "there's no such promise"
+  })
+}

@@ -17,10 +17,11 @@ pub type Command =
   | new(title: Phrase, New)  // record an agreement and its parties
   // record something that promises wait for, such as the harvest
   | event(agreement: Int, what: Phrase, NewEvent)
-  | promise(agreement: Int, NewPromise)    // record a promise and its conditions
-  | note(about: Reference, NewNote)        // record what one party says on a visit
-  | resolve(about: Reference, NewFinding)  // record a paralegal's finding, which ends a dispute
-  | status(agreement: Int?)                // show where each promise stands
+  | promise(agreement: Int, NewPromise)       // record a promise and its conditions
+  | note(about: Reference, NewNote)           // record what one party says on a visit
+  | resolve(about: Reference, NewFinding)     // record a paralegal's finding, which ends a dispute
+  | extend(promise: Reference, NewExtension)  // record a later date that both sides agreed
+  | status(agreement: Int?)                   // show where each promise stands
 
 pub data New {
   village: Phrase,        // where the parties live
@@ -63,7 +64,13 @@ pub data NewFinding {
   on: Date?,          // when they decided (default: today)
 } where statements(so_far, done, not_yet).size == 1, "give one of --so-far, --done and --not-yet"
 
-// What those three options say.
+pub data NewExtension {
+  until: Date,              // the new last day
+  agreed_by: List<Phrase>,  // once for each side
+  on: Date?,                // when they agreed (default: today)
+}
+
+// What --so-far, --done and --not-yet say.
 pub fn statements(so_far: Quantity?, done: Bool, not_yet: Bool) -> List<Statement> {
   var given = List<Statement>()
   if so_far is some(quantity) { given.push(:so_far(quantity)) }
@@ -101,4 +108,8 @@ NewFinding is cli.Cli {
   paralegal as "--paralegal NAME",
   why as "--why TEXT",
   on as "--on DATE"
+}
+
+NewExtension is cli.Cli {
+  until as "--until DATE", agreed_by as "--agreed-by NAME", on as "--on DATE"
 }

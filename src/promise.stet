@@ -3,7 +3,7 @@ import time { Date }
 import ./entries { Days, Obligation, Statement, Terms }
 import ./evidence { Evidence, is_established }
 import ./quantity { Amount, unit_key }
-import ./words { refusal }
+import ./words { Phrase, name_key, refusal }
 
 // What's owed in one unit. An act has no unit, and 1 of it is owed.
 pub data Part { unit: Text?, owed: Amount, evidence: Evidence = Evidence() }
@@ -14,7 +14,9 @@ pub type Promise {
   pub readonly obligation: Obligation,
   pub readonly parts: List<Part>,
   pub readonly conditions: List<Int>,
+  // The date that was agreed last, and the ones that it has extended.
   pub readonly due: Date?,
+  pub readonly earlier_dates: List<Date> = [],
   pub readonly within: Days?,
   // The day on which what's owed was last agreed.
   pub readonly agreed_on: Date,
@@ -50,6 +52,24 @@ pub fn Promise.hear(edit self, party: Str, on: Date, says: Statement) {
 pub fn Promise.resolve(edit self, paralegal: Str, on: Date, finds: Statement) {
   edit part = @parts[@position_of(finds.unit())]
   part.evidence.resolve(paralegal, on, finds.total())
+}
+
+pub fn Promise.extend(edit self, until: Date) {
+  if @due is some(due) {
+    if until <= due {
+      fail refusal("an extension has to go past the date that's agreed now, {due}")
+    }
+
+    @earlier_dates.push(due)
+  }
+
+  @due = until
+}
+
+// Whether both the maker and the receiver are among these names.
+pub fn Promise.is_agreed_by(self, names: [Phrase]) -> Bool {
+  names.any(name => name_key(name) == name_key(@by))
+    and names.any(name => name_key(name) == name_key(@to))
 }
 
 // Returns the position of the part that's counted in this unit.

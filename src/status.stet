@@ -37,6 +37,7 @@ fn sections(number: Int, agreement: Agreement, today: Date) -> Map<Int, Text> {
   for entry, promise in agreement.promises {
     lines = [standing_text(agreement, promise, today)]
       + conditions(number, agreement, promise)
+      + amendments(promise)
       + progress(promise)
       + remarks(agreement, entry)
     all[entry] = section("{number}.{entry}", promise_text(promise), lines)
@@ -115,6 +116,15 @@ fn event_lines(event: Event) -> List<Text> {
   if event.evidence.is_disputed { lines.push(disputed) }
   if event.expected is some(day) { lines.push("Expected from {day}") }
   lines + accounts(event.evidence, none)
+}
+
+fn amendments(promise: Promise) -> List<Text> {
+  var lines = List<Text>()
+  if promise.due is some(due) and not promise.earlier_dates.is_empty() {
+    lines.push("Extended from {promise.earlier_dates.map(day => "{day}").join(" to ")} to {due}")
+  }
+
+  lines
 }
 
 // How much has been received in each unit, and what's said beyond that.
