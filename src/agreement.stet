@@ -1,8 +1,8 @@
 // The state of one agreement, and the rules for changing it.
 import time { Date }
-import ./entries { Entry, Extension, Finding, Note, Party, Record, Terms }
+import ./entries { Entry, Extension, Finding, Note, Party, Record, Replacement, Terms }
 import ./event { Event }
-import ./promise { Promise }
+import ./promise { Promise, owes_the_same }
 import ./words { Phrase, name_key, refusal }
 
 pub type Agreement {
@@ -50,6 +50,15 @@ fn Agreement.apply(edit self, number: Int, entry: Entry) {
     }
   }
 
+  // What's owed only changes by a replacement that both sides agreed to.
+  claim every about, was in old @promises {
+    @promises.get(about) is some(now)
+      and (owes_the_same(was, now)
+        or (entry.change is :replacement(replacement)
+          and replacement.about == about
+          and was.is_agreed_by(replacement.agreed_by)))
+  }
+
   // An agreed date only ever moves later, and only by an extension that both sides agreed to.
   claim every about, was in old @promises {
     @promises.get(about) is some(now)
@@ -76,6 +85,7 @@ fn Agreement.apply(edit self, number: Int, entry: Entry) {
     :note(note) => @add_note(entry.on, note)
     :finding(finding) => @add_finding(entry.on, finding)
     :extension(extension) => @extend(entry.on, extension)
+    :replacement(replacement) => @replace(entry.on, replacement)
   }
 }
 
@@ -129,6 +139,11 @@ fn Agreement.extend(edit self, on: Date, extension: Extension) {
   @check_consent(extension.about, extension.agreed_by)
   if extension.until < on { fail refusal("{extension.until} had already passed on {on}") }
   @promises[extension.about].extend(extension.until)
+}
+
+fn Agreement.replace(edit self, on: Date, replacement: Replacement) {
+  @check_consent(replacement.about, replacement.agreed_by)
+  @promises[replacement.about].replace(on, replacement.removed, replacement.added)
 }
 
 // A promise can only be changed by both of its sides.

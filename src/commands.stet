@@ -3,9 +3,13 @@ import time { Date }
 import unicode
 import ./agreement { Agreement }
 import ./entries {
-  Book, Change, Entry, Expectation, Extension, Finding, Note, Obligation, Party, Record, Terms,
+  Book, Change, Entry, Expectation, Extension, Finding, Note, Obligation, Party, Record,
+  Replacement, Terms,
 }
-import ./options { New, NewEvent, NewExtension, NewFinding, NewNote, NewPromise, statements }
+import ./options {
+  New, NewEvent, NewExtension, NewFinding, NewNote, NewPromise, NewReplacement, statements,
+}
+import ./quantity { Quantity }
 import ./reference { Reference }
 import ./status
 import ./words { Phrase, refusal }
@@ -76,6 +80,24 @@ pub fn resolve(edit book: Book, about: Reference, new: NewFinding, today: Date) 
 pub fn extend(edit book: Book, about: Reference, new: NewExtension, today: Date) -> Text {
   extension = Extension { about: about.entry, until: new.until, agreed_by: new.agreed_by }
   entry = Entry { on: date_of(new.on, today), change: :extension(extension) }
+  add_entry(edit book, about.agreement, entry, today)
+}
+
+pub fn replace_goods(
+  edit book: Book,
+  about: Reference,
+  removed: Quantity,
+  new: NewReplacement,
+  today: Date,
+) -> Text {
+  replacement = Replacement {
+    about: about.entry,
+    removed,
+    added: new.goods,
+    agreed_by: new.agreed_by,
+  }
+
+  entry = Entry { on: date_of(new.on, today), change: :replacement(replacement) }
   add_entry(edit book, about.agreement, entry, today)
 }
 

@@ -22,6 +22,7 @@ pub type Change =
   | note(Note)
   | finding(Finding)
   | extension(Extension)
+  | replacement(Replacement)
 
 pub data Expectation { what: Phrase, expected: Date? = none }
 
@@ -45,6 +46,9 @@ pub data Note { about: Int, from: Phrase, says: Statement? = none, remark: Phras
 pub data Finding { about: Int, paralegal: Phrase, finds: Statement, why: Phrase }
 
 pub data Extension { about: Int, until: Date, agreed_by: List<Phrase> }
+
+// `added` is owed from now on in place of `removed`. It sets no rate for anything else.
+pub data Replacement { about: Int, removed: Quantity, added: Quantity, agreed_by: List<Phrase> }
 
 pub type Statement = so_far(Quantity) | done | not_yet
 

@@ -42,6 +42,12 @@ fn run(command: Command, path: Path, today: Date) -> Text {
     :extend(about, new) => {
       storage.change(path, (edit book) => commands.extend(edit book, about, new, today))
     }
+    :replace(about, removed, new) => {
+      storage.change(
+        path,
+        (edit book) => commands.replace_goods(edit book, about, removed, new, today),
+      )
+    }
     :status(only) => {
       agreements = replay(storage.load(path), only)
       agreements.map(((number, agreement)) => status.report(number, agreement, today)).join("\n")

@@ -21,7 +21,9 @@ pub type Command =
   | note(about: Reference, NewNote)           // record what one party says on a visit
   | resolve(about: Reference, NewFinding)     // record a paralegal's finding, which ends a dispute
   | extend(promise: Reference, NewExtension)  // record a later date that both sides agreed
-  | status(agreement: Int?)                   // show where each promise stands
+  // record that both sides agreed on goods in place of money, such as '200 leones'
+  | replace(promise: Reference, quantity: Quantity, NewReplacement)
+  | status(agreement: Int?)  // show where each promise stands
 
 pub data New {
   village: Phrase,        // where the parties live
@@ -70,6 +72,12 @@ pub data NewExtension {
   on: Date?,                // when they agreed (default: today)
 }
 
+pub data NewReplacement {
+  goods: Quantity,          // what's owed in its place, such as '2 goats'
+  agreed_by: List<Phrase>,  // once for each side
+  on: Date?,                // when they agreed (default: today)
+}
+
 // What --so-far, --done and --not-yet say.
 pub fn statements(so_far: Quantity?, done: Bool, not_yet: Bool) -> List<Statement> {
   var given = List<Statement>()
@@ -112,4 +120,8 @@ NewFinding is cli.Cli {
 
 NewExtension is cli.Cli {
   until as "--until DATE", agreed_by as "--agreed-by NAME", on as "--on DATE"
+}
+
+NewReplacement is cli.Cli {
+  goods as "--with QUANTITY", agreed_by as "--agreed-by NAME", on as "--on DATE"
 }

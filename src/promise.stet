@@ -2,17 +2,21 @@
 import time { Date }
 import ./entries { Days, Obligation, Statement, Terms }
 import ./evidence { Evidence, is_established }
-import ./quantity { Amount, unit_key }
+import ./quantity { Amount, Quantity, amount_text, unit_key }
 import ./words { Phrase, name_key, refusal }
 
 // What's owed in one unit. An act has no unit, and 1 of it is owed.
 pub data Part { unit: Text?, owed: Amount, evidence: Evidence = Evidence() }
+
+pub data Swap { on: Date, removed: Quantity, added: Quantity }
 
 pub type Promise {
   pub readonly by: Text,
   pub readonly to: Text,
   pub readonly obligation: Obligation,
   pub readonly parts: List<Part>,
+  // What has been agreed in place of what.
+  pub readonly swaps: List<Swap> = [],
   pub readonly conditions: List<Int>,
   // The date that was agreed last, and the ones that it has extended.
   pub readonly due: Date?,
@@ -31,6 +35,12 @@ pub spec fn is_kept(promise: Promise, day: Date) -> Bool {
   }
 }
 
+pub spec fn owes_the_same(a: Promise, b: Promise) -> Bool {
+  a.parts.size == b.parts.size and every at in 0..a.parts.size {
+    a.parts[at].unit == b.parts[at].unit and a.parts[at].owed == b.parts[at].owed
+  }
+}
+
 // `by` and `to` are the parties' names as the agreement spells them.
 pub fn Promise.new(by: Str, to: Str, terms: Terms, agreed_on: Date) -> Promise {
   Terms { obligation, conditions, due, within, .. } = terms
@@ -45,11 +55,16 @@ pub fn Promise.new(by: Str, to: Str, terms: Terms, agreed_on: Date) -> Promise {
 pub fn Promise.hear(edit self, party: Str, on: Date, says: Statement) {
   claim if (old self).is_disputed() { @is_disputed() }
 
+  // What's said in one unit never counts in another.
+  claim every at, part in old @parts { is_same_unit(part.unit, says.unit()) or @parts[at] == part }
+
   edit part = @parts[@position_of(says.unit())]
   part.evidence.hear(party, on, says.total())
 }
 
 pub fn Promise.resolve(edit self, paralegal: Str, on: Date, finds: Statement) {
+  claim every at, part in old @parts { is_same_unit(part.unit, finds.unit()) or @parts[at] == part }
+
   edit part = @parts[@position_of(finds.unit())]
   part.evidence.resolve(paralegal, on, finds.total())
 }
@@ -64,6 +79,47 @@ pub fn Promise.extend(edit self, until: Date) {
   }
 
   @due = until
+}
+
+// Only what's still owed can be replaced.
+pub fn Promise.replace(edit self, on: Date, removed: Quantity, added: Quantity) {
+  if @obligation is :act(_) { fail refusal("only money or goods can be replaced") }
+  if removed.amount == 0 or added.amount == 0 {
+    fail refusal("both amounts have to be more than nothing")
+  }
+
+  if is_same_unit(removed.unit, added.unit) {
+    fail refusal("a replacement has to be in another unit")
+  }
+
+  from = @find_part(removed.unit) else fail refusal("that promise isn't counted in {removed.unit}")
+  if @parts[from].evidence.is_disputed {
+    fail refusal("resolve the dispute over the {removed.unit} first, to know what's still owed")
+  }
+
+  outstanding = @parts[from].outstanding(@to)
+  if removed.amount > outstanding {
+    fail refusal(
+      "that's more than is still owed, which is {amount_text(outstanding)} {removed.unit}"
+    )
+  }
+
+  if @find_part(added.unit) is some(into) {
+    @parts[into].owed = @parts[into].owed.checked_add(added.amount)
+      else fail refusal("that's too many {added.unit} to count")
+  } else {
+    @parts.push(Part { unit: added.unit, owed: added.amount })
+  }
+
+  @parts[from].owed -= removed.amount
+  @swaps.push(Swap { on, removed, added })
+  if on > @agreed_on { @agreed_on = on }
+}
+
+// Nothing is outstanding once more than enough has been received.
+pub fn Part.outstanding(self, receiver: Str) -> Amount {
+  received = @evidence.confirmed(receiver)
+  if received < @owed { @owed - received } else { 0 }
 }
 
 // Whether both the maker and the receiver are among these names.
@@ -88,8 +144,11 @@ fn Promise.position_of(self, unit: Str?) -> Size {
 }
 
 fn Promise.find_part(self, unit: Str?) -> Size? {
-  key = unit.map(name => unit_key(name))
-  @parts.find_where(part => part.unit.map(name => unit_key(name)) == key)
+  @parts.find_where(part => is_same_unit(part.unit, unit))
+}
+
+fn is_same_unit(a: Str?, b: Str?) -> Bool {
+  a.map(name => unit_key(name)) == b.map(name => unit_key(name))
 }
 
 pub fn Promise.is_disputed(self) -> Bool { @parts.any(part => part.evidence.is_disputed) }

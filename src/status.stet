@@ -124,6 +124,10 @@ fn amendments(promise: Promise) -> List<Text> {
     lines.push("Extended from {promise.earlier_dates.map(day => "{day}").join(" to ")} to {due}")
   }
 
+  for swap in promise.swaps {
+    lines.push("Agreed on {swap.on}: {swap.added} in place of {swap.removed}")
+  }
+
   lines
 }
 
@@ -137,9 +141,9 @@ pub fn progress(promise: Promise) -> List<Text> {
       continue
     }
 
-    if part.unit is some(unit) {
-      received = amount_text(evidence.confirmed(promise.to))
-      lines.push("Received {received} of {amount_text(part.owed)} {unit}")
+    received = evidence.confirmed(promise.to)
+    if part.unit is some(unit) and (part.owed > 0 or received > 0) {
+      lines.push("Received {amount_text(received)} of {amount_text(part.owed)} {unit}")
     }
 
     if evidence.unconfirmed(promise.to) is some(account) {
