@@ -13,6 +13,7 @@ import ./entries { Book }
 import ./options { Command, Options }
 import ./status
 import ./storage { Unreadable }
+import ./totals
 import ./words { Refusal }
 
 fn run(command: Command, path: Path, today: Date) -> Text {
@@ -48,6 +49,7 @@ fn run(command: Command, path: Path, today: Date) -> Text {
         (edit book) => commands.replace_goods(edit book, about, removed, new, today),
       )
     }
+    :totals(only) => totals.report(replay(storage.load(path), only))
     :status(only) => {
       agreements = replay(storage.load(path), only)
       agreements.map(((number, agreement)) => status.report(number, agreement, today)).join("\n")

@@ -386,3 +386,35 @@ test "only what's known to be still owed can be replaced" with scenarios {
       == "resolve the dispute over the leones first, to know what's still owed"
   })
 }
+
+test "each unit is totaled by itself, and a surplus hides nobody's debt" with scenarios {
+  with_tool(() => {
+    start_debt()
+    _ = output("replace 1.1 '150 leones' --with '1.5 bags of rice' {both}")
+    _ = output("new Goats --village Rokel --party Sorie --party Isatu")
+    expect output("totals 2") == "No money or goods have been promised.\n"
+    _ = output("promise 2 --by Sorie --to Isatu --give '1 Bag of rice'")
+    _ = output("promise 2 --by Isatu --to Sorie --give '1,000 leones'")
+    _ = output("promise 2 --by Isatu --to Sorie --do apologize")
+    _ = output("note 2.1 --from Isatu --so-far '3 bags of rice'")
+    _ = output("note 2.2 --from Isatu --so-far '900 leones'")
+    _ = output("note 2.2 --from Sorie --so-far '100 leones'")
+    expect output("totals") == """
+      Unit          Promised  Received  Still owed
+      bags of rice      2.50         3        1.50
+      leones           1,350       400         950  1 promise DISPUTED
+
+      """
+  })
+}
+
+test "the largest amounts can be totaled" with scenarios {
+  with_tool(() => {
+    start_agreement()
+    for _ in 0..2 {
+      _ = output("promise 1 --by Musa --to Fatu --give '92233720368547758.07 leones'")
+    }
+
+    expect output("totals").contains("184,467,440,737,095,516.14")
+  })
+}

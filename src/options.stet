@@ -24,6 +24,7 @@ pub type Command =
   // record that both sides agreed on goods in place of money, such as '200 leones'
   | replace(promise: Reference, quantity: Quantity, NewReplacement)
   | status(agreement: Int?)  // show where each promise stands
+  | totals(agreement: Int?)  // add up money and goods, each in its own unit
 
 pub data New {
   village: Phrase,        // where the parties live
