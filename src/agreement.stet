@@ -13,6 +13,8 @@ pub type Agreement {
   pub readonly promises: Map<Int, Promise> = Map(),
   // By the number of what they're about.
   pub readonly remarks: Map<Int, List<Remark>> = Map(),
+  // When each party last spoke of each event or promise, or agreed to change their own promise.
+  pub readonly last_heard: Map<(Int, Text), Date> = Map(),
 }
 
 pub data Remark { party: Text, on: Date, text: Text }
@@ -124,6 +126,13 @@ fn Agreement.add_note(edit self, on: Date, note: Note) {
   if note.remark is some(text) {
     @remarks.get_or_insert(note.about, []).push(Remark { party, on, text })
   }
+
+  @heard_from(party, note.about, on)
+}
+
+fn Agreement.heard_from(edit self, party: Str, about: Int, on: Date) {
+  edit last = @last_heard.get_or_insert((about, Text(party)), on)
+  if on > last { last = on }
 }
 
 fn Agreement.add_finding(edit self, on: Date, finding: Finding) {
@@ -139,11 +148,13 @@ fn Agreement.extend(edit self, on: Date, extension: Extension) {
   @check_consent(extension.about, extension.agreed_by)
   if extension.until < on { fail refusal("{extension.until} had already passed on {on}") }
   @promises[extension.about].extend(extension.until)
+  @heard_from(@promises[extension.about].by, extension.about, on)
 }
 
 fn Agreement.replace(edit self, on: Date, replacement: Replacement) {
   @check_consent(replacement.about, replacement.agreed_by)
   @promises[replacement.about].replace(on, replacement.removed, replacement.added)
+  @heard_from(@promises[replacement.about].by, replacement.about, on)
 }
 
 // A promise can only be changed by both of its sides.

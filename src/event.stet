@@ -24,6 +24,10 @@ pub fn Event.resolve(edit self, paralegal: Str, on: Date, finds: Statement) {
   @evidence.resolve(paralegal, on, total_of(finds))
 }
 
+pub fn Event.counts_against(self, party: Str) -> Bool {
+  @evidence.established_on(1, party) is not none
+}
+
 fn total_of(statement: Statement) -> Amount {
   if statement is :so_far(_) { fail refusal("that's an event, so use --done or --not-yet") }
   statement.total()
