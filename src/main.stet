@@ -14,6 +14,7 @@ import ./options { Command, Options }
 import ./status
 import ./storage { Unreadable }
 import ./totals
+import ./visits
 import ./words { Refusal }
 
 fn run(command: Command, path: Path, today: Date) -> Text {
@@ -49,6 +50,8 @@ fn run(command: Command, path: Path, today: Date) -> Text {
         (edit book) => commands.replace_goods(edit book, about, removed, new, today),
       )
     }
+    :visits(wanted) =>
+      visits.report(replay(storage.load(path), none), today, wanted.ahead, wanted.village)
     :totals(only) => totals.report(replay(storage.load(path), only))
     :status(only) => {
       agreements = replay(storage.load(path), only)

@@ -418,3 +418,42 @@ test "the largest amounts can be totaled" with scenarios {
     expect output("totals").contains("184,467,440,737,095,516.14")
   })
 }
+
+test "the visit list is grouped by village, with the most urgent first" with scenarios {
+  with_tool(() => {
+    start_field("--within 14")
+    _ = output(
+      "note 1.2 --from Fatu --so-far '4 bags of rice' --text 'One was wet' --on 2027-02-01"
+    )
+    _ = output(
+      "new 'The fence' --village ROKEL --party Sorie --party Isatu --party Chief@Gbendembu"
+    )
+    _ = output("promise 2 --by Sorie --to Isatu --do 'mend the fence'")
+    _ = output("note 2.1 --from Sorie --done")
+    _ = output("note 2.1 --from Isatu --not-yet")
+    expect output("visits") == visit_list
+  })
+}
+
+const visit_list: Str = embed "../test/visits.out"
+
+test "the visit list can look further ahead, or at one village" with scenarios {
+  with_tool(() => {
+    start_debt()
+    expect output("visits") == "Visit list for 2027-03-01\n\nNo visit needed: Mabang, Rokel\n"
+    expect output("visits --ahead 30 --village mabang") == """
+      Visit list for 2027-03-01
+
+      == Mabang ==
+
+      See Musa about agreement 1: The swamp field
+        1.1  Musa promised Fatu: 500 leones
+             DUE: it's Musa's turn, by 2027-03-31
+             Received 300 of 500 leones
+             Ask: How many leones have you given Fatu in all?
+             Ask: It's your turn. When will you keep this promise?
+
+      """
+    expect refused("visits --village Mabng") == "no party lives in a village called Mabng"
+  })
+}

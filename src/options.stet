@@ -23,6 +23,7 @@ pub type Command =
   | extend(promise: Reference, NewExtension)  // record a later date that both sides agreed
   // record that both sides agreed on goods in place of money, such as '200 leones'
   | replace(promise: Reference, quantity: Quantity, NewReplacement)
+  | visits(Visits)           // list the villages to visit, and what to ask each party
   | status(agreement: Int?)  // show where each promise stands
   | totals(agreement: Int?)  // add up money and goods, each in its own unit
 
@@ -79,6 +80,11 @@ pub data NewReplacement {
   on: Date?,                // when they agreed (default: today)
 }
 
+pub data Visits {
+  village: Phrase?,  // list only this village
+  ahead: Days = 7,   // include promises whose deadline is within this many days
+}
+
 // What --so-far, --done and --not-yet say.
 pub fn statements(so_far: Quantity?, done: Bool, not_yet: Bool) -> List<Statement> {
   var given = List<Statement>()
@@ -126,3 +132,5 @@ NewExtension is cli.Cli {
 NewReplacement is cli.Cli {
   goods as "--with QUANTITY", agreed_by as "--agreed-by NAME", on as "--on DATE"
 }
+
+Visits is cli.Cli { village as "--village NAME", ahead as "--ahead DAYS" }

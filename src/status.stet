@@ -46,7 +46,7 @@ fn sections(number: Int, agreement: Agreement, today: Date) -> Map<Int, Text> {
   Map.of_pairs(all.map((entry, text) => (entry, text)).sorted_by(pair => pair.0))
 }
 
-fn section(label: Str, title: Str, lines: [Text]) -> Text {
+pub fn section(label: Str, title: Str, lines: [Text]) -> Text {
   lead = "  {label}  "
   indent = " ".repeat(lead.size)
   paragraph(lead, title) + lines.map(line => paragraph(indent, line)).join("")
@@ -111,7 +111,7 @@ pub fn standing_text(agreement: Agreement, promise: Promise, today: Date) -> Tex
   }
 }
 
-fn event_lines(event: Event) -> List<Text> {
+pub fn event_lines(event: Event) -> List<Text> {
   var lines = List<Text>()
   if event.evidence.is_disputed { lines.push(disputed) }
   if event.expected is some(day) { lines.push("Expected from {day}") }
@@ -172,7 +172,7 @@ pub fn account_text(account: Account, unit: Str?) -> Text {
   "{who} on {account.on}: {what}"
 }
 
-fn remarks(agreement: Agreement, entry: Int) -> List<Text> {
+pub fn remarks(agreement: Agreement, entry: Int) -> List<Text> {
   about_it = agreement.remarks.get(entry) else return []
   about_it.sorted_by(remark => remark.on).map(remark => remark_text(remark))
 }
