@@ -12,6 +12,7 @@ import ./options {
 import ./quantity { Quantity }
 import ./reference { Reference }
 import ./status
+import ./storage
 import ./words { Phrase, refusal }
 
 pub fn new_agreement(edit book: Book, title: Phrase, new: New, today: Date) -> Text {
@@ -103,9 +104,8 @@ pub fn replace_goods(
 
 // Adds an entry if the rules allow it, and says what has changed as a result.
 fn add_entry(edit book: Book, number: Int, entry: Entry, today: Date) -> Text {
-  position = book.position_of(number)
-  edit record = book.agreements[position]
-  before = Agreement.replay(record)
+  before = storage.agreement(book, number)
+  edit record = book.agreements[number - 1]
   record.entries.push(entry)
   after = Agreement.replay(record)
   "Recorded as {number}.{record.entries.size}.\n" + status.changes(number, before, after, today)

@@ -9,7 +9,7 @@ import time { Date }
 import zone
 import ./agreement { Agreement }
 import ./commands
-import ./entries { Book }
+import ./history
 import ./options { Command, Options }
 import ./status
 import ./storage { Unreadable }
@@ -50,30 +50,24 @@ fn run(command: Command, path: Path, today: Date) -> Text {
         (edit book) => commands.replace_goods(edit book, about, removed, new, today),
       )
     }
-    :visits(wanted) =>
-      visits.report(replay(storage.load(path), none), today, wanted.ahead, wanted.village)
-    :totals(only) => totals.report(replay(storage.load(path), only))
+    :visits(wanted) => visits.report(load(path, none), today, wanted.ahead, wanted.village)
+    :history(number) => {
+      book = storage.load(path)
+      history.report(number, storage.agreement(book, number), book.agreements[number - 1])
+    }
+    :totals(only) => totals.report(load(path, only))
     :status(only) => {
-      agreements = replay(storage.load(path), only)
+      agreements = load(path, only)
       agreements.map(((number, agreement)) => status.report(number, agreement, today)).join("\n")
     }
   }
 }
 
 // Returns the agreement with that number, or else all of them, each with its number.
-fn replay(book: Book, only: Int?) -> List<(Int, Agreement)> {
-  var agreements = List<(Int, Agreement)>()
-  if only is some(number) { _ = book.position_of(number) }
-  for at, record in book.agreements {
-    if only is some(number) and number != at + 1 { continue }
-    agreement = Agreement.replay(record) catch e {
-      fail Unreadable.damaged("agreement {at + 1}: {e.reason}")
-    }
-
-    agreements.push((at + 1, agreement))
-  }
-
-  agreements
+fn load(path: Path, only: Int?) -> List<(Int, Agreement)> {
+  book = storage.load(path)
+  if only is some(number) { return [(number, storage.agreement(book, number))] }
+  List.filled_by(book.agreements.size, at => (at + 1, storage.agreement(book, at + 1)))
 }
 
 fn local_date() -> Date { zone.local(system.time_zone()).to_local(Clock.now()).date }

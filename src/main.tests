@@ -457,3 +457,40 @@ test "the visit list can look further ahead, or at one village" with scenarios {
     expect refused("visits --village Mabng") == "no party lives in a village called Mabng"
   })
 }
+
+test "the history keeps every entry, including accounts that a finding has settled" with scenarios {
+  with_tool(() => {
+    start_field("--within 14")
+    _ = output("note 1.2 --from Musa --so-far '4 bags of rice' --text 'By canoe'")
+    _ = output("note 1.2 --from Fatu --so-far '3 bags of rice'")
+    _ = output("resolve 1.2 --so-far '4 bags of rice' --paralegal Aminata --why Counted")
+    _ = output("extend 1.2 --until 2027-04-01 {both}")
+    _ = output("replace 1.2 '2 bags of rice' --with '1 goat' {both}")
+    expect output("history 1") == """
+      Agreement 1: The swamp field
+        Made on 2027-01-04 by Musa of Mabang, Fatu of Rokel
+        1.1  2027-01-04  Event: the harvest is in
+        1.2  2027-01-04  Musa promised Fatu: 6 bags of rice, by 2027-02-15
+        1.3  2027-01-04  Fatu promised Musa: return the field, after 1.1, after 1.2,
+                         within 14 days
+        1.4  2027-03-01  Musa said of 1.2: 4 bags of rice so far, "By canoe"
+        1.5  2027-03-01  Fatu said of 1.2: 3 bags of rice so far
+        1.6  2027-03-01  Paralegal Aminata found of 1.2: 4 bags of rice so far,
+                         "Counted"
+        1.7  2027-03-01  Fatu and musa agreed to extend 1.2 to 2027-04-01
+        1.8  2027-03-01  Fatu and musa agreed on 1 goat in place of 2 bags of rice for
+                         1.2
+
+      """
+  })
+}
+
+test "a book that was altered to break a rule is reported as damaged" with scenarios {
+  with_tool(() => {
+    start_debt()
+    saved = read_file("agreements.json") else panic("it was just saved")
+    write_file("agreements.json", saved.replace("300 leones", "300 goats"))
+    ran = run_command(each("status", "visits", "history 1", "note 1.1 --from Musa --text Hello"))
+    expect ran.exit_code == 3 and ran.stderr.contains("damaged, and was left alone: agreement 1")
+  })
+}

@@ -26,6 +26,7 @@ pub type Command =
   | visits(Visits)           // list the villages to visit, and what to ask each party
   | status(agreement: Int?)  // show where each promise stands
   | totals(agreement: Int?)  // add up money and goods, each in its own unit
+  | history(agreement: Int)  // show all that was recorded for an agreement
 
 pub data New {
   village: Phrase,        // where the parties live

@@ -1,6 +1,7 @@
 // Reads and saves the book. No other module touches a file.
 import io
 import json
+import ./agreement { Agreement }
 import ./entries { Book }
 
 // The book isn't there, or isn't one that this program can read.
@@ -25,6 +26,12 @@ pub fn change<E>(
   })
 
   reply
+}
+
+// What was saved has passed the rules once, so if it breaks one now, the file was altered.
+pub fn agreement(book: Book, number: Int) -> Agreement {
+  record = book.agreements[book.position_of(number)]
+  Agreement.replay(record) catch e { fail Unreadable.damaged("agreement {number}: {e.reason}") }
 }
 
 fn decode(saved: [u8]) -> Book {

@@ -1,0 +1,50 @@
+// Everything that was recorded for an agreement, in the order it was typed.
+import ./agreement { Agreement }
+import ./entries { Change, Record, Statement }
+import ./status
+
+pub fn report(number: Int, agreement: Agreement, record: Record) -> Text {
+  var text = status.heading(number, agreement)
+  for at, entry in record.entries {
+    text.add(
+      status.paragraph("  {number}.{at + 1}  {entry.on}  ", change_text(number, entry.change))
+    )
+  }
+
+  text
+}
+
+fn change_text(number: Int, change: Change) -> Text {
+  match change {
+    :event(event) => "Event: {event.what}"
+      + if event.expected is some(day) { ", expected from {day}" } else { "" }
+    :promise(terms) => {
+      after = terms.conditions.map(condition => ", after {number}.{condition}").join("")
+      timing = status.timing_text(terms.due, terms.within)
+      "{terms.by} promised {terms.to}: {status.obligation_text(terms.obligation)}{after}, {timing}"
+    }
+    :note(note) => {
+      var said = List<Text>()
+      if note.says is some(says) { said.push(statement_text(says)) }
+      if note.remark is some(remark) { said.push("\"{remark}\"") }
+      "{note.from} said of {number}.{note.about}: {said.join(", ")}"
+    }
+    :finding(finding) => {
+      "Paralegal {finding.paralegal} found of {number}.{finding.about}: {statement_text(finding.finds)}, \"{finding.why}\""
+    }
+    :extension(extension) => {
+      "{extension.agreed_by.join(" and ")} agreed to extend {number}.{extension.about} to {extension.until}"
+    }
+    :replacement(swap) => {
+      "{swap.agreed_by.join(" and ")} agreed on {swap.added} in place of {swap.removed} for {number}.{swap.about}"
+    }
+  }
+}
+
+fn statement_text(statement: Statement) -> Text {
+  match statement {
+    :so_far(quantity) => "{quantity} so far"
+    :done => "done"
+    :not_yet => "not yet"
+  }
+}
