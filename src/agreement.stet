@@ -19,6 +19,8 @@ pub type Agreement {
 
 pub data Remark { party: Text, on: Date, text: Text }
 
+pub data BadEntry { number: Int, reason: Text }
+
 const no_such_thing = "there's no such promise or event"
 
 // Works out where an agreement stands. Fails if its record breaks a rule.
@@ -38,7 +40,14 @@ pub fn Agreement.replay(record: Record) -> Agreement {
     parties: record.parties,
   }
 
-  for at, entry in record.entries { agreement.apply(at + 1, entry) }
+  struck = record.struck()
+  for at, entry in record.entries {
+    if struck.has(at + 1) { continue }
+    agreement.apply(at + 1, entry) catch refused {
+      fail BadEntry { number: at + 1, reason: refused.reason }
+    }
+  }
+
   agreement
 }
 
@@ -88,6 +97,7 @@ fn Agreement.apply(edit self, number: Int, entry: Entry) {
     :finding(finding) => @add_finding(entry.on, finding)
     :extension(extension) => @extend(entry.on, extension)
     :replacement(replacement) => @replace(entry.on, replacement)
+    :strike(_) => {}  // `replay` has already left out its entry.
   }
 }
 

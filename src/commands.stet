@@ -1,13 +1,14 @@
 // Turns each command into a change to the book, and returns what to tell the paralegal.
 import time { Date }
 import unicode
-import ./agreement { Agreement }
+import ./agreement { Agreement, BadEntry }
 import ./entries {
   Book, Change, Entry, Expectation, Extension, Finding, Note, Obligation, Party, Record,
-  Replacement, Terms,
+  Replacement, Strike, Terms,
 }
 import ./options {
-  New, NewEvent, NewExtension, NewFinding, NewNote, NewPromise, NewReplacement, statements,
+  New, NewEvent, NewExtension, NewFinding, NewNote, NewPromise, NewReplacement, NewStrike,
+  statements,
 }
 import ./quantity { Quantity }
 import ./reference { Reference }
@@ -18,7 +19,7 @@ import ./words { Phrase, refusal }
 pub fn new_agreement(edit book: Book, title: Phrase, new: New, today: Date) -> Text {
   parties = new.parties.map(typed => read_party(typed, new.village))
   record = Record { title, made_on: date_of(new.on, today), parties }
-  agreement = Agreement.replay(record)
+  agreement = Agreement.replay(record) catch BadEntry(_) { panic("it has no entries yet") }
   book.agreements.push(record)
   "Recorded agreement {book.agreements.size}.\n" + status.heading(book.agreements.size, agreement)
 }
@@ -102,12 +103,36 @@ pub fn replace_goods(
   add_entry(edit book, about.agreement, entry, today)
 }
 
+pub fn strike(edit book: Book, mistake: Reference, new: NewStrike, today: Date) -> Text {
+  agreement = storage.agreement(book, mistake.agreement)
+  record = book.agreements[mistake.agreement - 1]
+  if not 1 <= mistake.entry <= record.entries.size { fail refusal("there's no entry {mistake}") }
+  if record.struck().has(mistake.entry) { fail refusal("{mistake} is already struck out") }
+
+  change = record.entries[mistake.entry - 1].change
+  if change is :strike(_) {
+    fail refusal("a strike can't be undone, so record the entry again")
+  }
+
+  // Otherwise a dispute could vanish with no finding.
+  if change.account_of() is some(about) and agreement.is_disputed(about) {
+    fail refusal("{mistake.agreement}.{about} is disputed, so use resolve to say what's true")
+  }
+
+  striking = Strike { entry: mistake.entry, paralegal: new.paralegal, why: new.why }
+  add_entry(edit book, mistake.agreement, Entry { on: today, change: :strike(striking) }, today)
+}
+
 // Adds an entry if the rules allow it, and says what has changed as a result.
 fn add_entry(edit book: Book, number: Int, entry: Entry, today: Date) -> Text {
   before = storage.agreement(book, number)
   edit record = book.agreements[number - 1]
   record.entries.push(entry)
-  after = Agreement.replay(record)
+  after = Agreement.replay(record) catch BadEntry(bad) {
+    if bad.number == record.entries.size { fail refusal(bad.reason) }
+    fail refusal("{number}.{bad.number} depends on it, so strike that out first")
+  }
+
   "Recorded as {number}.{record.entries.size}.\n" + status.changes(number, before, after, today)
 }
 

@@ -23,6 +23,7 @@ pub type Change =
   | finding(Finding)
   | extension(Extension)
   | replacement(Replacement)
+  | strike(Strike)
 
 pub data Expectation { what: Phrase, expected: Date? = none }
 
@@ -50,6 +51,9 @@ pub data Extension { about: Int, until: Date, agreed_by: List<Phrase> }
 // `added` is owed from now on in place of `removed`. It sets no rate for anything else.
 pub data Replacement { about: Int, removed: Quantity, added: Quantity, agreed_by: List<Phrase> }
 
+// An earlier entry was a mistake. It stays in the history, and no longer counts.
+pub data Strike { entry: Int, paralegal: Phrase, why: Phrase }
+
 pub type Statement = so_far(Quantity) | done | not_yet
 
 pub fn Statement.unit(self) -> Str? {
@@ -64,8 +68,26 @@ pub fn Statement.total(self) -> Amount {
   }
 }
 
+// The event or promise that this gives an account of, if it does.
+pub fn Change.account_of(self) -> Int? {
+  match self {
+    :note(note) if note.says is not none => note.about
+    :finding(finding) => finding.about
+    else => none
+  }
+}
+
 // Agreements are numbered from 1.
 pub fn Book.position_of(self, number: Int) -> Size {
   if not 1 <= number <= @agreements.size { fail refusal("there's no agreement {number}") }
   number - 1
+}
+
+// The numbers of the entries that have been struck out.
+pub fn Record.struck(self) -> Set<Int> {
+  Set.of(@entries.filter_map(entry => if entry.change is :strike(strike) {
+    strike.entry
+  } else {
+    none
+  }))
 }

@@ -4,11 +4,12 @@ import ./entries { Change, Record, Statement }
 import ./status
 
 pub fn report(number: Int, agreement: Agreement, record: Record) -> Text {
+  struck = record.struck()
   var text = status.heading(number, agreement)
   for at, entry in record.entries {
-    text.add(
-      status.paragraph("  {number}.{at + 1}  {entry.on}  ", change_text(number, entry.change))
-    )
+    mark = if struck.has(at + 1) { "STRUCK OUT: " } else { "" }
+    lead = "  {number}.{at + 1}  {entry.on}  "
+    text.add(status.paragraph(lead, mark + change_text(number, entry.change)))
   }
 
   text
@@ -35,6 +36,8 @@ fn change_text(number: Int, change: Change) -> Text {
     :extension(extension) => {
       "{extension.agreed_by.join(" and ")} agreed to extend {number}.{extension.about} to {extension.until}"
     }
+    :strike(strike) =>
+      "Paralegal {strike.paralegal} struck out {number}.{strike.entry}: \"{strike.why}\""
     :replacement(swap) => {
       "{swap.agreed_by.join(" and ")} agreed on {swap.added} in place of {swap.removed} for {number}.{swap.about}"
     }

@@ -50,6 +50,9 @@ fn run(command: Command, path: Path, today: Date) -> Text {
         (edit book) => commands.replace_goods(edit book, about, removed, new, today),
       )
     }
+    :strike(entry, new) => {
+      storage.change(path, (edit book) => commands.strike(edit book, entry, new, today))
+    }
     :visits(wanted) => visits.report(load(path, none), today, wanted.ahead, wanted.village)
     :history(number) => {
       book = storage.load(path)

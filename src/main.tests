@@ -491,6 +491,41 @@ test "a book that was altered to break a rule is reported as damaged" with scena
     saved = read_file("agreements.json") else panic("it was just saved")
     write_file("agreements.json", saved.replace("300 leones", "300 goats"))
     ran = run_command(each("status", "visits", "history 1", "note 1.1 --from Musa --text Hello"))
-    expect ran.exit_code == 3 and ran.stderr.contains("damaged, and was left alone: agreement 1")
+    expect ran.exit_code == 3 and ran.stderr.contains("damaged, and was left alone: entry 1.2")
+  })
+}
+
+const by_mistake = "--paralegal Aminata --why Mistyped"
+
+test "a mistake that's struck out no longer counts, and stays in the history" with scenarios {
+  with_tool(() => {
+    start_field("--within 14")
+    before = output("status")
+    _ = output("note 1.2 --from Fatu --so-far '60 bags of rice'")
+    expect output("strike 1.4 {by_mistake}").contains("Received 0 of 6 bags of rice")
+    expect output("status") == before
+    expect output("history 1").lines().last_items(2) == [
+      "  1.4  2027-03-01  STRUCK OUT: Fatu said of 1.2: 60 bags of rice so far",
+      `  1.5  2027-03-01  Paralegal Aminata struck out 1.4: "Mistyped"`,
+    ]
+    expect refused("strike 1.4 {by_mistake}") == "1.4 is already struck out"
+    expect refused("strike 1.5 {by_mistake}")
+      == "a strike can't be undone, so record the entry again"
+    expect refused("strike 1.6 {by_mistake}") == "there's no entry 1.6"
+  })
+}
+
+test "striking out can't remove a condition or end a dispute" with scenarios {
+  with_tool(() => {
+    start_field("--within 14")
+    expect refused("strike 1.1 {by_mistake}") == "1.3 depends on it, so strike that out first"
+    _ = output("note 1.2 --from Musa --so-far '4 bags of rice'")
+    _ = output("note 1.2 --from Fatu --so-far '3 bags of rice'")
+    expect refused("strike 1.5 {by_mistake}")
+      == "1.2 is disputed, so use resolve to say what's true"
+
+    // Striking out the finding brings the dispute back.
+    _ = output("resolve 1.2 --so-far '4 bags of rice' --paralegal Aminata --why Counted")
+    expect output("strike 1.6 {by_mistake}").contains("DISPUTED")
   })
 }

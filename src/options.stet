@@ -23,10 +23,11 @@ pub type Command =
   | extend(promise: Reference, NewExtension)  // record a later date that both sides agreed
   // record that both sides agreed on goods in place of money, such as '200 leones'
   | replace(promise: Reference, quantity: Quantity, NewReplacement)
-  | visits(Visits)           // list the villages to visit, and what to ask each party
-  | status(agreement: Int?)  // show where each promise stands
-  | totals(agreement: Int?)  // add up money and goods, each in its own unit
-  | history(agreement: Int)  // show all that was recorded for an agreement
+  | strike(entry: Reference, NewStrike)  // strike out an entry that was a mistake
+  | visits(Visits)                       // list the villages to visit, and what to ask each party
+  | status(agreement: Int?)              // show where each promise stands
+  | totals(agreement: Int?)              // add up money and goods, each in its own unit
+  | history(agreement: Int)              // show all that was recorded for an agreement
 
 pub data New {
   village: Phrase,        // where the parties live
@@ -81,6 +82,11 @@ pub data NewReplacement {
   on: Date?,                // when they agreed (default: today)
 }
 
+pub data NewStrike {
+  paralegal: Phrase,  // who strikes it out
+  why: Phrase,        // what was wrong with it
+}
+
 pub data Visits {
   village: Phrase?,  // list only this village
   ahead: Days = 7,   // include promises whose deadline is within this many days
@@ -133,5 +139,7 @@ NewExtension is cli.Cli {
 NewReplacement is cli.Cli {
   goods as "--with QUANTITY", agreed_by as "--agreed-by NAME", on as "--on DATE"
 }
+
+NewStrike is cli.Cli { paralegal as "--paralegal NAME", why as "--why TEXT" }
 
 Visits is cli.Cli { village as "--village NAME", ahead as "--ahead DAYS" }

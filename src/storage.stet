@@ -1,8 +1,9 @@
 // Reads and saves the book. No other module touches a file.
 import io
 import json
-import ./agreement { Agreement }
+import ./agreement { Agreement, BadEntry }
 import ./entries { Book }
+import ./words { Refusal }
 
 // The book isn't there, or isn't one that this program can read.
 pub type Unreadable = missing | damaged(Text)
@@ -31,7 +32,12 @@ pub fn change<E>(
 // What was saved has passed the rules once, so if it breaks one now, the file was altered.
 pub fn agreement(book: Book, number: Int) -> Agreement {
   record = book.agreements[book.position_of(number)]
-  Agreement.replay(record) catch e { fail Unreadable.damaged("agreement {number}: {e.reason}") }
+  Agreement.replay(record) catch e {
+    fail Unreadable.damaged(match e {
+      Refusal(refused) => "agreement {number}: {refused.reason}"
+      BadEntry(bad) => "entry {number}.{bad.number}: {bad.reason}"
+    })
+  }
 }
 
 fn decode(saved: [u8]) -> Book {
