@@ -97,6 +97,7 @@ fn Agreement.apply(edit self, number: Int, entry: Entry) {
     :finding(finding) => @add_finding(entry.on, finding)
     :extension(extension) => @extend(entry.on, extension)
     :replacement(replacement) => @replace(entry.on, replacement)
+    :move(moved) => @parties[@position_of(moved.name)].village = moved.village
     :strike(_) => {}  // `replay` has already left out its entry.
   }
 }
@@ -181,9 +182,11 @@ pub fn Agreement.is_disputed(self, about: Int) -> Bool {
     or (@promises.get(about) is some(promise) and promise.is_disputed())
 }
 
-pub fn Agreement.party(self, name: Str) -> Party {
+fn Agreement.party(self, name: Str) -> Party { @parties[@position_of(name)] }
+
+fn Agreement.position_of(self, name: Str) -> Size {
   key = name_key(name)
-  @parties.first_where(party => name_key(party.name) == key) else {
+  @parties.find_where(party => name_key(party.name) == key) else {
     names = @parties.map(party => party.name).join(", ")
     fail refusal("{name} isn't a party to this agreement, which is between {names}")
   }

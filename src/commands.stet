@@ -103,6 +103,11 @@ pub fn replace_goods(
   add_entry(edit book, about.agreement, entry, today)
 }
 
+pub fn move_party(edit book: Book, agreement: Int, moved: Party, today: Date) -> Text {
+  add_entry(edit book, agreement, Entry { on: today, change: :move(moved) }, today)
+    + status.heading(agreement, storage.agreement(book, agreement))
+}
+
 pub fn strike(edit book: Book, mistake: Reference, new: NewStrike, today: Date) -> Text {
   agreement = storage.agreement(book, mistake.agreement)
   record = book.agreements[mistake.agreement - 1]

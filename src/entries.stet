@@ -23,6 +23,7 @@ pub type Change =
   | finding(Finding)
   | extension(Extension)
   | replacement(Replacement)
+  | move(Party)  // A party now lives in this village.
   | strike(Strike)
 
 pub data Expectation { what: Phrase, expected: Date? = none }

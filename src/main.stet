@@ -9,6 +9,7 @@ import time { Date }
 import zone
 import ./agreement { Agreement }
 import ./commands
+import ./entries { Party }
 import ./history
 import ./options { Command, Options }
 import ./status
@@ -48,6 +49,12 @@ fn run(command: Command, path: Path, today: Date) -> Text {
       storage.change(
         path,
         (edit book) => commands.replace_goods(edit book, about, removed, new, today),
+      )
+    }
+    :move(agreement, name, village) => {
+      storage.change(
+        path,
+        (edit book) => commands.move_party(edit book, agreement, Party { name, village }, today),
       )
     }
     :strike(entry, new) => {

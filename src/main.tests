@@ -529,3 +529,14 @@ test "striking out can't remove a condition or end a dispute" with scenarios {
     expect output("strike 1.6 {by_mistake}").contains("DISPUTED")
   })
 }
+
+test "a party who has moved is visited in their new village" with scenarios {
+  with_tool(() => {
+    start_rice()
+    expect output("move 1 musa Gbendembu").contains("Musa of Gbendembu, Fatu of Rokel")
+    visits = output("visits")
+    expect visits.contains("== Gbendembu ==\n\nSee Musa") and not visits.contains("Mabang")
+    expect output("history 1").contains("musa is now in Gbendembu")
+    expect refused("move 1 Sorie Rokel").starts_with("Sorie isn't a party")
+  })
+}

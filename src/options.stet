@@ -23,6 +23,8 @@ pub type Command =
   | extend(promise: Reference, NewExtension)  // record a later date that both sides agreed
   // record that both sides agreed on goods in place of money, such as '200 leones'
   | replace(promise: Reference, quantity: Quantity, NewReplacement)
+  // change the village where a party is visited
+  | move(agreement: Int, party: Phrase, village: Phrase)
   | strike(entry: Reference, NewStrike)  // strike out an entry that was a mistake
   | visits(Visits)                       // list the villages to visit, and what to ask each party
   | status(agreement: Int?)              // show where each promise stands
