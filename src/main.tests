@@ -1,5 +1,7 @@
 // These tests run the real main on a simulated machine, where today is 2027-03-01.
-import server/scenarios { CommandResult, read_file, run_command, write_file }
+import server/scenarios {
+  CommandResult, check_all_or_nothing, check_concurrent, read_file, run_command, write_file,
+}
 
 fn with_tool(scene: fn()) { scenarios.run(main, autostart: false, scene) }
 
@@ -539,4 +541,33 @@ test "a party who has moved is visited in their new village" with scenarios {
     expect output("history 1").contains("musa is now in Gbendembu")
     expect refused("move 1 Sorie Rokel").starts_with("Sorie isn't a party")
   })
+}
+
+table Overlapping | arguments: Str {
+  new             | "new Goats --village Rokel --party Sorie --party Isatu"
+  giver           | "note 1.1 --from Musa --so-far '400 leones'"
+  receiver        | "note 1.1 --from Fatu --so-far '350 leones'"
+  replace         | "replace 1.1 '200 leones' --with '2 goats' --agreed-by Musa --agreed-by Fatu"
+  visits          | "visits"
+}
+
+test "two commands at once act as if one ran after the other" (
+  first: Overlapping,
+  second: Overlapping,
+) with scenarios {
+  with_tool(() => {
+    start_debt()
+    check_concurrent(first.arguments, second.arguments)
+  })
+}
+
+test "whatever fails, the book is the old one or the new one" with scenarios {
+  with_tool(() => {
+    start_debt()
+    check_all_or_nothing("note 1.1 --from Fatu --so-far '500 leones'", reads: ["history 1"])
+  })
+}
+
+test "whatever fails, the first agreement is saved whole or not at all" with scenarios {
+  with_tool(() => check_all_or_nothing(Overlapping.new.arguments, reads: ["status"]))
 }
