@@ -1,0 +1,51 @@
+#!/bin/sh
+# Runs each command on far more than one paralegal's caseload: 5,000 agreements in 500 villages,
+# with 12 notes each. The first agreement has 5,000 notes on one promise.
+set -eu
+
+awk 'BEGIN {
+  entry = "{\"on\":\"%s\",\"change\":{%s}}"
+  printf "{\"agreements\":["
+  for (number = 1; number <= 5000; number++) {
+    if (number > 1) printf ","
+    printf "{\"title\":\"Field %d\",\"made_on\":\"2027-01-04\",\"parties\":[", number
+    printf "{\"name\":\"Musa\",\"village\":\"Village %d\"},", number % 500
+    printf "{\"name\":\"Fatu\",\"village\":\"Village %d\"}],\"entries\":[", (number + 1) % 500
+    printf entry ",", "2027-01-04", "\"event\":{\"what\":\"the harvest is in\"}"
+    printf entry ",", "2027-01-04", "\"promise\":{\"by\":\"Musa\",\"to\":\"Fatu\"," \
+      "\"obligation\":{\"give\":\"6 bags of rice\"},\"due\":\"2027-02-15\"}"
+    printf entry, "2027-01-04", "\"promise\":{\"by\":\"Fatu\",\"to\":\"Musa\"," \
+      "\"obligation\":{\"act\":\"return the field\"},\"conditions\":[1,2],\"within\":14}"
+    for (note = 0; note < (number == 1 ? 5000 : 12); note++) {
+      printf "," entry, "2027-02-01", "\"note\":{\"about\":2,\"from\":\"Fatu\"," \
+        "\"says\":{\"so_far\":\"4 bags of rice\"},\"remark\":\"The rest is promised soon\"}"
+    }
+    printf "]}"
+  }
+  print "]}"
+}' > agreements.json
+
+followup() { "$PROGRAM" --today 2027-03-01 "$@"; }
+both='--agreed-by Musa --agreed-by Fatu'
+
+followup visits > out
+[ "$(grep -c '^== ' out)" = 500 ]
+[ "$(grep -c '^See ' out)" = 10000 ]
+followup status > out
+[ "$(grep -c 'LATE' out)" = 5000 ]
+followup totals > out
+grep -q 'bags of rice  *30,000  *20,000  *10,000' out
+followup history 1 > out
+grep -q '1\.5003 ' out
+
+followup note 1.2 --from Musa --so-far '3 bags of rice' > out
+grep -q DISPUTED out
+followup resolve 1.2 --so-far '4 bags of rice' --paralegal Aminata --why Counted > out
+followup extend 1.2 --until 2027-04-01 $both > out
+followup replace 1.2 '2 bags of rice' --with '1 goat' $both > out
+followup strike 1.4 --paralegal Aminata --why 'Typed twice' > out
+followup move 1 Musa Rokel > out
+followup event 1 'the rains end' > out
+followup promise 1 --by Musa --to Fatu --do 'mend the fence' > out
+followup new Goats --village Rokel --party Sorie --party Isatu > out
+grep -q 'Recorded agreement 5001' out
