@@ -26,3 +26,7 @@
   such as "Le" beside "leones", is another unit.
 - Names are matched without regard to capitals or spacing.
 - Nothing can be dated in the future.
+- Accounts conflict if a total falls (or "done" goes back to "not yet"), even in one person's own
+  accounts, or if two parties give different totals on one day. A larger total on a later day is only
+  unconfirmed. So is a larger one on the same day, if it follows a finding or comes from someone who
+  had given the smaller one too.

@@ -50,11 +50,18 @@ fn said(steps: [Step], topic: Topic) -> List<Said> {
 
 fn conflicts(steps: [Step], topic: Topic) -> Bool {
   all = said(steps, topic)
-  all.any(
-    a => all.any(
-      b => (a.day == b.day and a.total != b.total) or (a.day < b.day and b.total < a.total)
-    )
-  )
+  if all.any(a => all.any(b => a.day < b.day and b.total < a.total)) { return true }
+
+  for _, that_day in all.group_by(one => one.day) {
+    for at in 1..that_day.size {
+      (previous, next) = (that_day[at - 1], that_day[at])
+      had_agreed = that_day[..at].any(one => one.by == next.by and one.total == previous.total)
+      if next.total < previous.total { return true }
+      if next.total > previous.total and previous.by is not none and not had_agreed { return true }
+    }
+  }
+
+  false
 }
 
 fn topics(about: Int) -> List<Topic> { Topic.all.filter(topic => topic.about == about) }

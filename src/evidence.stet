@@ -16,13 +16,33 @@ pub type Evidence {
   pub readonly is_disputed: Bool = false,
 }
   claim @is_disputed == has_conflict(@accounts)
-
-// What has been handed over stays handed over. So the accounts can't all be true if one gives a
-// larger total than another that's from the same day or a later one.
-pub spec fn has_conflict(accounts: [Account]) -> Bool {
-  any a in accounts {
-    any b in accounts { a.on <= b.on and a.total > b.total }
+  // A total that falls from one day to another is never passed over.
+  claim @is_disputed or every a in @accounts {
+    every b in @accounts { a.on >= b.on or a.total <= b.total }
   }
+
+// Whether any account contradicts those that were recorded before it.
+pub spec fn has_conflict(accounts: [Account]) -> Bool {
+  last = accounts.last() else return false
+  earlier = accounts[..accounts.size - 1]
+  has_conflict(earlier) or shrinks(earlier, last) or outbids(earlier, last)
+}
+
+// What has been handed over stays handed over. Within a day, accounts count in the order recorded.
+spec fn shrinks(earlier: [Account], new: Account) -> Bool {
+  any other in earlier {
+    (other.on <= new.on and other.total > new.total)
+      or (new.on < other.on and new.total > other.total)
+  }
+}
+
+// A larger total than another party gave that day contradicts them. But from someone who had agreed
+// with that total, it's news of a further delivery.
+spec fn outbids(earlier: [Account], new: Account) -> Bool {
+  earlier.last_where(other => other.on == new.on) is some(previous)
+    and previous.source is :party(_)
+    and previous.total < new.total
+    and not earlier.has(Account { source: new.source, on: new.on, total: previous.total })
 }
 
 // Nothing conflicts, and by that day the witness or a paralegal had said that the total was
@@ -43,12 +63,28 @@ pub fn Evidence.hear(edit self, party: Str, on: Date, total: Amount) {
   claim if old @is_disputed { @is_disputed }
   claim @accounts == old @accounts + [Account { source: :party(party), on, total }]
 
-  conflicts = @accounts.any(other => {
-    (other.on <= on and other.total > total) or (on <= other.on and total > other.total)
-  })
+  account = Account { source: :party(party), on, total }
+  @is_disputed = @is_disputed or contradicts(@accounts, account)
+  @accounts.push(account)
+}
 
-  @is_disputed = @is_disputed or conflicts
-  @accounts.push(Account { source: :party(party), on, total })
+fn contradicts(earlier: [Account], new: Account) -> Bool {
+  claim result == (shrinks(earlier, new) or outbids(earlier, new))
+
+  var previous: read Account? = none
+  for at, other in earlier {
+    invariant not shrinks(earlier[..at], new)
+    invariant previous == earlier[..at].last_where(account => account.on == new.on)
+
+    if other.on <= new.on and other.total > new.total { return true }
+    if other.on > new.on and other.total < new.total { return true }
+    if other.on == new.on { previous = other }
+  }
+
+  previous is some(last)
+    and last.source is :party(_)
+    and last.total < new.total
+    and not earlier.has(Account { ..new, total: last.total })
 }
 
 // A finding takes the place of all that was said before it.

@@ -13,7 +13,7 @@ test "a total may grow from one day to the next, in whatever order the notes are
   expect not heard([("Musa", 5, 4), ("Fatu", 5, 4)]).is_disputed
 }
 
-test "accounts conflict if they differ on one day, or the total shrinks" {
+test "accounts conflict if the sides differ on one day, or the total shrinks" {
   expect heard([("Fatu", 1, 3), ("Musa", 1, 4)]).is_disputed
   expect heard([("Musa", 1, 4), ("Fatu", 5, 3)]).is_disputed
   expect heard([("Fatu", 5, 3), ("Musa", 1, 4)]).is_disputed
@@ -41,4 +41,16 @@ test "the giver's word isn't enough" {
 test "a correction on the same day is the witness's last word" {
   expect heard([("Fatu", 1, 60), ("Fatu", 1, 6)]).confirmed("Fatu") == 6
   expect heard([("Fatu", 1, 6), ("Fatu", 1, 60)]).confirmed("Fatu") == 60
+}
+
+test "more can be handed over in the course of one visit" {
+  expect not heard([("Fatu", 1, 2), ("Fatu", 1, 4), ("Musa", 1, 4)]).is_disputed
+  expect not heard([("Musa", 1, 4), ("Fatu", 1, 4), ("Musa", 1, 6), ("Fatu", 1, 6)]).is_disputed
+  expect heard([("Musa", 1, 4), ("Fatu", 1, 4), ("Musa", 1, 6), ("Fatu", 1, 4)]).is_disputed
+  expect heard([("Musa", 1, 2), ("Fatu", 1, 2), ("Fatu", 1, 3), ("Musa", 1, 4)]).is_disputed
+
+  var evidence = Evidence {}
+  evidence.resolve("Aminata", day(1), 4)
+  evidence.hear("Fatu", day(1), 6)
+  expect evidence.established_on(6, "Fatu") == day(1)
 }
