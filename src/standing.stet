@@ -31,6 +31,13 @@ pub fn standing(agreement: Agreement, promise: Promise, today: Date) -> Standing
   claim if result is :late(_) { is_turn(agreement, promise, today) }
   claim if result is :late(_) and promise.due is some(due) { due < today }
 
+  // The days that were allowed have all gone by since the conditions were met.
+  claim if result is :late(_) and promise.within is some(days) {
+    any day: Date {
+      is_turn(agreement, promise, day) and time.days_between(day, today) > days
+    }
+  }
+
   // Nobody is late with something that they've done, or that's in dispute.
   claim if result is :late(_) { not is_kept(promise, today) and not promise.is_disputed() }
   claim (result is :disputed) == promise.is_disputed()
@@ -39,11 +46,23 @@ pub fn standing(agreement: Agreement, promise: Promise, today: Date) -> Standing
   // Nobody is left waiting once their conditions are met.
   claim if is_turn(agreement, promise, today) { result is not :waiting }
 
+  // Once its date has passed and its turn came before today, a promise is no longer merely due.
+  claim every day: Date {
+    if is_turn(agreement, promise, day)
+        and day < today
+        and promise.within is none
+        and promise.due is some(due)
+        and due < today {
+      result is not :due(_, _)
+    }
+  }
+
   if promise.is_disputed() { return :disputed }
   if promise.kept_on() is some(day) { return :kept(day) }
   if promise.is_claimed() { return :to_confirm }
 
   since = turn_began(agreement, promise) else return :waiting
+  prove is_turn(agreement, promise, since)
   last_day = deadline(promise, since)
   if last_day is some(day) and day < today { :late(day) } else { :due(since, last_day) }
 }
