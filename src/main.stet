@@ -103,6 +103,7 @@ fn main() -> u8 {
   }
 
   io.write_stdout(output) catch e {
+    if e.reason is :closed { return 141 }  // The reader has seen enough, as with `| head`.
     return report(3, "the command was carried out, but its output was lost: {e}")
   }
 

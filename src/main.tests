@@ -1,6 +1,7 @@
 // These tests run the real main on a simulated machine, where today is 2027-03-01.
 import server/scenarios {
-  CommandResult, check_all_or_nothing, check_concurrent, read_file, run_command, write_file,
+  CommandResult, check_all_or_nothing, check_concurrent, read_file, run_command, start_command,
+  write_file,
 }
 
 fn with_tool(scene: fn()) { scenarios.run(main, autostart: false, scene) }
@@ -570,4 +571,13 @@ test "whatever fails, the book is the old one or the new one" with scenarios {
 
 test "whatever fails, the first agreement is saved whole or not at all" with scenarios {
   with_tool(() => check_all_or_nothing(Overlapping.new.arguments, reads: ["status"]))
+}
+
+test "a reader that goes away ends the tool with 141" with scenarios {
+  with_tool(() => {
+    start_debt()
+    process = start_command("status")
+    process.close_output()
+    expect process.wait_for_exit(1m) == 141
+  })
 }
