@@ -573,6 +573,43 @@ test "whatever fails, the first agreement is saved whole or not at all" with sce
   with_tool(() => check_all_or_nothing(Overlapping.new.arguments, reads: ["status"]))
 }
 
+test "an act with no date is followed up at once, and can't be replaced" with scenarios {
+  with_tool(() => {
+    start_agreement()
+    _ = output("promise 1 --by Fatu --to Musa --do apologize")
+    expect output("visits").contains("Ask: It's your turn.")
+    expect refused("replace 1.1 '1 apology' --with '1 goat' {both}")
+      == "only money or goods can be replaced"
+    expect refused("resolve 1.2 --done --paralegal Aminata --why Seen")
+      == "there's no such promise or event"
+    _ = output("note 1.1 --from Musa --not-yet --on 2027-02-01")
+    _ = output("note 1.1 --from Musa --done")
+    expect output("visits").ends_with("No visit needed: Mabang, Rokel\n")
+    expect output("history 1").lines().last_items(3) == [
+      "  1.1  2027-01-04  Fatu promised Musa: apologize, with no date set",
+      "  1.2  2027-02-01  Musa said of 1.1: not yet",
+      "  1.3  2027-03-01  Musa said of 1.1: done",
+    ]
+  })
+}
+
+test "a third party can't confirm a delivery or agree to a change" with scenarios {
+  with_tool(() => {
+    _ = output("new Rice --village Mabang --party Musa --party Fatu --party Sorie")
+    _ = output("promise 1 --by Musa --to Fatu --give '6 bags' --due 2027-03-10")
+    expect output("note 1.1 --from Sorie --so-far '6 bags'").contains("TO CONFIRM with Fatu")
+    expect refused("extend 1.1 --until 2027-04-01 --agreed-by Musa --agreed-by Sorie")
+      .starts_with("both Musa and Fatu")
+  })
+}
+
+test "only a new agreement starts a book" with scenarios {
+  with_tool(() => {
+    expect run_command("event 1 'the harvest is in'").exit_code == 3
+    expect read_file("agreements.json") is none
+  })
+}
+
 test "a reader that goes away ends the tool with 141" with scenarios {
   with_tool(() => {
     start_debt()
