@@ -30,3 +30,23 @@
   accounts, or if two parties give different totals on one day. A larger total on a later day is only
   unconfirmed. So is a larger one on the same day, if it follows a finding or comes from someone who
   had given the smaller one too.
+- A finding replaces the earlier accounts in its unit, and can't be dated before them. What it
+  confirms counts from the finding's date. It may be made with no dispute, as when a party is away.
+- While something is disputed, "received" in the totals is the receiver's or paralegal's last word.
+- Promises and events have their agreement's date, whenever they're typed in. A condition is an
+  earlier event, or the whole of an earlier promise, in the same agreement.
+- With both `--due` and `--within`, the later deadline holds. With neither, a promise is never late
+  until an extension gives it a date.
+- A note that counts goods in a unit that isn't owed is refused. Its words can go in `--text`.
+- Any unit may replace any other, up to what's still owed, and not while that unit is disputed.
+- Receiving more than was promised doesn't reduce any other debt.
+- Both sides are visited about a due promise if it has no deadline, the deadline is within `--ahead`
+  days (7), or its maker hasn't been heard on it since its conditions were met. A receiver is also
+  visited to confirm what someone else has reported.
+- The sides of a waiting promise are asked about its event from the expected date, or once anyone
+  reports it. Every party is asked about a disputed event.
+- Villages with the most questions about late promises and disputes come first.
+- A struck entry stays in the history. An entry can't be struck if a later one depends on it, or if
+  it's an account or a finding about something that's disputed.
+- `--today` changes only the date. Everything that's recorded still counts, even from a later day.
+- Only `new` creates a book. A damaged book is reported, and never written over.
