@@ -62,7 +62,6 @@ pub fn standing(agreement: Agreement, promise: Promise, today: Date) -> Standing
   if promise.is_claimed() { return :to_confirm }
 
   since = turn_began(agreement, promise) else return :waiting
-  prove is_turn(agreement, promise, since)
   last_day = deadline(promise, since)
   if last_day is some(day) and day < today { :late(day) } else { :due(since, last_day) }
 }
