@@ -81,6 +81,20 @@ fn Agreement.apply(edit self, number: Int, entry: Entry) {
           and now.due == extension.until))
   }
 
+  // A promise gets the conditions and the time that were agreed, and never loses a condition.
+  claim if succeeds and entry.change is :promise(terms) {
+    @promises.get(number) is some(made)
+      and made.conditions == terms.conditions
+      and made.due == terms.due
+      and made.within == terms.within
+  }
+
+  claim every about, was in old @promises {
+    @promises.get(about) is some(now)
+      and now.conditions == was.conditions
+      and now.within == was.within
+  }
+
   // Once an extension is accepted, its date is the one that holds.
   claim if succeeds and entry.change is :extension(extension) {
     @promises.get(extension.about) is some(now) and now.due == extension.until

@@ -1,7 +1,7 @@
 // One promise, from one party to another, and how much of it has been kept.
 import time { Date }
 import ./entries { Days, Obligation, Statement, Terms }
-import ./evidence { Evidence, is_established }
+import ./evidence { Evidence, has_conflict, is_established }
 import ./quantity { Amount, Quantity, amount_text, unit_key }
 import ./words { Phrase, name_key, refusal }
 
@@ -151,7 +151,11 @@ fn is_same_unit(a: Str?, b: Str?) -> Bool {
   a.map(name => unit_key(name)) == b.map(name => unit_key(name))
 }
 
-pub fn Promise.is_disputed(self) -> Bool { @parts.any(part => part.evidence.is_disputed) }
+pub fn Promise.is_disputed(self) -> Bool {
+  claim result == any part in @parts { has_conflict(part.evidence.accounts) }
+
+  @parts.any(part => part.evidence.is_disputed)
+}
 
 // The first day on which the promise was known to be kept.
 pub fn Promise.kept_on(self) -> Date? {
