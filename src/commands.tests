@@ -1,286 +1,261 @@
-// Compares the commands with a slow model of the spec's example, which calls none of their code.
-//
-// 1.1 is the harvest. In 1.2, Musa owes Fatu 3 leones by the 4th, and a goat may replace each of
-// them. In 1.3, Fatu returns the field after both, by the 5th or within 2 days.
+// Compares the commands with the model, on the spec's example and on agreements that are drawn.
+import sim
+import ./model { Consent, Deal, Person, Said, Step, Trade, Unit, Verdict, last_day, made_on }
 import ./quantity { Amount }
 import ./standing { Standing, standing }
 import ./totals
 import ./visits
 
-type Day = Int where 1 <= it <= 9
-type Count = Int where 0 <= it <= 3
-type Person = musa | fatu
-
-table Topic | about: Int {
-  harvest   | 1
-  leones    | 2
-  goats     | 2
-  field     | 3
-}
-
-type Step =
-  | say(Person, Topic, Day, Count)
-  | find(Topic, Day, Count)
-  | extend(is_field: Bool, until: Day)
-  | replace(Day)
-  | strike(u8)
-
-type Steps = List<Step> where it.size <= 14
-
-data Said { by: Person?, day: Int, total: Int }
-
-fn total_for(topic: Topic, count: Int) -> Int {
-  if topic is :harvest | :field { min(count, 1) } else { count }
-}
-
-fn said(steps: [Step], topic: Topic) -> List<Said> {
-  var all = List<Said>()
-  for step in steps {
-    match step {
-      :say(by, of, day, count) if of == topic =>
-        all.push(Said { by, day, total: total_for(topic, count) })
-      :find(of, day, count) if of == topic =>
-        all = [Said { by: none, day, total: total_for(topic, count) }]
-      else => {}
-    }
-  }
-
-  all
-}
-
-fn conflicts(steps: [Step], topic: Topic) -> Bool {
-  all = said(steps, topic)
-  if all.any(a => all.any(b => a.day < b.day and b.total < a.total)) { return true }
-
-  for _, that_day in all.group_by(one => one.day) {
-    for at in 1..that_day.size {
-      (previous, next) = (that_day[at - 1], that_day[at])
-      had_agreed = that_day[..at].any(one => one.by == next.by and one.total == previous.total)
-      if next.total < previous.total { return true }
-      if next.total > previous.total and previous.by is not none and not had_agreed { return true }
-    }
-  }
-
-  false
-}
-
-fn topics(about: Int) -> List<Topic> { Topic.all.filter(topic => topic.about == about) }
-
-fn is_in_dispute(steps: [Step], about: Int) -> Bool {
-  topics(about).any(topic => conflicts(steps, topic))
-}
-
-fn owed(steps: [Step], topic: Topic) -> Int {
-  replaced = steps.count(step => step is :replace(_))
-  match topic {
-    :leones => 3 - replaced
-    :goats => replaced
-    :harvest | :field => 1
-  }
-}
-
-// The most that the side who'd rather say less, or a paralegal, had admitted by that day.
-fn admitted(steps: [Step], topic: Topic, day: Int) -> Int {
-  self_serving: Person = if topic is :field { :fatu } else { :musa }
-  said(steps, topic)
-      .filter(one => one.by != self_serving and one.day <= day)
-      .map(one => one.total)
-      .max()
-    else 0
-}
-
-fn is_done(steps: [Step], about: Int, day: Int) -> Bool {
-  if about == 2 and steps.any(step => step is :replace(on) and on > day) { return false }
-  not is_in_dispute(steps, about)
-    and topics(about).all(topic => admitted(steps, topic, day) >= owed(steps, topic))
-}
-
-fn agreed_date(steps: [Step], about: Int) -> Int {
-  var date = about + 2
-  for step in steps {
-    if step is :extend(is_field, until) and is_field == (about == 3) { date = until }
-  }
-
-  date
-}
-
-fn model_standing(steps: [Step], about: Int, today: Int) -> Standing {
-  if is_in_dispute(steps, about) { return :disputed }
-  for day in 1..10 {
-    if is_done(steps, about, day) { return :kept(date(day)) }
-  }
-
-  is_claimed = topics(about)
-    .all(topic => (said(steps, topic).map(one => one.total).max() else 0) >= owed(steps, topic))
-  if is_claimed { return :to_confirm }
-
-  for day in 1..10 {
-    if about == 3 and not (is_done(steps, 1, day) and is_done(steps, 2, day)) { continue }
-    last = max(agreed_date(steps, about), if about == 3 { day + 2 } else { day })
-    return if today > last { :late(date(last)) } else { :due(date(day), date(last)) }
-  }
-
-  :waiting
-}
-
-fn is_allowed(before: [Step], step: Step) -> Bool {
-  match step {
-    :say(_, topic, _, _) => topic is not :goats or owed(before, :goats) > 0
-    :find(topic, day, _) => (topic is not :goats or owed(before, :goats) > 0)
-      and said(before, topic).all(one => one.day <= day)
-    :extend(is_field, until) => until > agreed_date(before, if is_field { 3 } else { 2 })
-    :replace(_) =>
-      not conflicts(before, :leones) and admitted(before, :leones, 9) < owed(before, :leones)
-    :strike(_) => panic("the model removes a struck step")
-  }
-}
-
-fn may_strike(steps: [Step], at: Int) -> Bool {
-  match steps[at] {
-    :say(_, topic, _, _) | :find(topic, _, _) => if is_in_dispute(steps, topic.about) {
-      return false
-    }
-    else => {}
-  }
-
-  rest = steps[..at] + steps[at + 1..]
-  for index, step in rest {
-    if not is_allowed(rest[..index], step) { return false }
-  }
-
-  true
-}
-
 fn date(day: Int) -> Date { Date.of(2027, 3, day) else panic("that's a day in March") }
 
-fn example_book() -> Book {
-  leones = Quantity { amount: 3, unit: "leones" }
-  changes: List<Change> = [
-    :event(Expectation { what: "the harvest" }),
-    :promise(Terms { by: "Musa", to: "Fatu", obligation: :give(leones), due: date(4) }),
-    :promise(Terms {
-      by: "Fatu",
-      to: "Musa",
-      obligation: :act("the field"),
-      conditions: [1, 2],
-      due: date(5),
-      within: 2,
-    }),
-  ]
+fn phrase(text: Str) -> Phrase { Phrase.of(Text(text)) else panic("that's one line") }
 
-  parties: List<Party> = [
-    Party { name: "Musa", village: "Mabang" },
-    Party { name: "Fatu", village: "Rokel" },
-  ]
-  entries = changes.map(change => Entry { on: date(1), change })
-  Book { agreements: [Record { title: "The field", made_on: date(1), parties, entries }] }
+// Names and units are typed in any of the ways that mean the same.
+fn typed(person: Person) -> Phrase { phrase(sim.one_of([person.text, person.name])) }
+
+fn quantity(count: Int, unit: Unit) -> Quantity {
+  spelling =
+    sim.one_of([Text(unit.name), unit.name.upper_ascii(), Text(unit.name.trim_suffix("s"))])
+  Quantity { amount: Amount.units(100 * count), unit: spelling }
 }
 
-// Runs the command for a step other than a strike.
-fn run_step(edit book: Book, step: Step) -> Text {
-  today = date(9)
-  agreed_by: List<Phrase> = ["Musa", "Fatu"]
+fn run_step(edit book: Book, agreement: Int, step: Step) -> Text {
+  today = date(last_day)
   match step {
-    :say(by, topic, day, count) => {
-      (so_far, done, not_yet) = flags(topic, count)
-      note = NewNote { from: Text(by.name), so_far, done, not_yet, text: none, on: date(day) }
-      add_note(edit book, numbered(topic.about), note, today)
+    :event(expected) => {
+      new = NewEvent { expected: expected.map(day => date(day)) }
+      add_event(edit book, agreement, "the harvest", new, today)
     }
-    :find(topic, day, count) => {
-      (so_far, done, not_yet) = flags(topic, count)
-      finding = NewFinding {
-        so_far,
-        done,
-        not_yet,
-        paralegal: "Aminata",
-        why: "Seen",
+    :promise(deal) => {
+      new = NewPromise {
+        by: typed(deal.by),
+        to: typed(deal.to),
+        give: deal.unit.map(unit => quantity(deal.amount, unit)),
+        act: if deal.unit is none { phrase("the field") } else { none },
+        after: deal.after.map(entry => Reference { agreement, entry }),
+        due: deal.due.map(day => date(day)),
+        within: deal.within,
+      }
+
+      add_promise(edit book, agreement, new, today)
+    }
+    :say(said) => {
+      about = Reference { agreement, entry: said.about }
+      so_far = said.unit.map(unit => quantity(said.total, unit))
+      (done, not_yet) = (so_far is none and said.total > 0, so_far is none and said.total == 0)
+      on = date(said.day)
+      if said.by is some(person) {
+        new = NewNote { from: typed(person), so_far, done, not_yet, text: none, on }
+        return add_note(edit book, about, new, today)
+      }
+
+      new = NewFinding { so_far, done, not_yet, paralegal: "Aminata", why: "Seen", on }
+      resolve(edit book, about, new, today)
+    }
+    :remark(entry, by, day) => {
+      new = NewNote {
+        from: typed(by),
+        so_far: none,
+        done: false,
+        not_yet: false,
+        text: "Soon",
         on: date(day),
       }
 
-      resolve(edit book, numbered(topic.about), finding, today)
+      add_note(edit book, Reference { agreement, entry }, new, today)
     }
-    :extend(is_field, until) => {
-      extension = NewExtension { until: date(until), agreed_by, on: date(1) }
-      extend(edit book, numbered(if is_field { 3 } else { 2 }), extension, today)
+    :extend(consent, until) => {
+      agreed_by = consent.by.map(person => typed(person))
+      new = NewExtension { until: date(until), agreed_by, on: date(consent.day) }
+      extend(edit book, Reference { agreement, entry: consent.about }, new, today)
     }
-    :replace(day) => {
-      goat = NewReplacement {
-        goods: Quantity { amount: 1, unit: "goats" },
-        agreed_by,
-        on: date(day),
-      }
-
-      replace_goods(edit book, numbered(2), Quantity { amount: 1, unit: "leone" }, goat, today)
+    :replace(consent, trade) => {
+      agreed_by = consent.by.map(person => typed(person))
+      goods = quantity(trade.added, trade.into)
+      new = NewReplacement { goods, agreed_by, on: date(consent.day) }
+      about = Reference { agreement, entry: consent.about }
+      replace_goods(edit book, about, quantity(trade.removed, trade.from), new, today)
     }
-    :strike(_) => panic("a strike needs its entry's number")
+    :strike(entry) => {
+      new = NewStrike { paralegal: "Aminata", why: "Mistyped" }
+      strike(edit book, Reference { agreement, entry }, new, today)
+    }
+    :struck => panic("that isn't a command")
   }
 }
 
-fn numbered(entry: Int) -> Reference { Reference { agreement: 1, entry } }
+// Most of what's drawn fits the agreement so far, or hardly any step would be accepted.
+fn is_rare() -> Bool { Sim.below(12) == 11 }
 
-fn flags(topic: Topic, count: Count) -> (Quantity?, Bool, Bool) {
-  if topic is :harvest | :field { return (none, count > 0, count == 0) }
-  (Quantity { amount: Amount.units(100 * count), unit: topic.name }, false, false)
+fn is_heads() -> Bool { Sim.below(2) == 1 }
+
+fn draw_day() -> Int {
+  if is_rare() { 1 + Sim.below(last_day + 1) } else { made_on + Sim.below(last_day - made_on + 1) }
+}
+
+fn draw_count() -> Int {
+  if is_rare() { 0 } else { 1 + Sim.below(3) }
+}
+
+fn draw_subject(steps: [Step]) -> Int {
+  all = model.subjects(steps)
+  if all.is_empty() or is_rare() { Sim.below(steps.size + 2) } else { sim.one_of(all) }
+}
+
+fn draw_unit(steps: [Step], about: Int) -> Unit? {
+  all = model.units(steps, about)
+  if not all.is_empty() and not is_rare() { return sim.one_of(all) }
+  if is_heads() { sim.one_of(Unit.all) } else { none }
+}
+
+fn draw_term(steps: [Step]) -> Step {
+  if Sim.below(4) == 3 {
+    return :event(if is_heads() { draw_day() } else { none })
+  }
+
+  by = sim.one_of(Person.all)
+  unit: Unit? = if Sim.below(3) < 2 { sim.one_of(Unit.all) } else { none }
+
+  // It often waits for the term before it, which makes long chains.
+  var after = List<Int>()
+  if is_heads() and model.subjects(steps).last() is some(previous) { after.push(previous) }
+  if Sim.below(4) == 3 { after.push(draw_subject(steps)) }
+  :promise(Deal {
+    by,
+    to: if is_rare() { by } else { sim.one_of(Person.all.filter(other => other != by)) },
+    unit,
+    amount: if unit is none { 1 } else { draw_count() },
+    after,
+    due: if is_heads() { draw_day() } else { none },
+    within: if is_heads() and (not after.is_empty() or is_rare()) { Sim.below(4) } else { none },
+  })
+}
+
+fn draw_consent(steps: [Step]) -> Consent {
+  about = draw_subject(steps)
+  by: List<Person> = match model.deal_at(steps, about) {
+    some(deal) if Sim.below(3) < 2 => [deal.to, deal.by]
+    else => List.filled_by(Sim.below(4), _ => sim.one_of(Person.all))
+  }
+
+  Consent { about, day: draw_day(), by }
+}
+
+type Kind = term | confirm | say | find | remark | extend | replace | strike
+
+fn draw_step(steps: [Step], kind: Kind) -> Step {
+  match kind {
+    :term => draw_term(steps)
+    :confirm | :say | :find => {
+      about = draw_subject(steps)
+      unit = draw_unit(steps, about)
+      var by: Person? = if kind is :find { none } else { sim.one_of(Person.all) }
+      var total = Sim.below(if unit is none { 2 } else { 4 })
+      if kind is :confirm {
+        if model.deal_at(steps, about) is some(deal) { by = deal.to }
+        total = if unit is none { 1 } else { model.owed(steps, about, unit) }
+      }
+
+      :say(Said { about, by, unit, day: draw_day(), total })
+    }
+    :remark => :remark(draw_subject(steps), sim.one_of(Person.all), draw_day())
+    :extend => :extend(draw_consent(steps), 1 + Sim.below(12))
+    :replace => {
+      consent = draw_consent(steps)
+      from = draw_unit(steps, consent.about) else :leones
+      into = if is_rare() { from } else { sim.one_of(Unit.all.filter(other => other != from)) }
+      removed = if is_heads() { 1 } else { draw_count() }
+      :replace(consent, Trade { from, removed, into, added: draw_count() })
+    }
+    :strike => :strike(Sim.below(steps.size + 2))
+  }
+}
+
+// The real book, and the model's steps for each of its agreements.
+type Pair { book: Book = Book {}, agreements: List<List<Step>> = [] }
+
+fn Pair.start_agreement(edit self) {
+  new = New { village: "Mabang", parties: ["Musa", "Fatu@Rokel", "Sorie"], on: date(made_on) }
+  _ = new_agreement(edit @book, "The field", new, date(last_day))
+  @agreements.push([])
 }
 
 // Keeps the change only if the command succeeds, as saving does.
-fn attempt<E>(edit book: Book, command: fn(edit Book) -> Text fails E) -> Bool {
-  var changed = copy book
-  _ = command(edit changed) catch _ { return false }
-  book = changed
-  true
+fn Pair.take_step(edit self, number: Int, step: Step) {
+  edit steps = @agreements[number - 1]
+  var changed = copy @book, is_recorded = true
+  _ = run_step(edit changed, number, step) catch words.Refusal(_) { is_recorded = false }
+  expect (step, is_recorded) == (step, model.is_allowed(steps, step))
+  if not is_recorded { return }
+
+  @book = changed
+  steps = model.after_step(steps, step)
 }
 
-fn expect_same(book: Book, steps: [Step]) {
-  agreement = storage.agreement(book, 1)
-  for today in 1..13 {
-    list = visits.report([(1, agreement)], date(today), 0, none)
-    for about in [2, 3] {
-      expected = model_standing(steps, about, today)
-      expect standing(agreement, agreement.promises[about], date(today)) == expected
-      if expected is :late(_) | :disputed { expect list.count("\n  1.{about}  ") == 2 }
+fn Pair.expect_same(self, today: Int) {
+  real = List.filled_by(@agreements.size, at => (at + 1, storage.agreement(@book, at + 1)))
+  list = visits.report(real, date(today), 0, none)
+  for (number, agreement) in real {
+    steps = @agreements[number - 1]
+    expect (agreement.events.keys() + agreement.promises.keys()).sorted() == model.subjects(steps)
+    for about, promise in agreement.promises {
+      expected = model.verdict(steps, about, today)
+      expect verdict_of(standing(agreement, promise, date(today))) == expected
+      if expected is :late(_) | :disputed { expect list.count("\n  {number}.{about}  ") == 2 }
     }
 
-    if is_in_dispute(steps, 1) { expect list.count("\n  1.1  ") == 2 }
+    for about, _ in agreement.events {
+      if model.is_in_dispute(steps, about) { expect list.count("\n  {number}.{about}  ") == 3 }
+    }
   }
 
-  if is_in_dispute(steps, 2) { return }
-  rows = totals.report([(1, agreement)]).lines().map(line => line.words().list().join(" "))
-  for topic in [Topic.leones, :goats] {
-    (promised, received) = (owed(steps, topic), admitted(steps, topic, 9))
-    if topic is :leones or promised > 0 {
-      expect rows.has("{topic.name} {promised} {received} {max(promised - received, 0)}")
-    }
+  printed = totals.report(real).lower_ascii()
+  rows = printed.lines().map(line => line.words().list())
+  expect rows[1..].map(row => "{row[0].trim_suffix("s")}s {row[1..].join(" ")}")
+    == model.totals(@agreements)
+}
+
+fn verdict_of(real: Standing) -> Verdict {
+  match real {
+    :disputed => :disputed
+    :kept(on) => :kept(on.day)
+    :to_confirm => :to_confirm
+    :waiting => :waiting
+    :due(since, last) => :due(since.day, last.map(on => Int(on.day)))
+    :late(last) => :late(last.day)
   }
 }
+
+type Kinds = List<Kind> where it.size <= 24
 
 // Few random runs would meet both conditions, so half of them start that way.
-test "the commands agree with a model of the spec" (starts_met: Bool, drawn: Steps) {
-  met: List<Step> = [:say(:fatu, :harvest, 2, 1), :say(:fatu, :leones, 6, 3)]
-  var book = example_book(), steps = List<Step>(), numbers = List<Int>()
-  for step in if starts_met { met + drawn } else { drawn } {
-    if step is :strike(choice) {
-      if steps.is_empty() { continue }
-      at = Int(choice) % steps.size
-      why = NewStrike { paralegal: "Aminata", why: "Mistyped" }
-      is_struck = attempt(
-        edit book,
-        (edit changed) => strike(edit changed, numbered(numbers[at]), why, date(9)),
-      )
-      expect is_struck == may_strike(steps, at)
-      if is_struck {
-        _ = steps.remove(at)
-        _ = numbers.remove(at)
-      }
-    } else {
-      is_recorded = attempt(edit book, (edit changed) => run_step(edit changed, step))
-      expect is_recorded == is_allowed(steps, step)
-      if is_recorded {
-        steps.push(step)
-        numbers.push(book.agreements[0].entries.size)
-      }
-    }
-
-    expect_same(book, steps)
+test "the spec's example agrees with the model" (starts_met: Bool, kinds: Kinds) {
+  var pair = Pair {}
+  pair.start_agreement()
+  pair.take_step(1, :event(none))
+  pair.take_step(1, :promise(Deal { by: :musa, to: :fatu, unit: :leones, amount: 3, due: 4 }))
+  field = Deal { by: :fatu, to: :musa, unit: none, amount: 1, after: [1, 2], due: 5, within: 2 }
+  pair.take_step(1, :promise(field))
+  if starts_met {
+    pair.take_step(1, :say(Said { about: 1, by: :fatu, unit: none, day: 2, total: 1 }))
+    pair.take_step(1, :say(Said { about: 2, by: :fatu, unit: :leones, day: 6, total: 3 }))
   }
+
+  for kind in kinds {
+    pair.take_step(1, draw_step(pair.agreements[0], kind))
+    for today in 1..=13 { pair.expect_same(today) }
+  }
+}
+
+test "agreements of any shape agree with the model" (first: Kinds, second: Kinds) {
+  var pair = Pair {}
+  for at, kinds in [first, second] {
+    pair.start_agreement()
+    for kind in List.filled(1 + Sim.below(5), Kind.term) + kinds {
+      pair.take_step(at + 1, draw_step(pair.agreements[at], kind))
+      pair.expect_same(1 + Sim.below(13))
+    }
+  }
+
+  for today in 1..=13 { pair.expect_same(today) }
 }

@@ -1,0 +1,251 @@
+// A slow model of SPEC.md and NOTES.md, which calls none of the program's code. An agreement is
+// just its list of steps, numbered from 1, and a day is a day in March.
+
+pub const made_on = 2
+pub const last_day = 9  // Nothing is recorded after this day.
+
+pub table Person | text: Str {
+  musa           | "Musa"
+  fatu           | "Fatu"
+  sorie          | "Sorie"
+}
+
+pub type Unit = goats | leones | mats
+
+// An act has no unit, and an amount of 1.
+pub data Deal {
+  by: Person,
+  to: Person,
+  unit: Unit?,
+  amount: Int,
+  after: List<Int> = [],
+  due: Int? = none,
+  within: Int? = none,
+}
+
+// It's a paralegal's finding if `by` is none.
+pub data Said { about: Int, by: Person?, unit: Unit?, day: Int, total: Int }
+
+pub data Consent { about: Int, day: Int, by: List<Person> }
+
+pub data Trade { from: Unit, removed: Int, into: Unit, added: Int }
+
+pub type Step =
+  | event(expected: Int?)
+  | promise(Deal)
+  | say(Said)
+  | remark(about: Int, by: Person, day: Int)
+  | extend(Consent, until: Int)
+  | replace(Consent, Trade)
+  | strike(Int)
+  | struck  // This takes the place of a step that was struck out.
+
+pub type Verdict =
+  | disputed
+  | kept(day: Int)
+  | to_confirm
+  | waiting
+  | due(since: Int, last: Int?)
+  | late(last: Int)
+
+pub fn deal_at(steps: [Step], number: Int) -> Deal? {
+  if steps.get(number - 1) is some(:promise(deal)) { deal } else { none }
+}
+
+pub fn is_event(steps: [Step], number: Int) -> Bool { steps.get(number - 1) is some(:event(_)) }
+
+// The numbers of the events and promises.
+pub fn subjects(steps: [Step]) -> List<Int> {
+  List
+    .filled_by(steps.size, at => at + 1)
+    .filter(number => is_event(steps, number) or deal_at(steps, number) is not none)
+}
+
+// The units that it's counted in. An event or an act has just one, which is none.
+pub fn units(steps: [Step], about: Int) -> List<Unit?> {
+  var all = List<Unit?>()
+  if is_event(steps, about) { all.push(none) }
+  if deal_at(steps, about) is some(deal) { all.push(deal.unit) }
+  for step in steps {
+    if step is :replace(consent, trade) and consent.about == about { all.push_unique(trade.into) }
+  }
+
+  all
+}
+
+pub fn owed(steps: [Step], about: Int, unit: Unit?) -> Int {
+  deal = deal_at(steps, about) else return 1
+  var amount = if deal.unit == unit { deal.amount } else { 0 }
+  for step in steps {
+    :replace(consent, trade) = step else continue
+    if consent.about == about and unit == trade.from { amount -= trade.removed }
+    if consent.about == about and unit == trade.into { amount += trade.added }
+  }
+
+  amount
+}
+
+fn said(steps: [Step], about: Int, unit: Unit?) -> List<Said> {
+  var all = List<Said>()
+  for step in steps {
+    if step is :say(one) and one.about == about and one.unit == unit {
+      if one.by is none { all.clear() }
+      all.push(one)
+    }
+  }
+
+  all
+}
+
+pub fn conflicts(steps: [Step], about: Int, unit: Unit?) -> Bool {
+  all = said(steps, about, unit)
+  if all.any(a => all.any(b => a.day < b.day and b.total < a.total)) { return true }
+
+  for _, that_day in all.group_by(one => one.day) {
+    for at in 1..that_day.size {
+      (previous, next) = (that_day[at - 1], that_day[at])
+      had_agreed = that_day[..at].any(one => one.by == next.by and one.total == previous.total)
+      if next.total < previous.total { return true }
+      if next.total > previous.total and previous.by is not none and not had_agreed { return true }
+    }
+  }
+
+  false
+}
+
+pub fn is_in_dispute(steps: [Step], about: Int) -> Bool {
+  units(steps, about).any(unit => conflicts(steps, about, unit))
+}
+
+// The last word that the witness or a paralegal had given by that day.
+pub fn admitted(steps: [Step], about: Int, unit: Unit?, witness: Person, day: Int) -> Int {
+  said(steps, about, unit)
+      .filter(one => (one.by is none or one.by == witness) and one.day <= day)
+      .sorted_by(one => one.day)
+      .last()?.total
+    else 0
+}
+
+fn most_said(steps: [Step], about: Int, unit: Unit?) -> Int {
+  said(steps, about, unit).map(one => one.total).max() else 0
+}
+
+// Whether it was known to have happened by that day. An event is known on the word of `asker`.
+fn is_done(steps: [Step], about: Int, asker: Person, day: Int) -> Bool {
+  witness = deal_at(steps, about)?.to else asker
+  not is_in_dispute(steps, about)
+    and not steps.any(step => step is :replace(it, _) and it.about == about and it.day > day)
+    and units(steps, about)
+      .all(unit => admitted(steps, about, unit, witness, day) >= owed(steps, about, unit))
+}
+
+fn agreed_date(steps: [Step], about: Int) -> Int? {
+  var date = deal_at(steps, about)?.due
+  for step in steps {
+    if step is :extend(consent, until) and consent.about == about { date = until }
+  }
+
+  date
+}
+
+pub fn verdict(steps: [Step], about: Int, today: Int) -> Verdict {
+  deal = deal_at(steps, about) else panic("it's a promise")
+  if is_in_dispute(steps, about) { return :disputed }
+  for day in made_on..=last_day {
+    if is_done(steps, about, deal.by, day) { return :kept(day) }
+  }
+
+  if units(steps, about).all(unit => most_said(steps, about, unit) >= owed(steps, about, unit)) {
+    return :to_confirm
+  }
+
+  for day in made_on..=last_day {
+    if not deal.after.all(condition => is_done(steps, condition, deal.by, day)) { continue }
+    date = agreed_date(steps, about)
+    if date is none and deal.within is none { return :due(day, none) }
+    last = max(date else day, day + (deal.within else 0))
+    return if today > last { :late(last) } else { :due(day, last) }
+  }
+
+  :waiting
+}
+
+pub fn is_allowed(before: [Step], step: Step) -> Bool {
+  match step {
+    :event(_) | :struck => true
+    :promise(deal) => deal.by != deal.to
+      and deal.amount > 0
+      and (deal.due else made_on) >= made_on
+      and deal.after.all(condition => subjects(before).has(condition))
+      and (deal.within is none or not deal.after.is_empty())
+    :say(new) => is_in_time(new.day)
+      and units(before, new.about).has(new.unit)
+      and (new.by is not none or said(before, new.about, new.unit).all(one => one.day <= new.day))
+    :remark(about, _, day) => is_in_time(day) and subjects(before).has(about)
+    :extend(consent, until) => is_agreed(before, consent)
+      and until >= consent.day
+      and until > (agreed_date(before, consent.about) else 0)
+    :replace(consent, trade) => {
+      about = consent.about
+      deal = deal_at(before, about) else return false
+      received = admitted(before, about, trade.from, deal.to, last_day)
+      is_agreed(before, consent)
+        and trade.from != trade.into
+        and trade.added > 0
+        and 0 < trade.removed <= owed(before, about, trade.from) - received
+        and not conflicts(before, about, trade.from)
+    }
+    :strike(number) => may_strike(before, number)
+  }
+}
+
+fn is_in_time(day: Int) -> Bool { made_on <= day <= last_day }
+
+fn is_agreed(steps: [Step], consent: Consent) -> Bool {
+  deal = deal_at(steps, consent.about) else return false
+  is_in_time(consent.day) and consent.by.has(deal.by) and consent.by.has(deal.to)
+}
+
+fn may_strike(steps: [Step], number: Int) -> Bool {
+  mistake = steps.get(number - 1) else return false
+  if mistake is :strike(_) | :struck { return false }
+  if mistake is :say(one) and is_in_dispute(steps, one.about) { return false }
+
+  rest = after_step(steps, :strike(number))
+  for at, step in rest {
+    if step is not :strike(_) and not is_allowed(rest[..at], step) { return false }
+  }
+
+  true
+}
+
+pub fn after_step(before: [Step], step: Step) -> List<Step> {
+  var steps = before + [step]
+  if step is :strike(number) { steps[number - 1] = :struck }
+  steps
+}
+
+// The rows of the totals, with one space between words.
+pub fn totals(agreements: [List<Step>]) -> List<Text> {
+  var rows = List<Text>()
+  for unit in Unit.all {
+    var promises = 0, promised = 0, received = 0, left = 0, disputes = 0
+    for steps in agreements {
+      for about in subjects(steps) {
+        deal = deal_at(steps, about) else continue
+        if not units(steps, about).has(unit) { continue }
+        (amount, got) = (owed(steps, about, unit), admitted(steps, about, unit, deal.to, last_day))
+        promises += 1
+        promised += amount
+        received += got
+        left += max(amount - got, 0)
+        if conflicts(steps, about, unit) { disputes += 1 }
+      }
+    }
+
+    mark = if disputes > 0 { " {disputes.with_noun("promise", "promises")} disputed" } else { "" }
+    if promises > 0 { rows.push("{unit.name} {promised} {received} {left}{mark}") }
+  }
+
+  rows
+}
