@@ -45,6 +45,8 @@
   visited to confirm what someone else has reported.
 - The sides of a waiting promise are asked about its event from the expected date, or once anyone
   reports it. Every party is asked about a disputed event.
+- Both sides are asked about a disputed promise, and so is any other party who has given an account
+  in the disputed unit since its last finding.
 - Villages with the most questions about late promises and disputes come first.
 - A struck entry stays in the history. An entry can't be struck if a later one depends on it, or if
   it's an account or a finding about something that's disputed.

@@ -46,10 +46,7 @@ fn promise_asks(
   receipt = Ask { party: promise.to, about, reason: :receipt }
   match standing(agreement, promise, today) {
     :kept(_) => []
-    :disputed => [
-      Ask { party: promise.by, about, reason: :dispute },
-      Ask { party: promise.to, about, reason: :dispute },
-    ]
+    :disputed => disputants(promise).map(party => Ask { party, about, reason: :dispute })
     :late(_) => [Ask { party: promise.by, about, reason: :late }, receipt]
     :to_confirm => [receipt]
     :due(since, deadline)
@@ -62,6 +59,19 @@ fn promise_asks(
       if is_ahead_of_receiver { [receipt] } else { [] }
     }
   }
+}
+
+// The two sides, and any other party who has given an account of what's disputed.
+fn disputants(promise: Promise) -> List<Text> {
+  var parties: List<Text> = [promise.by, promise.to]
+  for part in promise.parts {
+    if not part.evidence.is_disputed { continue }
+    for account in part.evidence.accounts {
+      if account.source is :party(name) { parties.push_unique(name) }
+    }
+  }
+
+  parties
 }
 
 // A promise with no date is followed up at once, or it never would be.

@@ -201,7 +201,10 @@ fn Pair.expect_same(self, today: Int) {
     for about, promise in agreement.promises {
       expected = model.verdict(steps, about, today)
       expect verdict_of(standing(agreement, promise, date(today))) == expected
-      if expected is :late(_) | :disputed { expect list.count("\n  {number}.{about}  ") == 2 }
+      if expected is :late(_) | :disputed {
+        others = model.third_parties_in_dispute(steps, about)
+        expect list.count("\n  {number}.{about}  ") == 2 + others.size
+      }
     }
 
     for about, _ in agreement.events {

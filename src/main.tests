@@ -603,6 +603,29 @@ test "a third party can't confirm a delivery or agree to a change" with scenario
   })
 }
 
+test "a third party whose account is disputed is visited too" with scenarios {
+  with_tool(() => {
+    _ = output("new Rice --village Mabang --party Musa --party Fatu --party Sorie@Rokel")
+    _ = output("promise 1 --by Musa --to Fatu --give '6 bags' --due 2027-03-10")
+    _ = output("note 1.1 --from Sorie --so-far '6 bags'")
+    _ = output("note 1.1 --from Fatu --so-far '4 bags'")
+    expect output("visits --village Rokel") == """
+      Visit list for 2027-03-01
+
+      == Rokel ==
+
+      See Sorie about agreement 1: Rice
+        1.1  Musa promised Fatu: 6 bags
+             DISPUTED until a paralegal resolves it
+             Sorie said on 2027-03-01: 6 bags so far
+             Fatu said on 2027-03-01: 4 bags so far
+             Ask: How many bags has Musa given Fatu in all?
+             Ask: The accounts differ. Who saw what happened, and is there any record?
+
+      """
+  })
+}
+
 test "only a new agreement starts a book" with scenarios {
   with_tool(() => {
     expect run_command("event 1 'the harvest is in'").exit_code == 3

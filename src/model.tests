@@ -117,6 +117,15 @@ pub fn is_in_dispute(steps: [Step], about: Int) -> Bool {
   units(steps, about).any(unit => conflicts(steps, about, unit))
 }
 
+pub fn third_parties_in_dispute(steps: [Step], about: Int) -> List<Person> {
+  deal = deal_at(steps, about) else panic("it's a promise")
+  Person.all.filter(
+    person => person != deal.by and person != deal.to and units(steps, about).any(unit => {
+      conflicts(steps, about, unit) and said(steps, about, unit).any(one => one.by == person)
+    })
+  )
+}
+
 // The last word that the witness or a paralegal had given by that day.
 pub fn admitted(steps: [Step], about: Int, unit: Unit?, witness: Person, day: Int) -> Int {
   said(steps, about, unit)

@@ -79,6 +79,7 @@ fn item(number: Int, agreement: Agreement, ask: Ask, today: Date) -> Text {
 
 fn questions(promise: Promise, ask: Ask) -> List<Text> {
   is_maker = ask.party == promise.by
+  is_receiver = ask.party == promise.to
   var asked = List<Text>()
   for part in promise.parts {
     is_open = if ask.reason is :dispute {
@@ -88,11 +89,12 @@ fn questions(promise: Promise, ask: Ask) -> List<Text> {
     }
 
     if not is_open { continue }
-    asked.push(match (part.unit, is_maker) {
-      (some(unit), true) => "How many {unit} have you given {promise.to} in all?"
-      (some(unit), false) => "How many {unit} have you received from {promise.by} in all?"
-      (none, true) => "Have you done this for {promise.to}?"
-      (none, false) => "Has {promise.by} done this?"
+    asked.push(match part.unit {
+      some(unit) if is_maker => "How many {unit} have you given {promise.to} in all?"
+      some(unit) if is_receiver => "How many {unit} have you received from {promise.by} in all?"
+      some(unit) => "How many {unit} has {promise.by} given {promise.to} in all?"
+      none if is_maker => "Have you done this for {promise.to}?"
+      none => "Has {promise.by} done this?"
     })
   }
 
