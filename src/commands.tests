@@ -1,6 +1,8 @@
 // Compares the commands with the model, on the spec's example and on agreements that are drawn.
 import sim
-import ./model { Consent, Deal, Person, Said, Step, Trade, Unit, Verdict, last_day, made_on }
+import ./model {
+  Consent, Deal, Person, Said, Step, Trade, Unit, Verdict, Village, last_day, made_on,
+}
 import ./quantity { Amount }
 import ./standing { Standing, standing }
 import ./totals
@@ -76,6 +78,10 @@ fn run_step(edit book: Book, agreement: Int, step: Step) -> Text {
       about = Reference { agreement, entry: consent.about }
       replace_goods(edit book, about, quantity(trade.removed, trade.from), new, today)
     }
+    :move(person, to) => {
+      village = phrase(sim.one_of([Text(to.name), to.name.upper_ascii()]))
+      move_party(edit book, agreement, Party { name: typed(person), village }, today)
+    }
     :strike(entry) => {
       new = NewStrike { paralegal: "Aminata", why: "Mistyped" }
       strike(edit book, Reference { agreement, entry }, new, today)
@@ -141,7 +147,7 @@ fn draw_consent(steps: [Step]) -> Consent {
   Consent { about, day: draw_day(), by }
 }
 
-type Kind = term | confirm | say | find | remark | extend | replace | strike
+type Kind = term | confirm | say | find | remark | extend | replace | move | strike
 
 fn draw_step(steps: [Step], kind: Kind) -> Step {
   match kind {
@@ -167,6 +173,7 @@ fn draw_step(steps: [Step], kind: Kind) -> Step {
       removed = if is_heads() { 1 } else { draw_count() }
       :replace(consent, Trade { from, removed, into, added: draw_count() })
     }
+    :move => :move(sim.one_of(Person.all), sim.one_of(Village.all))
     :strike => :strike(Sim.below(steps.size + 2))
   }
 }
@@ -194,28 +201,61 @@ fn Pair.take_step(edit self, number: Int, step: Step) {
 
 fn Pair.expect_same(self, today: Int) {
   real = List.filled_by(@agreements.size, at => (at + 1, storage.agreement(@book, at + 1)))
-  list = visits.report(real, date(today), 0, none)
   for (number, agreement) in real {
     steps = @agreements[number - 1]
     expect (agreement.events.keys() + agreement.promises.keys()).sorted() == model.subjects(steps)
     for about, promise in agreement.promises {
       expected = model.verdict(steps, about, today)
       expect verdict_of(standing(agreement, promise, date(today))) == expected
-      if expected is :late(_) | :disputed {
-        others = model.third_parties_in_dispute(steps, about)
-        expect list.count("\n  {number}.{about}  ") == 2 + others.size
-      }
-    }
-
-    for about, _ in agreement.events {
-      if model.is_in_dispute(steps, about) { expect list.count("\n  {number}.{about}  ") == 3 }
+      expect status.standing_text(agreement, promise, date(today)).starts_with(label(expected))
     }
   }
+
+  ahead = Sim.below(4)
+  expect outline(visits.report(real, date(today), ahead, none))
+    == model.visits(@agreements, today, ahead)
 
   printed = totals.report(real).lower_ascii()
   rows = printed.lines().map(line => line.words().list())
   expect rows[1..].map(row => "{row[0].trim_suffix("s")}s {row[1..].join(" ")}")
     == model.totals(@agreements)
+}
+
+// Reduces a printed visit list to the model's outline. An item's last question tells its reason.
+fn outline(list: Str) -> List<Text> {
+  var lines = List<Text>()
+  for line in list.lower_ascii().lines()[1..] {
+    words = line.words().list()
+    if line.starts_with("see ") {
+      lines.push(line.cut(':').0)
+    } else if not line.is_empty() and not line.starts_with(" ") {
+      lines.push(line)
+    } else if not line.is_empty() and not line.starts_with("   ") {
+      lines.push(words[0])
+    } else if words.first() == "ask:" {
+      item = lines.pop() else panic("a question is part of an item")
+      lines.push("{item.cut(' ').0} {reason_for(words[1..4].join(" "))}")
+    }
+  }
+
+  lines
+}
+
+table reason_for(question: Str) -> Str {
+  "the accounts differ." => "dispute"
+  "what's holding it"    => "late"
+  "it's your turn."      => "turn"
+  "has it happened"      => "event"
+  else                   => "receipt"
+}
+
+table label(verdict: Verdict) -> Str {
+  :disputed   => "DISPUTED"
+  :kept(_)    => "KEPT"
+  :to_confirm => "TO CONFIRM"
+  :waiting    => "WAITING"
+  :due(_, _)  => "DUE"
+  :late(_)    => "LATE"
 }
 
 fn verdict_of(real: Standing) -> Verdict {

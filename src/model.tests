@@ -4,10 +4,12 @@
 pub const made_on = 2
 pub const last_day = 9  // Nothing is recorded after this day.
 
-pub table Person | text: Str {
-  musa           | "Musa"
-  fatu           | "Fatu"
-  sorie          | "Sorie"
+pub type Village = gbendembu | mabang | rokel
+
+pub table Person | text: Str | home: Village {
+  musa           | "Musa"    | :mabang
+  fatu           | "Fatu"    | :rokel
+  sorie          | "Sorie"   | :mabang
 }
 
 pub type Unit = goats | leones | mats
@@ -37,6 +39,7 @@ pub type Step =
   | remark(about: Int, by: Person, day: Int)
   | extend(Consent, until: Int)
   | replace(Consent, Trade)
+  | move(Person, Village)
   | strike(Int)
   | struck  // This takes the place of a step that was struck out.
 
@@ -52,7 +55,7 @@ pub fn deal_at(steps: [Step], number: Int) -> Deal? {
   if steps.get(number - 1) is some(:promise(deal)) { deal } else { none }
 }
 
-pub fn is_event(steps: [Step], number: Int) -> Bool { steps.get(number - 1) is some(:event(_)) }
+fn is_event(steps: [Step], number: Int) -> Bool { steps.get(number - 1) is some(:event(_)) }
 
 // The numbers of the events and promises.
 pub fn subjects(steps: [Step]) -> List<Int> {
@@ -97,7 +100,7 @@ fn said(steps: [Step], about: Int, unit: Unit?) -> List<Said> {
   all
 }
 
-pub fn conflicts(steps: [Step], about: Int, unit: Unit?) -> Bool {
+fn conflicts(steps: [Step], about: Int, unit: Unit?) -> Bool {
   all = said(steps, about, unit)
   if all.any(a => all.any(b => a.day < b.day and b.total < a.total)) { return true }
 
@@ -113,21 +116,12 @@ pub fn conflicts(steps: [Step], about: Int, unit: Unit?) -> Bool {
   false
 }
 
-pub fn is_in_dispute(steps: [Step], about: Int) -> Bool {
+fn is_in_dispute(steps: [Step], about: Int) -> Bool {
   units(steps, about).any(unit => conflicts(steps, about, unit))
 }
 
-pub fn third_parties_in_dispute(steps: [Step], about: Int) -> List<Person> {
-  deal = deal_at(steps, about) else panic("it's a promise")
-  Person.all.filter(
-    person => person != deal.by and person != deal.to and units(steps, about).any(unit => {
-      conflicts(steps, about, unit) and said(steps, about, unit).any(one => one.by == person)
-    })
-  )
-}
-
 // The last word that the witness or a paralegal had given by that day.
-pub fn admitted(steps: [Step], about: Int, unit: Unit?, witness: Person, day: Int) -> Int {
+fn admitted(steps: [Step], about: Int, unit: Unit?, witness: Person, day: Int) -> Int {
   said(steps, about, unit)
       .filter(one => (one.by is none or one.by == witness) and one.day <= day)
       .sorted_by(one => one.day)
@@ -181,7 +175,7 @@ pub fn verdict(steps: [Step], about: Int, today: Int) -> Verdict {
 
 pub fn is_allowed(before: [Step], step: Step) -> Bool {
   match step {
-    :event(_) | :struck => true
+    :event(_) | :move(_, _) | :struck => true
     :promise(deal) => deal.by != deal.to
       and deal.amount > 0
       and (deal.due else made_on) >= made_on
@@ -257,4 +251,105 @@ pub fn totals(agreements: [List<Step>]) -> List<Text> {
   }
 
   rows
+}
+
+type Reason = dispute | late | turn | receipt | event
+
+// Why this person has to be asked about a promise, if they do.
+fn promise_reason(steps: [Step], about: Int, person: Person, today: Int, ahead: Int) -> Reason? {
+  deal = deal_at(steps, about) else panic("it's a promise")
+  stands = verdict(steps, about, today)
+  if stands is :disputed {
+    has_spoken = units(steps, about).any(unit => {
+      conflicts(steps, about, unit) and said(steps, about, unit).any(one => one.by == person)
+    })
+
+    return if person == deal.by or person == deal.to or has_spoken { :dispute } else { none }
+  }
+
+  is_pressing = stands is :due(since, last)
+    and ((last else today) <= today + ahead
+      or (not deal.after.is_empty() and not has_been_heard(steps, about, deal.by, since)))
+  if person == deal.by and stands is :late(_) { return :late }
+  if person == deal.by and is_pressing { return :turn }
+  if person != deal.to or stands is :kept(_) { return none }
+
+  has_more_to_confirm = units(steps, about)
+    .any(unit => most_said(steps, about, unit) > admitted(steps, about, unit, person, last_day))
+  if stands is :late(_) or is_pressing or has_more_to_confirm { :receipt } else { none }
+}
+
+fn has_been_heard(steps: [Step], about: Int, maker: Person, since: Int) -> Bool {
+  steps.any(step => match step {
+    :say(one) => one.about == about and one.by == maker and one.day >= since
+    :remark(of, by, day) => of == about and by == maker and day >= since
+    :extend(consent, _) | :replace(consent, _) => consent.about == about and consent.day >= since
+    else => false
+  })
+}
+
+// Why this person has to be asked about an event, if they do.
+fn event_reason(steps: [Step], about: Int, person: Person, today: Int) -> Reason? {
+  :event(expected) = steps[about - 1] else panic("it's an event")
+  if is_in_dispute(steps, about) { return :dispute }
+  if today < (expected else today) and most_said(steps, about, none) == 0 { return none }
+  if is_done(steps, about, person, last_day) { return none }
+
+  is_held_up = subjects(steps).any(other => {
+    deal_at(steps, other) is some(deal)
+      and (person == deal.by or person == deal.to)
+      and deal.after.has(about)
+      and verdict(steps, other, today) is :waiting
+      and not is_done(steps, about, deal.by, last_day)
+  })
+
+  if is_held_up { :event } else { none }
+}
+
+fn home(steps: [Step], person: Person) -> Village {
+  var village = person.home
+  for step in steps {
+    if step is :move(who, to) and who == person { village = to }
+  }
+
+  village
+}
+
+// An outline of the visit list: each village, each person to see there, and each thing to ask them
+// about, with the reason.
+pub fn visits(agreements: [List<Step>], today: Int, ahead: Int) -> List<Text> {
+  var busy = List<(Int, List<Text>)>(), quiet = List<Text>()
+  for village in Village.all {
+    var lines = List<Text>(), urgent = 0
+    for at, steps in agreements {
+      for person in Person.all.filter(one => home(steps, one) == village) {
+        var asked = List<Text>()
+        for about in subjects(steps) {
+          reason = (if is_event(steps, about) {
+            event_reason(steps, about, person, today)
+          } else {
+            promise_reason(steps, about, person, today, ahead)
+          }) else continue
+
+          asked.push("{at + 1}.{about} {reason.name}")
+          if reason is :late | :dispute { urgent += 1 }
+        }
+
+        if not asked.is_empty() {
+          lines.push("see {person.name} about agreement {at + 1}")
+          lines.append(asked)
+        }
+      }
+    }
+
+    if not lines.is_empty() {
+      busy.push((urgent, ["== {village.name} =="] + lines))
+    } else if agreements.any(steps => Person.all.any(one => home(steps, one) == village)) {
+      quiet.push(village.name)
+    }
+  }
+
+  var outline = busy.sorted_by(one => -one.0).flat_map(one => one.1)
+  if not quiet.is_empty() { outline.push("no visit needed: {quiet.join(", ")}") }
+  outline
 }
