@@ -35,6 +35,13 @@ pub spec fn is_kept(promise: Promise, day: Date) -> Bool {
   }
 }
 
+// In each unit, somebody has said that all that's owed has been handed over.
+pub spec fn is_said_kept(promise: Promise) -> Bool {
+  every part in promise.parts {
+    part.owed == 0 or any account in part.evidence.accounts { account.total >= part.owed }
+  }
+}
+
 pub spec fn owes_the_same(a: Promise, b: Promise) -> Bool {
   a.parts.size == b.parts.size and every at in 0..a.parts.size {
     a.parts[at].unit == b.parts[at].unit and a.parts[at].owed == b.parts[at].owed
@@ -176,6 +183,8 @@ pub fn Promise.kept_on(self) -> Date? {
 
 // Whether someone says that all of it has been done, even if the receiver hasn't confirmed that.
 pub fn Promise.is_claimed(self) -> Bool {
+  claim result == is_said_kept(self)
+
   @parts.all(part => {
     part.owed == 0 or part.evidence.accounts.any(account => account.total >= part.owed)
   })

@@ -2,7 +2,7 @@
 import time { Date }
 import ./agreement { Agreement }
 import ./evidence { is_established }
-import ./promise { Promise, is_kept }
+import ./promise { Promise, is_kept, is_said_kept }
 
 pub type Standing =
   | disputed
@@ -24,6 +24,25 @@ spec fn is_met(agreement: Agreement, condition: Int, maker: Str, day: Date) -> B
 spec fn is_turn(agreement: Agreement, promise: Promise, day: Date) -> Bool {
   agreement.made_on <= day
     and every condition in promise.conditions { is_met(agreement, condition, promise.by, day) }
+}
+
+// The first day on which it was the maker's turn.
+spec fn is_start(agreement: Agreement, promise: Promise, since: Date) -> Bool {
+  every day: Date { is_turn(agreement, promise, day) == (since <= day) }
+}
+
+// A time was agreed, and by that day all of it had gone by, for a turn that began on `since`.
+spec fn is_overdue(promise: Promise, since: Date, day: Date) -> Bool {
+  (promise.due is not none or promise.within is not none)
+    and (promise.due is none or (promise.due is some(due) and due < day))
+    and time.days_between(since, day) > (promise.within else 0)
+}
+
+// `last` is the last day that isn't overdue. It's none only if no day ever will be.
+spec fn is_deadline(promise: Promise, since: Date, last: Date?) -> Bool {
+  every day: Date {
+    is_overdue(promise, since, day) == (last is some(end) and end < day)
+  }
 }
 
 pub fn standing(agreement: Agreement, promise: Promise, today: Date) -> Standing {
@@ -54,6 +73,45 @@ pub fn standing(agreement: Agreement, promise: Promise, today: Date) -> Standing
         and promise.due is some(due)
         and due < today {
       result is not :due(_, _)
+    }
+  }
+
+  // Nobody is told that it's their turn, or left waiting, except as their conditions say.
+  claim if result is :due(since, last) {
+    is_start(agreement, promise, since) and is_deadline(promise, since, last)
+  }
+
+  claim if result is :waiting {
+    every day: Date { not is_turn(agreement, promise, day) }
+  }
+
+  // It's kept once it's confirmed, and until then it's to confirm only if all of it is reported.
+  claim every day: Date { is_kept(promise, day) == (result is :kept(on) and on <= day) }
+  claim (result is :kept(_) | :to_confirm) == (is_said_kept(promise) and not promise.is_disputed())
+
+  // A report doesn't keep anyone from being late once somebody has since said that less was given.
+  claim if result is :to_confirm {
+    every part in promise.parts {
+      part.owed == 0 or any report in part.evidence.accounts {
+        every other in part.evidence.accounts { other.on <= report.on or other.total >= part.owed }
+          and report.total >= part.owed
+      }
+    }
+  }
+
+  // It's late exactly when its time has run out, and nobody says that it was kept or disputes it.
+  claim every since: Date {
+    if is_start(agreement, promise, since) {
+      (result is :late(_))
+        == (is_overdue(promise, since, today)
+          and not is_said_kept(promise)
+          and not promise.is_disputed())
+    }
+  }
+
+  claim if result is :late(last) {
+    any since: Date {
+      is_start(agreement, promise, since) and is_deadline(promise, since, last)
     }
   }
 
@@ -100,6 +158,8 @@ pub fn deadline(promise: Promise, since: Date) -> Date? {
   claim if result is some(last) {
     since <= last and time.days_between(since, last) >= (promise.within else 0)
   }
+
+  claim is_deadline(promise, since, result)
 
   if promise.due is none and promise.within is none { return none }
   earliest = try since.plus_days(promise.within else 0)
