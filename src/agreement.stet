@@ -2,7 +2,7 @@
 import time { Date }
 import ./entries { Entry, Extension, Finding, Note, Party, Record, Replacement, Terms }
 import ./event { Event }
-import ./promise { Promise, owes_the_same }
+import ./promise { Promise, amount_in, may_replace, owed_in, owes_the_same }
 import ./words { Phrase, name_key, refusal }
 
 pub type Agreement {
@@ -16,6 +16,22 @@ pub type Agreement {
   // When each party last spoke of each event or promise, or agreed to change their own promise.
   pub readonly last_heard: Map<(Int, Text), Date> = Map(),
 }
+  // A name means just one party, and both sides of a promise are parties.
+  claim are_distinct(@parties)
+  claim every _, promise in @promises {
+    has_party(@parties, promise.by) and has_party(@parties, promise.to)
+  }
+  claim every number, _ in @promises { not @events.has(number) }
+
+spec fn are_distinct(parties: [Party]) -> Bool {
+  every i in 0..parties.size {
+    every j in 0..i { name_key(parties[i].name) != name_key(parties[j].name) }
+  }
+}
+
+pub spec fn has_party(parties: [Party], name: Str) -> Bool {
+  any party in parties { party.name == name }
+}
 
 pub data Remark { party: Text, on: Date, text: Text }
 
@@ -28,7 +44,10 @@ pub fn Agreement.replay(record: Record) -> Agreement {
   if record.parties.size < 2 { fail refusal("an agreement needs at least two parties") }
 
   var names = Set<Text>()
-  for party in record.parties {
+  for at, party in record.parties {
+    invariant are_distinct(record.parties[..at])
+    invariant every earlier in record.parties[..at] { names.has(name_key(earlier.name)) }
+
     if not names.add(name_key(party.name)) {
       fail refusal("two parties are called {party.name}, so give their fuller names")
     }
@@ -68,6 +87,17 @@ fn Agreement.apply(edit self, number: Int, entry: Entry) {
         or (entry.change is :replacement(replacement)
           and replacement.about == about
           and was.is_agreed_by(replacement.agreed_by)))
+  }
+
+  // A replacement changes it by just the amounts that were agreed.
+  claim if succeeds and entry.change is :replacement(swap) {
+    (old @promises).get(swap.about) is some(was)
+      and @promises.get(swap.about) is some(now)
+      and may_replace(was, swap.removed, swap.added)
+      and every key: Text? {
+        owed_in(now, key)
+          == owed_in(was, key) - amount_in(swap.removed, key) + amount_in(swap.added, key)
+      }
   }
 
   // An agreed date only ever moves later, and only by an extension that both sides agreed to.
@@ -117,6 +147,8 @@ fn Agreement.apply(edit self, number: Int, entry: Entry) {
 }
 
 fn Agreement.add_promise(edit self, number: Int, terms: Terms) {
+  proved require not @events.has(number)
+
   by = @party(terms.by).name
   to = @party(terms.to).name
   if by == to { fail refusal("a promise is made by one party to another") }

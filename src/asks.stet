@@ -43,6 +43,10 @@ fn promise_asks(
   today: Date,
   ahead: Int,
 ) -> List<Ask> {
+  claim if standing(agreement, promise, today) is :late(_) | :disputed {
+    is_asked(result, promise.by, about) and is_asked(result, promise.to, about)
+  }
+
   receipt = Ask { party: promise.to, about, reason: :receipt }
   match standing(agreement, promise, today) {
     :kept(_) => []
@@ -63,6 +67,8 @@ fn promise_asks(
 
 // The two sides, and any other party who has given an account of what's disputed.
 fn disputants(promise: Promise) -> List<Text> {
+  claim result.has(promise.by) and result.has(promise.to)
+
   var parties: List<Text> = [promise.by, promise.to]
   for part in promise.parts {
     if not part.evidence.is_disputed { continue }

@@ -20,6 +20,16 @@ pub type Evidence {
   claim @is_disputed or every a in @accounts {
     every b in @accounts { a.on >= b.on or a.total <= b.total }
   }
+  // Nor is one that falls within a day.
+  claim @is_disputed or never_falls_in_a_day(@accounts)
+
+spec fn never_falls_in_a_day(accounts: [Account]) -> Bool {
+  every at, a in accounts {
+    every before in 0..at {
+      accounts[before].on != a.on or accounts[before].total <= a.total
+    }
+  }
+}
 
 // Whether any account contradicts those that were recorded before it.
 pub spec fn has_conflict(accounts: [Account]) -> Bool {
@@ -49,10 +59,14 @@ spec fn outbids(earlier: [Account], new: Account) -> Bool {
 // reached.
 pub spec fn is_established(evidence: Evidence, total: Amount, witness: Str, day: Date) -> Bool {
   not has_conflict(evidence.accounts) and any account in evidence.accounts {
-    account.total >= total and account.on <= day and match account.source {
-      :party(name) => name == witness
-      :paralegal(_) => true
-    }
+    account.total >= total and account.on <= day and is_reliable(account, witness)
+  }
+}
+
+spec fn is_reliable(account: Account, witness: Str) -> Bool {
+  match account.source {
+    :party(name) => name == witness
+    :paralegal(_) => true
   }
 }
 
@@ -125,6 +139,22 @@ pub fn Evidence.established_on(self, total: Amount, witness: Str) -> Date? {
 
 // The total that the witness or a paralegal gave last.
 pub fn Evidence.confirmed(self, witness: Str) -> Amount {
+  // It's their word from the last day on which they spoke, and nobody else's.
+  claim if any account in @accounts { is_reliable(account, witness) } {
+    any last in @accounts {
+      is_reliable(last, witness)
+        and result == last.total
+        and every other in @accounts { not is_reliable(other, witness) or other.on <= last.on }
+    }
+  } else {
+    result == 0
+  }
+
+  // Outside a dispute, nothing that they've admitted receiving is forgotten.
+  claim @is_disputed
+    or every account in @accounts { not is_reliable(account, witness) or account.total <= result }
+
+  prove @is_disputed or never_falls_in_a_day(@accounts.filter(account => account.counts(witness)))
   latest(@accounts.filter(account => account.counts(witness)))?.total else 0
 }
 
@@ -135,4 +165,10 @@ pub fn Evidence.unconfirmed(self, witness: Str) -> Account? {
 }
 
 // Of those from the last day, returns the one that was recorded last.
-fn latest(accounts: [Account]) -> Account? { accounts.reversed().max_by(account => account.on) }
+fn latest(accounts: [Account]) -> Account? {
+  claim if result is some(last) and never_falls_in_a_day(accounts) {
+    every other in accounts { other.on != last.on or other.total <= last.total }
+  }
+
+  accounts.reversed().max_by(account => account.on)
+}

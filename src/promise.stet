@@ -25,6 +25,11 @@ pub type Promise {
   // The day on which what's owed was last agreed.
   pub readonly agreed_on: Date,
 }
+  // Its sides are two people, and each unit is counted in one place.
+  claim name_key(@by) != name_key(@to)
+  claim every i in 0..@parts.size {
+    every j in 0..i { key_of(@parts[i].unit) != key_of(@parts[j].unit) }
+  }
 
 // By that day, the receiver or a paralegal had confirmed all that's owed, and none of it is
 // disputed.
@@ -48,8 +53,36 @@ pub spec fn owes_the_same(a: Promise, b: Promise) -> Bool {
   }
 }
 
+pub spec fn is_named(party: Str, names: [Phrase]) -> Bool {
+  any name in names { name_key(name) == name_key(party) }
+}
+
+// In hundredths, what's owed in the unit that has this key.
+pub spec fn owed_in(promise: Promise, key: Text?) -> Int {
+  promise.parts.sum(part => if key_of(part.unit) == key { part.owed.units } else { 0 })
+}
+
+pub spec fn amount_in(quantity: Quantity, key: Text?) -> Int {
+  if key_of(quantity.unit) == key { quantity.amount.units } else { 0 }
+}
+
+// Something takes the place of an undisputed amount, in another unit, that hasn't been received.
+pub spec fn may_replace(promise: Promise, removed: Quantity, added: Quantity) -> Bool {
+  promise.obligation is :give(_)
+    and removed.amount > 0
+    and added.amount > 0
+    and key_of(removed.unit) != key_of(added.unit)
+    and any part in promise.parts {
+      key_of(part.unit) == key_of(removed.unit)
+        and not part.evidence.is_disputed
+        and removed.amount.units + part.evidence.confirmed(promise.to).units <= part.owed.units
+    }
+}
+
 // `by` and `to` are the parties' names as the agreement spells them.
 pub fn Promise.new(by: Str, to: Str, terms: Terms, agreed_on: Date) -> Promise {
+  proved require name_key(by) != name_key(to)
+
   Terms { obligation, conditions, due, within, .. } = terms
   part = match obligation {
     :give(quantity) => Part { unit: quantity.unit, owed: quantity.amount }
@@ -90,6 +123,23 @@ pub fn Promise.extend(edit self, until: Date) {
 
 // Only what's still owed can be replaced.
 pub fn Promise.replace(edit self, on: Date, removed: Quantity, added: Quantity) {
+  // Exactly the agreed amounts come off one unit and go onto the other.
+  claim if succeeds {
+    every key: Text? {
+      owed_in(self, key) == owed_in(old self, key) - amount_in(removed, key) + amount_in(added, key)
+    }
+  }
+
+  // It's refused unless it's allowed, and then only if the new amount is too large to count.
+  claim if succeeds { may_replace(old self, removed, added) }
+  claim if may_replace(old self, removed, added)
+      and owed_in(old self, key_of(added.unit)) + added.amount.units <= Int.max_value() {
+    succeeds
+  }
+
+  // Goods don't keep a promise before they were accepted in place of the money.
+  claim if succeeds { @agreed_on >= on and @agreed_on >= old @agreed_on }
+
   if @obligation is :act(_) { fail refusal("only money or goods can be replaced") }
   if removed.amount == 0 or added.amount == 0 {
     fail refusal("both amounts have to be more than nothing")
@@ -125,12 +175,23 @@ pub fn Promise.replace(edit self, on: Date, removed: Quantity, added: Quantity) 
 
 // Nothing is outstanding once more than enough has been received.
 pub fn Part.outstanding(self, receiver: Str) -> Amount {
+  claim result.units == max(@owed.units - @evidence.confirmed(receiver).units, 0)
+
   received = @evidence.confirmed(receiver)
   if received < @owed { @owed - received } else { 0 }
 }
 
 // Whether both the maker and the receiver are among these names.
 pub fn Promise.is_agreed_by(self, names: [Phrase]) -> Bool {
+  claim result == (is_named(@by, names) and is_named(@to, names))
+
+  // Nobody can agree alone, however often or in whatever spelling they're named.
+  claim if result {
+    any one in names {
+      any other in names { name_key(one) != name_key(other) }
+    }
+  }
+
   names.any(name => name_key(name) == name_key(@by))
     and names.any(name => name_key(name) == name_key(@to))
 }
@@ -154,9 +215,9 @@ fn Promise.find_part(self, unit: Str?) -> Size? {
   @parts.find_where(part => is_same_unit(part.unit, unit))
 }
 
-fn is_same_unit(a: Str?, b: Str?) -> Bool {
-  a.map(name => unit_key(name)) == b.map(name => unit_key(name))
-}
+fn is_same_unit(a: Str?, b: Str?) -> Bool { key_of(a) == key_of(b) }
+
+pub fn key_of(unit: Str?) -> Text? { unit.map(name => unit_key(name)) }
 
 pub fn Promise.is_disputed(self) -> Bool {
   claim result == any part in @parts { has_conflict(part.evidence.accounts) }
