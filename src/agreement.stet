@@ -2,7 +2,9 @@
 import time { Date }
 import ./entries { Entry, Extension, Finding, Note, Party, Record, Replacement, Terms }
 import ./event { Event }
-import ./promise { Promise, amount_in, may_replace, owed_in, owes_the_same }
+import ./evidence { Account, has_conflict }
+import ./promise { Promise, accounts_in, amount_in, may_replace, owed_in, owes_the_same }
+import ./recorded { accounts_after, entry_at, is_in_dispute, names_of, recorded_accounts, spelling }
 import ./words { Phrase, name_key, refusal }
 
 pub type Agreement {
@@ -33,6 +35,16 @@ pub spec fn has_party(parties: [Party], name: Str) -> Bool {
   any party in parties { party.name == name }
 }
 
+// The accounts that are held about an event, or about a promise in one unit.
+spec fn accounts_of(agreement: Agreement, about: Int, key: Text?) -> [Account] {
+  if agreement.promises.get(about) is some(promise) { return accounts_in(promise, key) }
+  if key is none and agreement.events.get(about) is some(event) {
+    event.evidence.accounts
+  } else {
+    []
+  }
+}
+
 pub data Remark { party: Text, on: Date, text: Text }
 
 pub data BadEntry { number: Int, reason: Text }
@@ -41,6 +53,20 @@ const no_such_thing = "there's no such promise or event"
 
 // Works out where an agreement stands. Fails if its record breaks a rule.
 pub fn Agreement.replay(record: Record) -> Agreement {
+  // Each note and finding that isn't struck out is filed under its own subject, unit and speaker.
+  claim if succeeds {
+    every about: Int {
+      every key: Text? {
+        accounts_of(result, about, key)
+          == recorded_accounts(record, record.entries.size, about, key)
+      }
+    }
+  }
+
+  claim if succeeds {
+    every about: Int { result.is_disputed(about) == is_in_dispute(record, about) }
+  }
+
   if record.parties.size < 2 { fail refusal("an agreement needs at least two parties") }
 
   var names = Set<Text>()
@@ -61,6 +87,13 @@ pub fn Agreement.replay(record: Record) -> Agreement {
 
   struck = record.struck()
   for at, entry in record.entries {
+    invariant names_of(agreement.parties) == names_of(record.parties)
+    invariant every about: Int {
+      every key: Text? {
+        accounts_of(agreement, about, key) == recorded_accounts(record, at, about, key)
+      }
+    }
+
     if struck.has(at + 1) { continue }
     agreement.apply(at + 1, entry) catch refused {
       fail BadEntry { number: at + 1, reason: refused.reason }
@@ -72,6 +105,21 @@ pub fn Agreement.replay(record: Record) -> Agreement {
 
 fn Agreement.apply(edit self, number: Int, entry: Entry) {
   require not @events.has(number) and not @promises.has(number)
+
+  claim names_of(@parties) == names_of(old @parties)
+  claim if succeeds {
+    every about: Int {
+      every key: Text? {
+        accounts_of(self, about, key) == accounts_after(
+          accounts_of(old self, about, key),
+          entry,
+          names_of(old @parties),
+          about,
+          key,
+        )
+      }
+    }
+  }
 
   // A dispute outlasts every entry but a paralegal's finding on that very thing.
   claim every about: Int {
@@ -224,11 +272,21 @@ fn Agreement.check_consent(self, about: Int, agreed_by: [Phrase]) {
 }
 
 pub fn Agreement.is_disputed(self, about: Int) -> Bool {
+  claim result == any key: Text? { has_conflict(accounts_of(self, about, key)) }
+
+  prove if @events.get(about) is some(event) {
+    accounts_of(self, about, none) == event.evidence.accounts
+  }
+
   (@events.get(about) is some(event) and event.evidence.is_disputed)
     or (@promises.get(about) is some(promise) and promise.is_disputed())
 }
 
-fn Agreement.party(self, name: Str) -> Party { @parties[@position_of(name)] }
+fn Agreement.party(self, name: Str) -> Party {
+  claim if succeeds { result.name == spelling(names_of(@parties), name) }
+
+  @parties[@position_of(name)]
+}
 
 fn Agreement.position_of(self, name: Str) -> Size {
   key = name_key(name)

@@ -3,6 +3,7 @@
 import json { Json }
 import time { Date }
 import ./quantity { Amount, Quantity }
+import ./recorded { is_struck }
 import ./words { Phrase, refusal }
 
 pub data Book { agreements: List<Record> = [] }
@@ -86,6 +87,8 @@ pub fn Book.position_of(self, number: Int) -> Size {
 
 // The numbers of the entries that have been struck out.
 pub fn Record.struck(self) -> Set<Int> {
+  claim every number: Int { result.has(number) == is_struck(self, number) }
+
   Set.of(@entries.filter_map(entry => if entry.change is :strike(strike) {
     strike.entry
   } else {

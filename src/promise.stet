@@ -1,7 +1,7 @@
 // One promise, from one party to another, and how much of it has been kept.
 import time { Date }
 import ./entries { Days, Obligation, Statement, Terms }
-import ./evidence { Evidence, has_conflict, is_established }
+import ./evidence { Account, Evidence, has_conflict, is_established }
 import ./quantity { Amount, Quantity, amount_text, unit_key }
 import ./words { Phrase, name_key, refusal }
 
@@ -62,6 +62,11 @@ pub spec fn owed_in(promise: Promise, key: Text?) -> Int {
   promise.parts.sum(part => if key_of(part.unit) == key { part.owed.units } else { 0 })
 }
 
+pub spec fn accounts_in(promise: Promise, key: Text?) -> [Account] {
+  part = promise.parts.first_where(each => key_of(each.unit) == key) else return []
+  part.evidence.accounts
+}
+
 pub spec fn amount_in(quantity: Quantity, key: Text?) -> Int {
   if key_of(quantity.unit) == key { quantity.amount.units } else { 0 }
 }
@@ -97,6 +102,16 @@ pub fn Promise.hear(edit self, party: Str, on: Date, says: Statement) {
 
   // What's said in one unit never counts in another.
   claim every at, part in old @parts { is_same_unit(part.unit, says.unit()) or @parts[at] == part }
+  claim if succeeds {
+    every key: Text? {
+      accounts_in(self, key)
+        == if key == key_of(says.unit()) {
+          accounts_in(old self, key) + [Account { source: :party(party), on, total: says.total() }]
+        } else {
+          accounts_in(old self, key)
+        }
+    }
+  }
 
   edit part = @parts[@position_of(says.unit())]
   part.evidence.hear(party, on, says.total())
@@ -104,6 +119,16 @@ pub fn Promise.hear(edit self, party: Str, on: Date, says: Statement) {
 
 pub fn Promise.resolve(edit self, paralegal: Str, on: Date, finds: Statement) {
   claim every at, part in old @parts { is_same_unit(part.unit, finds.unit()) or @parts[at] == part }
+  claim if succeeds {
+    every key: Text? {
+      accounts_in(self, key)
+        == if key == key_of(finds.unit()) {
+          [Account { source: :paralegal(paralegal), on, total: finds.total() }]
+        } else {
+          accounts_in(old self, key)
+        }
+    }
+  }
 
   edit part = @parts[@position_of(finds.unit())]
   part.evidence.resolve(paralegal, on, finds.total())
@@ -135,6 +160,10 @@ pub fn Promise.replace(edit self, on: Date, removed: Quantity, added: Quantity) 
   claim if may_replace(old self, removed, added)
       and owed_in(old self, key_of(added.unit)) + added.amount.units <= Int.max_value() {
     succeeds
+  }
+
+  claim if succeeds {
+    every key: Text? { accounts_in(self, key) == accounts_in(old self, key) }
   }
 
   // Goods don't keep a promise before they were accepted in place of the money.
@@ -221,6 +250,7 @@ pub fn key_of(unit: Str?) -> Text? { unit.map(name => unit_key(name)) }
 
 pub fn Promise.is_disputed(self) -> Bool {
   claim result == any part in @parts { has_conflict(part.evidence.accounts) }
+  claim result == any key: Text? { has_conflict(accounts_in(self, key)) }
 
   @parts.any(part => part.evidence.is_disputed)
 }
