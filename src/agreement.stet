@@ -4,7 +4,10 @@ import ./entries { Entry, Extension, Finding, Note, Party, Record, Replacement, 
 import ./event { Event }
 import ./evidence { Account, has_conflict }
 import ./promise { Promise, accounts_in, amount_in, may_replace, owed_in, owes_the_same }
-import ./recorded { accounts_after, entry_at, is_in_dispute, names_of, recorded_accounts, spelling }
+import ./recorded { is_in_dispute, names_of, spelling }
+import ./replayed {
+  accounts_of, adds_subject, has_both_sides, has_effect, is_consented, is_made_from, matches,
+}
 import ./words { Phrase, name_key, refusal }
 
 pub type Agreement {
@@ -35,16 +38,6 @@ pub spec fn has_party(parties: [Party], name: Str) -> Bool {
   any party in parties { party.name == name }
 }
 
-// The accounts that are held about an event, or about a promise in one unit.
-spec fn accounts_of(agreement: Agreement, about: Int, key: Text?) -> [Account] {
-  if agreement.promises.get(about) is some(promise) { return accounts_in(promise, key) }
-  if key is none and agreement.events.get(about) is some(event) {
-    event.evidence.accounts
-  } else {
-    []
-  }
-}
-
 pub data Remark { party: Text, on: Date, text: Text }
 
 pub data BadEntry { number: Int, reason: Text }
@@ -53,14 +46,9 @@ const no_such_thing = "there's no such promise or event"
 
 // Works out where an agreement stands. Fails if its record breaks a rule.
 pub fn Agreement.replay(record: Record) -> Agreement {
-  // Each note and finding that isn't struck out is filed under its own subject, unit and speaker.
+  // Its parties, promises, dates, amounts and accounts are those of the entries that count.
   claim if succeeds {
-    every about: Int {
-      every key: Text? {
-        accounts_of(result, about, key)
-          == recorded_accounts(record, record.entries.size, about, key)
-      }
-    }
+    matches(result, record, record.entries.size) and result.made_on == record.made_on
   }
 
   claim if succeeds {
@@ -86,18 +74,21 @@ pub fn Agreement.replay(record: Record) -> Agreement {
   }
 
   struck = record.struck()
+  proof replayed.matches_at_first(agreement, record)
   for at, entry in record.entries {
-    invariant names_of(agreement.parties) == names_of(record.parties)
-    invariant every about: Int {
-      every key: Text? {
-        accounts_of(agreement, about, key) == recorded_accounts(record, at, about, key)
-      }
+    invariant matches(agreement, record, at)
+
+    if struck.has(at + 1) {
+      proof replayed.matches_past_struck(agreement, record, at)
+      continue
     }
 
-    if struck.has(at + 1) { continue }
+    spec before = agreement
     agreement.apply(at + 1, entry) catch refused {
       fail BadEntry { number: at + 1, reason: refused.reason }
     }
+
+    proof replayed.matches_after_entry(before, agreement, record, at, entry)
   }
 
   agreement
@@ -106,20 +97,9 @@ pub fn Agreement.replay(record: Record) -> Agreement {
 fn Agreement.apply(edit self, number: Int, entry: Entry) {
   require not @events.has(number) and not @promises.has(number)
 
-  claim names_of(@parties) == names_of(old @parties)
-  claim if succeeds {
-    every about: Int {
-      every key: Text? {
-        accounts_of(self, about, key) == accounts_after(
-          accounts_of(old self, about, key),
-          entry,
-          names_of(old @parties),
-          about,
-          key,
-        )
-      }
-    }
-  }
+  claim if succeeds { has_effect(old self, self, entry) }
+  claim if succeeds { adds_subject(old self, self, number, entry) }
+  claim if succeeds { is_consented(old self, entry) }
 
   // A dispute outlasts every entry but a paralegal's finding on that very thing.
   claim every about: Int {
@@ -137,15 +117,9 @@ fn Agreement.apply(edit self, number: Int, entry: Entry) {
           and was.is_agreed_by(replacement.agreed_by)))
   }
 
-  // A replacement changes it by just the amounts that were agreed.
+  // And then only in place of something that's known to be still owed.
   claim if succeeds and entry.change is :replacement(swap) {
-    (old @promises).get(swap.about) is some(was)
-      and @promises.get(swap.about) is some(now)
-      and may_replace(was, swap.removed, swap.added)
-      and every key: Text? {
-        owed_in(now, key)
-          == owed_in(was, key) - amount_in(swap.removed, key) + amount_in(swap.added, key)
-      }
+    (old @promises).get(swap.about) is some(was) and may_replace(was, swap.removed, swap.added)
   }
 
   // An agreed date only ever moves later, and only by an extension that both sides agreed to.
@@ -195,7 +169,16 @@ fn Agreement.apply(edit self, number: Int, entry: Entry) {
 }
 
 fn Agreement.add_promise(edit self, number: Int, terms: Terms) {
-  proved require not @events.has(number)
+  proved require not @events.has(number) and not @promises.has(number)
+  claim if succeeds {
+    has_effect(old self, self, Entry { on: @made_on, change: :promise(terms) })
+  }
+
+  claim if succeeds {
+    @promises.get(number) is some(made) and is_made_from(made, terms)
+  }
+
+  claim every about, was in old @promises { @promises.get(about) == was }
 
   by = @party(terms.by).name
   to = @party(terms.to).name
@@ -219,7 +202,27 @@ fn Agreement.add_promise(edit self, number: Int, terms: Terms) {
   @promises[number] = Promise(by, to, terms, @made_on)
 }
 
+// What people say, or a paralegal finds, never changes what was agreed.
+spec fn keeps_terms(before: Agreement, after: Agreement) -> Bool {
+  every about, was in before.promises {
+    after.promises.get(about) is some(now)
+      and owes_the_same(was, now)
+      and now.due == was.due
+      and now.conditions == was.conditions
+      and now.within == was.within
+  }
+}
+
 fn Agreement.add_note(edit self, on: Date, note: Note) {
+  claim if succeeds {
+    has_effect(old self, self, Entry { on, change: :note(note) })
+  }
+
+  claim keeps_terms(old self, self)
+  claim every about: Int {
+    if (old self).is_disputed(about) { @is_disputed(about) }
+  }
+
   party = @party(note.from).name
   if edit @events.get(note.about) is some(event) {
     if note.says is some(says) { event.hear(party, on, says) }
@@ -241,6 +244,12 @@ fn Agreement.heard_from(edit self, party: Str, about: Int, on: Date) {
 }
 
 fn Agreement.add_finding(edit self, on: Date, finding: Finding) {
+  claim if succeeds {
+    has_effect(old self, self, Entry { on, change: :finding(finding) })
+  }
+
+  claim keeps_terms(old self, self)
+
   if edit @events.get(finding.about) is some(event) {
     event.resolve(finding.paralegal, on, finding.finds)
   } else {
@@ -250,6 +259,14 @@ fn Agreement.add_finding(edit self, on: Date, finding: Finding) {
 }
 
 fn Agreement.extend(edit self, on: Date, extension: Extension) {
+  claim if succeeds {
+    has_effect(old self, self, Entry { on, change: :extension(extension) })
+  }
+
+  claim if succeeds {
+    is_consented(old self, Entry { on, change: :extension(extension) })
+  }
+
   @check_consent(extension.about, extension.agreed_by)
   if extension.until < on { fail refusal("{extension.until} had already passed on {on}") }
   @promises[extension.about].extend(extension.until)
@@ -257,6 +274,14 @@ fn Agreement.extend(edit self, on: Date, extension: Extension) {
 }
 
 fn Agreement.replace(edit self, on: Date, replacement: Replacement) {
+  claim if succeeds {
+    has_effect(old self, self, Entry { on, change: :replacement(replacement) })
+  }
+
+  claim if succeeds {
+    is_consented(old self, Entry { on, change: :replacement(replacement) })
+  }
+
   @check_consent(replacement.about, replacement.agreed_by)
   @promises[replacement.about].replace(on, replacement.removed, replacement.added)
   @heard_from(@promises[replacement.about].by, replacement.about, on)
@@ -264,6 +289,11 @@ fn Agreement.replace(edit self, on: Date, replacement: Replacement) {
 
 // A promise can only be changed by both of its sides.
 fn Agreement.check_consent(self, about: Int, agreed_by: [Phrase]) {
+  claim if succeeds { has_both_sides(self, about, agreed_by) }
+  claim if succeeds {
+    @promises.get(about) is some(promise) and promise.is_agreed_by(agreed_by)
+  }
+
   promise = @promises.get(about) else fail refusal("there's no such promise")
   for name in agreed_by { _ = @party(name) }
   if not promise.is_agreed_by(agreed_by) {

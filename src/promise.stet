@@ -3,6 +3,7 @@ import time { Date }
 import ./entries { Days, Obligation, Statement, Terms }
 import ./evidence { Account, Evidence, has_conflict, is_established }
 import ./quantity { Amount, Quantity, amount_text, unit_key }
+import ./recorded { promised_in }
 import ./words { Phrase, name_key, refusal }
 
 // What's owed in one unit. An act has no unit, and 1 of it is owed.
@@ -54,15 +55,18 @@ pub spec fn owes_the_same(a: Promise, b: Promise) -> Bool {
 }
 
 pub spec fn is_named(party: Str, names: [Phrase]) -> Bool {
+  opaque
   any name in names { name_key(name) == name_key(party) }
 }
 
 // In hundredths, what's owed in the unit that has this key.
 pub spec fn owed_in(promise: Promise, key: Text?) -> Int {
+  opaque
   promise.parts.sum(part => if key_of(part.unit) == key { part.owed.units } else { 0 })
 }
 
 pub spec fn accounts_in(promise: Promise, key: Text?) -> [Account] {
+  opaque
   part = promise.parts.first_where(each => key_of(each.unit) == key) else return []
   part.evidence.accounts
 }
@@ -73,6 +77,7 @@ pub spec fn amount_in(quantity: Quantity, key: Text?) -> Int {
 
 // Something takes the place of an undisputed amount, in another unit, that hasn't been received.
 pub spec fn may_replace(promise: Promise, removed: Quantity, added: Quantity) -> Bool {
+  opaque
   promise.obligation is :give(_)
     and removed.amount > 0
     and added.amount > 0
@@ -87,6 +92,7 @@ pub spec fn may_replace(promise: Promise, removed: Quantity, added: Quantity) ->
 // `by` and `to` are the parties' names as the agreement spells them.
 pub fn Promise.new(by: Str, to: Str, terms: Terms, agreed_on: Date) -> Promise {
   proved require name_key(by) != name_key(to)
+  claim every key: Text? { owed_in(result, key) == promised_in(terms, key) }
 
   Terms { obligation, conditions, due, within, .. } = terms
   part = match obligation {
@@ -113,6 +119,8 @@ pub fn Promise.hear(edit self, party: Str, on: Date, says: Statement) {
     }
   }
 
+  claim every key: Text? { owed_in(self, key) == owed_in(old self, key) }
+
   edit part = @parts[@position_of(says.unit())]
   part.evidence.hear(party, on, says.total())
 }
@@ -129,6 +137,8 @@ pub fn Promise.resolve(edit self, paralegal: Str, on: Date, finds: Statement) {
         }
     }
   }
+
+  claim every key: Text? { owed_in(self, key) == owed_in(old self, key) }
 
   edit part = @parts[@position_of(finds.unit())]
   part.evidence.resolve(paralegal, on, finds.total())
@@ -156,6 +166,7 @@ pub fn Promise.replace(edit self, on: Date, removed: Quantity, added: Quantity) 
   }
 
   // It's refused unless it's allowed, and then only if the new amount is too large to count.
+  claim if fails { self == old self }
   claim if succeeds { may_replace(old self, removed, added) }
   claim if may_replace(old self, removed, added)
       and owed_in(old self, key_of(added.unit)) + added.amount.units <= Int.max_value() {

@@ -1,12 +1,14 @@
 // What an agreement's entries say, once those that were struck out are left out. Claims compare the
 // code with this, so nothing here is built. `count` is how many entries to read, and `key` is a
 // unit's key, or none for an event or an act.
+import time { Date }
 import ./entries { Change, Entry, Party, Record, Terms }
 import ./evidence { Account, has_conflict }
-import ./promise { amount_in, key_of }
-import ./words { name_key }
+import ./promise { amount_in, is_named, key_of }
+import ./words { Phrase, name_key }
 
 pub spec fn is_struck(record: Record, number: Int) -> Bool {
+  opaque
   any entry in record.entries { entry.change is :strike(strike) and strike.entry == number }
 }
 
@@ -60,5 +62,88 @@ pub spec fn recorded_accounts(record: Record, count: Int, about: Int, key: Text?
 pub spec fn is_in_dispute(record: Record, about: Int) -> Bool {
   any key: Text? {
     has_conflict(recorded_accounts(record, record.entries.size, about, key))
+  }
+}
+
+pub spec fn terms_at(record: Record, number: Int) -> Terms? {
+  if entry_at(record, number) is some(entry) and entry.change is :promise(terms) {
+    terms
+  } else {
+    none
+  }
+}
+
+pub spec fn is_event_at(record: Record, number: Int) -> Bool {
+  entry_at(record, number) is some(entry) and entry.change is :event(_)
+}
+
+// In hundredths. An act counts as one of something with no unit.
+pub spec fn promised_in(terms: Terms, key: Text?) -> Int {
+  match terms.obligation {
+    :give(quantity) => amount_in(quantity, key)
+    :act(_) => if key is none { 100 } else { 0 }
+  }
+}
+
+// How much an entry adds to what's owed on an earlier promise.
+pub spec fn owed_change(entry: Entry, about: Int, key: Text?) -> Int {
+  if entry.change is :replacement(swap) and swap.about == about {
+    amount_in(swap.added, key) - amount_in(swap.removed, key)
+  } else {
+    0
+  }
+}
+
+pub spec fn recorded_owed(record: Record, count: Int, about: Int, key: Text?) -> Int {
+  if count <= 0 { return 0 }
+  if count == about and terms_at(record, about) is some(terms) { return promised_in(terms, key) }
+  earlier = recorded_owed(record, count - 1, about, key)
+  entry = entry_at(record, count) else return earlier
+  earlier + owed_change(entry, about, key)
+}
+
+pub spec fn due_after(earlier: Date?, entry: Entry, about: Int) -> Date? {
+  if entry.change is :extension(extension) and extension.about == about {
+    extension.until
+  } else {
+    earlier
+  }
+}
+
+pub spec fn recorded_due(record: Record, count: Int, about: Int) -> Date? {
+  if count <= 0 { return none }
+  if count == about and terms_at(record, about) is some(terms) { return terms.due }
+  earlier = recorded_due(record, count - 1, about)
+  entry = entry_at(record, count) else return earlier
+  due_after(earlier, entry, about)
+}
+
+// If this entry changes a promise, it names both of the people in that promise's own entry.
+pub spec fn has_consent(record: Record, number: Int) -> Bool {
+  entry = entry_at(record, number) else return true
+  match entry.change {
+    :extension(change) => names_both_sides(record, change.about, change.agreed_by)
+    :replacement(change) => names_both_sides(record, change.about, change.agreed_by)
+    else => true
+  }
+}
+
+spec fn names_both_sides(record: Record, about: Int, names: [Phrase]) -> Bool {
+  terms_at(record, about) is some(terms) and is_named(terms.by, names) and is_named(terms.to, names)
+}
+
+// Where the party lives, after any moves.
+pub spec fn recorded_village(record: Record, count: Int, party: Party) -> Text {
+  if count <= 0 { return party.village }
+  earlier = recorded_village(record, count - 1, party)
+  entry = entry_at(record, count) else return earlier
+  village_after(earlier, entry, party.name)
+}
+
+pub spec fn village_after(earlier: Text, entry: Entry, name: Str) -> Text {
+  if entry.change is :move(moved) and name_key(moved.name) == name_key(name) {
+    moved.village
+  } else {
+    earlier
   }
 }
