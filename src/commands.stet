@@ -2,6 +2,7 @@
 import time { Date }
 import unicode
 import ./agreement { Agreement, BadEntry }
+import ./changes { may_follow, spares_disputes }
 import ./entries {
   Book, Change, Entry, Expectation, Extension, Finding, Note, Obligation, Party, Record,
   Replacement, Strike, Terms,
@@ -53,6 +54,8 @@ pub fn add_promise(edit book: Book, agreement: Int, new: NewPromise, today: Date
 // Promises and events are part of their agreement, so they have its date, whenever they're typed
 // in.
 fn add_term(edit book: Book, agreement: Int, change: Change, today: Date) -> Text {
+  proved require change is :event(_) | :promise(_)
+
   on = book.agreements[book.position_of(agreement)].made_on
   add_entry(edit book, agreement, Entry { on, change }, today)
 }
@@ -130,9 +133,22 @@ pub fn strike(edit book: Book, mistake: Reference, new: NewStrike, today: Date) 
 
 // Adds an entry if the rules allow it, and says what has changed as a result.
 fn add_entry(edit book: Book, number: Int, entry: Entry, today: Date) -> Text {
+  proved require if 1 <= number <= book.agreements.size {
+    spares_disputes(book.agreements[number - 1], entry)
+  }
+
+  claim may_follow(old book, book)
+
+  // What the paralegal is told was recorded is in the book.
+  claim if succeeds {
+    1 <= number <= (old book).agreements.size
+      and book.agreements[number - 1].entries == (old book).agreements[number - 1].entries + [entry]
+  }
+
   before = storage.agreement(book, number)
   edit record = book.agreements[number - 1]
   record.entries.push(entry)
+  proof changes.entry_keeps_disputes((old book).agreements[number - 1], record, entry)
   after = Agreement.replay(record) catch BadEntry(bad) {
     if bad.number == record.entries.size { fail refusal(bad.reason) }
     fail refusal("{number}.{bad.number} depends on it, so strike that out first")

@@ -1,4 +1,5 @@
 // Compares the commands with the model, on the spec's example and on agreements that are drawn.
+import json
 import sim
 import ./model {
   Consent, Deal, Person, Said, Step, Trade, Unit, Verdict, Village, last_day, made_on,
@@ -195,7 +196,8 @@ fn Pair.take_step(edit self, number: Int, step: Step) {
   expect (step, is_recorded) == (step, model.is_allowed(steps, step))
   if not is_recorded { return }
 
-  @book = changed
+  @book = json.decode_saved<Book>(json.encode(changed))
+  expect @book == changed
   steps = model.after_step(steps, step)
 }
 

@@ -8,6 +8,7 @@ import system
 import time { Date }
 import zone
 import ./agreement { Agreement }
+import ./changes { may_follow }
 import ./commands
 import ./entries { Party }
 import ./history
@@ -17,6 +18,13 @@ import ./storage { Unreadable }
 import ./totals
 import ./visits
 import ./words { Refusal }
+
+// No command, including one that's added later, loses an entry or ends a dispute without a finding.
+claim before storage.encode(now) {
+  last storage.starting_book returned was and may_follow(was, now)
+}
+
+claim never uses files except [files.read, storage.change]
 
 fn run(command: Command, path: Path, today: Date) -> Text {
   match command {

@@ -3,6 +3,8 @@ import io
 import json
 import ./agreement { Agreement, BadEntry }
 import ./entries { Book }
+import ./recorded { is_in_dispute }
+import ./replayed { matches }
 import ./words { Refusal }
 
 // The book isn't there, or isn't one that this program can read.
@@ -21,9 +23,9 @@ pub fn change<E>(
   var reply = ""
   io.update(path, contents => {
     if contents is none and not may_create { fail Unreadable.missing }
-    var book = if contents is some(saved) { decode(saved) } else { Book {} }
+    var book = starting_book(contents)
     reply = apply(edit book)
-    (json.pretty(json.encode(book)) + "\n").into_bytes()
+    encode(book)
   })
 
   reply
@@ -31,6 +33,12 @@ pub fn change<E>(
 
 // What was saved has passed the rules once, so if it breaks one now, the file was altered.
 pub fn agreement(book: Book, number: Int) -> Agreement {
+  claim if succeeds {
+    book.agreements.get(number - 1) is some(record)
+      and matches(result, record, record.entries.size)
+      and every about: Int { result.is_disputed(about) == is_in_dispute(record, about) }
+  }
+
   record = book.agreements[book.position_of(number)]
   Agreement.replay(record) catch e {
     fail Unreadable.damaged(match e {
@@ -39,6 +47,12 @@ pub fn agreement(book: Book, number: Int) -> Agreement {
     })
   }
 }
+
+fn starting_book(contents: [u8]?) -> Book {
+  if contents is some(saved) { decode(saved) } else { Book {} }
+}
+
+fn encode(book: Book) -> List<u8> { (json.pretty(json.encode(book)) + "\n").into_bytes() }
 
 fn decode(saved: [u8]) -> Book {
   json.decode_saved<Book>(saved) catch e { fail Unreadable.damaged("{e}") }

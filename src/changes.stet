@@ -1,0 +1,80 @@
+// How a command may change the book. Nothing here is built.
+import ./entries { Book, Entry, Record }
+import ./evidence { has_conflict }
+import ./recorded { entry_at, is_in_dispute, recorded_accounts }
+
+// Every agreement is still there, under the same number.
+pub spec fn may_follow(was: Book, now: Book) -> Bool {
+  was.agreements.size <= now.agreements.size and every at, record in was.agreements {
+    loses_nothing(record, now.agreements[at]) and keeps_disputes(record, now.agreements[at])
+  }
+}
+
+// All that differs is that entries have been added at the end.
+pub spec fn loses_nothing(was: Record, now: Record) -> Bool {
+  now.title == was.title
+    and now.made_on == was.made_on
+    and now.parties == was.parties
+    and was.entries.is_prefix_of(now.entries)
+}
+
+// What was disputed still is, unless a finding on that very thing has been added.
+pub spec fn keeps_disputes(was: Record, now: Record) -> Bool {
+  opaque
+  every about: Int {
+    not is_in_dispute(was, about)
+      or is_in_dispute(now, about)
+      or any at in was.entries.size..now.entries.size { is_finding_on(now.entries[at], about) }
+  }
+}
+
+spec fn is_finding_on(entry: Entry, about: Int) -> Bool {
+  entry.change is :finding(finding) and finding.about == about
+}
+
+// The entry strikes out an account or a finding about that.
+pub spec fn strikes_account(record: Record, entry: Entry, about: Int) -> Bool {
+  entry.change is :strike(strike)
+    and record.entries.get(strike.entry - 1) is some(mistake)
+    and mistake.change.account_of() == about
+}
+
+pub spec fn spares_disputes(record: Record, entry: Entry) -> Bool {
+  every about: Int {
+    not (is_in_dispute(record, about) and strikes_account(record, entry, about))
+  }
+}
+
+pub proof fn entry_keeps_disputes(was: Record, now: Record, entry: Entry) {
+  require now.parties == was.parties, now.entries == was.entries + [entry]
+  require spares_disputes(was, entry)
+  claim keeps_disputes(was, now)
+
+  prove every about: Int {
+    every key: Text? {
+      if has_conflict(recorded_accounts(was, was.entries.size, about, key))
+          and not is_finding_on(entry, about) {
+        has_conflict(recorded_accounts(now, now.entries.size, about, key))
+      }
+    }
+  } by {
+    earlier_accounts_stay(was, now, entry, was.entries.size, about, key)
+  }
+}
+
+proof fn earlier_accounts_stay(
+  was: Record,
+  now: Record,
+  entry: Entry,
+  count: Int,
+  about: Int,
+  key: Text?,
+) {
+  require now.parties == was.parties, now.entries == was.entries + [entry]
+  require count <= was.entries.size, not strikes_account(was, entry, about)
+  claim recorded_accounts(now, count, about, key) == recorded_accounts(was, count, about, key)
+
+  if count > 0 {
+    earlier_accounts_stay(was, now, entry, count - 1, about, key)
+  }
+}
