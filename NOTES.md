@@ -51,4 +51,6 @@
 - A struck entry stays in the history. An entry can't be struck if a later one depends on it, or if
   it's an account or a finding about something that's disputed.
 - `--today` changes only the date. Everything that's recorded still counts, even from a later day.
-- Only `new` creates a book. A damaged book is reported, and never written over.
+- Only `new` creates a book. A damaged book is reported, and never written over. If it can be read
+  but one agreement breaks a rule, each command that reads that agreement reports it, and a change to
+  another agreement saves that one as it was.

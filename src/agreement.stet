@@ -55,6 +55,13 @@ pub fn Agreement.replay(record: Record) -> Agreement {
     every about: Int { result.is_disputed(about) == is_in_dispute(record, about) }
   }
 
+  // Nothing is struck out before it's recorded.
+  claim if succeeds {
+    every at, entry in record.entries {
+      if entry.change is :strike(strike) { strike.entry <= at }
+    }
+  }
+
   if record.parties.size < 2 { fail refusal("an agreement needs at least two parties") }
 
   var names = Set<Text>()
@@ -78,6 +85,13 @@ pub fn Agreement.replay(record: Record) -> Agreement {
   for at, entry in record.entries {
     invariant matches(agreement, record, at)
 
+    if entry.change is :strike(strike) and not may_be_struck(record.entries[..at], strike.entry) {
+      fail BadEntry {
+        number: at + 1,
+        reason: "only an earlier entry that isn't a strike can be struck out",
+      }
+    }
+
     if struck.has(at + 1) {
       proof replayed.matches_past_struck(agreement, record, at)
       continue
@@ -92,6 +106,10 @@ pub fn Agreement.replay(record: Record) -> Agreement {
   }
 
   agreement
+}
+
+fn may_be_struck(earlier: [Entry], number: Int) -> Bool {
+  1 <= number <= earlier.size and earlier[number - 1].change is not :strike(_)
 }
 
 fn Agreement.apply(edit self, number: Int, entry: Entry) {

@@ -533,6 +533,32 @@ test "striking out can't remove a condition or end a dispute" with scenarios {
   })
 }
 
+test "a book that was altered to strike out a later entry or a strike is damaged" with scenarios {
+  with_tool(() => {
+    start_debt()
+    _ = output("strike 1.2 {by_mistake}")
+    saved = read_file("agreements.json") else panic("it was just saved")
+    write_file("agreements.json", saved.replace(`"entry": 2`, `"entry": ` + each("0", "3", "4")))
+
+    // Otherwise the note could be recorded as 1.4, and never count.
+    ran = run_command("note 1.1 --from Fatu --so-far '500 leones'")
+    expect ran.exit_code == 3 and ran.stderr.contains("damaged, and was left alone: entry 1.3")
+  })
+}
+
+test "an agreement that breaks a rule is kept as it is while others are changed" with scenarios {
+  with_tool(() => {
+    start_debt()
+    _ = output("new Goats --village Rokel --party Sorie --party Isatu")
+    saved = read_file("agreements.json") else panic("it was just saved")
+    write_file("agreements.json", saved.replace(`"Musa"`, `"fatu"`))
+    _ = output("event 2 'the rains end'")
+    expect read_file("agreements.json")?.count(`"fatu"`) == saved.count(`"Musa"`)
+    ran = run_command(each("visits", "totals", "status", "event 1 'the rains end'"))
+    expect ran.exit_code == 3 and ran.stderr.contains("agreement 1: two parties are called")
+  })
+}
+
 test "a party who has moved is visited in their new village" with scenarios {
   with_tool(() => {
     start_rice()
