@@ -37,9 +37,19 @@ fn read_amount(number: Str) -> Amount? {
 
 pub fn amount_text(amount: Amount) -> Text { hundredths_text(amount.units) }
 
+// Thousands are marked by commas, and a fraction has two places.
+pub spec fn written_amount(hundredths: Int) -> [u8] {
+  opaque
+  whole = decimal_with_commas(hundredths / 100)
+  fraction = hundredths % 100
+  if fraction == 0 { return whole }
+  whole + (if fraction < 10 { ".0".bytes } else { ".".bytes }) + signed_decimal(fraction)
+}
+
 // A total can be larger than any Amount, so it's counted in hundredths.
 pub fn hundredths_text(hundredths: i128) -> Text {
   require hundredths >= 0
+  claim result.bytes == written_amount(hundredths)
 
   whole = "{hundredths / 100}".with_commas()
   fraction = Int(hundredths % 100)

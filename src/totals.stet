@@ -1,10 +1,11 @@
 // Adds up money and goods, each unit by itself.
 import unicode
 import ./agreement { Agreement }
-import ./quantity { Amount, hundredths_text, unit_key }
+import ./promise { Part, Promise, key_of }
+import ./quantity { Amount, hundredths_text, unit_key, written_amount }
 
 // What one promise comes to in one unit.
-data Debt {
+type Debt {
   key: Text,
   unit: Text,
   owed: Amount,
@@ -12,6 +13,7 @@ data Debt {
   outstanding: Amount,
   is_disputed: Bool,
 }
+  claim has_key(@unit, @key)
 
 // The sums are in hundredths.
 data Total {
@@ -22,57 +24,240 @@ data Total {
   disputes: Int = 0,
 }
 
-pub fn report(agreements: [(Int, Agreement)]) -> Text {
-  totals = add_up(agreements.flat_map(((_, agreement)) => debts_in(agreement)))
-  if totals.is_empty() { return "No money or goods have been promised.\n" }
+// What is added up for each unit. `promises` counts those that are owed in it, and isn't printed.
+type Column = promises | owed | received | outstanding | disputes
 
-  var rows: List<List<Text>> = [["Unit", "Promised", "Received", "Still owed"]]
-  for key in totals.keys().sorted() {
-    total = totals[key]
-    sums = [total.owed, total.received, total.outstanding].map(sum => hundredths_text(sum))
-    var row = [total.unit] + sums
-    if total.disputes > 0 {
-      row.push("{total.disputes.with_noun("promise", "promises")} DISPUTED")
-    }
+// What one promise's part adds to a column of the row for the unit with this key.
+spec fn share(part: Part, receiver: Str, key: Str, column: Column) -> Int {
+  if key_of(part.unit) != key { return 0 }
+  received = part.evidence.confirmed(receiver).units
+  match column {
+    :promises => 1
+    :owed => part.owed.units
+    :received => received
+    :outstanding => max(part.owed.units - received, 0)
+    :disputes => if part.evidence.is_disputed { 1 } else { 0 }
+  }
+}
 
-    rows.push(row)
+spec fn promise_sum(promise: Promise, key: Str, column: Column) -> Int {
+  promise.parts.sum(part => share(part, promise.to, key, column))
+}
+
+spec fn promises_sum(promises: [MapEntry<Int, Promise>], key: Str, column: Column) -> Int {
+  promises.sum(entry => promise_sum(entry.value, key, column))
+}
+
+spec fn agreement_sum(agreement: Agreement, key: Str, column: Column) -> Int {
+  promises_sum(agreement.promises.entry_list(), key, column)
+}
+
+spec fn grand_sum(agreements: [(Int, Agreement)], key: Str, column: Column) -> Int {
+  agreements.sum(numbered => agreement_sum(numbered.1, key, column))
+}
+
+spec fn has_key(unit: Str, key: Str) -> Bool { unit_key(unit) returns _ and unit_key(unit) == key }
+
+spec fn is_row_for(row: [Text], agreements: [(Int, Agreement)], key: Str) -> Bool {
+  row.size == (if grand_sum(agreements, key, :disputes) > 0 { 5 } else { 4 })
+    and has_key(row[0], key)
+    and row[1].bytes == written_amount(grand_sum(agreements, key, :owed))
+    and row[2].bytes == written_amount(grand_sum(agreements, key, :received))
+    and row[3].bytes == written_amount(grand_sum(agreements, key, :outstanding))
+}
+
+// Each unit that's promised has one row, which adds up all that's in that unit and nothing else.
+spec fn is_table_of(rows: [List<Text>], agreements: [(Int, Agreement)]) -> Bool {
+  is_complete = every key: Text {
+    grand_sum(agreements, key, :promises) <= 0
+      or any row in rows { is_row_for(row, agreements, key) }
   }
 
-  unicode.format_table(rows, [:left, :right, :right, :right])
+  has_no_other = every row in rows {
+    any key: Text {
+      grand_sum(agreements, key, :promises) > 0 and is_row_for(row, agreements, key)
+    }
+  }
+
+  has_no_repeat = every key: Text {
+    every at, row in rows {
+      not is_row_for(row, agreements, key)
+        or every earlier in 0..at { not is_row_for(rows[earlier], agreements, key) }
+    }
+  }
+
+  is_complete and has_no_other and has_no_repeat
+}
+
+pub fn report(agreements: [(Int, Agreement)]) -> Text {
+  claim before unicode.format_table(table) {
+    table.size > 0 and is_table_of(table[1..], agreements)
+  }
+
+  claim (last unicode.format_table returned text and text == result) or is_table_of([], agreements)
+
+  body = rows(agreements)
+  if body.is_empty() { return "No money or goods have been promised.\n" }
+
+  heading: List<Text> = ["Unit", "Promised", "Received", "Still owed"]
+  unicode.format_table([heading] + body, [:left, :right, :right, :right])
+}
+
+fn rows(agreements: [(Int, Agreement)]) -> List<List<Text>> {
+  claim is_table_of(result, agreements)
+
+  totals = add_up(debts_in_all(agreements))
+  keys = totals.keys().sorted()
+  prove every key: Text { keys.has(key) == totals.has(key) }
+  prove every i in 0..keys.size {
+    every j in 0..i { keys[i] != keys[j] }
+  }
+
+  var body = List<List<Text>>()
+  for at, key in keys {
+    invariant body.size == at
+    invariant every done, row in body { is_row_for(row, agreements, keys[done]) }
+
+    body.push(row_for(totals[key]))
+  }
+
+  body
+}
+
+fn row_for(total: Total) -> List<Text> {
+  claim result.size == (if total.disputes > 0 { 5 } else { 4 })
+    and result[0] == total.unit
+    and result[1].bytes == written_amount(total.owed)
+    and result[2].bytes == written_amount(total.received)
+    and result[3].bytes == written_amount(total.outstanding)
+
+  var row: List<Text> = [
+    total.unit,
+    hundredths_text(total.owed),
+    hundredths_text(total.received),
+    hundredths_text(total.outstanding),
+  ]
+  if total.disputes > 0 {
+    row.push("{total.disputes.with_noun("promise", "promises")} DISPUTED")
+  }
+
+  row
+}
+
+spec fn debt_sum(debts: [Debt], key: Str, column: Column) -> Int {
+  debts.sum(debt => if debt.key != key {
+    0
+  } else {
+    match column {
+      :promises => 1
+      :owed => debt.owed.units
+      :received => debt.received.units
+      :outstanding => debt.outstanding.units
+      :disputes => if debt.is_disputed { 1 } else { 0 }
+    }
+  })
+}
+
+proof fn joined_debts(a: [Debt], b: [Debt]) {
+  claim every key: Text {
+    every column: Column {
+      debt_sum(a + b, key, column) == debt_sum(a, key, column) + debt_sum(b, key, column)
+    }
+  }
+}
+
+fn debts_in_all(agreements: [(Int, Agreement)]) -> List<Debt> {
+  claim every key: Text {
+    every column: Column {
+      debt_sum(result, key, column) == grand_sum(agreements, key, column)
+    }
+  }
+
+  var debts = List<Debt>()
+  for at, (_, agreement) in agreements {
+    invariant every key: Text {
+      every column: Column {
+        debt_sum(debts, key, column) == grand_sum(agreements[..at], key, column)
+      }
+    }
+
+    more = debts_in(agreement)
+    proof joined_debts(debts, more)
+    debts.append(more)
+  }
+
+  debts
 }
 
 // What's outstanding is worked out for each promise, so that one person's surplus can't hide
 // another's debt.
 fn debts_in(agreement: Agreement) -> List<Debt> {
+  claim every key: Text {
+    every column: Column {
+      debt_sum(result, key, column) == agreement_sum(agreement, key, column)
+    }
+  }
+
   var debts = List<Debt>()
   for _, promise in agreement.promises {
-    for part in promise.parts {
-      unit = part.unit else continue
-      debts.push(Debt {
-        key: unit_key(unit),
-        unit,
-        owed: part.owed,
-        received: part.evidence.confirmed(promise.to),
-        outstanding: part.outstanding(promise.to),
-        is_disputed: part.evidence.is_disputed,
-      })
+    invariant every key: Text {
+      every column: Column {
+        debt_sum(debts, key, column) + promises_sum(_rest.entry_list(), key, column)
+          == agreement_sum(agreement, key, column)
+      }
     }
+
+    more = debts_of(promise)
+    proof joined_debts(debts, more)
+    debts.append(more)
+  }
+
+  debts
+}
+
+fn debts_of(promise: Promise) -> List<Debt> {
+  claim every key: Text {
+    every column: Column {
+      debt_sum(result, key, column) == promise_sum(promise, key, column)
+    }
+  }
+
+  var debts = List<Debt>()
+  for at, part in promise.parts {
+    invariant every key: Text {
+      every column: Column {
+        debt_sum(debts, key, column)
+          == promise.parts[..at].sum(other => share(other, promise.to, key, column))
+      }
+    }
+
+    unit = part.unit else continue
+    debts.push(Debt {
+      key: unit_key(unit),
+      unit,
+      owed: part.owed,
+      received: part.evidence.confirmed(promise.to),
+      outstanding: part.outstanding(promise.to),
+      is_disputed: part.evidence.is_disputed,
+    })
   }
 
   debts
 }
 
 spec fn is_total_of(total: Total, debts: [Debt], key: Str) -> Bool {
-  total.owed == debts.sum(debt => if debt.key == key { debt.owed.units } else { 0 })
-    and total.received == debts.sum(debt => if debt.key == key { debt.received.units } else { 0 })
-    and total.outstanding
-      == debts.sum(debt => if debt.key == key { debt.outstanding.units } else { 0 })
+  total.owed == debt_sum(debts, key, :owed)
+    and total.received == debt_sum(debts, key, :received)
+    and total.outstanding == debt_sum(debts, key, :outstanding)
+    and total.disputes == debt_sum(debts, key, :disputes)
 }
 
 fn add_up(debts: [Debt]) -> Map<Text, Total> {
   // Each unit has a total, which counts all that's in that unit and nothing else.
   claim every debt in debts { result.has(debt.key) }
   claim every key, total in result { is_total_of(total, debts, key) }
+  claim every key, total in result { has_key(total.unit, key) }
+  claim every key: Text { result.has(key) == (debt_sum(debts, key, :promises) > 0) }
 
   var totals = Map<Text, Total>()
   for at, debt in debts {
