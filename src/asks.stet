@@ -1,9 +1,10 @@
 // Decides who has to be asked about what.
 import time { Date }
 import ./agreement { Agreement }
+import ./entries { Party }
 import ./event { Event }
-import ./promise { Promise }
-import ./standing { Standing, standing }
+import ./promise { Promise, is_kept, is_said_kept }
+import ./standing { Standing, is_late, standing }
 
 pub type Reason =
   | dispute
@@ -14,26 +15,118 @@ pub type Reason =
 
 pub data Ask { party: Text, about: Int, reason: Reason }
 
+// Those who must never be left off the visit list.
+pub spec fn needs_visit(agreement: Agreement, party: Party, about: Int, today: Date) -> Bool {
+  opaque
+  (agreement.events.get(about) is some(event) and event.evidence.is_disputed)
+    or (agreement.promises.get(about) is some(promise)
+      and is_troubled(agreement, promise, party.name, today))
+}
+
+// They're a side of a late or disputed promise, or their account of it is disputed.
+spec fn is_troubled(agreement: Agreement, promise: Promise, party: Str, today: Date) -> Bool {
+  opaque
+  ((party == promise.by or party == promise.to)
+      and (is_late(agreement, promise, today) or promise.is_disputed()))
+    or has_disputed_account(promise, party)
+}
+
+spec fn has_disputed_account(promise: Promise, party: Str) -> Bool {
+  any part in promise.parts {
+    part.evidence.is_disputed
+      and any account in part.evidence.accounts { account.source is :party(name) and name == party }
+  }
+}
+
+// Only the maker of a late promise is asked why it's late, and only of a due one to take their
+// turn.
+spec fn is_fair(ask: Ask, agreement: Agreement, today: Date) -> Bool {
+  ask.reason is not :late | :turn
+    or (agreement.promises.get(ask.about) is some(promise)
+      and is_fair_for(ask, promise, standing(agreement, promise, today)))
+}
+
+spec fn is_fair_for(ask: Ask, promise: Promise, stands: Standing) -> Bool {
+  match ask.reason {
+    :late => ask.party == promise.by and stands is :late(_)
+    :turn => ask.party == promise.by and stands is :due(_, _)
+    else => true
+  }
+}
+
 // `ahead` is how many days before a deadline its promise needs a visit.
 pub fn asks(agreement: Agreement, today: Date, ahead: Int) -> List<Ask> {
   // Both sides are asked about every promise that's late or disputed.
   claim every about, promise in agreement.promises {
-    if standing(agreement, promise, today) is :late(_) | :disputed {
+    if is_late(agreement, promise, today) or promise.is_disputed() {
       is_asked(result, promise.by, about) and is_asked(result, promise.to, about)
     }
   }
 
+  claim every party in agreement.parties {
+    every about: Int {
+      not needs_visit(agreement, party, about, today) or is_asked(result, party.name, about)
+    }
+  }
+
+  // A report that stops a promise from being late is always put to its receiver.
+  claim every about, promise in agreement.promises {
+    if standing(agreement, promise, today) is :to_confirm { is_asked(result, promise.to, about) }
+  }
+
+  claim every ask in result { is_fair(ask, agreement, today) }
+
   var found = List<Ask>()
   for about, promise in agreement.promises {
+    invariant every done, other in agreement.promises {
+      _rest.has(done) or follows_up(found, agreement, done, other, today)
+    }
+
     found.append(promise_asks(agreement, about, promise, today, ahead))
   }
 
-  for about, event in agreement.events { found.append(event_asks(agreement, about, event, today)) }
+  for about, event in agreement.events {
+    invariant every done, other in agreement.promises {
+      follows_up(found, agreement, done, other, today)
+    }
+
+    invariant every done, other in agreement.events {
+      _rest.has(done)
+        or not other.evidence.is_disputed
+        or every party in agreement.parties { is_asked(found, party.name, done) }
+    }
+
+    found.append(event_asks(agreement, about, event, today))
+  }
+
+  prove every _, promise in agreement.promises {
+    not (is_late(agreement, promise, today) or promise.is_disputed())
+      or (is_troubled(agreement, promise, promise.by, today)
+        and is_troubled(agreement, promise, promise.to, today))
+  }
+
   found
 }
 
-spec fn is_asked(found: [Ask], party: Str, about: Int) -> Bool {
+pub spec fn is_asked(found: [Ask], party: Str, about: Int) -> Bool {
   any ask in found { ask.party == party and ask.about == about }
+}
+
+// Everyone who has to be asked about this promise is.
+spec fn follows_up(
+  found: [Ask],
+  agreement: Agreement,
+  about: Int,
+  promise: Promise,
+  today: Date,
+) -> Bool {
+  (every party: Text {
+    not is_troubled(agreement, promise, party, today) or is_asked(found, party, about)
+  })
+    and (not is_said_kept(promise)
+      or promise.is_disputed()
+      or (any day: Date { is_kept(promise, day) })
+      or is_asked(found, promise.to, about))
 }
 
 fn promise_asks(
@@ -43,8 +136,9 @@ fn promise_asks(
   today: Date,
   ahead: Int,
 ) -> List<Ask> {
-  claim if standing(agreement, promise, today) is :late(_) | :disputed {
-    is_asked(result, promise.by, about) and is_asked(result, promise.to, about)
+  claim follows_up(result, agreement, about, promise, today)
+  claim every ask in result {
+    ask.about == about and is_fair_for(ask, promise, standing(agreement, promise, today))
   }
 
   receipt = Ask { party: promise.to, about, reason: :receipt }
@@ -68,6 +162,9 @@ fn promise_asks(
 // The two sides, and any other party who has given an account of what's disputed.
 fn disputants(promise: Promise) -> List<Text> {
   claim result.has(promise.by) and result.has(promise.to)
+  claim every party: Text {
+    not has_disputed_account(promise, party) or result.has(party)
+  }
 
   var parties: List<Text> = [promise.by, promise.to]
   for part in promise.parts {
@@ -94,6 +191,12 @@ fn is_news(agreement: Agreement, about: Int, promise: Promise, since: Date) -> B
 }
 
 fn event_asks(agreement: Agreement, about: Int, event: Event, today: Date) -> List<Ask> {
+  claim if event.evidence.is_disputed {
+    every party in agreement.parties { is_asked(result, party.name, about) }
+  }
+
+  claim every ask in result { ask.reason is :dispute | :event }
+
   if event.evidence.is_disputed {
     return agreement.parties.map(party => Ask { party: party.name, about, reason: :dispute })
   }

@@ -45,6 +45,14 @@ spec fn is_deadline(promise: Promise, since: Date, last: Date?) -> Bool {
   }
 }
 
+// Its time has run out, and nobody says that it was kept or disputes it.
+pub spec fn is_late(agreement: Agreement, promise: Promise, today: Date) -> Bool {
+  opaque
+  not is_said_kept(promise) and not promise.is_disputed() and any since: Date {
+    is_start(agreement, promise, since) and is_overdue(promise, since, today)
+  }
+}
+
 pub fn standing(agreement: Agreement, promise: Promise, today: Date) -> Standing {
   // Nobody is late while a condition is unmet, or on or before the agreed date.
   claim if result is :late(_) { is_turn(agreement, promise, today) }
@@ -99,16 +107,7 @@ pub fn standing(agreement: Agreement, promise: Promise, today: Date) -> Standing
     }
   }
 
-  // It's late exactly when its time has run out, and nobody says that it was kept or disputes it.
-  claim every since: Date {
-    if is_start(agreement, promise, since) {
-      (result is :late(_))
-        == (is_overdue(promise, since, today)
-          and not is_said_kept(promise)
-          and not promise.is_disputed())
-    }
-  }
-
+  claim (result is :late(_)) == is_late(agreement, promise, today)
   claim if result is :late(last) {
     any since: Date {
       is_start(agreement, promise, since) and is_deadline(promise, since, last)

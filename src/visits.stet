@@ -1,29 +1,177 @@
 // The visit list: each village, the people to see there, and what to ask them.
 import time { Date }
 import ./agreement { Agreement }
-import ./asks { Ask, asks }
+import ./asks { Ask, asks, is_asked, needs_visit }
+import ./entries { Party }
 import ./promise { Promise }
 import ./status
 import ./words { name_key, refusal }
 
-// `text` is what's printed for the people there. `urgent` counts those of their questions that are
-// about a late promise or a dispute.
-data Village { name: Text, urgent: Int = 0, text: Text = "" }
+// One party, and what to ask them about the agreement that's at `place` in the list of agreements.
+data Visit { place: Size, party: Party, asks: List<Ask> }
+
+// `urgent` counts the questions that are about a late promise or a dispute.
+data Village { name: Text, urgent: Int = 0, visits: List<Visit> = [] }
+
+spec fn has_key(village: Str, key: Str) -> Bool {
+  name_key(village) returns _ and name_key(village) == key
+}
+
+// Each visit is to a party who lives in this village, with questions that are for them.
+spec fn is_sound(village: Village, key: Str, agreements: [(Int, Agreement)]) -> Bool {
+  has_key(village.name, key) and every visit in village.visits {
+    visit.place < agreements.size
+      and agreements[visit.place].1.parties.has(visit.party)
+      and has_key(visit.party.village, key)
+      and every ask in visit.asks { ask.party == visit.party.name }
+  }
+}
+
+spec fn lists(village: Village, place: Int, party: Party, about: Int) -> Bool {
+  any visit in village.visits {
+    visit.place == place and visit.party == party and is_asked(visit.asks, party.name, about)
+  }
+}
+
+// `by_key` has this party under their own village, with all that they must be asked about.
+spec fn covers(
+  by_key: Map<Text, Village>,
+  agreement: Agreement,
+  place: Int,
+  party: Party,
+  today: Date,
+) -> Bool {
+  every about: Int {
+    not needs_visit(agreement, party, about, today) or is_listed(by_key, place, party, about)
+  }
+}
+
+spec fn is_listed(by_key: Map<Text, Village>, place: Int, party: Party, about: Int) -> Bool {
+  opaque
+  any key, village in by_key {
+    has_key(party.village, key) and lists(village, place, party, about)
+  }
+}
 
 // `only` keeps the list to one village.
 pub fn report(agreements: [(Int, Agreement)], today: Date, ahead: Int, only: Str?) -> Text {
+  claim if only is none { succeeds }
+  claim if succeeds { last listing returned text and text == result }
+
+  // Nobody is listed under a village where they don't live.
+  claim before listing(listed, all, day) {
+    identical(all, agreements) and day == today and every village in listed {
+      any key: Text { is_sound(village, key, agreements) }
+    }
+  }
+
+  // Nobody who is late or in a dispute is left off, unless another village was asked for.
+  claim before listing(listed) {
+    every place, numbered in agreements {
+      every party in numbered.1.parties {
+        every about: Int {
+          if needs_visit(numbered.1, party, about, today) and is_wanted(party.village, only) {
+            any village in listed { lists(village, place, party, about) }
+          }
+        }
+      }
+    }
+  }
+
   var by_key = villages(agreements, today, ahead)
   if only is some(name) {
-    by_key.retain((key, _) => key == name_key(name))
+    wanted = name_key(name)
+    by_key.retain((key, _) => key == wanted)
     if by_key.is_empty() { fail refusal("no party lives in a village called {name}") }
   }
 
+  listing(
+    by_key.values().sorted_by(village => (-village.urgent, name_key(village.name))),
+    agreements,
+    today,
+  )
+}
+
+spec fn is_wanted(village: Str, only: Str?) -> Bool {
+  name = only else return true
+  name_key(name) == name_key(village)
+}
+
+// Every village where a party lives, by its name's key.
+fn villages(agreements: [(Int, Agreement)], today: Date, ahead: Int) -> Map<Text, Village> {
+  claim every key, village in result { is_sound(village, key, agreements) }
+  claim every place, numbered in agreements {
+    every party in numbered.1.parties { covers(result, numbered.1, place, party, today) }
+  }
+
+  var by_key = Map<Text, Village>()
+  for place, (_, agreement) in agreements {
+    invariant every key, village in by_key { is_sound(village, key, agreements) }
+    invariant every done in 0..place {
+      every party in agreements[done].1.parties {
+        covers(by_key, agreements[done].1, done, party, today)
+      }
+    }
+
+    found = asks(agreement, today, ahead)
+    spec all = found
+    by_party = found.sorted_by(ask => ask.about).group_by(ask => ask.party)
+    for at, party in agreement.parties {
+      invariant every key, village in by_key { is_sound(village, key, agreements) }
+      invariant every done in 0..place {
+        every other in agreements[done].1.parties {
+          covers(by_key, agreements[done].1, done, other, today)
+        }
+      }
+
+      invariant every other in agreement.parties[..at] {
+        covers(by_key, agreement, place, other, today)
+      }
+
+      theirs = copy by_party.get(party.name) else []
+      prove every about: Int {
+        not is_asked(all, party.name, about) or is_asked(theirs, party.name, about)
+      }
+
+      add_visit(edit by_key, Visit { place, party, asks: theirs })
+    }
+  }
+
+  by_key
+}
+
+// A party with nothing to be asked only has their village listed.
+fn add_visit(edit by_key: Map<Text, Village>, take visit: Visit) {
+  claim every ask in visit.asks {
+    ask.party != visit.party.name or is_listed(by_key, visit.place, visit.party, ask.about)
+  }
+
+  claim every place: Int {
+    every party: Party {
+      every about: Int {
+        not is_listed(old by_key, place, party, about) or is_listed(by_key, place, party, about)
+      }
+    }
+  }
+
+  edit village =
+    by_key.get_or_insert(name_key(visit.party.village), Village { name: visit.party.village })
+  if visit.asks.is_empty() { return }
+  village.urgent += visit.asks.count(ask => ask.reason is :late | :dispute)
+  village.visits.push(visit)
+}
+
+fn listing(listed: [Village], agreements: [(Int, Agreement)], today: Date) -> Text {
+  claim every village in listed {
+    village.visits.is_empty() or result.contains(village_text(village, agreements, today))
+  }
+
   var text = "Visit list for {today}\n", quiet = List<Text>()
-  for village in by_key.values().sorted_by(village => (-village.urgent, name_key(village.name))) {
-    if village.text.is_empty() {
+  for village in listed {
+    if village.visits.is_empty() {
       quiet.push(village.name)
     } else {
-      text.add("\n== {village.name} ==\n{village.text}")
+      text.add(village_text(village, agreements, today))
     }
   }
 
@@ -34,23 +182,30 @@ pub fn report(agreements: [(Int, Agreement)], today: Date, ahead: Int, only: Str
   text
 }
 
-// Every village where a party lives, by its name's key.
-fn villages(agreements: [(Int, Agreement)], today: Date, ahead: Int) -> Map<Text, Village> {
-  var by_key = Map<Text, Village>()
-  for (number, agreement) in agreements {
-    by_party = asks(agreement, today, ahead).sorted_by(ask => ask.about).group_by(ask => ask.party)
-    for party in agreement.parties {
-      edit village = by_key.get_or_insert(name_key(party.village), Village { name: party.village })
-      theirs = by_party.get(party.name) else continue
-      village.urgent += theirs.count(ask => ask.reason is :late | :dispute)
-      village.text.add(
-        "\n" + status.paragraph("See ", "{party.name} about agreement {number}: {agreement.title}")
-      )
-      for ask in theirs { village.text.add(item(number, agreement, ask, today)) }
-    }
+fn village_text(village: Village, agreements: [(Int, Agreement)], today: Date) -> Text {
+  claim result.bytes
+    == "\n== {village.name} ==\n".bytes
+      + village.visits.flat_map(visit => visit_text(visit, agreements, today).bytes)
+
+  var text = "\n== {village.name} ==\n"
+  for visit in village.visits { text.add(visit_text(visit, agreements, today)) }
+  text
+}
+
+fn visit_text(visit: Visit, agreements: [(Int, Agreement)], today: Date) -> Text {
+  claim if agreements.get(visit.place) is some((number, agreement)) {
+    result.starts_with(visit_heading(visit.party, number, agreement))
+      and every ask in visit.asks { result.contains(item(number, agreement, ask, today)) }
   }
 
-  by_key
+  (number, agreement) = agreements[visit.place]
+  var text = visit_heading(visit.party, number, agreement)
+  for ask in visit.asks { text.add(item(number, agreement, ask, today)) }
+  text
+}
+
+fn visit_heading(party: Party, number: Int, agreement: Agreement) -> Text {
+  "\n" + status.paragraph("See ", "{party.name} about agreement {number}: {agreement.title}")
 }
 
 // What the paralegal needs to know, and then what to ask.
