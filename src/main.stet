@@ -13,6 +13,7 @@ import ./commands
 import ./entries { Party }
 import ./history
 import ./options { Command, Options }
+import ./replayed { matches }
 import ./status
 import ./storage { Unreadable }
 import ./totals
@@ -83,6 +84,16 @@ fn run(command: Command, path: Path, today: Date) -> Text {
 
 // Returns the agreement with that number, or else all of them, each with its number.
 fn load(path: Path, only: Int?) -> List<(Int, Agreement)> {
+  claim if succeeds {
+    last storage.load returned book
+      and result.size == (if only is none { book.agreements.size } else { 1 })
+      and every at, numbered in result {
+        numbered.0 == (only else at + 1)
+          and book.agreements.get(numbered.0 - 1) is some(record)
+          and matches(numbered.1, record, record.entries.size)
+      }
+  }
+
   book = storage.load(path)
   if only is some(number) { return [(number, storage.agreement(book, number))] }
   List.filled_by(book.agreements.size, at => (at + 1, storage.agreement(book, at + 1)))

@@ -7,7 +7,7 @@ import ./event { Event }
 import ./evidence { Account, Evidence }
 import ./promise { Promise }
 import ./quantity { amount_text }
-import ./standing { met_on, standing }
+import ./standing { Standing, is_late, met_on, standing }
 
 const disputed = "DISPUTED until a paralegal resolves it"
 
@@ -95,7 +95,22 @@ pub fn timing_text(due: Date?, within: Int?) -> Text {
   }
 }
 
+spec fn word_for(stands: Standing) -> Str {
+  match stands {
+    :disputed => "DISPUTED"
+    :kept(_) => "KEPT"
+    :to_confirm => "TO CONFIRM"
+    :waiting => "WAITING"
+    :due(_, _) => "DUE"
+    :late(_) => "LATE"
+  }
+}
+
 pub fn standing_text(agreement: Agreement, promise: Promise, today: Date) -> Text {
+  claim result.starts_with("LATE") == is_late(agreement, promise, today)
+  claim result.starts_with("DISPUTED") == promise.is_disputed()
+  claim result.starts_with(word_for(standing(agreement, promise, today)))
+
   match standing(agreement, promise, today) {
     :disputed => disputed
     :kept(day) => "KEPT, as confirmed on {day}"
