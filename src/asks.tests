@@ -68,3 +68,8 @@ test "someone whose turn has just come is visited, however far off the deadline"
   expect asked(met + [Entry { on: day(5), change: :extension(extension) }], 5) == ""
   expect asked(met + [says(5, "Musa", 3, :done)], 31) == ""
 }
+
+test "an older note that's typed in later doesn't undo having heard from the maker" {
+  met = [says(3, "Fatu", 1, :done), says(4, "Fatu", 2, :so_far(bags(6)))]
+  expect asked(met + [says(5, "Fatu", 3, :not_yet), says(2, "Fatu", 3, :not_yet)], 5) == ""
+}

@@ -370,6 +370,17 @@ test "goods that came early keep the promise from the day that they're accepted"
   })
 }
 
+test "a promise is kept from its latest replacement, in whatever order they're typed"
+    with scenarios {
+  with_tool(() => {
+    start_debt()
+    _ = output("replace 1.1 '50 leones' --with '1 goat' {both} --on 2027-02-21")
+    _ = output("replace 1.1 '150 leones' --with '1 goat' {both} --on 2027-02-20")
+    expect output("note 1.1 --from Fatu --so-far '2 goats' --on 2027-02-10")
+      .contains("KEPT, as confirmed on 2027-02-21")
+  })
+}
+
 test "only what's known to be still owed can be replaced" with scenarios {
   with_tool(() => {
     start_debt()
@@ -649,6 +660,18 @@ test "a third party whose account is disputed is visited too" with scenarios {
              Ask: The accounts differ. Who saw what happened, and is there any record?
 
       """
+  })
+}
+
+test "a third party isn't drawn into a dispute over another unit" with scenarios {
+  with_tool(() => {
+    _ = output("new Rice --village Mabang --party Musa --party Fatu --party Sorie@Rokel")
+    _ = output("promise 1 --by Musa --to Fatu --give '500 leones'")
+    _ = output("replace 1.1 '200 leones' --with '2 goats' {both}")
+    _ = output("note 1.1 --from Sorie --so-far '1 goat'")
+    _ = output("note 1.1 --from Musa --so-far '300 leones'")
+    expect output("note 1.1 --from Fatu --so-far '100 leones'").contains("DISPUTED")
+    expect output("visits").ends_with("No visit needed: Rokel\n")
   })
 }
 
