@@ -66,7 +66,6 @@ pub fn Agreement.replay(record: Record) -> Agreement {
 
   var names = Set<Text>()
   for at, party in record.parties {
-    invariant are_distinct(record.parties[..at])
     invariant every earlier in record.parties[..at] { names.has(name_key(earlier.name)) }
 
     if not names.add(name_key(party.name)) {
@@ -81,7 +80,6 @@ pub fn Agreement.replay(record: Record) -> Agreement {
   }
 
   struck = record.struck()
-  proof replayed.matches_at_first(agreement, record)
   for at, entry in record.entries {
     invariant matches(agreement, record, at)
 

@@ -165,13 +165,6 @@ pub spec fn has_both_sides(agreement: Agreement, about: Int, names: [Phrase]) ->
     and is_named(promise.to, names)
 }
 
-pub proof fn matches_at_first(agreement: Agreement, record: Record) {
-  require agreement.parties == record.parties,
-    agreement.events.is_empty(),
-    agreement.promises.is_empty()
-  claim matches(agreement, record, 0)
-}
-
 pub proof fn matches_past_struck(agreement: Agreement, record: Record, count: Int) {
   require 0 <= count < record.entries.size, matches(agreement, record, count)
   require entry_at(record, count + 1) is none

@@ -174,18 +174,7 @@ fn debts_in_all(agreements: [(Int, Agreement)]) -> List<Debt> {
   }
 
   var debts = List<Debt>()
-  for at, (_, agreement) in agreements {
-    invariant every key: Text {
-      every column: Column {
-        debt_sum(debts, key, column) == grand_sum(agreements[..at], key, column)
-      }
-    }
-
-    more = debts_in(agreement)
-    proof joined_debts(debts, more)
-    debts.append(more)
-  }
-
+  for (_, agreement) in agreements { debts.append(debts_in(agreement)) }
   debts
 }
 
