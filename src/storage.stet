@@ -25,7 +25,7 @@ pub fn change<E>(
     if contents is none and not may_create { fail Unreadable.missing }
     var book = starting_book(contents)
     reply = apply(edit book)
-    encode(book)
+    (json.pretty(encode(book)) + "\n").into_bytes()
   })
 
   reply
@@ -52,7 +52,8 @@ fn starting_book(contents: [u8]?) -> Book {
   if contents is some(saved) { decode(saved) } else { Book {} }
 }
 
-fn encode(book: Book) -> List<u8> { (json.pretty(json.encode(book)) + "\n").into_bytes() }
+// All that's saved comes from here, which is what main's claim relies on.
+fn encode(book: Book) -> Text { json.encode(book) }
 
 fn decode(saved: [u8]) -> Book {
   json.decode_saved<Book>(saved) catch e { fail Unreadable.damaged("{e}") }
