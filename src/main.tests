@@ -422,6 +422,15 @@ test "each unit is totaled by itself, and a surplus hides nobody's debt" with sc
   })
 }
 
+test "an amount that could be misread a thousandfold is refused" with scenarios {
+  with_tool(() => {
+    start_agreement()
+    amount = each("1.000 leones", "2.500 leones", "0,500 kg")
+    ran = run_command("promise 1 --by Musa --to Fatu --give '{amount}'")
+    expect ran.exit_code == 2 and ran.stderr.contains("at most two decimal places")
+  })
+}
+
 test "the largest amounts can be totaled" with scenarios {
   with_tool(() => {
     start_agreement()
