@@ -24,6 +24,35 @@ test "a quantity reads back as it's printed" (amount: Amount) {
   expect Quantity.read("{quantity}") == quantity
 }
 
+// Every way to write this amount in at most `width` characters.
+fn spellings(amount: Amount, width: Int) -> List<Text> {
+  (whole, cents) = (amount.units / 100, amount.units % 100)
+  var wholes = List.filled_by(width + 1, digits => whole.zero_pad(digits)) + [whole.with_commas()]
+  if whole == 0 { wholes.push("") }
+
+  var fractions: List<Text> = [".{cents.zero_pad(2)}"]
+  if cents % 10 == 0 { fractions.push(".{cents / 10}") }
+  if cents == 0 { fractions.extend(["", "."]) }
+
+  wholes
+    .flat_map(start => fractions.map(end => start + end))
+    .filter(number => number.size <= width and number is not "" | ".")
+}
+
+test "a number is accepted just if it's a spelling of the amount that it's read as" {
+  width = 6
+  var numbers: List<Text> = [""]
+  for _ in 0..width {
+    numbers = numbers.flat_map(start => ["0", "1", "5", ",", "."].map(mark => start + mark))
+    for number in numbers {
+      read = Quantity.read("{number} leones") else continue
+      all = spellings(read.amount, width)
+      expect all.has(number)
+      for other in all { expect Quantity.read("{other} leones") == read }
+    }
+  }
+}
+
 test "only capitals, spacing and plurals are ignored in a unit" {
   expect unit_key("Bags  of rice") == unit_key("bag of rice")
   expect unit_key("bags of rice") != unit_key("bags of groundnuts")
