@@ -26,12 +26,14 @@ pub Quantity is FromText {
   }
 }
 
-// Commas have to mark thousands, so that "1,5" isn't taken for fifteen.
+// Some people swap the comma and the point. So commas have to mark thousands, which they don't in
+// "1,5" or "0,500", and even a zero can't be a third decimal place, as in "1.000".
 fn read_amount(number: Str) -> Amount? {
-  (whole, _) = number.cut('.')
+  (whole, fraction) = number.cut('.')
   digits = whole.replace(",", "")
   if not number.bytes.all(byte => byte.is_digit() or byte is '.' | ',') { return none }
-  if whole != digits and whole != digits.with_commas() { return none }
+  if whole != digits and (whole != digits.with_commas() or whole.starts_with("0")) { return none }
+  if fraction is some(places) and places.size > 2 { return none }
   Amount.of(try Hundredths.read(digits + number[whole.size..]))
 }
 
