@@ -481,6 +481,26 @@ test "the visit list can look further ahead, or at one village" with scenarios {
   })
 }
 
+test "a no-break space, as in pasted text, doesn't make another village or party" with scenarios {
+  with_tool(() => {
+    space = each("\u{a0}", "\u{202f}", " \u{2009}")
+    _ = output("new Goats --village 'Old Town' --party Sorie --party Isatu")
+    _ = output("new Rice --village 'Old{space}Town' --party Musa --party Fatu --on 2027-01-04")
+    _ = output("promise 2 --by Musa --to Fatu --give '6 bags' --due 2027-02-15")
+    expect output("visits --village 'Old Town'").contains("See Musa about agreement 2")
+    expect refused("new T --village V --party 'Pa Musa' --party 'Pa{space}Musa'")
+      .starts_with("two parties are called")
+  })
+}
+
+test "a no-break space doesn't make another unit" with scenarios {
+  with_tool(() => {
+    start_rice()
+    rice = each("6 bags\u{a0}of rice", "6\u{a0}bags of rice")
+    expect output("note 1.1 --from Fatu --so-far '{rice}'").contains("KEPT")
+  })
+}
+
 test "the history keeps every entry, including accounts that a finding has settled" with scenarios {
   with_tool(() => {
     start_field("--within 14")
