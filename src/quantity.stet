@@ -17,8 +17,9 @@ pub Quantity is FromText {
     "must be a number with at most two decimal places and then a unit, as in '6 bags of rice'"
 
   fn read(text: Str) -> Quantity? {
-    (number, rest) = unicode.trim(text).cut(' ')
-    unit = unicode.trim(try rest)
+    trimmed = unicode.trim(text)
+    number = try unicode.words(trimmed).first()
+    unit = unicode.trim(trimmed[number.size..])
 
     // Otherwise "1 500 leones" or "1 1/2 bags" would be read as one of something.
     if not is_one_line(unit) or not unicode.is_letter(try unit.chars.first()) { return none }

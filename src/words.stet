@@ -14,7 +14,7 @@ pub fn is_one_line(text: Str) -> Bool {
 }
 
 // Names that differ only in capitals or spacing have the same key.
-pub fn name_key(name: Str) -> Text { unicode.name_key(name).words().list().join(" ") }
+pub fn name_key(name: Str) -> Text { unicode.words(unicode.name_key(name)).join(" ") }
 
 test name_key {
   "Musa"             => "musa"
