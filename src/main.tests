@@ -501,6 +501,21 @@ test "a no-break space doesn't make another unit" with scenarios {
   })
 }
 
+test "someone who was seen just before their turn came is visited again" with scenarios {
+  with_tool(() => {
+    _ = output("new Field --village Mabang --party Musa --party Sorie --party Fatu@Rokel")
+    _ = output("promise 1 --by Musa --to Sorie --do 'mend the fence'")
+    _ = output("promise 1 --by Fatu --to Musa --do 'return the field' --after 1.1 --within 30")
+    _ = output("note 1.2 --from Fatu --text 'I am waiting for the fence'")
+    _ = output("note 1.1 --from Sorie --done")
+    expect output("visits --village Rokel").contains("Ask: It's your turn.")
+
+    // Once she has been told, even on that same day, there's no need to go back yet.
+    _ = output("note 1.2 --from Fatu --text 'I will do it next week'")
+    expect output("visits").ends_with("No visit needed: Mabang, Rokel\n")
+  })
+}
+
 test "the history keeps every entry, including accounts that a finding has settled" with scenarios {
   with_tool(() => {
     start_field("--within 14")
