@@ -304,3 +304,36 @@ test "agreements of any shape agree with the model" (first: Kinds, second: Kinds
 
   for today in 1..=13 { pair.expect_same(today) }
 }
+
+// The first three are about a waiting promise, and the others are about its condition.
+type Talk = remark | not_yet | extension | account | finding
+type Talks = List<Talk> where it.size <= 24
+
+// Nobody can have been told of their turn before it came, whatever they said while they waited, and
+// however little time has passed since. So this needs no rule for who has been heard.
+test "whoever's turn has just come is asked to take it" (talks: Talks) {
+  var pair = Pair {}
+  pair.start_agreement()
+  unit: Unit? = if is_heads() { :leones } else { none }
+  debt = Deal { by: :musa, to: :sorie, unit, amount: 1 }
+  pair.take_step(1, if unit is none and is_heads() { :event(none) } else { :promise(debt) })
+  field = Deal { by: :fatu, to: :musa, unit: none, amount: 1, after: [1], within: 30 }
+  pair.take_step(1, :promise(field))
+
+  day = 5
+  for talk in talks {
+    by = sim.one_of(Person.all)
+    pair.take_step(1, match talk {
+      :remark => :remark(2, by, day)
+      :not_yet => :say(Said { about: 2, by, unit: none, day, total: 0 })
+      :extension => :extend(Consent { about: 2, day, by: [:fatu, :musa] }, 20 + Sim.below(12))
+      :account => :say(Said { about: 1, by, unit, day, total: Sim.below(2) })
+      :finding => :say(Said { about: 1, by: none, unit, day, total: Sim.below(2) })
+    })
+
+    if model.verdict(pair.agreements[0], 2, day) is :waiting { continue }
+    list = visits.report([(1, storage.agreement(pair.book, 1))], date(day), 0, "Rokel")
+    expect outline(list).has("1.2 turn")
+    return
+  }
+}
