@@ -41,8 +41,9 @@
 - Any unit may replace any other, up to what's still owed, and not while that unit is disputed.
 - Receiving more than was promised doesn't reduce any other debt.
 - Both sides are visited about a due promise if it has no deadline, the deadline is within `--ahead`
-  days (7), or its maker hasn't been heard on it since its conditions were met. A receiver is also
-  visited to confirm what someone else has reported.
+  days (7), or its maker hasn't been heard on it since its conditions were met. On the day when
+  they were met, that goes by the order of the entries. A receiver is also visited to confirm what
+  someone else has reported.
 - The sides of a waiting promise are asked about its event from the expected date, or once anyone
   reports it. Every party is asked about a disputed event.
 - Both sides are asked about a disputed promise, and so is any other party who has given an account

@@ -8,6 +8,7 @@ import ./recorded { is_in_dispute, names_of, spelling }
 import ./replayed {
   accounts_of, adds_subject, has_both_sides, has_effect, is_consented, is_made_from, matches,
 }
+import ./standing { turn_began }
 import ./words { Phrase, name_key, refusal }
 
 pub type Agreement {
@@ -18,8 +19,8 @@ pub type Agreement {
   pub readonly promises: Map<Int, Promise> = Map(),
   // By the number of what they're about.
   pub readonly remarks: Map<Int, List<Remark>> = Map(),
-  // When each party last spoke of each event or promise, or agreed to change their own promise.
-  pub readonly last_heard: Map<(Int, Text), Date> = Map(),
+  // When each promise's maker last spoke of it, or agreed to change it.
+  pub readonly last_heard: Map<Int, Hearing> = Map(),
 }
   // A name means just one party, and both sides of a promise are parties.
   claim are_distinct(@parties)
@@ -39,6 +40,10 @@ pub spec fn has_party(parties: [Party], name: Str) -> Bool {
 }
 
 pub data Remark { party: Text, on: Date, text: Text }
+
+// `was_turn` puts a day's hearings before or after the entry that met the promise's conditions.
+pub data Hearing { on: Date, was_turn: Bool }
+pub Hearing is Ordered
 
 pub data BadEntry { number: Int, reason: Text }
 
@@ -255,8 +260,12 @@ fn Agreement.add_note(edit self, on: Date, note: Note) {
 }
 
 fn Agreement.heard_from(edit self, party: Str, about: Int, on: Date) {
-  edit last = @last_heard.get_or_insert((about, Text(party)), on)
-  if on > last { last = on }
+  promise = @promises.get(about) else return
+  if party != promise.by { return }
+
+  hearing = Hearing { on, was_turn: turn_began(self, promise) is some(since) and since <= on }
+  edit last = @last_heard.get_or_insert(about, hearing)
+  if hearing > last { last = hearing }
 }
 
 fn Agreement.add_finding(edit self, on: Date, finding: Finding) {

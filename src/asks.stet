@@ -1,6 +1,6 @@
 // Decides who has to be asked about what.
 import time { Date }
-import ./agreement { Agreement }
+import ./agreement { Agreement, Hearing }
 import ./entries { Party }
 import ./event { Event }
 import ./promise { Promise, is_kept, is_said_kept }
@@ -186,8 +186,8 @@ fn is_near(deadline: Date?, today: Date, ahead: Int) -> Bool {
 // Whether the maker may not know that their conditions have been met.
 fn is_news(agreement: Agreement, about: Int, promise: Promise, since: Date) -> Bool {
   if promise.conditions.is_empty() { return false }
-  heard = agreement.last_heard.get((about, promise.by)) else return true
-  heard < since
+  heard = agreement.last_heard.get(about) else return true
+  heard < Hearing { on: since, was_turn: true }
 }
 
 fn event_asks(agreement: Agreement, about: Int, event: Event, today: Date) -> List<Ask> {

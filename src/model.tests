@@ -280,12 +280,20 @@ fn promise_reason(steps: [Step], about: Int, person: Person, today: Int, ahead: 
 }
 
 fn has_been_heard(steps: [Step], about: Int, maker: Person, since: Int) -> Bool {
-  steps.any(step => match step {
-    :say(one) => one.about == about and one.by == maker and one.day >= since
-    :remark(of, by, day) => of == about and by == maker and day >= since
-    :extend(consent, _) | :replace(consent, _) => consent.about == about and consent.day >= since
-    else => false
-  })
+  deal = deal_at(steps, about) else panic("it's a promise")
+  for at, step in steps {
+    day = match step {
+      :say(one) if one.about == about and one.by == maker => one.day
+      :remark(of, by, on) if of == about and by == maker => on
+      :extend(consent, _) | :replace(consent, _) if consent.about == about => consent.day
+      else => continue
+    }
+
+    was_met = deal.after.all(condition => is_done(steps[..at], condition, maker, day))
+    if day > since or (day == since and was_met) { return true }
+  }
+
+  false
 }
 
 // Why this person has to be asked about an event, if they do.

@@ -137,7 +137,8 @@ pub fn met_on(agreement: Agreement, condition: Int, maker: Str) -> Date? {
   other.kept_on()
 }
 
-fn turn_began(agreement: Agreement, promise: Promise) -> Date? {
+// The first day on which all of its conditions were known to be met.
+pub fn turn_began(agreement: Agreement, promise: Promise) -> Date? {
   claim every day: Date {
     is_turn(agreement, promise, day) == (result is some(first) and first <= day)
   }
