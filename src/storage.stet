@@ -23,12 +23,24 @@ pub fn change<E>(
   var reply = ""
   io.update(path, contents => {
     if contents is none and not may_create { fail Unreadable.missing }
-    var book = starting_book(contents)
-    reply = apply(edit book)
-    (json.pretty(encode(book)) + "\n").into_bytes()
+    revised(contents, (edit book) => { reply = apply(edit book) })
   })
 
   reply
+}
+
+// Returns what the file is to hold in place of `contents`.
+fn revised<E>(contents: [u8]?, apply: fn(edit Book) fails E) -> List<u8> {
+  // Main's claim is about these two calls, so they have to be what's read and what's saved.
+  claim before starting_book(given) { given == contents }
+  claim before json.pretty(given) { last encode returned text and text == given }
+  claim if succeeds {
+    last json.pretty returned text and result == text.bytes + "\n".bytes
+  }
+
+  var book = starting_book(contents)
+  apply(edit book)
+  (json.pretty(encode(book)) + "\n").into_bytes()
 }
 
 // What was saved has passed the rules once, so if it breaks one now, the file was altered.
@@ -49,6 +61,12 @@ pub fn agreement(book: Book, number: Int) -> Agreement {
 }
 
 fn starting_book(contents: [u8]?) -> Book {
+  // A file that can't be read is never taken for an empty book.
+  claim before json.decode_saved(given) { contents == given }
+  claim if succeeds and contents is not none {
+    last json.decode_saved<Book> returned book and book == result
+  }
+
   if contents is some(saved) { decode(saved) } else { Book {} }
 }
 
