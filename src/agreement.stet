@@ -52,9 +52,7 @@ const no_such_thing = "there's no such promise or event"
 // Works out where an agreement stands. Fails if its record breaks a rule.
 pub fn Agreement.replay(record: Record) -> Agreement {
   // Its parties, promises, dates, amounts and accounts are those of the entries that count.
-  claim if succeeds {
-    matches(result, record, record.entries.size) and result.made_on == record.made_on
-  }
+  claim if succeeds { matches(result, record, record.entries.size) }
 
   claim if succeeds {
     every about: Int { result.is_disputed(about) == is_in_dispute(record, about) }
@@ -196,7 +194,7 @@ fn Agreement.add_promise(edit self, number: Int, terms: Terms) {
   }
 
   claim if succeeds {
-    @promises.get(number) is some(made) and is_made_from(made, terms)
+    @promises.get(number) is some(made) and is_made_from(made, terms, @made_on)
   }
 
   claim every about, was in old @promises { @promises.get(about) == was }

@@ -178,7 +178,9 @@ pub fn Promise.replace(edit self, on: Date, removed: Quantity, added: Quantity) 
   }
 
   // Goods don't keep a promise before they were accepted in place of the money.
-  claim if succeeds { @agreed_on >= on and @agreed_on >= old @agreed_on }
+  claim if succeeds {
+    @agreed_on == (if on > old @agreed_on { on } else { old @agreed_on })
+  }
 
   if @obligation is :act(_) { fail refusal("only money or goods can be replaced") }
   if removed.amount == 0 or added.amount == 0 {

@@ -118,6 +118,22 @@ pub spec fn recorded_due(record: Record, count: Int, about: Int) -> Date? {
   due_after(earlier, entry, about)
 }
 
+pub spec fn agreed_after(earlier: Date, entry: Entry, about: Int) -> Date {
+  if entry.change is :replacement(swap) and swap.about == about and entry.on > earlier {
+    entry.on
+  } else {
+    earlier
+  }
+}
+
+// The first day on which a promise can count as kept: its agreement's, or its latest replacement's.
+pub spec fn recorded_agreed_on(record: Record, count: Int, about: Int) -> Date {
+  if count <= 0 or count == about { return record.made_on }
+  earlier = recorded_agreed_on(record, count - 1, about)
+  entry = entry_at(record, count) else return earlier
+  agreed_after(earlier, entry, about)
+}
+
 // If this entry changes a promise, it names both of the people in that promise's own entry.
 pub spec fn has_consent(record: Record, number: Int) -> Bool {
   entry = entry_at(record, number) else return true

@@ -1,12 +1,14 @@
 // How an Agreement has to match its record, and why applying the entries in turn keeps that so.
 // Nothing here is built.
+import time { Date }
 import ./agreement { Agreement }
 import ./entries { Entry, Record, Terms }
 import ./evidence { Account }
 import ./promise { Promise, accounts_in, is_named, owed_in }
 import ./recorded {
-  accounts_after, due_after, entry_at, has_consent, is_event_at, names_of, owed_change, promised_in,
-  recorded_accounts, recorded_due, recorded_owed, recorded_village, terms_at, village_after,
+  accounts_after, agreed_after, due_after, entry_at, has_consent, is_event_at, names_of,
+  owed_change, promised_in, recorded_accounts, recorded_agreed_on, recorded_due, recorded_owed,
+  recorded_village, terms_at, village_after,
 }
 import ./words { Phrase, name_key }
 
@@ -56,7 +58,10 @@ spec fn has_recorded_terms(agreement: Agreement, record: Record) -> Bool {
 }
 
 spec fn has_recorded_dates(agreement: Agreement, record: Record, count: Int) -> Bool {
-  every about, promise in agreement.promises { promise.due == recorded_due(record, count, about) }
+  agreement.made_on == record.made_on and every about, promise in agreement.promises {
+    promise.due == recorded_due(record, count, about)
+      and promise.agreed_on == recorded_agreed_on(record, count, about)
+  }
 }
 
 spec fn has_recorded_debts(agreement: Agreement, record: Record, count: Int) -> Bool {
@@ -86,7 +91,8 @@ spec fn has_recorded_accounts(agreement: Agreement, record: Record, count: Int) 
 // The entry did what it says to the parties, the earlier promises and the accounts, and no more.
 pub spec fn has_effect(before: Agreement, after: Agreement, entry: Entry) -> Bool {
   opaque
-  changes_parties(before, after, entry)
+  after.made_on == before.made_on
+    and changes_parties(before, after, entry)
     and changes_promises(before, after, entry)
     and changes_accounts(before, after, entry)
 }
@@ -107,6 +113,7 @@ spec fn changes_promises(before: Agreement, after: Agreement, entry: Entry) -> B
       and now.conditions == was.conditions
       and now.within == was.within
       and now.due == due_after(was.due, entry, about)
+      and now.agreed_on == agreed_after(was.agreed_on, entry, about)
       and every key: Text? {
         owed_in(now, key) == owed_in(was, key) + owed_change(entry, about, key)
       }
@@ -137,15 +144,16 @@ pub spec fn adds_subject(before: Agreement, after: Agreement, number: Int, entry
         == (before.promises.has(about) or (about == number and entry.change is :promise(_)))
   })
     and if entry.change is :promise(terms) {
-      after.promises.get(number) is some(made) and is_made_from(made, terms)
+      after.promises.get(number) is some(made) and is_made_from(made, terms, before.made_on)
     } else {
       true
     }
 }
 
-pub spec fn is_made_from(promise: Promise, terms: Terms) -> Bool {
+pub spec fn is_made_from(promise: Promise, terms: Terms, on: Date) -> Bool {
   has_terms(promise, terms)
     and promise.due == terms.due
+    and promise.agreed_on == on
     and every key: Text? { owed_in(promise, key) == promised_in(terms, key) }
 }
 
