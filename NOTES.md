@@ -3,7 +3,22 @@
 ## Open questions about the spec
 - **Whose word is enough?** The spec doesn't say. A delivery counts on the word of the person who was
   to receive it. An event, such as the harvest, counts towards a promise on the word of the person
-  who made that promise. A paralegal's finding counts for both.
+  who made that promise. A paralegal's finding counts for both. So if Sorie's promise to Musa is the
+  condition of Fatu's promise to Musa, Musa's word alone starts her turn. It could need hers too.
+- **Should an unconfirmed report keep someone from being late?** If any party says that all was
+  delivered, the promise is TO CONFIRM until its receiver answers, even just after a finding of
+  less. It could stay LATE until it's confirmed.
+- **May a party's name be given as the paralegal's?** Any name is accepted, since two people may
+  share one. So `resolve --paralegal Musa` can mark Musa's own promise as kept. It could be refused.
+- **Should a finding restart the next party's days?** What it confirms counts from its own date, even
+  if it only bears out an older account. So someone who was LATE can be DUE again. It could keep the
+  older date.
+- **Should `--today` let an entry be dated after the machine's date?** It does, since the clock may be
+  wrong. If such an account is then disputed, it can't be struck, and `resolve` needs that `--today`
+  too. It could be allowed only for reports.
+- **Does the book need protecting from edits by hand?** One that deletes an entry, or adds a strike to
+  end a dispute, isn't noticed. One that breaks a rule stops `visits` for every village until it's
+  undone. The book could have a checksum, and a report could skip that agreement with a warning.
 - **What if a promise's date passes while it's still waiting?** Its deadline moves to the day when
   its last condition was known to be met, so its maker can be late from the day after that. To
   allow longer, the parties agree on a number of days with `--within`, or on an extension.
@@ -25,7 +40,7 @@
 - Units that differ only in capitals, spacing or a plural "s" are the same unit. Any other spelling,
   such as "Le" beside "leones", is another unit.
 - Names are matched without regard to capitals or spacing.
-- Nothing can be dated in the future.
+- Nothing can be dated after today, which is the date that `--today` gives, if it's used.
 - Accounts conflict if a total falls (or "done" goes back to "not yet"), even in one person's own
   accounts, or if two parties give different totals on one day. A larger total on a later day is only
   unconfirmed. So is a larger one on the same day, if it follows a finding or comes from someone who
@@ -36,7 +51,8 @@
 - Promises and events have their agreement's date, whenever they're typed in. A condition is an
   earlier event, or the whole of an earlier promise, in the same agreement.
 - With both `--due` and `--within`, the later deadline holds. With neither, a promise is never late
-  until an extension gives it a date.
+  until an extension gives it a date. An extension to a day that `--within` already allows is
+  recorded, and doesn't move the deadline.
 - A note that counts goods in a unit that isn't owed is refused. Its words can go in `--text`.
 - Any unit may replace any other, up to what's still owed, and not while that unit is disputed.
 - Receiving more than was promised doesn't reduce any other debt.
@@ -48,9 +64,10 @@
   reports it. Every party is asked about a disputed event.
 - Both sides are asked about a disputed promise, and so is any other party who has given an account
   in the disputed unit since its last finding.
-- Villages with the most questions about late promises and disputes come first.
+- Villages with the most questions to late makers and about disputes come first.
 - A struck entry stays in the history. An entry can't be struck if a later one depends on it, or if
-  it's an account or a finding about something that's disputed.
+  it's an account or a finding about something that's disputed. Once a dispute is resolved, its
+  accounts can be struck, and then the finding too.
 - `--today` changes only the date. Everything that's recorded still counts, even from a later day.
 - Only `new` creates a book. A damaged book is reported, and never written over. If it can be read
   but one agreement breaks a rule, each command that reads that agreement reports it, and a change to

@@ -10,7 +10,7 @@ import ./words { name_key, refusal }
 // One party, and what to ask them about the agreement that's at `place` in the list of agreements.
 data Visit { place: Size, party: Party, asks: List<Ask> }
 
-// `urgent` counts the questions that are about a late promise or a dispute.
+// `urgent` counts the questions that are to a late maker, or about a dispute.
 data Village { name: Text, urgent: Int = 0, visits: List<Visit> = [] }
 
 spec fn has_key(village: Str, key: Str) -> Bool {
