@@ -69,6 +69,7 @@ pub fn Agreement.replay(record: Record) -> Agreement {
 
   var names = Set<Text>()
   for at, party in record.parties {
+    // So a name that is new to `names` differs from all the earlier ones.
     invariant every earlier in record.parties[..at] { names.has(name_key(earlier.name)) }
 
     if not names.add(name_key(party.name)) {
