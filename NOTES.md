@@ -1,46 +1,41 @@
 # Notes
 
 ## Open questions about the spec
-- **Whose word is enough?** The spec doesn't say. A delivery counts on the word of the person who was
-  to receive it. An event, such as the harvest, counts towards a promise on the word of the person
-  who made that promise. A paralegal's finding counts for both. So if Sorie's promise to Musa is the
-  condition of Fatu's promise to Musa, Musa's word alone starts her turn. It could need hers too.
-- **Should an unconfirmed report keep someone from being late?** If any party says that all was
-  delivered, the promise is TO CONFIRM until its receiver answers, even just after a finding of
-  less. It could stay LATE until it's confirmed.
 - **May a party's name be given as the paralegal's?** Any name is accepted, since two people may
   share one. So `resolve --paralegal Musa` can mark Musa's own promise as kept. It could be refused.
 - **Should a finding restart the next party's days?** What it confirms counts from its own date, even
   if it only bears out an older account. So someone who was LATE can be DUE again. It could keep the
   older date.
-- **Should `--today` let an entry be dated after the machine's date?** It does, since the clock may be
-  wrong. If such an account is then disputed, it can't be struck, and `resolve` needs that `--today`
-  too. It could be allowed only for reports.
-- **Does the book need protecting from edits by hand?** One that deletes an entry, or adds a strike to
-  end a dispute, isn't noticed. One that breaks a rule stops `visits` for every village until it's
-  undone. The book could have a checksum, and a report could skip that agreement with a warning.
 - **What if a promise's date passes while it's still waiting?** Its deadline moves to the day when
   its last condition was known to be met, so its maker can be late from the day after that. To
   allow longer, the parties agree on a number of days with `--within`, or on an extension.
-- **Can an agreement be abandoned, or a promise forgiven?** The spec has neither, so a promise is
-  followed up until it's kept.
 
 ## Rules that must always hold
 1. Nobody is shown as late while a condition of their promise is unmet.
 2. Nobody is shown as late on or before a date that was agreed, including an extension.
 3. Conflicting accounts stay marked as disputed until a paralegal resolves them.
-4. Nobody's promise is kept, and nobody else's turn begins, just because they say so themselves.
+4. Nobody's promise is kept, or starts anyone's turn, just because its maker says so. Its receiver's
+   word is enough for both, so with three parties that word can start someone else's turn.
 5. Quantities are totaled in their own units, and goods replace money only by a recorded agreement
    of both sides.
 6. Nobody who is late or in a dispute is left off the visit list.
 7. Nothing that was recorded is lost.
 
 ## Other rules
+- A delivery counts on the word of the person who was to receive it. An event, such as the harvest,
+  counts towards a promise on the word of the person who made that promise. A paralegal's finding
+  counts for both. So if Sorie's promise to Musa is the condition of Fatu's promise to Musa, Musa's
+  word alone starts her turn.
+- If any party says that all was delivered, the promise is TO CONFIRM, and not LATE, until its
+  receiver answers, even just after a finding of less.
+- An agreement can't be abandoned, or a promise forgiven. It's followed up until it's kept.
 - An amount has at most two decimal places, and is never rounded. Commas may only mark thousands.
 - Units that differ only in capitals, spacing or a plural "s" are the same unit. Any other spelling,
   such as "Le" beside "leones", is another unit.
 - Names are matched without regard to capitals or spacing.
-- Nothing can be dated after today, which is the date that `--today` gives, if it's used.
+- Nothing can be dated after today, which is the date that `--today` gives, if it's used, even if
+  that's after the machine's date. If an account that was dated ahead in that way is disputed, it
+  can't be struck, and `resolve` needs that `--today` too.
 - Accounts conflict if a total falls (or "done" goes back to "not yet"), even in one person's own
   accounts, or if two parties give different totals on one day. A larger total on a later day is only
   unconfirmed. So is a larger one on the same day, if it follows a finding or comes from someone who
@@ -72,3 +67,5 @@
 - Only `new` creates a book. A damaged book is reported, and never written over. If it can be read
   but one agreement breaks a rule, each command that reads that agreement reports it, and a change to
   another agreement saves that one as it was.
+- The book isn't protected from edits by hand. One that deletes an entry, or adds a strike to end a
+  dispute, isn't noticed. One that breaks a rule stops `visits` for every village until it's undone.
