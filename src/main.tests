@@ -734,3 +734,87 @@ test "a reader that goes away ends the tool with 141" with scenarios {
     expect process.wait_for_exit(1m) == 141
   })
 }
+
+// Musa owes Fatu six bags of rice, as promise 1.1. Sorie is a party too.
+fn start_swamp() {
+  parties = "--party Musa --party Fatu@Rokel --party Sorie"
+  _ = output("new 'The swamp field' --village Mabang {parties} --on 2026-08-01")
+  _ = output("promise 1 --by Musa --to Fatu --give '6 bags of rice' --due 2026-09-01")
+}
+
+// Fatu has 14 days after the rice to mend the fence, and has confirmed all of it on 2026-10-01.
+fn start_fence() {
+  start_swamp()
+  _ = output("promise 1 --by Fatu --to Musa --do 'mend the fence' --after 1.1 --within 14")
+  _ = output("note 1.1 --from Fatu --so-far '6 bags of rice' --on 2026-10-01")
+}
+
+fn count_rice(bags: Int, on: Str) -> Text {
+  output("resolve 1.1 --so-far '{bags} bags of rice' --paralegal Aminata --why Counted --on {on}")
+}
+
+test "checking a delivery doesn't wipe out the next party's lateness" with scenarios {
+  with_tool(() => {
+    start_fence()
+    _ = count_rice(6, "2026-11-02")
+    expect output("status --today 2026-11-02") == """
+      Agreement 1: The swamp field
+        Made on 2026-08-01 by Musa of Mabang, Fatu of Rokel, Sorie of Mabang
+        1.1  Musa promised Fatu: 6 bags of rice
+             KEPT, as confirmed on 2026-10-01
+             Received 6 of 6 bags of rice
+        1.2  Fatu promised Musa: mend the fence
+             LATE by 18 days: it's Fatu's turn, and was due by 2026-10-15
+             After 1.1 (Musa promised Fatu: 6 bags of rice): met on 2026-10-01
+
+      """
+    expect count_rice(6, "2026-12-01") == "Recorded as 1.5.\n"
+  })
+}
+
+test "all of a finding that ends a dispute counts from its own date" with scenarios {
+  with_tool(() => {
+    start_fence()
+    _ = output("note 1.1 --from Fatu --so-far '5 bags of rice' --on 2026-10-03")
+    _ = count_rice(6, "2026-11-02")
+    expect output("status --today 2026-11-02") == """
+      Agreement 1: The swamp field
+        Made on 2026-08-01 by Musa of Mabang, Fatu of Rokel, Sorie of Mabang
+        1.1  Musa promised Fatu: 6 bags of rice
+             KEPT, as confirmed on 2026-11-02
+             Received 6 of 6 bags of rice
+        1.2  Fatu promised Musa: mend the fence
+             DUE: it's Fatu's turn, by 2026-11-16
+             After 1.1 (Musa promised Fatu: 6 bags of rice): met on 2026-11-02
+
+      """
+    expect count_rice(6, "2026-12-01") == "Recorded as 1.6.\n"
+  })
+}
+
+test "a finding of less keeps the date of just what it finds" with scenarios {
+  with_tool(() => {
+    start_fence()
+    expect count_rice(4, "2026-11-02").contains("WAITING")
+    expect count_rice(6, "2026-11-09").contains("KEPT, as confirmed on 2026-11-09")
+
+    // If the other two bags had been let go for a goat, the first four were enough all along.
+    _ = output("strike 1.5 {by_mistake}")
+    _ = output("replace 1.1 '2 bags of rice' --with '1 goat' {both} --on 2026-09-20")
+    expect output("note 1.1 --from Fatu --so-far '1 goat' --on 2026-09-20")
+      .contains("KEPT, as confirmed on 2026-10-01")
+  })
+}
+
+test "a finding on an event keeps each maker's own date" with scenarios {
+  with_tool(() => {
+    start_field("--within 14")
+    _ = output("promise 1 --by Musa --to Fatu --do 'clear the path' --after 1.1 --within 14")
+    _ = output("note 1.1 --from Fatu --done --on 2027-02-01")
+    _ = output("resolve 1.1 --done --paralegal Aminata --why Seen")
+    expect output("status").lines().filter(line => line.contains("After 1.1")) == [
+      "       After 1.1 (the harvest is in): met on 2027-02-01",
+      "       After 1.1 (the harvest is in): met on 2027-03-01",
+    ]
+  })
+}
