@@ -5,7 +5,7 @@ import ./model {
   Consent, Deal, Person, Said, Step, Trade, Unit, Verdict, Village, last_day, made_on,
 }
 import ./quantity { Amount }
-import ./standing { Standing, standing }
+import ./standing { Standing, standing, turn_began }
 import ./totals
 import ./visits
 
@@ -335,5 +335,59 @@ test "whoever's turn has just come is asked to take it" (talks: Talks) {
     list = visits.report([(1, storage.agreement(pair.book, 1))], date(day), 0, "Rokel")
     expect outline(list).has("1.2 turn")
     return
+  }
+}
+
+// Each speaks on the day after the last. A paralegal is none.
+type Speakers = List<Person?> where it.size <= 8
+
+// Few of the runs above have a finding that follows an account which nobody disputes.
+test "accounts and findings on one condition agree with the model" (speakers: Speakers) {
+  var pair = Pair {}
+  pair.start_agreement()
+  unit: Unit? = if is_heads() { :leones } else { none }
+  debt = Deal { by: :musa, to: :fatu, unit, amount: if unit is none { 1 } else { 2 } }
+  pair.take_step(1, if unit is none and is_heads() { :event(none) } else { :promise(debt) })
+  for by in [Person.fatu, Person.sorie] {
+    act = Deal { by, to: :musa, unit: none, amount: 1, after: [1], within: 2 }
+    pair.take_step(1, :promise(act))
+  }
+
+  for at, by in speakers {
+    total = if is_heads() {
+      Sim.below(if unit is none { 2 } else { 4 })
+    } else {
+      debt.amount
+    }
+
+    pair.take_step(1, :say(Said { about: 1, by, unit, day: made_on + at, total }))
+    pair.expect_same(last_day)
+  }
+}
+
+// Whatever has gone before, a paralegal checks each undisputed total, and finds just what its
+// receiver had confirmed. This needs no rule for which date is kept.
+test "a finding that only bears out what was confirmed moves no deadline" (kinds: Kinds) {
+  var pair = Pair {}
+  pair.start_agreement()
+  for kind in List.filled(2 + Sim.below(3), Kind.term) + [Kind.confirm] + kinds {
+    pair.take_step(1, draw_step(pair.agreements[0], kind))
+  }
+
+  before = storage.agreement(pair.book, 1)
+  for about, promise in before.promises {
+    for part in promise.parts {
+      if part.evidence.is_disputed { continue }
+      amount = part.evidence.confirmed(promise.to)
+      so_far = part.unit.map(unit => Quantity { amount, unit })
+      (done, not_yet) = (so_far is none and amount > 0, so_far is none and amount == 0)
+      new = NewFinding { so_far, done, not_yet, paralegal: "Aminata", why: "Seen", on: none }
+      _ = resolve(edit pair.book, Reference { agreement: 1, entry: about }, new, date(20))
+    }
+  }
+
+  after = storage.agreement(pair.book, 1)
+  for about, promise in before.promises {
+    expect turn_began(after, after.promises[about]) == turn_began(before, promise)
   }
 }

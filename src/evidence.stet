@@ -109,6 +109,19 @@ pub fn Evidence.resolve(edit self, paralegal: Str, on: Date, total: Amount) {
     @accounts == [Account { source: :paralegal(paralegal), on, total }]
   }
 
+  // Up to its total, what already counted keeps its date, and the rest counts from the finding's.
+  // Nothing counted during a dispute.
+  claim if succeeds {
+    every amount: Amount {
+      every witness: Text {
+        every day: Date {
+          is_established(self, amount, witness, day)
+            == (amount <= total and (on <= day or is_established(old self, amount, witness, day)))
+        }
+      }
+    }
+  }
+
   if @accounts.first_where(account => account.on > on) is some(later) {
     fail refusal("a finding can't be dated before the account of {later.on} that it would settle")
   }

@@ -129,6 +129,20 @@ fn admitted(steps: [Step], about: Int, unit: Unit?, witness: Person, day: Int) -
     else 0
 }
 
+// The total that counts as of that day. A finding that ends no dispute leaves as much of the total
+// that counted before it as it finds.
+fn counted(steps: [Step], about: Int, unit: Unit?, witness: Person, day: Int) -> Int {
+  since_finding = admitted(steps, about, unit, witness, day)
+  for at, step in reverse steps {
+    if step is :say(one) and one.by is none and one.about == about and one.unit == unit {
+      if conflicts(steps[..at], about, unit) { break }
+      return max(since_finding, min(one.total, counted(steps[..at], about, unit, witness, day)))
+    }
+  }
+
+  since_finding
+}
+
 fn most_said(steps: [Step], about: Int, unit: Unit?) -> Int {
   said(steps, about, unit).map(one => one.total).max() else 0
 }
@@ -139,7 +153,7 @@ fn is_done(steps: [Step], about: Int, asker: Person, day: Int) -> Bool {
   not is_in_dispute(steps, about)
     and not steps.any(step => step is :replace(it, _) and it.about == about and it.day > day)
     and units(steps, about)
-      .all(unit => admitted(steps, about, unit, witness, day) >= owed(steps, about, unit))
+      .all(unit => counted(steps, about, unit, witness, day) >= owed(steps, about, unit))
 }
 
 fn agreed_date(steps: [Step], about: Int) -> Int? {
