@@ -3,9 +3,6 @@
 ## Open questions about the spec
 - **May a party's name be given as the paralegal's?** Any name is accepted, since two people may
   share one. So `resolve --paralegal Musa` can mark Musa's own promise as kept. It could be refused.
-- **Should a finding restart the next party's days?** What it confirms counts from its own date, even
-  if it only bears out an older account. So someone who was LATE can be DUE again. It could keep the
-  older date.
 - **What if a promise's date passes while it's still waiting?** Its deadline moves to the day when
   its last condition was known to be met, so its maker can be late from the day after that. To
   allow longer, the parties agree on a number of days with `--within`, or on an extension.
@@ -20,6 +17,7 @@
    of both sides.
 6. Nobody who is late or in a dispute is left off the visit list.
 7. Nothing that was recorded is lost.
+8. A finding that only bears out what was confirmed and undisputed moves no deadline.
 
 ## Other rules
 - A delivery counts on the word of the person who was to receive it. An event, such as the harvest,
@@ -40,8 +38,10 @@
   accounts, or if two parties give different totals on one day. A larger total on a later day is only
   unconfirmed. So is a larger one on the same day, if it follows a finding or comes from someone who
   had given the smaller one too.
-- A finding replaces the earlier accounts in its unit, and can't be dated before them. What it
-  confirms counts from the finding's date. It may be made with no dispute, as when a party is away.
+- A finding replaces the earlier accounts in its unit, and can't be dated before them. It may be
+  made with no dispute, as when a party is away. Then any total up to the finding's that already
+  counted keeps its date, which for an event is each maker's own. What it's the first to confirm
+  counts from the finding's date, and so does all of a finding that ends a dispute in its unit.
 - While something is disputed, "received" in the totals is the receiver's or paralegal's last word.
 - Promises and events have their agreement's date, whenever they're typed in. A condition is an
   earlier event, or the whole of an earlier promise, in the same agreement.

@@ -14,7 +14,16 @@ pub data Account { source: Source, on: Date, total: Amount }
 pub type Evidence {
   pub readonly accounts: List<Account> = [],
   pub readonly is_disputed: Bool = false,
+  // The accounts from before that finding, each cut down to what it bears out. They conflict with
+  // nothing, and only tell from when a total has counted.
+  pub readonly upheld: List<Account> = [],
 }
+  claim every earlier in @upheld {
+    @accounts.first() is some(finding)
+      and finding.source is :paralegal(_)
+      and earlier.on <= finding.on
+      and earlier.total <= finding.total
+  }
   claim @is_disputed == has_conflict(@accounts)
   // A total that falls from one day to another is never passed over.
   claim @is_disputed or every a in @accounts {
@@ -58,7 +67,7 @@ spec fn outbids(earlier: [Account], new: Account) -> Bool {
 // Nothing conflicts, and by that day the witness or a paralegal had said that the total was
 // reached.
 pub spec fn is_established(evidence: Evidence, total: Amount, witness: Str, day: Date) -> Bool {
-  not has_conflict(evidence.accounts) and any account in evidence.accounts {
+  not has_conflict(evidence.accounts) and any account in evidence.upheld + evidence.accounts {
     account.total >= total and account.on <= day and is_reliable(account, witness)
   }
 }
@@ -101,7 +110,8 @@ fn contradicts(earlier: [Account], new: Account) -> Bool {
     and not earlier.has(Account { ..new, total: last.total })
 }
 
-// A finding takes the place of all that was said before it.
+// A finding takes the place of all that was said before it, but keeps the dates of what it bears
+// out, unless it ends a dispute.
 pub fn Evidence.resolve(edit self, paralegal: Str, on: Date, total: Amount) {
   claim fails == any account in old @accounts { account.on > on }
   claim if fails { @accounts == old @accounts }
@@ -126,6 +136,11 @@ pub fn Evidence.resolve(edit self, paralegal: Str, on: Date, total: Amount) {
     fail refusal("a finding can't be dated before the account of {later.on} that it would settle")
   }
 
+  if @is_disputed { @upheld.clear() } else { @upheld.extend(@accounts) }
+  for edit account in @upheld {
+    if account.total > total { account.total = total }
+  }
+
   @accounts = [Account { source: :paralegal(paralegal), on, total }]
   @is_disputed = false
 }
@@ -138,6 +153,10 @@ fn Account.counts(self, witness: Str) -> Bool {
   }
 }
 
+fn Account.confirms(self, total: Amount, witness: Str) -> Bool {
+  @counts(witness) and @total >= total
+}
+
 // The first day on which the total was known to be reached. It's none during a dispute.
 pub fn Evidence.established_on(self, total: Amount, witness: Str) -> Date? {
   claim every day: Date {
@@ -145,9 +164,9 @@ pub fn Evidence.established_on(self, total: Amount, witness: Str) -> Date? {
   }
 
   if @is_disputed { return none }
-  @accounts
-    .filter(account => account.counts(witness) and account.total >= total)
-    .min_by(account => account.on)?.on
+  enough = @upheld.filter(account => account.confirms(total, witness))
+    + @accounts.filter(account => account.confirms(total, witness))
+  enough.min_by(account => account.on)?.on
 }
 
 // The total that the witness or a paralegal gave last.
