@@ -79,6 +79,17 @@ spec fn is_reliable(account: Account, witness: Str) -> Bool {
   }
 }
 
+// What's left of the earlier accounts after a finding of that total.
+pub spec fn upheld_by(total: Amount, upheld: [Account], accounts: [Account]) -> [Account] {
+  opaque
+  if has_conflict(accounts) { return [] }
+  (upheld + accounts).map(account => if account.total > total {
+    Account { ..account, total }
+  } else {
+    account
+  })
+}
+
 pub fn Evidence.new() -> Evidence { Evidence {} }
 
 pub fn Evidence.hear(edit self, party: Str, on: Date, total: Amount) {
@@ -118,6 +129,8 @@ pub fn Evidence.resolve(edit self, paralegal: Str, on: Date, total: Amount) {
   claim if succeeds {
     @accounts == [Account { source: :paralegal(paralegal), on, total }]
   }
+
+  claim @upheld == if succeeds { upheld_by(total, old @upheld, old @accounts) } else { old @upheld }
 
   // Up to its total, what already counted keeps its date, and the rest counts from the finding's.
   // Nothing counted during a dispute.

@@ -1,7 +1,7 @@
 // One promise, from one party to another, and how much of it has been kept.
 import time { Date }
 import ./entries { Days, Obligation, Statement, Terms }
-import ./evidence { Account, Evidence, has_conflict, is_established }
+import ./evidence { Account, Evidence, has_conflict, is_established, upheld_by }
 import ./quantity { Amount, Quantity, amount_text, unit_key }
 import ./recorded { promised_in }
 import ./words { Phrase, name_key, refusal }
@@ -71,6 +71,12 @@ pub spec fn accounts_in(promise: Promise, key: Text?) -> [Account] {
   part.evidence.accounts
 }
 
+pub spec fn upheld_in(promise: Promise, key: Text?) -> [Account] {
+  opaque
+  part = promise.parts.first_where(each => key_of(each.unit) == key) else return []
+  part.evidence.upheld
+}
+
 pub spec fn amount_in(quantity: Quantity, key: Text?) -> Int {
   if key_of(quantity.unit) == key { quantity.amount.units } else { 0 }
 }
@@ -120,6 +126,7 @@ pub fn Promise.hear(edit self, party: Str, on: Date, says: Statement) {
   }
 
   claim every key: Text? { owed_in(self, key) == owed_in(old self, key) }
+  claim every key: Text? { upheld_in(self, key) == upheld_in(old self, key) }
 
   edit part = @parts[@position_of(says.unit())]
   part.evidence.hear(party, on, says.total())
@@ -134,6 +141,17 @@ pub fn Promise.resolve(edit self, paralegal: Str, on: Date, finds: Statement) {
           [Account { source: :paralegal(paralegal), on, total: finds.total() }]
         } else {
           accounts_in(old self, key)
+        }
+    }
+  }
+
+  claim if succeeds {
+    every key: Text? {
+      upheld_in(self, key)
+        == if key == key_of(finds.unit()) {
+          upheld_by(finds.total(), upheld_in(old self, key), accounts_in(old self, key))
+        } else {
+          upheld_in(old self, key)
         }
     }
   }
@@ -175,6 +193,10 @@ pub fn Promise.replace(edit self, on: Date, removed: Quantity, added: Quantity) 
 
   claim if succeeds {
     every key: Text? { accounts_in(self, key) == accounts_in(old self, key) }
+  }
+
+  claim if succeeds {
+    every key: Text? { upheld_in(self, key) == upheld_in(old self, key) }
   }
 
   // Goods don't keep a promise before they were accepted in place of the money.

@@ -3,7 +3,7 @@
 // unit's key, or none for an event or an act.
 import time { Date }
 import ./entries { Change, Entry, Party, Record, Terms }
-import ./evidence { Account, has_conflict }
+import ./evidence { Account, has_conflict, upheld_by }
 import ./promise { amount_in, is_named, key_of }
 import ./words { Phrase, name_key }
 
@@ -57,6 +57,30 @@ pub spec fn recorded_accounts(record: Record, count: Int, about: Int, key: Text?
   earlier = recorded_accounts(record, count - 1, about, key)
   entry = entry_at(record, count) else return earlier
   accounts_after(earlier, entry, names_of(record.parties), about, key)
+}
+
+// Only a finding changes what's upheld, and only in its own subject and unit.
+pub spec fn upheld_after(
+  earlier: [Account],
+  accounts: [Account],
+  entry: Entry,
+  about: Int,
+  key: Text?,
+) -> [Account] {
+  if entry.change is :finding(finding)
+      and finding.about == about
+      and key_of(finding.finds.unit()) == key {
+    upheld_by(finding.finds.total(), earlier, accounts)
+  } else {
+    earlier
+  }
+}
+
+pub spec fn recorded_upheld(record: Record, count: Int, about: Int, key: Text?) -> [Account] {
+  if count <= 0 { return [] }
+  earlier = recorded_upheld(record, count - 1, about, key)
+  entry = entry_at(record, count) else return earlier
+  upheld_after(earlier, recorded_accounts(record, count - 1, about, key), entry, about, key)
 }
 
 pub spec fn is_in_dispute(record: Record, about: Int) -> Bool {

@@ -4,11 +4,11 @@ import time { Date }
 import ./agreement { Agreement }
 import ./entries { Entry, Record, Terms }
 import ./evidence { Account }
-import ./promise { Promise, accounts_in, is_named, owed_in }
+import ./promise { Promise, accounts_in, is_named, owed_in, upheld_in }
 import ./recorded {
   accounts_after, agreed_after, due_after, entry_at, has_consent, is_event_at, names_of,
   owed_change, promised_in, recorded_accounts, recorded_agreed_on, recorded_due, recorded_owed,
-  recorded_village, terms_at, village_after,
+  recorded_upheld, recorded_village, terms_at, upheld_after, village_after,
 }
 import ./words { Phrase, name_key }
 
@@ -21,6 +21,7 @@ pub spec fn matches(agreement: Agreement, record: Record, count: Int) -> Bool {
     and has_recorded_dates(agreement, record, count)
     and has_recorded_debts(agreement, record, count)
     and has_recorded_accounts(agreement, record, count)
+    and has_recorded_upheld(agreement, record, count)
     and every number in 1..=count { has_consent(record, number) }
 }
 
@@ -29,6 +30,15 @@ pub spec fn accounts_of(agreement: Agreement, about: Int, key: Text?) -> [Accoun
   if agreement.promises.get(about) is some(promise) { return accounts_in(promise, key) }
   if key is none and agreement.events.get(about) is some(event) {
     event.evidence.accounts
+  } else {
+    []
+  }
+}
+
+spec fn upheld_of(agreement: Agreement, about: Int, key: Text?) -> [Account] {
+  if agreement.promises.get(about) is some(promise) { return upheld_in(promise, key) }
+  if key is none and agreement.events.get(about) is some(event) {
+    event.evidence.upheld
   } else {
     []
   }
@@ -88,6 +98,14 @@ spec fn has_recorded_accounts(agreement: Agreement, record: Record, count: Int) 
   }
 }
 
+spec fn has_recorded_upheld(agreement: Agreement, record: Record, count: Int) -> Bool {
+  every about: Int {
+    every key: Text? {
+      upheld_of(agreement, about, key) == recorded_upheld(record, count, about, key)
+    }
+  }
+}
+
 // The entry did what it says to the parties, the earlier promises and the accounts, and no more.
 pub spec fn has_effect(before: Agreement, after: Agreement, entry: Entry) -> Bool {
   opaque
@@ -95,6 +113,7 @@ pub spec fn has_effect(before: Agreement, after: Agreement, entry: Entry) -> Boo
     and changes_parties(before, after, entry)
     and changes_promises(before, after, entry)
     and changes_accounts(before, after, entry)
+    and changes_upheld(before, after, entry)
 }
 
 spec fn changes_parties(before: Agreement, after: Agreement, entry: Entry) -> Bool {
@@ -127,6 +146,20 @@ spec fn changes_accounts(before: Agreement, after: Agreement, entry: Entry) -> B
         accounts_of(before, about, key),
         entry,
         names_of(before.parties),
+        about,
+        key,
+      )
+    }
+  }
+}
+
+spec fn changes_upheld(before: Agreement, after: Agreement, entry: Entry) -> Bool {
+  every about: Int {
+    every key: Text? {
+      upheld_of(after, about, key) == upheld_after(
+        upheld_of(before, about, key),
+        accounts_of(before, about, key),
+        entry,
         about,
         key,
       )
@@ -199,5 +232,6 @@ pub proof fn matches_after_entry(
   prove has_recorded_dates(after, record, count + 1)
   prove has_recorded_debts(after, record, count + 1)
   prove has_recorded_accounts(after, record, count + 1)
+  prove has_recorded_upheld(after, record, count + 1)
   prove has_consent(record, count + 1)
 }
