@@ -2,13 +2,15 @@
 import time { Date }
 import ./entries { Entry, Extension, Finding, Note, Party, Record, Replacement, Terms }
 import ./event { Event }
-import ./evidence { Account, has_conflict }
-import ./promise { Promise, accounts_in, amount_in, may_replace, owed_in, owes_the_same }
+import ./evidence { Account, has_conflict, is_confirmed }
+import ./promise {
+  Promise, accounts_in, amount_in, is_borne_out, may_replace, owed_in, owes_the_same,
+}
 import ./recorded { is_in_dispute, names_of, spelling }
 import ./replayed {
   accounts_of, adds_subject, has_both_sides, has_effect, is_consented, is_made_from, matches,
 }
-import ./standing { turn_began }
+import ./standing { is_turn, turn_began }
 import ./words { Phrase, name_key, refusal }
 
 pub type Agreement {
@@ -267,12 +269,30 @@ fn Agreement.heard_from(edit self, party: Str, about: Int, on: Date) {
   if hearing > last { last = hearing }
 }
 
+// As far as this maker is concerned, it finds just what was confirmed and undisputed.
+spec fn only_bears_out(agreement: Agreement, finding: Finding, maker: Str) -> Bool {
+  match agreement.events.get(finding.about) {
+    some(event) => is_confirmed(event.evidence, finding.finds.total(), maker)
+    none => agreement.promises.get(finding.about) is some(promise)
+      and is_borne_out(promise, finding.finds)
+  }
+}
+
 fn Agreement.add_finding(edit self, on: Date, finding: Finding) {
   claim if succeeds {
     has_effect(old self, self, Entry { on, change: :finding(finding) })
   }
 
   claim keeps_terms(old self, self)
+
+  // Checking what was already confirmed moves nobody's turn, and so no deadline.
+  claim every _, promise in old @promises {
+    if succeeds and only_bears_out(old self, finding, promise.by) {
+      every day: Date {
+        is_turn(self, promise, day) == is_turn(old self, promise, day)
+      }
+    }
+  }
 
   if edit @events.get(finding.about) is some(event) {
     event.resolve(finding.paralegal, on, finding.finds)

@@ -72,6 +72,11 @@ pub spec fn is_established(evidence: Evidence, total: Amount, witness: Str, day:
   }
 }
 
+// Nothing conflicts, and that's just the total that the witness or a paralegal gave last.
+pub spec fn is_confirmed(evidence: Evidence, total: Amount, witness: Str) -> Bool {
+  not evidence.is_disputed and evidence.confirmed(witness) == total
+}
+
 spec fn is_reliable(account: Account, witness: Str) -> Bool {
   match account.source {
     :party(name) => name == witness
@@ -140,6 +145,19 @@ pub fn Evidence.resolve(edit self, paralegal: Str, on: Date, total: Amount) {
         every day: Date {
           is_established(self, amount, witness, day)
             == (amount <= total and (on <= day or is_established(old self, amount, witness, day)))
+        }
+      }
+    }
+  }
+
+  // So finding just what was confirmed changes no date.
+  claim every witness: Text {
+    if succeeds and is_confirmed(old self, total, witness) {
+      every amount: Amount {
+        every day: Date {
+          amount == 0
+            or is_established(self, amount, witness, day)
+              == is_established(old self, amount, witness, day)
         }
       }
     }

@@ -1,7 +1,7 @@
 // One promise, from one party to another, and how much of it has been kept.
 import time { Date }
 import ./entries { Days, Obligation, Statement, Terms }
-import ./evidence { Account, Evidence, has_conflict, is_established, upheld_by }
+import ./evidence { Account, Evidence, has_conflict, is_confirmed, is_established, upheld_by }
 import ./quantity { Amount, Quantity, amount_text, unit_key }
 import ./recorded { promised_in }
 import ./words { Phrase, name_key, refusal }
@@ -45,6 +45,15 @@ pub spec fn is_kept(promise: Promise, day: Date) -> Bool {
 pub spec fn is_said_kept(promise: Promise) -> Bool {
   every part in promise.parts {
     part.owed == 0 or any account in part.evidence.accounts { account.total >= part.owed }
+  }
+}
+
+// In its unit, that's just the total that was confirmed, and it isn't disputed.
+pub spec fn is_borne_out(promise: Promise, finds: Statement) -> Bool {
+  opaque
+  every part in promise.parts {
+    key_of(part.unit) != key_of(finds.unit())
+      or is_confirmed(part.evidence, finds.total(), promise.to)
   }
 }
 
@@ -157,6 +166,9 @@ pub fn Promise.resolve(edit self, paralegal: Str, on: Date, finds: Statement) {
   }
 
   claim every key: Text? { owed_in(self, key) == owed_in(old self, key) }
+  claim if succeeds and is_borne_out(old self, finds) {
+    every day: Date { is_kept(self, day) == is_kept(old self, day) }
+  }
 
   edit part = @parts[@position_of(finds.unit())]
   part.evidence.resolve(paralegal, on, finds.total())

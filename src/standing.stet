@@ -21,7 +21,7 @@ spec fn is_met(agreement: Agreement, condition: Int, maker: Str, day: Date) -> B
 }
 
 // By that day, the agreement had been made and all of the promise's conditions were met.
-spec fn is_turn(agreement: Agreement, promise: Promise, day: Date) -> Bool {
+pub spec fn is_turn(agreement: Agreement, promise: Promise, day: Date) -> Bool {
   agreement.made_on <= day
     and every condition in promise.conditions { is_met(agreement, condition, promise.by, day) }
 }
