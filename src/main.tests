@@ -236,7 +236,7 @@ fn field_standing(today: Str) -> Text {
 test "nobody is late while a condition is unmet, however long it takes" with scenarios {
   with_tool(() => {
     start_field("--due 2027-01-31")
-    waiting = "WAITING for its conditions, and then due by 2027-01-31"
+    waiting = "WAITING for its conditions, and then due within 14 days"
     expect field_standing("9999-12-31") == waiting
 
     // Musa's word isn't enough for either condition.
@@ -246,9 +246,9 @@ test "nobody is late while a condition is unmet, however long it takes" with sce
     expect field_standing("9999-12-31") == waiting
 
     _ = output("note 1.1 --from Fatu --done --on 2027-02-10")
-    expect field_standing("2027-02-10") == "DUE: it's Fatu's turn, by 2027-02-10"
-    expect field_standing("2027-02-11")
-      == "LATE by 1 day: it's Fatu's turn, and was due by 2027-02-10"
+    expect field_standing("2027-02-24") == "DUE: it's Fatu's turn, by 2027-02-24"
+    expect field_standing("2027-02-25")
+      == "LATE by 1 day: it's Fatu's turn, and was due by 2027-02-24"
 
     // A condition that comes into dispute is unmet again.
     _ = output("note 1.2 --from Fatu --so-far '5 bags of rice'")
@@ -816,5 +816,64 @@ test "a finding on an event keeps each maker's own date" with scenarios {
       "       After 1.1 (the harvest is in): met on 2027-02-01",
       "       After 1.1 (the harvest is in): met on 2027-03-01",
     ]
+  })
+}
+
+test "someone whose conditions are met after their date gets 14 days" with scenarios {
+  with_tool(() => {
+    start_swamp()
+    after_rice = "promise 1 --by Fatu --to Musa --after 1.1"
+    _ = output("{after_rice} --do 'return the field' --due 2026-09-08")
+    _ = output("{after_rice} --do 'clear the path' --due 2026-10-01")
+    _ = output("{after_rice} --do 'mend the fence' --due 2026-09-08 --within 3")
+    expect output("status --today 2026-10-01") == """
+      Agreement 1: The swamp field
+        Made on 2026-08-01 by Musa of Mabang, Fatu of Rokel, Sorie of Mabang
+        1.1  Musa promised Fatu: 6 bags of rice
+             LATE by 30 days: it's Musa's turn, and was due by 2026-09-01
+             Received 0 of 6 bags of rice
+        1.2  Fatu promised Musa: return the field
+             WAITING for its conditions, and then due within 14 days
+             After 1.1 (Musa promised Fatu: 6 bags of rice): not met
+        1.3  Fatu promised Musa: clear the path
+             WAITING for its conditions, and then due by 2026-10-01
+             After 1.1 (Musa promised Fatu: 6 bags of rice): not met
+        1.4  Fatu promised Musa: mend the fence
+             WAITING for its conditions, and then due within 3 days or by 2026-09-08,
+             whichever is later
+             After 1.1 (Musa promised Fatu: 6 bags of rice): not met
+
+      """
+    rice = "note 1.1 --from Fatu --so-far '6 bags of rice' --on 2026-10-01"
+    expect output("{rice} --today 2026-10-15") == """
+      Recorded as 1.5.
+        1.1  Musa promised Fatu: 6 bags of rice
+             KEPT, as confirmed on 2026-10-01
+             Received 6 of 6 bags of rice
+        1.2  Fatu promised Musa: return the field
+             DUE: it's Fatu's turn, by 2026-10-15
+             After 1.1 (Musa promised Fatu: 6 bags of rice): met on 2026-10-01
+        1.3  Fatu promised Musa: clear the path
+             LATE by 14 days: it's Fatu's turn, and was due by 2026-10-01
+             After 1.1 (Musa promised Fatu: 6 bags of rice): met on 2026-10-01
+        1.4  Fatu promised Musa: mend the fence
+             LATE by 11 days: it's Fatu's turn, and was due by 2026-10-04
+             After 1.1 (Musa promised Fatu: 6 bags of rice): met on 2026-10-01
+
+      """
+  })
+}
+
+test "an extension that reaches the day when the conditions were met holds, however short"
+    with scenarios {
+  with_tool(() => {
+    start_field("--due 2027-01-31")
+    _ = output("extend 1.3 --until 2027-02-09 {both} --on 2027-02-01")
+    expect field_standing("2027-02-09") == "WAITING for its conditions, and then due by 2027-02-09"
+    _ = output("note 1.1 --from Fatu --done --on 2027-02-10")
+    _ = output("note 1.2 --from Fatu --so-far '6 bags of rice' --on 2027-02-10")
+    expect field_standing("2027-02-12") == "DUE: it's Fatu's turn, by 2027-02-24"
+    _ = output("extend 1.3 --until 2027-02-12 {both} --on 2027-02-10")
+    expect field_standing("2027-02-12") == "DUE: it's Fatu's turn, by 2027-02-12"
   })
 }
