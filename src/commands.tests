@@ -302,7 +302,7 @@ test "agreements of any shape agree with the model" (first: Kinds, second: Kinds
     }
   }
 
-  for today in 1..=13 { pair.expect_same(today) }
+  for today in 1..=last_day + 15 { pair.expect_same(today) }
 }
 
 // The first three are about a waiting promise, and the others are about its condition.
@@ -348,10 +348,9 @@ test "accounts and findings on one condition agree with the model" (speakers: Sp
   unit: Unit? = if is_heads() { :leones } else { none }
   debt = Deal { by: :musa, to: :fatu, unit, amount: if unit is none { 1 } else { 2 } }
   pair.take_step(1, if unit is none and is_heads() { :event(none) } else { :promise(debt) })
-  for by in [Person.fatu, Person.sorie] {
-    act = Deal { by, to: :musa, unit: none, amount: 1, after: [1], within: 2 }
-    pair.take_step(1, :promise(act))
-  }
+  field = Deal { by: :fatu, to: :musa, unit: none, amount: 1, after: [1], within: 2 }
+  pair.take_step(1, :promise(field))
+  pair.take_step(1, :promise(Deal { ..field, by: :sorie, due: 4, within: none }))
 
   for at, by in speakers {
     total = if is_heads() {
@@ -363,6 +362,8 @@ test "accounts and findings on one condition agree with the model" (speakers: Sp
     pair.take_step(1, :say(Said { about: 1, by, unit, day: made_on + at, total }))
     pair.expect_same(last_day)
   }
+
+  for today in 1..=last_day + 15 { pair.expect_same(today) }
 }
 
 // Whatever has gone before, a paralegal checks each undisputed total, and finds just what its

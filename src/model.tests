@@ -180,7 +180,8 @@ pub fn verdict(steps: [Step], about: Int, today: Int) -> Verdict {
     if not deal.after.all(condition => is_done(steps, condition, deal.by, day)) { continue }
     date = agreed_date(steps, about)
     if date is none and deal.within is none { return :due(day, none) }
-    last = max(date else day, day + (deal.within else 0))
+    is_held_past_date = deal.within is none and date is some(agreed) and day > agreed
+    last = if is_held_past_date { day + 14 } else { max(date else day, day + (deal.within else 0)) }
     return if today > last { :late(last) } else { :due(day, last) }
   }
 

@@ -31,11 +31,16 @@ spec fn is_start(agreement: Agreement, promise: Promise, since: Date) -> Bool {
   every day: Date { is_turn(agreement, promise, day) == (since <= day) }
 }
 
+// The days that a maker has from `since`, whatever their date.
+spec fn days_allowed(promise: Promise, since: Date) -> Int {
+  promise.within else (if promise.due is some(due) and due < since { 14 } else { 0 })
+}
+
 // A time was agreed, and by that day all of it had gone by, for a turn that began on `since`.
 spec fn is_overdue(promise: Promise, since: Date, day: Date) -> Bool {
   (promise.due is not none or promise.within is not none)
     and (promise.due is none or (promise.due is some(due) and due < day))
-    and time.days_between(since, day) > (promise.within else 0)
+    and time.days_between(since, day) > days_allowed(promise, since)
 }
 
 // `last` is the last day that isn't overdue. It's none only if no day ever will be.
@@ -65,6 +70,13 @@ pub fn standing(agreement: Agreement, promise: Promise, today: Date) -> Standing
     }
   }
 
+  // Nobody is late for missing a date that others kept them from, until they've had two weeks.
+  claim if result is :late(_) and promise.within is none and promise.due is some(due) {
+    is_turn(agreement, promise, due) or any day: Date {
+      is_turn(agreement, promise, day) and time.days_between(day, today) > 14
+    }
+  }
+
   // Nobody is late with something that they've done, or that's in dispute.
   claim if result is :late(_) { not is_kept(promise, today) and not promise.is_disputed() }
   claim (result is :disputed) == promise.is_disputed()
@@ -73,13 +85,14 @@ pub fn standing(agreement: Agreement, promise: Promise, today: Date) -> Standing
   // Nobody is left waiting once their conditions are met.
   claim if is_turn(agreement, promise, today) { result is not :waiting }
 
-  // Once its date has passed and its turn came before today, a promise is no longer merely due.
+  // Once its date has passed, a promise is no longer merely due if its turn came by that date, or
+  // over two weeks ago.
   claim every day: Date {
     if is_turn(agreement, promise, day)
-        and day < today
         and promise.within is none
         and promise.due is some(due)
-        and due < today {
+        and due < today
+        and (day <= due or time.days_between(day, today) > 14) {
       result is not :due(_, _)
     }
   }
