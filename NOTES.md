@@ -3,13 +3,11 @@
 ## Open questions about the spec
 - **May a party's name be given as the paralegal's?** Any name is accepted, since two people may
   share one. So `resolve --paralegal Musa` can mark Musa's own promise as kept. It could be refused.
-- **What if a promise's date passes while it's still waiting?** Its deadline moves to the day when
-  its last condition was known to be met, so its maker can be late from the day after that. To
-  allow longer, the parties agree on a number of days with `--within`, or on an extension.
 
 ## Rules that must always hold
 1. Nobody is shown as late while a condition of their promise is unmet.
-2. Nobody is shown as late on or before a date that was agreed, including an extension.
+2. Nobody is shown as late on or before a date that was agreed, including an extension, or within
+   the 14 days that they get if their conditions were met after their date.
 3. Conflicting accounts stay marked as disputed until a paralegal resolves them.
 4. Nobody's promise is kept, or starts anyone's turn, just because its maker says so. Its receiver's
    word is enough for both, so with three parties that word can start someone else's turn.
@@ -48,6 +46,9 @@
 - With both `--due` and `--within`, the later deadline holds. With neither, a promise is never late
   until an extension gives it a date. An extension to a day that `--within` already allows is
   recorded, and doesn't move the deadline.
+- If a promise has a date and no `--within`, and its conditions are met after that date, its deadline
+  is 14 days after they're met. Its date is the latest extension, if there is one. A date on or after
+  the day when they're met holds, even if it's an extension that leaves fewer than 14 days.
 - A note that counts goods in a unit that isn't owed is refused. Its words can go in `--text`.
 - Any unit may replace any other, up to what's still owed, and not while that unit is disputed.
 - Receiving more than was promised doesn't reduce any other debt.

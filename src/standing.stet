@@ -1,8 +1,11 @@
 // Works out where a promise stands on a given day. Every report gets that from here.
 import time { Date }
 import ./agreement { Agreement }
+import ./entries { Days }
 import ./evidence { is_established }
 import ./promise { Promise, is_kept, is_said_kept }
+
+const grace_days = 14
 
 pub type Standing =
   | disputed
@@ -175,6 +178,16 @@ pub fn deadline(promise: Promise, since: Date) -> Date? {
   claim is_deadline(promise, since, result)
 
   if promise.due is none and promise.within is none { return none }
-  earliest = try since.plus_days(promise.within else 0)
+  earliest = try since.plus_days(grace(promise, since) else promise.within else 0)
   if promise.due is some(due) and due > earliest { due } else { earliest }
+}
+
+// The days that take the place of a promise's date, if that has passed before a turn that begins on
+// `since`. There are none if the parties agreed on their own number.
+pub fn grace(promise: Promise, since: Date) -> Days? {
+  if promise.within is none and promise.due is some(due) and due < since {
+    grace_days
+  } else {
+    none
+  }
 }

@@ -7,7 +7,7 @@ import ./event { Event }
 import ./evidence { Account, Evidence }
 import ./promise { Promise }
 import ./quantity { amount_text }
-import ./standing { Standing, is_late, met_on, standing }
+import ./standing { Standing, grace, is_late, met_on, standing }
 
 const disputed = "DISPUTED until a paralegal resolves it"
 
@@ -115,8 +115,14 @@ pub fn standing_text(agreement: Agreement, promise: Promise, today: Date) -> Tex
     :disputed => disputed
     :kept(day) => "KEPT, as confirmed on {day}"
     :to_confirm => "TO CONFIRM with {promise.to}"
-    :waiting =>
-      "WAITING for its conditions, and then due {timing_text(promise.due, promise.within)}"
+    :waiting => {
+      timing = match grace(promise, today) {
+        some(days) => timing_text(none, days)
+        none => timing_text(promise.due, promise.within)
+      }
+
+      "WAITING for its conditions, and then due {timing}"
+    }
     :due(_, none) => "DUE: it's {promise.by}'s turn, and no date was set"
     :due(_, some(deadline)) => "DUE: it's {promise.by}'s turn, by {deadline}"
     :late(deadline) => {
