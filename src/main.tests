@@ -877,3 +877,35 @@ test "an extension that reaches the day when the conditions were met holds, howe
     expect field_standing("2027-02-12") == "DUE: it's Fatu's turn, by 2027-02-12"
   })
 }
+
+test "no party can act as the paralegal, whoever's promise it is" with scenarios {
+  with_tool(() => {
+    start_fence()
+    command = each("resolve 1.2 --done", "strike 1.2")
+    name = each("fatu", "Sorie", " MUSA\u{a0}")
+    expect refused("{command} --paralegal '{name}' --why 'I did'").contains("is a party")
+    _ = output("{command} --paralegal '{name} Kamara' --why Seen")
+  })
+}
+
+test "a party to one agreement can be the paralegal for another" with scenarios {
+  with_tool(() => {
+    start_fence()
+    _ = output("new Goats --village Rokel --party Isatu --party Aminata")
+    expect count_rice(6, "2026-11-02") == "Recorded as 1.4.\n"
+  })
+}
+
+test "a finding or a strike that's already in a party's name still counts" with scenarios {
+  with_tool(() => {
+    start_swamp()
+    _ = count_rice(6, "2026-08-20")
+    _ = output("promise 1 --by Musa --to Sorie --give '1 goat'")
+    _ = output("strike 1.3 {by_mistake}")
+    before = output("status")
+    saved = read_file("agreements.json") else panic("it was just saved")
+    write_file("agreements.json", saved.replace("Aminata", "Musa"))
+    expect output("status") == before
+    expect output("strike 1.2 {by_mistake}").contains("Received 0 of 6 bags of rice")
+  })
+}
