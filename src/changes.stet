@@ -2,12 +2,33 @@
 import ./entries { Book, Entry, Record }
 import ./evidence { has_conflict }
 import ./recorded { entry_at, is_in_dispute, recorded_accounts }
+import ./words { name_key }
 
 // Every agreement is still there, under the same number.
 pub spec fn may_follow(was: Book, now: Book) -> Bool {
   was.agreements.size <= now.agreements.size and every at, record in was.agreements {
     loses_nothing(record, now.agreements[at]) and keeps_disputes(record, now.agreements[at])
   }
+}
+
+// Every entry that's new, in any agreement, is impartial.
+pub spec fn adds_only_impartial(was: Book, now: Book) -> Bool {
+  every at, record in now.agreements {
+    every place in (was.agreements.get(at)?.entries.size else 0)..record.entries.size {
+      is_impartial(record, record.entries[place])
+    }
+  }
+}
+
+// It isn't a finding or a strike in the name of a party to that agreement.
+pub spec fn is_impartial(record: Record, entry: Entry) -> Bool {
+  paralegal = match entry.change {
+    :finding(finding) => finding.paralegal
+    :strike(strike) => strike.paralegal
+    else => return true
+  }
+
+  every party in record.parties { name_key(party.name) != name_key(paralegal) }
 }
 
 // All that differs is that entries have been added at the end.

@@ -2,7 +2,7 @@
 import time { Date }
 import unicode
 import ./agreement { Agreement, BadEntry }
-import ./changes { may_follow, spares_disputes }
+import ./changes { adds_only_impartial, is_impartial, may_follow, spares_disputes }
 import ./entries {
   Book, Change, Entry, Expectation, Extension, Finding, Note, Obligation, Party, Record,
   Replacement, Strike, Terms,
@@ -137,7 +137,12 @@ fn add_entry(edit book: Book, number: Int, entry: Entry, today: Date) -> Text {
     spares_disputes(book.agreements[number - 1], entry)
   }
 
+  proved require if 1 <= number <= book.agreements.size {
+    is_impartial(book.agreements[number - 1], entry)
+  }
+
   claim may_follow(old book, book)
+  claim adds_only_impartial(old book, book)
 
   // What the paralegal is told was recorded is in the book.
   claim if succeeds {

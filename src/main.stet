@@ -8,7 +8,7 @@ import system
 import time { Date }
 import zone
 import ./agreement { Agreement }
-import ./changes { may_follow }
+import ./changes { adds_only_impartial, may_follow }
 import ./commands
 import ./entries { Party }
 import ./history
@@ -23,6 +23,11 @@ import ./words { Refusal }
 // No command, including one that's added later, loses an entry or ends a dispute without a finding.
 claim before storage.encode(now) {
   last storage.starting_book returned was and may_follow(was, now)
+}
+
+// Nor does any record a finding or a strike in the name of a party to that agreement.
+claim before storage.encode(now) {
+  last storage.starting_book returned was and adds_only_impartial(was, now)
 }
 
 claim never uses files except [files.read, storage.change]
