@@ -1,8 +1,7 @@
 # Notes
 
 ## Open questions about the spec
-- **May a party's name be given as the paralegal's?** Any name is accepted, since two people may
-  share one. So `resolve --paralegal Musa` can mark Musa's own promise as kept. It could be refused.
+None.
 
 ## Rules that must always hold
 1. Nobody is shown as late while a condition of their promise is unmet.
@@ -16,6 +15,8 @@
 6. Nobody who is late or in a dispute is left off the visit list.
 7. Nothing that was recorded is lost.
 8. A finding that only bears out what was confirmed and undisputed moves no deadline.
+9. No new finding or strike is recorded in the name of a party to that agreement. One that's already
+   in a book still counts as a paralegal's.
 
 ## Other rules
 - A delivery counts on the word of the person who was to receive it. An event, such as the harvest,

@@ -15,7 +15,7 @@ import ./quantity { Quantity }
 import ./reference { Reference }
 import ./status
 import ./storage
-import ./words { Phrase, refusal }
+import ./words { Phrase, name_key, refusal }
 
 pub fn new_agreement(edit book: Book, title: Phrase, new: New, today: Date) -> Text {
   parties = new.parties.map(typed => read_party(typed, new.village))
@@ -76,6 +76,7 @@ pub fn add_note(edit book: Book, about: Reference, new: NewNote, today: Date) ->
 }
 
 pub fn resolve(edit book: Book, about: Reference, new: NewFinding, today: Date) -> Text {
+  check_paralegal(book.agreements[book.position_of(about.agreement)], new.paralegal)
   [finds] = statements(new.so_far, new.done, new.not_yet) else panic("the command line has one")
   finding = Finding { about: about.entry, paralegal: new.paralegal, finds, why: new.why }
   entry = Entry { on: date_of(new.on, today), change: :finding(finding) }
@@ -114,6 +115,7 @@ pub fn move_party(edit book: Book, agreement: Int, moved: Party, today: Date) ->
 pub fn strike(edit book: Book, mistake: Reference, new: NewStrike, today: Date) -> Text {
   agreement = storage.agreement(book, mistake.agreement)
   record = book.agreements[mistake.agreement - 1]
+  check_paralegal(record, new.paralegal)
   if not 1 <= mistake.entry <= record.entries.size { fail refusal("there's no entry {mistake}") }
   if record.struck().has(mistake.entry) { fail refusal("{mistake} is already struck out") }
 
@@ -129,6 +131,15 @@ pub fn strike(edit book: Book, mistake: Reference, new: NewStrike, today: Date) 
 
   striking = Strike { entry: mistake.entry, paralegal: new.paralegal, why: new.why }
   add_entry(edit book, mistake.agreement, Entry { on: today, change: :strike(striking) }, today)
+}
+
+// This isn't one of `replay`'s rules, since older books have such entries, and they still count.
+fn check_paralegal(record: Record, name: Str) {
+  if record.parties.first_where(party => name_key(party.name) == name_key(name)) is some(party) {
+    fail refusal(
+      "{party.name} is a party to this agreement, so can't be its paralegal. A paralegal who shares that name can add a surname"
+    )
+  }
 }
 
 // Adds an entry if the rules allow it, and says what has changed as a result.
