@@ -909,3 +909,53 @@ test "a finding or a strike that's already in a party's name still counts" with 
     expect output("strike 1.2 {by_mistake}").contains("Received 0 of 6 bags of rice")
   })
 }
+
+test "two kinds of goods have to be recorded separately" with scenarios {
+  with_tool(() => {
+    start_swamp()
+    command =
+      each("promise 1 --by Sorie --to Fatu --give", "replace 1.1 '1 bag of rice' {both} --with")
+    for goods in ["6 bags of rice and 2 goats", "1 OR 2 goats", "2 hoes+1 axe", "2 hoes, 1 axe"] {
+      expect refused("{command} '{goods}'").contains("separately")
+    }
+
+    // The last is two kinds, but isn't noticed.
+    for goods in [
+      "3 bags of 50 kg rice",
+      "1 mortar and pestle",
+      "2 loads of sand 5 feet high",
+      "1 bale of 1,000 mats",
+      "6 bags of rice and a goat",
+    ] {
+      _ = output("{command} '{goods}'")
+    }
+  })
+}
+
+test "a book with two kinds of goods as one, and a party's finding, is still followed up"
+    with scenarios {
+  with_tool(() => {
+    start_swamp()
+    _ = output("promise 1 --by Musa --to Fatu --give '2 hoes' --due 2026-12-01")
+    _ = count_rice(6, "2026-08-20")
+    saved = read_file("agreements.json") else panic("it was just saved")
+    write_file(
+      "agreements.json",
+      saved.replace("hoes", "hoes and 3 cutlasses").replace("Aminata", "Musa"),
+    )
+
+    rice = "--give '3 bags of 50 kg rice' --after 1.1 --within 30"
+    expect output("promise 1 --by Fatu --to Musa {rice} --today 2026-09-01") == """
+      Recorded as 1.4.
+        1.4  Fatu promised Musa: 3 bags of 50 kg rice
+             DUE: it's Fatu's turn, by 2026-09-19
+             After 1.1 (Musa promised Fatu: 6 bags of rice): met on 2026-08-20
+             Received 0 of 3 bags of 50 kg rice
+
+      """
+    one = "'1 hoe and 3 cutlasses'"
+    expect output("note 1.2 --from Fatu --so-far {one}").contains("Received 1 of 2 hoes and 3")
+    _ = output("resolve 1.2 --so-far {one} --paralegal Aminata --why Counted")
+    expect output("replace 1.2 {one} --with '1 goat' {both}").contains("Received 0 of 1 goat")
+  })
+}
