@@ -29,6 +29,8 @@ None.
 - An amount has at most two decimal places, and is never rounded. Commas may only mark thousands.
 - Units that differ only in capitals, spacing or a plural "s" are the same unit. Any other spelling,
   such as "Le" beside "leones", is another unit.
+- Two kinds of goods that are already in a book as one unit still count as that unit. Notes, findings
+  and the amount that a replacement removes may use it, but no new promise or replacement may add it.
 - Names are matched without regard to capitals or spacing.
 - Nothing can be dated after today, which is the date that `--today` gives, if it's used, even if
   that's after the machine's date. If an account that was dated ahead in that way is disputed, it

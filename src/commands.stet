@@ -11,7 +11,7 @@ import ./options {
   New, NewEvent, NewExtension, NewFinding, NewNote, NewPromise, NewReplacement, NewStrike,
   statements,
 }
-import ./quantity { Quantity }
+import ./quantity { Quantity, is_mixed }
 import ./reference { Reference }
 import ./status
 import ./storage
@@ -36,6 +36,8 @@ pub fn add_event(
 }
 
 pub fn add_promise(edit book: Book, agreement: Int, new: NewPromise, today: Date) -> Text {
+  if new.give is some(goods) { check_one_kind(goods) }
+
   obligation: Obligation = match (new.give, new.act) {
     (some(quantity), _) => :give(quantity)
     (_, some(act)) => :act(act)
@@ -96,6 +98,7 @@ pub fn replace_goods(
   new: NewReplacement,
   today: Date,
 ) -> Text {
+  check_one_kind(new.goods)
   replacement = Replacement {
     about: about.entry,
     removed,
@@ -133,7 +136,14 @@ pub fn strike(edit book: Book, mistake: Reference, new: NewStrike, today: Date) 
   add_entry(edit book, mistake.agreement, Entry { on: today, change: :strike(striking) }, today)
 }
 
-// This isn't one of `replay`'s rules, since older books have such entries, and they still count.
+// This check and the next aren't among `replay`'s rules, since older books have entries that break
+// them, and those still count.
+fn check_one_kind(goods: Quantity) {
+  if is_mixed(goods.unit) {
+    fail refusal("'{goods}' is more than one kind of goods, so record each separately")
+  }
+}
+
 fn check_paralegal(record: Record, name: Str) {
   if record.parties.first_where(party => name_key(party.name) == name_key(name)) is some(party) {
     fail refusal(

@@ -66,3 +66,20 @@ pub fn unit_key(unit: Str) -> Text {
     .map(word => if word.size > 2 { word.trim_suffix("s") } else { word })
     .join(" ")
 }
+
+// Whether a unit goes on to count something else, as in "bags of rice and 2 goats".
+pub fn is_mixed(unit: Str) -> Bool {
+  key = name_key(unit)
+  unicode.char_indices(key)
+    .any(((at, char)) => unicode.is_digit(char) and ends_in_joiner(key[..at]))
+}
+
+// A comma needs its space, since it may mark thousands.
+fn ends_in_joiner(key: Str) -> Bool {
+  trimmed = key.trim_end()
+  (_, word) = unicode.split_suffix_where(trimmed, char => unicode.is_letter(char))
+  word is "and" | "or" | "plus"
+    or trimmed.ends_with("&")
+    or trimmed.ends_with("+")
+    or key.ends_with(", ")
+}

@@ -59,3 +59,12 @@ test "only capitals, spacing and plurals are ignored in a unit" {
   expect unit_key("bags of rice") != unit_key("cups of rice")
   expect unit_key("leones") != unit_key("old leones")
 }
+
+test is_mixed {
+  "and 2 goats"                      => true
+  "bags of 50 kg rice  And  2 goats" => true
+  "hoes and ٢ axes"                  => true
+  "hoes,2 axes"                      => false
+  "hoes for 2 men"                   => false
+  "tins of Sen\u{303}or 2"           => false
+}
