@@ -1,7 +1,10 @@
 # Notes
 
 ## Open questions about the spec
-None.
+- **Should the date of a finding that ended a dispute be final?** It isn't. If the conflicting account
+  is struck out afterwards, there was never a dispute, so the older date counts again. So does a
+  receiver's note that's typed in after the finding and dated before it. Either can make the next
+  party LATE for days when they were told to wait. The finding's date could hold in both cases.
 
 ## Rules that must always hold
 1. Nobody is shown as late while a condition of their promise is unmet.
