@@ -1,10 +1,10 @@
 # Notes
 
 ## Open questions about the spec
-- **Should the date of a finding that ended a dispute be final?** It isn't. If the conflicting account
-  is struck out afterwards, there was never a dispute, so the older date counts again. So does a
-  receiver's note that's typed in after the finding and dated before it. Either can make the next
-  party LATE for days when they were told to wait. The finding's date could hold in both cases.
+- **Should a plan be able to start before the promise's date?** It's refused, as the ticket for plans
+  says. So if Musa's 1,200 leones are already recorded as due in December, he can't be put on 100 a
+  month from January, even if both sides agree. The promise has to be struck, with its notes, and
+  recorded again with an earlier date or none.
 
 ## Rules that must always hold
 1. Nobody is shown as late while a condition of their promise is unmet.
@@ -20,6 +20,10 @@
 8. A finding that only bears out what was confirmed and undisputed moves no deadline.
 9. No new finding or strike is recorded in the name of a party to that agreement. One that's already
    in a book still counts as a paralegal's.
+10. Nobody on a plan is late while they've paid every installment whose deadline has passed.
+11. Both sides of a promise with an overdue installment that nobody says was paid are on the visit
+    list.
+12. A plan needs both sides, and never changes how much is owed in any unit.
 
 ## Other rules
 - A delivery counts on the word of the person who was to receive it. An event, such as the harvest,
@@ -32,8 +36,9 @@
 - An amount has at most two decimal places, and is never rounded. Commas may only mark thousands.
 - Units that differ only in capitals, spacing or a plural "s" are the same unit. Any other spelling,
   such as "Le" beside "leones", is another unit.
-- Two kinds of goods that are already in a book as one unit still count as that unit. Notes, findings
-  and the amount that a replacement removes may use it, but no new promise or replacement may add it.
+- Two kinds of goods that are already in a book as one unit still count as that unit. Notes, findings,
+  plans and the amount that a replacement removes may use it, but no new promise or replacement may
+  add it.
 - Names are matched without regard to capitals or spacing.
 - Nothing can be dated after today, which is the date that `--today` gives, if it's used, even if
   that's after the machine's date. If an account that was dated ahead in that way is disputed, it
@@ -46,11 +51,15 @@
   made with no dispute, as when a party is away. Then any total up to the finding's that already
   counted keeps its date, which for an event is each maker's own. What it's the first to confirm
   counts from the finding's date, and so does all of a finding that ends a dispute in its unit.
+- The date of a finding that ended a dispute isn't final. If the conflicting account is struck out
+  afterwards, there was never a dispute, so the older date counts again. So does a receiver's note
+  that's typed in after the finding and dated before it. Either can make the next party LATE for days
+  when they were told to wait.
 - While something is disputed, "received" in the totals is the receiver's or paralegal's last word.
 - Promises and events have their agreement's date, whenever they're typed in. A condition is an
   earlier event, or the whole of an earlier promise, in the same agreement.
 - With both `--due` and `--within`, the later deadline holds. With neither, a promise is never late
-  until an extension gives it a date. An extension to a day that `--within` already allows is
+  until an extension or a plan gives it a date. An extension to a day that `--within` already allows is
   recorded, and doesn't move the deadline.
 - If a promise has a date and no `--within`, and its conditions are met after that date, its deadline
   is 14 days after they're met. Its date is the latest extension, if there is one. A date on or after
@@ -58,6 +67,26 @@
 - A note that counts goods in a unit that isn't owed is refused. Its words can go in `--text`.
 - Any unit may replace any other, up to what's still owed, and not while that unit is disputed.
 - Receiving more than was promised doesn't reduce any other debt.
+- A plan divides what's owed in its unit, less what earlier entries show as confirmed on or before the
+  plan's own date. That goes by the dates that a finding keeps. A note that's typed in after the plan
+  pays installments, whatever its date, but striking out an earlier one divides the plan afresh.
+  Everything else in the promise, in any unit, is an installment on the first date.
+- Each of a plan's dates is counted from the first, and a month without that day uses its last. The
+  last installment may be smaller. In each unit, the confirmed total pays them in date order.
+- A plan acts as an extension to its first date, which may also equal the promise's date. Each
+  installment is due on its own date or the promise's deadline, whichever is later.
+- A promise on a plan is DUE or LATE by its earliest installment that isn't fully paid. It's TO CONFIRM
+  instead of LATE if, in each overdue unit, an account since that unit's last finding covers all
+  that's overdue. A promise that waits for it waits for all of it.
+- On a plan, a replacement takes the place of the earliest amounts in its unit that are unpaid when
+  it's typed in, whatever its own date. What it adds is one installment, with the date of the first
+  that it replaces, even in part.
+- The plan that was typed in last takes the place of any other. An earlier one still counts as an
+  extension, so to start sooner than it did, strike it out.
+- A plan is refused for an act, for a promise that's disputed in any unit, for installments of zero,
+  for a first date before its own or the promise's, and if it has more than 1,000 installments or
+  runs past the year 9999. It's also refused if nothing is still owed in its unit when it's typed in,
+  even if it's dated before the last payment.
 - Both sides are visited about a due promise if it has no deadline, the deadline is within `--ahead`
   days (7), or its maker hasn't been heard on it since its conditions were met. On the day when
   they were met, that goes by the order of the entries. A receiver is also visited to confirm what
