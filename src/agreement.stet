@@ -1,6 +1,6 @@
 // The state of one agreement, and the rules for changing it.
 import time { Date }
-import ./entries { Entry, Extension, Finding, Note, Party, Record, Replacement, Terms }
+import ./entries { Entry, Extension, Finding, Note, Party, Plan, Record, Replacement, Terms }
 import ./event { Event }
 import ./evidence { Account, has_conflict, is_confirmed }
 import ./promise {
@@ -184,6 +184,7 @@ fn Agreement.apply(edit self, number: Int, entry: Entry) {
     :note(note) => @add_note(entry.on, note)
     :finding(finding) => @add_finding(entry.on, finding)
     :extension(extension) => @extend(entry.on, extension)
+    :plan(plan) => @add_plan(entry.on, plan)
     :replacement(replacement) => @replace(entry.on, replacement)
     :move(moved) => @parties[@position_of(moved.name)].village = moved.village
     :strike(_) => {}  // `replay` has already left out its entry.
@@ -315,6 +316,13 @@ fn Agreement.extend(edit self, on: Date, extension: Extension) {
   if extension.until < on { fail refusal("{extension.until} had already passed on {on}") }
   @promises[extension.about].extend(extension.until)
   @heard_from(@promises[extension.about].by, extension.about, on)
+}
+
+fn Agreement.add_plan(edit self, on: Date, plan: Plan) {
+  @check_consent(plan.about, plan.agreed_by)
+  if plan.first < on { fail refusal("{plan.first} had already passed on {on}") }
+  @promises[plan.about].start_plan(plan)
+  @heard_from(@promises[plan.about].by, plan.about, on)
 }
 
 fn Agreement.replace(edit self, on: Date, replacement: Replacement) {

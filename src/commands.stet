@@ -4,11 +4,11 @@ import unicode
 import ./agreement { Agreement, BadEntry }
 import ./changes { adds_only_impartial, is_impartial, may_follow, spares_disputes }
 import ./entries {
-  Book, Change, Entry, Expectation, Extension, Finding, Note, Obligation, Party, Record,
+  Book, Change, Entry, Expectation, Extension, Finding, Note, Obligation, Party, Plan, Record,
   Replacement, Strike, Terms,
 }
 import ./options {
-  New, NewEvent, NewExtension, NewFinding, NewNote, NewPromise, NewReplacement, NewStrike,
+  New, NewEvent, NewExtension, NewFinding, NewNote, NewPlan, NewPromise, NewReplacement, NewStrike,
   statements,
 }
 import ./quantity { Quantity, is_mixed }
@@ -89,6 +89,17 @@ pub fn extend(edit book: Book, about: Reference, new: NewExtension, today: Date)
   extension = Extension { about: about.entry, until: new.until, agreed_by: new.agreed_by }
   entry = Entry { on: date_of(new.on, today), change: :extension(extension) }
   add_entry(edit book, about.agreement, entry, today)
+}
+
+pub fn add_plan(edit book: Book, about: Reference, new: NewPlan, today: Date) -> Text {
+  NewPlan { each, interval, first, agreed_by, on } = new
+  plan = Plan { about: about.entry, each, interval, first, agreed_by }
+  add_entry(
+    edit book,
+    about.agreement,
+    Entry { on: date_of(on, today), change: :plan(plan) },
+    today,
+  )
 }
 
 pub fn replace_goods(

@@ -26,6 +26,7 @@ pub type Change =
   | replacement(Replacement)
   | move(Party)  // A party now lives in this village.
   | strike(Strike)
+  | plan(Plan)
 
 pub data Expectation { what: Phrase, expected: Date? = none }
 
@@ -52,6 +53,17 @@ pub data Extension { about: Int, until: Date, agreed_by: List<Phrase> }
 
 // `added` is owed from now on in place of `removed`. It sets no rate for anything else.
 pub data Replacement { about: Int, removed: Quantity, added: Quantity, agreed_by: List<Phrase> }
+
+// What's still owed in the unit of `each` is to be paid in installments of that much.
+pub data Plan {
+  about: Int,
+  each: Quantity,
+  interval: Interval,
+  first: Date,
+  agreed_by: List<Phrase>,
+}
+
+pub type Interval = week | month | year
 
 // An earlier entry was a mistake. It stays in the history, and no longer counts.
 pub data Strike { entry: Int, paralegal: Phrase, why: Phrase }

@@ -36,6 +36,9 @@ fn change_text(number: Int, change: Change) -> Text {
     :extension(extension) => {
       "{extension.agreed_by.join(" and ")} agreed to extend {number}.{extension.about} to {extension.until}"
     }
+    :plan(plan) => {
+      "{plan.agreed_by.join(" and ")} agreed on a plan for {number}.{plan.about}: {status.plan_text(plan)}"
+    }
     :move(party) => "{party.name} is now in {party.village}"
     :strike(strike) =>
       "Paralegal {strike.paralegal} struck out {number}.{strike.entry}: \"{strike.why}\""

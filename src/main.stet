@@ -59,6 +59,9 @@ fn run(command: Command, path: Path, today: Date) -> Text {
     :extend(about, new) => {
       storage.change(path, (edit book) => commands.extend(edit book, about, new, today))
     }
+    :plan(about, new) => {
+      storage.change(path, (edit book) => commands.add_plan(edit book, about, new, today))
+    }
     :replace(about, removed, new) => {
       storage.change(
         path,

@@ -630,6 +630,7 @@ table Overlapping | arguments: Str {
   giver           | "note 1.1 --from Musa --so-far '400 leones'"
   receiver        | "note 1.1 --from Fatu --so-far '350 leones'"
   replace         | "replace 1.1 '200 leones' --with '2 goats' --agreed-by Musa --agreed-by Fatu"
+  plan            | "plan 1.1 --each '50 leones' --every week --first 2027-03-31 --agreed-by Musa --agreed-by Fatu"
   visits          | "visits"
 }
 
@@ -957,5 +958,100 @@ test "a book with two kinds of goods as one, and a party's finding, is still fol
     expect output("note 1.2 --from Fatu --so-far {one}").contains("Received 1 of 2 hoes and 3")
     _ = output("resolve 1.2 --so-far {one} --paralegal Aminata --why Counted")
     expect output("replace 1.2 {one} --with '1 goat' {both}").contains("Received 0 of 1 goat")
+  })
+}
+
+// Musa owes 1,150 leones, as promise 1.1, and then Fatu has 14 days to return the field, as 1.2.
+fn start_farm() {
+  _ = output(
+    "new 'The burnt farm' --village Mabang --party Musa --party Fatu@Rokel --on 2026-01-10"
+  )
+  _ = output("promise 1 --by Musa --to Fatu --give '1,150 leones'")
+  _ = output("promise 1 --by Fatu --to Musa --do 'return the field' --after 1.1 --within 14")
+}
+
+const in_order = "--agreed-by Musa --agreed-by Fatu"
+
+// The command for a plan for 1.1, which both sides agreed on that day.
+fn plan_command(
+  amount: Str = "100 leones",
+  interval: Str = "month",
+  first: Str = "2026-01-31",
+  on: Str = "2026-01-10",
+) -> Text {
+  "plan 1.1 --each '{amount}' --every {interval} --first {first} {in_order} --on {on}"
+}
+
+fn say_paid(from: Str, total: Str, on: Str) {
+  _ = output("note 1.1 --from {from} --so-far '{total}' --on {on}")
+}
+
+// The lines that `status` prints below the title of promise 1.1.
+fn debt_lines(today: Str) -> List<Text> {
+  lines = output("status --today {today}").lines().map(line => Text(line.trim()))
+  copy lines[3..lines.find_where(line => line.starts_with("1.2")) else lines.size]
+}
+
+const monthly = "Plan: 100 leones every month from 2026-01-31"
+
+test "a plan follows the standing wherever its promise is shown, and can be struck out"
+    with scenarios {
+  with_tool(() => {
+    start_farm()
+    before = output("status")
+    for printed in [output(plan_command()), output("status"), output("visits")] {
+      expect printed.contains("was due by 2026-01-31\n       {monthly}\n")
+    }
+
+    expect output("history 1").ends_with("""
+        1.3  2026-01-10  Musa and Fatu agreed on a plan for 1.1: 100 leones every
+                         month from 2026-01-31
+
+      """)
+    _ = output("strike 1.3 {by_mistake}")
+    expect output("status") == before
+  })
+}
+
+test "a plan is an extension to its first date, which may be the promise's own" with scenarios {
+  with_tool(() => {
+    start_rice()
+    expect not output(plan_command("1 bag of rice", "week", "2027-02-15", "2027-02-15"))
+      .contains("Extended")
+    expect output(plan_command("1 bag of rice", "year", "2027-03-01", "2027-02-15"))
+      .contains("Extended from 2027-02-15 to 2027-03-01")
+    expect refused(plan_command("1 bag of rice", "week", "2027-02-28", "2027-02-15"))
+      == "a plan can't start before the date that's agreed now, 2027-03-01"
+  })
+}
+
+test "a plan needs both sides, and dates that an extension could have" with scenarios {
+  with_tool(() => {
+    start_farm()
+    one_side = each("", "--agreed-by Fatu", "--agreed-by Musa --agreed-by MUSA")
+    expect refused(plan_command().replace(in_order, one_side))
+      == "both Musa and Fatu have to agree, so give --agreed-by for each"
+    expect refused(plan_command(on: "2026-01-09"))
+      == "2026-01-09 is before the agreement was made, on 2026-01-10"
+    expect refused(plan_command(first: "2027-04-01", on: "2027-03-02"))
+      == "2027-03-02 is in the future, since today is 2027-03-01"
+    expect refused(plan_command(on: "2026-02-01")) == "2026-01-31 had already passed on 2026-02-01"
+    expect run_command(plan_command(interval: each("day", "months", "''"))).exit_code == 2
+  })
+}
+
+test "only what's known to be still owed can be put on a plan" with scenarios {
+  with_tool(() => {
+    start_farm()
+    expect refused(plan_command().replace("1.1", "1.2"))
+      == "only money or goods can be paid by installments"
+    expect refused(plan_command("0 leones")) == "an installment has to be more than nothing"
+    expect refused(plan_command("1 goat")) == "that promise isn't counted in goat"
+
+    _ = output("replace 1.1 '150 leones' --with '2 goats' {both} --on 2026-01-10")
+    say_paid("Fatu", "2 goats", "2026-01-20")
+    expect refused(plan_command("1 goat")) == "nothing is still owed in goat"
+    say_paid("Musa", "1 goat", "2026-01-21")
+    expect refused(plan_command()) == "resolve the dispute first, to know what's still owed"
   })
 }

@@ -1,7 +1,7 @@
 // The command line. The comments beside the fields and cases are its help.
 import cli
 import time { Date }
-import ./entries { Days, Statement }
+import ./entries { Days, Interval, Statement }
 import ./quantity { Quantity }
 import ./reference { Reference }
 import ./words { Phrase }
@@ -21,6 +21,7 @@ pub type Command =
   | note(about: Reference, NewNote)           // record what one party says on a visit
   | resolve(about: Reference, NewFinding)     // record a paralegal's finding, which ends a dispute
   | extend(promise: Reference, NewExtension)  // record a later date that both sides agreed
+  | plan(promise: Reference, NewPlan)         // record that both sides agreed on installments
   // record that both sides agreed on goods in place of money, such as '200 leones'
   | replace(promise: Reference, quantity: Quantity, NewReplacement)
   // change the village where a party is visited
@@ -74,6 +75,14 @@ pub data NewFinding {
 
 pub data NewExtension {
   until: Date,              // the new last day
+  agreed_by: List<Phrase>,  // once for each side
+  on: Date?,                // when they agreed (default: today)
+}
+
+pub data NewPlan {
+  each: Quantity,           // one installment, such as '100 leones'
+  interval: Interval,       // how often one is due
+  first: Date,              // when the first is due
   agreed_by: List<Phrase>,  // once for each side
   on: Date?,                // when they agreed (default: today)
 }
@@ -136,6 +145,14 @@ NewFinding is cli.Cli {
 
 NewExtension is cli.Cli {
   until as "--until DATE", agreed_by as "--agreed-by NAME", on as "--on DATE"
+}
+
+NewPlan is cli.Cli {
+  each as "--each QUANTITY",
+  interval as "--every",
+  first as "--first DATE",
+  agreed_by as "--agreed-by NAME",
+  on as "--on DATE"
 }
 
 NewReplacement is cli.Cli {

@@ -1,6 +1,6 @@
 // One promise, from one party to another, and how much of it has been kept.
 import time { Date }
-import ./entries { Days, Obligation, Statement, Terms }
+import ./entries { Days, Obligation, Plan, Statement, Terms }
 import ./evidence { Account, Evidence, has_conflict, is_confirmed, is_established, upheld_by }
 import ./quantity { Amount, Quantity, amount_text, unit_key }
 import ./recorded { promised_in }
@@ -25,6 +25,8 @@ pub type Promise {
   pub readonly within: Days?,
   // The day on which what's owed was last agreed.
   pub readonly agreed_on: Date,
+  // The latest plan for paying by installments.
+  pub readonly plan: Plan? = none,
 }
   // Its sides are two people, and each unit is counted in one place.
   claim name_key(@by) != name_key(@to)
@@ -184,6 +186,29 @@ pub fn Promise.extend(edit self, until: Date) {
   }
 
   @due = until
+}
+
+// A plan takes the place of any earlier one, and is also an extension to its first date.
+pub fn Promise.start_plan(edit self, plan: Plan) {
+  unit = plan.each.unit
+  if @obligation is :act(_) {
+    fail refusal("only money or goods can be paid by installments")
+  }
+
+  if @is_disputed() {
+    fail refusal("resolve the dispute first, to know what's still owed")
+  }
+
+  if plan.each.amount == 0 { fail refusal("an installment has to be more than nothing") }
+
+  divided = @find_part(unit) else fail refusal("that promise isn't counted in {unit}")
+  if @parts[divided].outstanding(@to) == 0 { fail refusal("nothing is still owed in {unit}") }
+  if @due is some(due) and plan.first < due {
+    fail refusal("a plan can't start before the date that's agreed now, {due}")
+  }
+
+  if @due != plan.first { @extend(plan.first) }
+  @plan = plan
 }
 
 // Only what's still owed can be replaced.

@@ -2,7 +2,7 @@
 import time { Date }
 import unicode/wrapping
 import ./agreement { Agreement, Remark }
-import ./entries { Obligation }
+import ./entries { Obligation, Plan }
 import ./event { Event }
 import ./evidence { Account, Evidence }
 import ./promise { Promise }
@@ -35,7 +35,7 @@ fn sections(number: Int, agreement: Agreement, today: Date) -> Map<Int, Text> {
   }
 
   for entry, promise in agreement.promises {
-    lines = [standing_text(agreement, promise, today)]
+    lines = standing_lines(agreement, promise, today)
       + conditions(number, agreement, promise)
       + amendments(promise)
       + progress(promise)
@@ -105,6 +105,15 @@ spec fn word_for(stands: Standing) -> Str {
     :late(_) => "LATE"
   }
 }
+
+// Where a promise stands, and then its plan if it has one.
+pub fn standing_lines(agreement: Agreement, promise: Promise, today: Date) -> List<Text> {
+  var lines: List<Text> = [standing_text(agreement, promise, today)]
+  if promise.plan is some(plan) { lines.push("Plan: {plan_text(plan)}") }
+  lines
+}
+
+pub fn plan_text(plan: Plan) -> Text { "{plan.each} every {plan.interval.name} from {plan.first}" }
 
 pub fn standing_text(agreement: Agreement, promise: Promise, today: Date) -> Text {
   claim result.starts_with("LATE") == is_late(agreement, promise, today)

@@ -227,7 +227,7 @@ fn item(number: Int, agreement: Agreement, ask: Ask, today: Date) -> Text {
   }
 
   promise = agreement.promises[ask.about]
-  facts = [status.standing_text(agreement, promise, today)] + status.progress(promise) + last_remark
+  facts = status.standing_lines(agreement, promise, today) + status.progress(promise) + last_remark
   asked = questions(promise, ask).map(question => "Ask: {question}")
   status.section(label, status.promise_text(promise), facts + asked)
 }
