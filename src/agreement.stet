@@ -321,7 +321,7 @@ fn Agreement.extend(edit self, on: Date, extension: Extension) {
 fn Agreement.add_plan(edit self, on: Date, plan: Plan) {
   @check_consent(plan.about, plan.agreed_by)
   if plan.first < on { fail refusal("{plan.first} had already passed on {on}") }
-  @promises[plan.about].start_plan(plan)
+  @promises[plan.about].start_plan(on, plan)
   @heard_from(@promises[plan.about].by, plan.about, on)
 }
 

@@ -221,6 +221,14 @@ pub fn Evidence.confirmed(self, witness: Str) -> Amount {
   latest(@accounts.filter(account => account.counts(witness)))?.total else 0
 }
 
+// The largest total that was known to be reached by that day.
+pub fn Evidence.confirmed_by(self, witness: Str, day: Date) -> Amount {
+  require not @is_disputed
+
+  known = (@upheld + @accounts).filter(account => account.counts(witness) and account.on <= day)
+  known.map(account => account.total).max() else 0
+}
+
 // The latest account, if it claims more than is confirmed.
 pub fn Evidence.unconfirmed(self, witness: Str) -> Account? {
   account = try latest(@accounts)

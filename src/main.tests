@@ -1055,3 +1055,144 @@ test "only what's known to be still owed can be put on a plan" with scenarios {
     expect refused(plan_command()) == "resolve the dispute first, to know what's still owed"
   })
 }
+
+test "a promise on a plan is due or late by its earliest unpaid installment" with scenarios {
+  with_tool(() => {
+    start_farm()
+    say_paid("Fatu", "150 leones", "2026-03-01")
+    expect output("{plan_command()} --today 2026-04-02") == """
+      Recorded as 1.4.
+        1.1  Musa promised Fatu: 1,150 leones
+             LATE by 33 days: it's Musa's turn, and was due by 2026-02-28
+             Plan: 100 leones every month from 2026-01-31
+             Overdue: 150 of 1,150 leones
+             Received 150 of 1,150 leones
+
+      """
+    expect debt_lines("2026-03-31")[2] == "Overdue: 50 of 1,150 leones"
+    expect debt_lines("2026-02-28")[..3]
+      == ["DUE: it's Musa's turn, by 2026-02-28", monthly, "Next: 50 of 1,150 leones"]
+
+    // Paying ahead counts, and the field waits for all of it.
+    say_paid("Fatu", "1,100 leones", "2026-04-02")
+    expect debt_lines("2026-04-02")[..3]
+      == ["DUE: it's Musa's turn, by 2026-12-31", monthly, "Next: 50 of 1,150 leones"]
+    expect output("status").contains("WAITING")
+    expect not output("visits --today 2026-12-23").contains("See")
+    expect output("visits --today 2026-12-24").contains("See Musa")
+    say_paid("Fatu", "1,150 leones", "2026-05-01")
+    expect debt_lines("2027-03-01")
+      == ["KEPT, as confirmed on 2026-05-01", monthly, "Received 1,150 of 1,150 leones"]
+  })
+}
+
+test "no installment is due before its promise's deadline" with scenarios {
+  with_tool(() => {
+    _ = output(
+      "new 'The swamp field' --village Mabang --party Musa --party Fatu@Rokel --on 2026-08-01"
+    )
+    _ = output("event 1 'the harvest is in'")
+    _ = output(
+      "promise 1 --by Musa --to Fatu --give '10 bags of rice' --after 1.1 --due 2026-09-01"
+    )
+    _ = output("note 1.2 --from Fatu --so-far '1 bag of rice' --on 2026-08-20")
+    _ = output("note 1.1 --from Musa --done --on 2026-09-20")
+    plan = "plan 1.2 --each '2 bags of rice' --every week {both} --on 2026-08-25 --today 2026-09-30"
+    _ = refused("{plan} --first 2026-08-31")
+    expect output("{plan} --first 2026-09-15") == """
+      Recorded as 1.5.
+        1.2  Musa promised Fatu: 10 bags of rice
+             DUE: it's Musa's turn, by 2026-10-04
+             Plan: 2 bags of rice every week from 2026-09-15
+             Next: 6 of 10 bags of rice
+             After 1.1 (the harvest is in): met on 2026-09-20
+             Extended from 2026-09-01 to 2026-09-15
+             Received 1 of 10 bags of rice
+
+      """
+    expect output("extend 1.2 --until 2026-10-10 {both} --today 2026-10-05") == """
+      Recorded as 1.6.
+        1.2  Musa promised Fatu: 10 bags of rice
+             DUE: it's Musa's turn, by 2026-10-10
+             Plan: 2 bags of rice every week from 2026-09-15
+             Next: 8 of 10 bags of rice
+             After 1.1 (the harvest is in): met on 2026-09-20
+             Extended from 2026-09-01 to 2026-09-15 to 2026-10-10
+             Received 1 of 10 bags of rice
+
+      """
+    _ = output("strike 1.4 {by_mistake}")
+    expect output("status").contains(
+      "within 14 days\n       Plan: 2 bags of rice every week from 2026-09-15\n       After"
+    )
+  })
+}
+
+test "with a deadline beyond the calendar, all that's unpaid is next" with scenarios {
+  with_tool(() => {
+    start_farm()
+    _ = output("promise 1 --by Fatu --to Musa --give '3 mats' --after 1.1 --within 9999999")
+    say_paid("Fatu", "1,150 leones", "2026-01-10")
+    printed = output(plan_command("1 mat").replace("1.1", "1.3"))
+    expect printed.contains("no date was set") and printed.contains("Next: 3 of 3 mats")
+  })
+}
+
+test "a plan leaves out what was confirmed by its date, even if that's checked later"
+    with scenarios {
+  with_tool(() => {
+    start_farm()
+    say_paid("Fatu", "30 leones", "2026-01-10")
+    say_paid("Fatu", "40 leones", "2026-01-11")
+    if each(false, true) {
+      _ = output("resolve 1.1 --so-far '40 leones' --paralegal Aminata --why Counted")
+    }
+
+    expect output("{plan_command()} --today 2026-01-31").contains("Next: 90 of 1,150 leones")
+  })
+}
+
+test "a note that's typed in after a plan pays it, and a strike divides it afresh" with scenarios {
+  with_tool(() => {
+    start_farm()
+    say_paid("Fatu", "30 leones", "2026-01-10")
+    _ = output(plan_command())
+    say_paid("Fatu", "50 leones", "2026-01-10")
+    expect debt_lines("2026-01-31")[2] == "Next: 80 of 1,150 leones"
+    _ = output("strike 1.3 {by_mistake}")
+    expect debt_lines("2026-01-31")[2] == "Next: 50 of 1,150 leones"
+  })
+}
+
+test "a later plan takes the earlier one's place, with all other units on its first date"
+    with scenarios {
+  with_tool(() => {
+    start_farm()
+    _ = output("replace 1.1 '150 leones' --with '3 Goats' {both} --on 2026-01-10")
+    _ = output(plan_command())
+    before = debt_lines("2026-03-01")
+    expect before[2..4] == ["Overdue: 200 of 1,000 leones", "Overdue: 3 of 3 Goats"]
+    _ = output(plan_command("1 goat", "week", "2026-03-01", "2026-03-01"))
+    expect debt_lines("2026-03-01")[..4] == [
+      "DUE: it's Musa's turn, by 2026-03-01",
+      "Plan: 1 goat every week from 2026-03-01",
+      "Next: 1,000 of 1,000 leones",
+      "Next: 1 of 3 Goats",
+    ]
+
+    _ = output("strike 1.5 {by_mistake}")
+    expect debt_lines("2026-03-01") == before
+  })
+}
+
+test "a plan that's too long is refused, and so is a strike that would make it so" with scenarios {
+  with_tool(() => {
+    start_farm()
+    expect refused(plan_command("1 leone")) == "that would be more than 1,000 installments"
+    expect refused(plan_command(first: "9999-02-01"))
+      == "those installments would run past the end of the calendar"
+    say_paid("Fatu", "150 leones", "2026-01-10")
+    _ = output(plan_command("1 leone"))
+    expect refused("strike 1.3 {by_mistake}") == "1.4 depends on it, so strike that out first"
+  })
+}

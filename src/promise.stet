@@ -2,12 +2,18 @@
 import time { Date }
 import ./entries { Days, Obligation, Plan, Statement, Terms }
 import ./evidence { Account, Evidence, has_conflict, is_confirmed, is_established, upheld_by }
+import ./installments { Installment, divide, first_unpaid, total_by }
 import ./quantity { Amount, Quantity, amount_text, unit_key }
 import ./recorded { promised_in }
 import ./words { Phrase, name_key, refusal }
 
 // What's owed in one unit. An act has no unit, and 1 of it is owed.
-pub data Part { unit: Text?, owed: Amount, evidence: Evidence = Evidence() }
+pub data Part {
+  unit: Text?,
+  owed: Amount,
+  evidence: Evidence = Evidence(),
+  installments: List<Installment> = [],  // There are none without a plan.
+}
 
 pub data Swap { on: Date, removed: Quantity, added: Quantity }
 
@@ -189,7 +195,7 @@ pub fn Promise.extend(edit self, until: Date) {
 }
 
 // A plan takes the place of any earlier one, and is also an extension to its first date.
-pub fn Promise.start_plan(edit self, plan: Plan) {
+pub fn Promise.start_plan(edit self, on: Date, plan: Plan) {
   unit = plan.each.unit
   if @obligation is :act(_) {
     fail refusal("only money or goods can be paid by installments")
@@ -207,6 +213,13 @@ pub fn Promise.start_plan(edit self, plan: Plan) {
     fail refusal("a plan can't start before the date that's agreed now, {due}")
   }
 
+  paid = @parts[divided].evidence.confirmed_by(@to, on)
+  installments = divide(plan, @parts[divided].owed, paid)
+  for edit part in @parts {
+    part.installments = [Installment { on: plan.first, total: part.owed }]
+  }
+
+  @parts[divided].installments = installments
   if @due != plan.first { @extend(plan.first) }
   @plan = plan
 }
@@ -280,6 +293,18 @@ pub fn Part.outstanding(self, receiver: Str) -> Amount {
 
   received = @evidence.confirmed(receiver)
   if received < @owed { @owed - received } else { 0 }
+}
+
+// What's unpaid of the installments up to that day.
+pub fn Part.unpaid_by(self, day: Date, receiver: Str) -> Amount {
+  (total, received) = (total_by(@installments, day), @evidence.confirmed(receiver))
+  if received < total { total - received } else { 0 }
+}
+
+// The date of the earliest installment, in any unit, that isn't fully paid.
+pub fn Promise.next_installment(self) -> Date? {
+  if @plan is none { return none }
+  @parts.filter_map(part => first_unpaid(part.installments, part.evidence.confirmed(@to))).min()
 }
 
 // Whether both the maker and the receiver are among these names.

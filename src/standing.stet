@@ -135,7 +135,7 @@ pub fn standing(agreement: Agreement, promise: Promise, today: Date) -> Standing
   if promise.is_claimed() { return :to_confirm }
 
   since = turn_began(agreement, promise) else return :waiting
-  last_day = deadline(promise, since)
+  last_day = next_deadline(promise, since)
   if last_day is some(day) and day < today { :late(day) } else { :due(since, last_day) }
 }
 
@@ -166,6 +166,12 @@ pub fn turn_began(agreement: Agreement, promise: Promise) -> Date? {
   }
 
   latest
+}
+
+// On a plan, that's the deadline of the earliest installment that isn't fully paid.
+fn next_deadline(promise: Promise, since: Date) -> Date? {
+  last = try deadline(promise, since)
+  if promise.next_installment() is some(on) and on > last { on } else { last }
 }
 
 // The last day for keeping a promise whose turn began on `since`. Where there's a date and also a

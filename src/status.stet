@@ -109,8 +109,30 @@ spec fn word_for(stands: Standing) -> Str {
 // Where a promise stands, and then its plan if it has one.
 pub fn standing_lines(agreement: Agreement, promise: Promise, today: Date) -> List<Text> {
   var lines: List<Text> = [standing_text(agreement, promise, today)]
-  if promise.plan is some(plan) { lines.push("Plan: {plan_text(plan)}") }
-  lines
+  plan = promise.plan else return lines
+  lines.push("Plan: {plan_text(plan)}")
+  match standing(agreement, promise, today) {
+    :late(_) => {
+      yesterday = today.plus_days(-1) else panic("a deadline has passed")
+      lines + unpaid_lines("Overdue", promise, yesterday)
+    }
+    :due(_, deadline) => lines + unpaid_lines("Next", promise, deadline)
+    :disputed | :kept(_) | :to_confirm | :waiting => lines
+  }
+}
+
+// What's unpaid in each unit of the installments up to `last`, or of all of them if that's none.
+fn unpaid_lines(label: Str, promise: Promise, last: Date?) -> List<Text> {
+  promise.parts.filter_map(part => {
+    unpaid = if last is some(day) {
+      part.unpaid_by(day, promise.to)
+    } else {
+      part.outstanding(promise.to)
+    }
+
+    if unpaid == 0 { return none }
+    "{label}: {amount_text(unpaid)} of {amount_text(part.owed)} {try part.unit}"
+  })
 }
 
 pub fn plan_text(plan: Plan) -> Text { "{plan.each} every {plan.interval.name} from {plan.first}" }
