@@ -47,3 +47,18 @@ pub fn total_by(installments: [Installment], day: Date) -> Amount {
 pub fn first_unpaid(installments: [Installment], paid: Amount) -> Date? {
   installments.filter(each => each.total > paid).map(each => each.on).min()
 }
+
+// Takes an amount off the earliest installments that aren't fully paid.
+pub fn take_off(edit installments: List<Installment>, amount: Amount, paid: Amount) {
+  for edit each in installments {
+    if each.total > paid { each.total -= min(amount, each.total - paid) }
+  }
+}
+
+// Adds an installment of that amount.
+pub fn put_on(edit installments: List<Installment>, amount: Amount, on: Date) {
+  installments.push(Installment { on, total: total_by(installments, on) })
+  for edit each in installments {
+    if each.on >= on { each.total += amount }
+  }
+}

@@ -1196,3 +1196,44 @@ test "a plan that's too long is refused, and so is a strike that would make it s
     expect refused("strike 1.3 {by_mistake}") == "1.4 depends on it, so strike that out first"
   })
 }
+
+// Musa is on a plan, has paid 150 leones by March, and then owes a goat in place of 200 more.
+fn agree_on_goat() -> Text {
+  start_farm()
+  say_paid("Fatu", "150 leones", "2026-03-01")
+  _ = output(plan_command())
+  output("replace 1.1 '200 leones' --with '1 goat' {both} --today 2026-04-02")
+}
+
+test "a replacement takes the place of the earliest unpaid installments" with scenarios {
+  with_tool(() => {
+    expect agree_on_goat() == """
+      Recorded as 1.5.
+        1.1  Musa promised Fatu: 1,150 leones
+             LATE by 33 days: it's Musa's turn, and was due by 2026-02-28
+             Plan: 100 leones every month from 2026-01-31
+             Overdue: 1 of 1 goat
+             Agreed on 2026-04-02: 1 goat in place of 200 leones
+             Received 150 of 950 leones
+             Received 0 of 1 goat
+
+      """
+    say_paid("Fatu", "1 goat", "2026-04-05")
+    expect debt_lines("2026-04-05")[..3]
+      == ["DUE: it's Musa's turn, by 2026-04-30", monthly, "Next: 50 of 950 leones"]
+  })
+}
+
+test "what's paid in a unit goes first to an earlier installment that's added to it"
+    with scenarios {
+  with_tool(() => {
+    _ = agree_on_goat()
+    say_paid("Fatu", "300 leones", "2026-04-02")
+    _ = output("replace 1.1 '1 goat' --with '170 leones' {both} --on 2026-04-02")
+    expect debt_lines("2026-04-02")[..3] == [
+      "LATE by 33 days: it's Musa's turn, and was due by 2026-02-28",
+      monthly,
+      "Overdue: 20 of 1,120 leones",
+    ]
+  })
+}

@@ -2,7 +2,7 @@
 import time { Date }
 import ./entries { Days, Obligation, Plan, Statement, Terms }
 import ./evidence { Account, Evidence, has_conflict, is_confirmed, is_established, upheld_by }
-import ./installments { Installment, divide, first_unpaid, total_by }
+import ./installments { Installment, divide, first_unpaid, put_on, take_off, total_by }
 import ./quantity { Amount, Quantity, amount_text, unit_key }
 import ./recorded { promised_in }
 import ./words { Phrase, name_key, refusal }
@@ -275,7 +275,8 @@ pub fn Promise.replace(edit self, on: Date, removed: Quantity, added: Quantity) 
     )
   }
 
-  if @find_part(added.unit) is some(into) {
+  into = @find_part(added.unit) else @parts.size
+  if into < @parts.size {
     @parts[into].owed = @parts[into].owed.checked_add(added.amount)
       else fail refusal("that's too many {added.unit} to count")
   } else {
@@ -283,6 +284,12 @@ pub fn Promise.replace(edit self, on: Date, removed: Quantity, added: Quantity) 
   }
 
   @parts[from].owed -= removed.amount
+  paid = @parts[from].evidence.confirmed(@to)
+  if first_unpaid(@parts[from].installments, paid) is some(date) {
+    take_off(edit @parts[from].installments, removed.amount, paid)
+    put_on(edit @parts[into].installments, added.amount, date)
+  }
+
   @swaps.push(Swap { on, removed, added })
   if on > @agreed_on { @agreed_on = on }
 }
