@@ -43,6 +43,10 @@ pub fn total_by(installments: [Installment], day: Date) -> Amount {
   installments.filter(each => each.on <= day).map(each => each.total).max() else 0
 }
 
+pub fn total_before(installments: [Installment], day: Date) -> Amount {
+  installments.filter(each => each.on < day).map(each => each.total).max() else 0
+}
+
 // The date of the earliest installment that isn't fully paid.
 pub fn first_unpaid(installments: [Installment], paid: Amount) -> Date? {
   installments.filter(each => each.total > paid).map(each => each.on).min()

@@ -1224,6 +1224,76 @@ test "a replacement takes the place of the earliest unpaid installments" with sc
   })
 }
 
+test "an overdue installment that's said to be paid is to confirm" with scenarios {
+  with_tool(() => {
+    _ = agree_on_goat()
+    expect output("note 1.1 --from Musa --so-far '1 goat' --today 2026-04-03") == """
+      Recorded as 1.6.
+        1.1  Musa promised Fatu: 1,150 leones
+             TO CONFIRM with Fatu
+             Plan: 100 leones every month from 2026-01-31
+             Agreed on 2026-04-02: 1 goat in place of 200 leones
+             Received 150 of 950 leones
+             Received 0 of 1 goat
+             Not confirmed: Musa said on 2026-04-03: 1 goat so far
+
+      """
+    expect output("note 1.1 --from Fatu --so-far '1 goat' --today 2026-04-05") == """
+      Recorded as 1.7.
+        1.1  Musa promised Fatu: 1,150 leones
+             DUE: it's Musa's turn, by 2026-04-30
+             Plan: 100 leones every month from 2026-01-31
+             Next: 50 of 950 leones
+             Agreed on 2026-04-02: 1 goat in place of 200 leones
+             Received 150 of 950 leones
+             Received 1 of 1 goat
+
+      """
+    expect output("visits --today 2026-04-25") == """
+      Visit list for 2026-04-25
+
+      == Mabang ==
+
+      See Musa about agreement 1: The burnt farm
+        1.1  Musa promised Fatu: 1,150 leones
+             DUE: it's Musa's turn, by 2026-04-30
+             Plan: 100 leones every month from 2026-01-31
+             Next: 50 of 950 leones
+             Received 150 of 950 leones
+             Received 1 of 1 goat
+             Ask: How many leones have you given Fatu in all?
+             Ask: It's your turn. When will you keep this promise?
+
+      == Rokel ==
+
+      See Fatu about agreement 1: The burnt farm
+        1.1  Musa promised Fatu: 1,150 leones
+             DUE: it's Musa's turn, by 2026-04-30
+             Plan: 100 leones every month from 2026-01-31
+             Next: 50 of 950 leones
+             Received 150 of 950 leones
+             Received 1 of 1 goat
+             Ask: How many leones have you received from Musa in all?
+
+      """
+  })
+}
+
+test "it's late unless all that's overdue in each unit is reported since its last finding"
+    with scenarios {
+  with_tool(() => {
+    _ = agree_on_goat()
+    say_paid("Musa", "1 goat", "2026-04-03")
+    expect debt_lines("2026-04-30")[0] == "TO CONFIRM with Fatu"
+    say_paid("Musa", "199.99 leones", "2026-04-30")
+    expect debt_lines("2026-05-01")[2..4] == ["Overdue: 50 of 950 leones", "Overdue: 1 of 1 goat"]
+    say_paid("Musa", "200 leones", "2026-05-01")
+    expect debt_lines("2026-05-01")[0] == "TO CONFIRM with Fatu"
+    _ = output("resolve 1.1 --so-far '150 leones' --paralegal Aminata --why Counted")
+    expect debt_lines("2026-05-01")[0].starts_with("LATE by 62 days")
+  })
+}
+
 test "what's paid in a unit goes first to an earlier installment that's added to it"
     with scenarios {
   with_tool(() => {

@@ -2,7 +2,9 @@
 import time { Date }
 import ./entries { Days, Obligation, Plan, Statement, Terms }
 import ./evidence { Account, Evidence, has_conflict, is_confirmed, is_established, upheld_by }
-import ./installments { Installment, divide, first_unpaid, put_on, take_off, total_by }
+import ./installments {
+  Installment, divide, first_unpaid, put_on, take_off, total_before, total_by,
+}
 import ./quantity { Amount, Quantity, amount_text, unit_key }
 import ./recorded { promised_in }
 import ./words { Phrase, name_key, refusal }
@@ -380,7 +382,14 @@ pub fn Promise.kept_on(self) -> Date? {
 pub fn Promise.is_claimed(self) -> Bool {
   claim result == is_said_kept(self)
 
-  @parts.all(part => {
-    part.owed == 0 or part.evidence.accounts.any(account => account.total >= part.owed)
-  })
+  @parts.all(part => part.is_claimed(part.owed))
+}
+
+// Whether it has a plan, and someone says that every installment before that day has been paid.
+pub fn Promise.is_claimed_before(self, day: Date) -> Bool {
+  @plan is not none and @parts.all(part => part.is_claimed(total_before(part.installments, day)))
+}
+
+fn Part.is_claimed(self, total: Amount) -> Bool {
+  total == 0 or @evidence.accounts.any(account => account.total >= total)
 }

@@ -10,7 +10,7 @@ const grace_days = 14
 pub type Standing =
   | disputed
   | kept(on: Date)
-  | to_confirm                         // It's said to be kept, but not yet by its receiver.
+  | to_confirm                         // It's said to be kept or paid up, but not by its receiver.
   | waiting                            // One of its conditions is unmet.
   | due(since: Date, deadline: Date?)  // It's the maker's turn.
   | late(deadline: Date)
@@ -136,7 +136,11 @@ pub fn standing(agreement: Agreement, promise: Promise, today: Date) -> Standing
 
   since = turn_began(agreement, promise) else return :waiting
   last_day = next_deadline(promise, since)
-  if last_day is some(day) and day < today { :late(day) } else { :due(since, last_day) }
+  if last_day is some(day) and day < today {
+    if promise.is_claimed_before(today) { :to_confirm } else { :late(day) }
+  } else {
+    :due(since, last_day)
+  }
 }
 
 // The first day on which the condition was known to be met.
