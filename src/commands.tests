@@ -2,14 +2,20 @@
 import json
 import sim
 import ./model {
-  Consent, Deal, Person, Said, Step, Trade, Unit, Verdict, Village, last_day, made_on,
+  Consent, Deal, Period, Person, Said, Scheme, Step, Trade, Unit, Verdict, Village, last_day,
+  made_on,
 }
+import ./entries { Interval }
 import ./quantity { Amount }
 import ./standing { Standing, standing, turn_began }
 import ./totals
 import ./visits
 
-fn date(day: Int) -> Date { Date.of(2027, 3, day) else panic("that's a day in March") }
+const day_zero = Date { year: 2027, month: 2, day: 28 }
+
+fn date(day: Int) -> Date { day_zero.plus_days(day) else panic("that's in the calendar") }
+
+fn day_of(on: Date) -> Int { time.days_between(day_zero, on) }
 
 fn phrase(text: Str) -> Phrase { Phrase.of(Text(text)) else panic("that's one line") }
 
@@ -78,6 +84,17 @@ fn run_step(edit book: Book, agreement: Int, step: Step) -> Text {
       new = NewReplacement { goods, agreed_by, on: date(consent.day) }
       about = Reference { agreement, entry: consent.about }
       replace_goods(edit book, about, quantity(trade.removed, trade.from), new, today)
+    }
+    :plan(consent, scheme) => {
+      new = NewPlan {
+        each: quantity(scheme.each, scheme.unit),
+        interval: Interval.from_name(scheme.period.name) else panic("they have the same names"),
+        first: date(scheme.first),
+        agreed_by: consent.by.map(person => typed(person)),
+        on: date(consent.day),
+      }
+
+      add_plan(edit book, Reference { agreement, entry: consent.about }, new, today)
     }
     :move(person, to) => {
       village = phrase(sim.one_of([Text(to.name), to.name.upper_ascii()]))
@@ -148,7 +165,16 @@ fn draw_consent(steps: [Step]) -> Consent {
   Consent { about, day: draw_day(), by }
 }
 
-type Kind = term | confirm | say | find | remark | extend | replace | move | strike
+fn draw_scheme(steps: [Step], about: Int) -> Scheme {
+  Scheme {
+    unit: draw_unit(steps, about) else :leones,
+    each: if is_heads() { 1 } else { draw_count() },
+    period: if is_heads() { sim.one_of(Period.all) } else { :week },
+    first: if is_rare() { 29 + Sim.below(3) } else { 1 + Sim.below(12) },
+  }
+}
+
+type Kind = term | confirm | say | find | remark | extend | replace | plan | move | strike
 
 fn draw_step(steps: [Step], kind: Kind) -> Step {
   match kind {
@@ -173,6 +199,10 @@ fn draw_step(steps: [Step], kind: Kind) -> Step {
       into = if is_rare() { from } else { sim.one_of(Unit.all.filter(other => other != from)) }
       removed = if is_heads() { 1 } else { draw_count() }
       :replace(consent, Trade { from, removed, into, added: draw_count() })
+    }
+    :plan => {
+      consent = draw_consent(steps)
+      :plan(consent, draw_scheme(steps, consent.about))
     }
     :move => :move(sim.one_of(Person.all), sim.one_of(Village.all))
     :strike => :strike(Sim.below(steps.size + 2))
@@ -210,6 +240,11 @@ fn Pair.expect_same(self, today: Int) {
       expected = model.verdict(steps, about, today)
       expect verdict_of(standing(agreement, promise, date(today))) == expected
       expect status.standing_text(agreement, promise, date(today)).starts_with(label(expected))
+
+      lines = status.standing_lines(agreement, promise, date(today))
+      expect (lines.size > 1) == (model.scheme_of(steps, about) is not none)
+      expect lines[min(2, lines.size)..].map(line => line.lower_ascii().trim_suffix("s") + "s")
+        == model.installment_lines(steps, about, today)
     }
   }
 
@@ -263,11 +298,11 @@ table label(verdict: Verdict) -> Str {
 fn verdict_of(real: Standing) -> Verdict {
   match real {
     :disputed => :disputed
-    :kept(on) => :kept(on.day)
+    :kept(on) => :kept(day_of(on))
     :to_confirm => :to_confirm
     :waiting => :waiting
-    :due(since, last) => :due(since.day, last.map(on => Int(on.day)))
-    :late(last) => :late(last.day)
+    :due(since, last) => :due(day_of(since), last.map(on => day_of(on)))
+    :late(last) => :late(day_of(last))
   }
 }
 
@@ -303,6 +338,62 @@ test "agreements of any shape agree with the model" (first: Kinds, second: Kinds
   }
 
   for today in 1..=last_day + 15 { pair.expect_same(today) }
+}
+
+// Musa owes 12 leones, as step 2, which may wait for the harvest.
+fn pair_with_debt() -> Pair {
+  var pair = Pair {}
+  pair.start_agreement()
+  pair.take_step(1, :event(none))
+  after: List<Int> = if is_heads() { [1] } else { [] }
+  within: Int? = if is_heads() and not after.is_empty() { Sim.below(20) } else { none }
+  pair.take_step(1, :promise(Deal {
+    by: :musa,
+    to: :fatu,
+    unit: :leones,
+    amount: 12,
+    after,
+    within,
+  }))
+
+  pair.take_step(1, :say(Said { about: 1, by: :musa, unit: none, day: draw_day(), total: 1 }))
+  pair
+}
+
+type Dealing = plan | receipt | report | finding | extension | replacement | strike
+type Dealings = List<Dealing> where it.size <= 16
+
+// Totals mostly grow, since a dispute would hide the installments.
+fn draw_dealing(steps: [Step], dealing: Dealing, day: Int) -> Step {
+  consent = Consent { about: 2, day: if is_heads() { draw_day() } else { day }, by: [:musa, :fatu] }
+  unit = sim.one_of(model.units(steps, 2))
+  total = model.most_said(steps, 2, unit) + Sim.below(3)
+  match dealing {
+    :plan => :plan(consent, Scheme { ..draw_scheme(steps, 2), first: day + Sim.below(23) })
+    :receipt => :say(Said { about: 2, by: :fatu, unit, day, total })
+    :report => :say(Said { about: 2, by: :musa, unit, day, total })
+    :finding => :say(Said { about: 2, by: none, unit, day, total: Sim.below(total + 1) })
+    :extension => :extend(consent, day + Sim.below(50))
+    :replacement => {
+      from = unit else panic("it isn't an act")
+      into = sim.one_of(Unit.all.filter(other => other != from))
+      :replace(consent, Trade { from, removed: 1 + Sim.below(4), into, added: draw_count() })
+    }
+    :strike => :strike(3 + Sim.below(steps.size - 2))
+  }
+}
+
+// Few of the runs above have a plan that's then paid, changed and overdue.
+test "a debt that's paid by installments agrees with the model" (dealings: Dealings) {
+  var pair = pair_with_debt()
+  earlier = List.filled_by(Sim.below(4), _ => sim.one_of(Dealing.all))
+  for at, dealing in earlier + [Dealing.plan] + dealings {
+    pair.take_step(1, draw_dealing(pair.agreements[0], dealing, min(made_on + at, last_day)))
+    pair.expect_same(1 + Sim.below(70))
+  }
+
+  for today in 1..=70 by 3 { pair.expect_same(today) }
+  pair.expect_same(Sim.below(1500))
 }
 
 // The first three are about a waiting promise, and the others are about its condition.
@@ -391,6 +482,27 @@ test "a finding that only bears out what was confirmed moves no deadline" (kinds
   for about, promise in before.promises {
     expect turn_began(after, after.promises[about]) == turn_began(before, promise)
   }
+}
+
+// The same goes for a finding that's typed in before a plan, whatever date the plan has.
+test "a finding that only bears out what was confirmed moves no installment" (dealings: Dealings) {
+  var pair = pair_with_debt()
+  for at, dealing in [Dealing.receipt] + dealings {
+    pair.take_step(1, draw_dealing(pair.agreements[0], dealing, min(made_on + at, last_day)))
+  }
+
+  var checked = copy pair
+  promise = storage.agreement(pair.book, 1).promises[2]
+  if promise.is_disputed() { return }
+  total = promise.parts[0].evidence.confirmed("Fatu").units / 100
+  checked.take_step(1, :say(Said { about: 2, by: none, unit: :leones, day: last_day, total }))
+
+  consent = Consent { about: 2, day: draw_day(), by: [:musa, :fatu] }
+  plan = Step.plan(consent, Scheme { unit: :leones, each: 1, period: :week, first: 31 })
+  pair.take_step(1, plan)
+  checked.take_step(1, plan)
+  expect storage.agreement(checked.book, 1).promises[2].parts.map(part => part.installments)
+    == storage.agreement(pair.book, 1).promises[2].parts.map(part => part.installments)
 }
 
 type Role = joining_word | letter | sign | comma | space | digit | other

@@ -1,5 +1,5 @@
 // A slow model of SPEC.md and NOTES.md, which calls none of the program's code. An agreement is
-// just its list of steps, numbered from 1, and a day is a day in March.
+// just its list of steps, numbered from 1, and day 1 is the 1st of March 2027.
 
 pub const made_on = 2
 pub const last_day = 9  // Nothing is recorded after this day.
@@ -32,6 +32,10 @@ pub data Consent { about: Int, day: Int, by: List<Person> }
 
 pub data Trade { from: Unit, removed: Int, into: Unit, added: Int }
 
+pub type Period = week | month | year
+
+pub data Scheme { unit: Unit, each: Int, period: Period, first: Int }
+
 pub type Step =
   | event(expected: Int?)
   | promise(Deal)
@@ -39,6 +43,7 @@ pub type Step =
   | remark(about: Int, by: Person, day: Int)
   | extend(Consent, until: Int)
   | replace(Consent, Trade)
+  | plan(Consent, Scheme)
   | move(Person, Village)
   | strike(Int)
   | struck  // This takes the place of a step that was struck out.
@@ -143,7 +148,7 @@ fn counted(steps: [Step], about: Int, unit: Unit?, witness: Person, day: Int) ->
   since_finding
 }
 
-fn most_said(steps: [Step], about: Int, unit: Unit?) -> Int {
+pub fn most_said(steps: [Step], about: Int, unit: Unit?) -> Int {
   said(steps, about, unit).map(one => one.total).max() else 0
 }
 
@@ -160,9 +165,104 @@ fn agreed_date(steps: [Step], about: Int) -> Int? {
   var date = deal_at(steps, about)?.due
   for step in steps {
     if step is :extend(consent, until) and consent.about == about { date = until }
+    if step is :plan(consent, scheme) and consent.about == about { date = scheme.first }
   }
 
   date
+}
+
+pub fn scheme_of(steps: [Step], about: Int) -> Scheme? {
+  for step in reverse steps {
+    if step is :plan(consent, scheme) and consent.about == about { return scheme }
+  }
+
+  none
+}
+
+// Month 0 is March 2027.
+fn days_in(month: Int) -> Int {
+  if month % 48 == 11 { 29 } else { [31, 30, 31, 30, 31, 31, 30, 31, 30, 31, 31, 28][month % 12] }
+}
+
+// The date of the installment that has `earlier` ones before it. The first is in March 2027.
+fn installment_date(scheme: Scheme, earlier: Int) -> Int {
+  if scheme.period is :week { return scheme.first + 7 * earlier }
+  months = if scheme.period is :year { 12 * earlier } else { earlier }
+  List.filled_by(months, month => days_in(month)).sum() + min(scheme.first, days_in(months))
+}
+
+// The date of each single goat, leone or mat that's owed on a plan, in order.
+fn dates(steps: [Step], about: Int, unit: Unit?) -> List<Int> {
+  step = steps.last() else return []
+  before = steps[..steps.size - 1]
+  deal = deal_at(before, about) else return []
+  match step {
+    :plan(consent, scheme) if consent.about == about => {
+      all = owed(before, about, unit)
+      divided = if unit == scheme.unit {
+        all - counted(before, about, unit, deal.to, consent.day)
+      } else {
+        0
+      }
+
+      List.filled(all - divided, scheme.first)
+        + List.filled_by(divided, at => installment_date(scheme, at / scheme.each))
+    }
+    :replace(consent, trade) if consent.about == about and scheme_of(before, about) is not none => {
+      paid = admitted(before, about, trade.from, deal.to, last_day)
+      var all = dates(before, about, unit)
+      if unit == trade.from { all.remove_range(paid, paid + trade.removed) }
+      if unit == trade.into {
+        all.grow_by(trade.added, dates(before, about, trade.from)[paid])
+      }
+
+      all.sorted()
+    }
+    else => dates(before, about, unit)
+  }
+}
+
+// The promise's own deadline, for a turn that began on that day.
+fn deadline(steps: [Step], about: Int, since: Int) -> Int? {
+  within = deal_at(steps, about)?.within
+  date = agreed_date(steps, about)
+  if date is none and within is none { return none }
+  is_held_past_date = within is none and date is some(agreed) and since > agreed
+  if is_held_past_date { since + 14 } else { max(date else since, since + (within else 0)) }
+}
+
+fn turn_day(steps: [Step], deal: Deal) -> Int? {
+  for day in made_on..=last_day {
+    if deal.after.all(condition => is_done(steps, condition, deal.by, day)) { return day }
+  }
+
+  none
+}
+
+// The deadline of each single thing that's unpaid on a plan, once it's the maker's turn.
+fn unpaid(steps: [Step], about: Int, unit: Unit?) -> List<Int> {
+  deal = deal_at(steps, about) else panic("it's a promise")
+  since = turn_day(steps, deal) else panic("its turn has come")
+  last = deadline(steps, about, since) else panic("a plan gives it a date")
+  all = dates(steps, about, unit)
+  paid = admitted(steps, about, unit, deal.to, last_day)
+  all.last_items(max(all.size - paid, 0)).map(date => max(date, last))
+}
+
+// The "Overdue" or "Next" lines, in small letters.
+pub fn installment_lines(steps: [Step], about: Int, today: Int) -> List<Text> {
+  if scheme_of(steps, about) is none { return [] }
+  stands = verdict(steps, about, today)
+  units(steps, about).filter_map(unit => {
+    (word, count) = match stands {
+      :late(_) => ("overdue", unpaid(steps, about, unit).count(last => last < today))
+      :due(_, shown) => ("next", unpaid(steps, about, unit).count(last => last == shown))
+      else => return none
+    }
+
+    if count == 0 { return none }
+    "{word}: {count} of {owed(steps, about, unit)} {(try unit).name}"
+  })
 }
 
 pub fn verdict(steps: [Step], about: Int, today: Int) -> Verdict {
@@ -176,16 +276,21 @@ pub fn verdict(steps: [Step], about: Int, today: Int) -> Verdict {
     return :to_confirm
   }
 
-  for day in made_on..=last_day {
-    if not deal.after.all(condition => is_done(steps, condition, deal.by, day)) { continue }
-    date = agreed_date(steps, about)
-    if date is none and deal.within is none { return :due(day, none) }
-    is_held_past_date = deal.within is none and date is some(agreed) and day > agreed
-    last = if is_held_past_date { day + 14 } else { max(date else day, day + (deal.within else 0)) }
-    return if today > last { :late(last) } else { :due(day, last) }
+  since = turn_day(steps, deal) else return :waiting
+  last = deadline(steps, about, since) else return :due(since, none)
+  if scheme_of(steps, about) is none {
+    return if today > last { :late(last) } else { :due(since, last) }
   }
 
-  :waiting
+  next = units(steps, about).flat_map(unit => unpaid(steps, about, unit)).min()
+    else panic("it isn't kept")
+  if today <= next { return :due(since, next) }
+  is_covered = units(steps, about).all(unit => {
+    overdue = unpaid(steps, about, unit).count(day => day < today)
+    most_said(steps, about, unit) - admitted(steps, about, unit, deal.to, last_day) >= overdue
+  })
+
+  if is_covered { :to_confirm } else { :late(next) }
 }
 
 pub fn is_allowed(before: [Step], step: Step) -> Bool {
@@ -212,6 +317,17 @@ pub fn is_allowed(before: [Step], step: Step) -> Bool {
         and trade.added > 0
         and 0 < trade.removed <= owed(before, about, trade.from) - received
         and not conflicts(before, about, trade.from)
+    }
+    :plan(consent, scheme) => {
+      about = consent.about
+      deal = deal_at(before, about) else return false
+      is_agreed(before, consent)
+        and not is_in_dispute(before, about)
+        and scheme.each > 0
+        and owed(before, about, scheme.unit)
+          > admitted(before, about, scheme.unit, deal.to, last_day)
+        and scheme.first >= consent.day
+        and scheme.first >= (agreed_date(before, about) else 0)
     }
     :strike(number) => may_strike(before, number)
   }
@@ -300,7 +416,8 @@ fn has_been_heard(steps: [Step], about: Int, maker: Person, since: Int) -> Bool 
     day = match step {
       :say(one) if one.about == about and one.by == maker => one.day
       :remark(of, by, on) if of == about and by == maker => on
-      :extend(consent, _) | :replace(consent, _) if consent.about == about => consent.day
+      :extend(consent, _) | :replace(consent, _) | :plan(consent, _) if consent.about == about =>
+        consent.day
       else => continue
     }
 
