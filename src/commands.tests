@@ -392,7 +392,7 @@ test "a debt that's paid by installments agrees with the model" (dealings: Deali
     pair.expect_same(1 + Sim.below(70))
   }
 
-  for today in 1..=70 by 3 { pair.expect_same(today) }
+  for today in 1..=70 { pair.expect_same(today) }
   pair.expect_same(Sim.below(1500))
 }
 

@@ -1224,6 +1224,15 @@ test "a replacement takes the place of the earliest unpaid installments" with sc
   })
 }
 
+test "a replacement leaves the installments that were paid, in case less is found later"
+    with scenarios {
+  with_tool(() => {
+    _ = agree_on_goat()
+    _ = output("resolve 1.1 --so-far '20 leones' --paralegal Aminata --why Counted")
+    expect debt_lines("2026-04-02")[2] == "Overdue: 130 of 950 leones"
+  })
+}
+
 test "an overdue installment that's said to be paid is to confirm" with scenarios {
   with_tool(() => {
     _ = agree_on_goat()
@@ -1284,7 +1293,7 @@ test "it's late unless all that's overdue in each unit is reported since its las
   with_tool(() => {
     _ = agree_on_goat()
     say_paid("Musa", "1 goat", "2026-04-03")
-    expect debt_lines("2026-04-30")[0] == "TO CONFIRM with Fatu"
+    expect debt_lines("2026-04-30")[0] == "TO CONFIRM with Fatu"  // 50 leones are due that day.
     say_paid("Musa", "199.99 leones", "2026-04-30")
     expect debt_lines("2026-05-01")[2..4] == ["Overdue: 50 of 950 leones", "Overdue: 1 of 1 goat"]
     say_paid("Musa", "200 leones", "2026-05-01")
