@@ -4,7 +4,8 @@ import ./entries { Entry, Extension, Finding, Note, Party, Plan, Record, Replace
 import ./event { Event }
 import ./evidence { Account, has_conflict, is_confirmed }
 import ./promise {
-  Promise, accounts_in, amount_in, is_borne_out, may_replace, owed_in, owes_the_same,
+  Promise, accounts_in, amount_in, is_borne_out, is_planned, is_replanned, may_replace, owed_in,
+  owes_the_same,
 }
 import ./recorded { is_in_dispute, names_of, spelling }
 import ./replayed {
@@ -144,7 +145,8 @@ fn Agreement.apply(edit self, number: Int, entry: Entry) {
     (old @promises).get(swap.about) is some(was) and may_replace(was, swap.removed, swap.added)
   }
 
-  // An agreed date only ever moves later, and only by an extension that both sides agreed to.
+  // An agreed date only ever moves later, and only by an extension or a plan that both sides agreed
+  // to.
   claim every about, was in old @promises {
     @promises.get(about) is some(now)
       and (now.due == was.due
@@ -152,7 +154,12 @@ fn Agreement.apply(edit self, number: Int, entry: Entry) {
           and extension.about == about
           and was.is_agreed_by(extension.agreed_by)
           and (was.due is none or (was.due is some(due) and due < extension.until))
-          and now.due == extension.until))
+          and now.due == extension.until)
+        or (entry.change is :plan(plan)
+          and plan.about == about
+          and was.is_agreed_by(plan.agreed_by)
+          and (was.due is none or (was.due is some(due) and due < plan.first))
+          and now.due == plan.first))
   }
 
   // A promise gets the conditions and the time that were agreed, and never loses a condition.
@@ -230,6 +237,7 @@ spec fn keeps_terms(before: Agreement, after: Agreement) -> Bool {
   every about, was in before.promises {
     after.promises.get(about) is some(now)
       and owes_the_same(was, now)
+      and (every at, part in was.parts { now.parts[at].installments == part.installments })
       and now.due == was.due
       and now.conditions == was.conditions
       and now.within == was.within
@@ -319,6 +327,15 @@ fn Agreement.extend(edit self, on: Date, extension: Extension) {
 }
 
 fn Agreement.add_plan(edit self, on: Date, plan: Plan) {
+  claim if succeeds {
+    has_effect(old self, self, Entry { on, change: :plan(plan) })
+  }
+
+  claim if succeeds { is_consented(old self, Entry { on, change: :plan(plan) }) }
+  claim if succeeds {
+    @promises.get(plan.about) is some(now) and is_planned(now, plan, on)
+  }
+
   @check_consent(plan.about, plan.agreed_by)
   if plan.first < on { fail refusal("{plan.first} had already passed on {on}") }
   @promises[plan.about].start_plan(on, plan)
@@ -332,6 +349,13 @@ fn Agreement.replace(edit self, on: Date, replacement: Replacement) {
 
   claim if succeeds {
     is_consented(old self, Entry { on, change: :replacement(replacement) })
+  }
+
+  claim if succeeds
+      and (old @promises).get(replacement.about) is some(was)
+      and was.plan is not none {
+    @promises.get(replacement.about) is some(now)
+      and is_replanned(was, now, replacement.removed, replacement.added)
   }
 
   @check_consent(replacement.about, replacement.agreed_by)

@@ -3,8 +3,8 @@ import time { Date }
 import ./agreement { Agreement, Hearing }
 import ./entries { Party }
 import ./event { Event }
-import ./promise { Promise, is_kept, is_said_kept }
-import ./standing { Standing, is_late, standing }
+import ./promise { Promise, has_unreported }
+import ./standing { Standing, is_late, is_past_deadline, standing }
 
 pub type Reason =
   | dispute
@@ -59,6 +59,13 @@ pub fn asks(agreement: Agreement, today: Date, ahead: Int) -> List<Ask> {
   // Both sides are asked about every promise that's late or disputed.
   claim every about, promise in agreement.promises {
     if is_late(agreement, promise, today) or promise.is_disputed() {
+      is_asked(result, promise.by, about) and is_asked(result, promise.to, about)
+    }
+  }
+
+  // That includes every promise with an overdue installment that nobody says was paid.
+  claim every about, promise in agreement.promises {
+    if is_past_deadline(agreement, promise, today) and has_unreported(promise, today) {
       is_asked(result, promise.by, about) and is_asked(result, promise.to, about)
     }
   }
@@ -123,9 +130,7 @@ spec fn follows_up(
   (every party: Text {
     not is_troubled(agreement, promise, party, today) or is_asked(found, party, about)
   })
-    and (not is_said_kept(promise)
-      or promise.is_disputed()
-      or (any day: Date { is_kept(promise, day) })
+    and (standing(agreement, promise, today) is not :to_confirm
       or is_asked(found, promise.to, about))
 }
 

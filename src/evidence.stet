@@ -224,6 +224,9 @@ pub fn Evidence.confirmed(self, witness: Str) -> Amount {
 // The largest total that was known to be reached by that day.
 pub fn Evidence.confirmed_by(self, witness: Str, day: Date) -> Amount {
   require not @is_disputed
+  claim every total: Amount {
+    total == 0 or is_established(self, total, witness, day) == (total <= result)
+  }
 
   known = (@upheld + @accounts).filter(account => account.counts(witness) and account.on <= day)
   known.map(account => account.total).max() else 0

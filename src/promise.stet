@@ -3,7 +3,8 @@ import time { Date }
 import ./entries { Days, Obligation, Plan, Statement, Terms }
 import ./evidence { Account, Evidence, has_conflict, is_confirmed, is_established, upheld_by }
 import ./installments {
-  Installment, divide, first_unpaid, put_on, take_off, total_before, total_by,
+  Installment, adds_up_to, divide, exceeds, first_unpaid, is_divided, is_put_on, is_taken_off,
+  put_on, take_off, total_before, total_by,
 }
 import ./quantity { Amount, Quantity, amount_text, unit_key }
 import ./recorded { promised_in }
@@ -41,6 +42,14 @@ pub type Promise {
   claim every i in 0..@parts.size {
     every j in 0..i { key_of(@parts[i].unit) != key_of(@parts[j].unit) }
   }
+  // A plan's installments come to just what's owed, in each unit.
+  claim every part in @parts {
+    if @plan is none {
+      part.installments.is_empty()
+    } else {
+      adds_up_to(part.installments, part.owed)
+    }
+  }
 
 // By that day, the receiver or a paralegal had confirmed all that's owed, and none of it is
 // disputed.
@@ -55,6 +64,65 @@ pub spec fn is_kept(promise: Promise, day: Date) -> Bool {
 pub spec fn is_said_kept(promise: Promise) -> Bool {
   every part in promise.parts {
     part.owed == 0 or any account in part.evidence.accounts { account.total >= part.owed }
+  }
+}
+
+// An installment that's dated before that day isn't fully paid.
+pub spec fn is_behind(promise: Promise, day: Date) -> Bool {
+  any part in promise.parts {
+    any each in part.installments {
+      each.on < day and each.total > part.evidence.confirmed(promise.to)
+    }
+  }
+}
+
+// Nobody has said that one of the installments before that day was paid.
+pub spec fn has_unreported(promise: Promise, day: Date) -> Bool {
+  any part in promise.parts {
+    any each in part.installments {
+      each.on < day
+        and each.total > 0
+        and every account in part.evidence.accounts { account.total < each.total }
+    }
+  }
+}
+
+// The plan's own unit is divided, and each other unit is one installment on the first date.
+pub spec fn is_planned(promise: Promise, plan: Plan, on: Date) -> Bool {
+  opaque
+  every part in promise.parts {
+    if key_of(part.unit) == key_of(plan.each.unit) {
+      not part.evidence.is_disputed
+        and is_divided(
+          part.installments,
+          plan,
+          part.owed,
+          part.evidence.confirmed_by(promise.to, on),
+        )
+    } else {
+      part.installments == [Installment { on: plan.first, total: part.owed }]
+    }
+  }
+}
+
+// The earliest unpaid amounts in one unit have given way to one installment in the other, which has
+// the date of the first of them.
+pub spec fn is_replanned(was: Promise, now: Promise, removed: Quantity, added: Quantity) -> Bool {
+  opaque
+  any from in was.parts {
+    paid = from.evidence.confirmed(was.to)
+    key_of(from.unit) == key_of(removed.unit)
+      and first_unpaid(from.installments, paid) is some(date)
+      and every at, part in now.parts {
+        before: [Installment] = if at < was.parts.size { was.parts[at].installments } else { [] }
+        if key_of(part.unit) == key_of(removed.unit) {
+          is_taken_off(before, part.installments, removed.amount, paid)
+        } else if key_of(part.unit) == key_of(added.unit) {
+          is_put_on(before, part.installments, added.amount, date)
+        } else {
+          part.installments == before
+        }
+      }
   }
 }
 
@@ -198,6 +266,18 @@ pub fn Promise.extend(edit self, until: Date) {
 
 // A plan takes the place of any earlier one, and is also an extension to its first date.
 pub fn Promise.start_plan(edit self, on: Date, plan: Plan) {
+  claim if fails { self == old self }
+  claim if succeeds { is_planned(self, plan, on) }
+  claim if succeeds { @plan == plan and @due == plan.first }
+  claim if succeeds and old @due is some(due) { due <= plan.first }
+  claim if succeeds { not (old self).is_disputed() }
+
+  // It changes nothing that's owed, or that has been said.
+  claim owes_the_same(old self, self)
+  claim every key: Text? { owed_in(self, key) == owed_in(old self, key) }
+  claim every key: Text? { accounts_in(self, key) == accounts_in(old self, key) }
+  claim every key: Text? { upheld_in(self, key) == upheld_in(old self, key) }
+
   unit = plan.each.unit
   if @obligation is :act(_) {
     fail refusal("only money or goods can be paid by installments")
@@ -217,12 +297,12 @@ pub fn Promise.start_plan(edit self, on: Date, plan: Plan) {
 
   paid = @parts[divided].evidence.confirmed_by(@to, on)
   installments = divide(plan, @parts[divided].owed, paid)
+  if @due != plan.first { @extend(plan.first) }
   for edit part in @parts {
     part.installments = [Installment { on: plan.first, total: part.owed }]
   }
 
   @parts[divided].installments = installments
-  if @due != plan.first { @extend(plan.first) }
   @plan = plan
 }
 
@@ -250,6 +330,8 @@ pub fn Promise.replace(edit self, on: Date, removed: Quantity, added: Quantity) 
   claim if succeeds {
     every key: Text? { upheld_in(self, key) == upheld_in(old self, key) }
   }
+
+  claim if succeeds and @plan is not none { is_replanned(old self, self, removed, added) }
 
   // Goods don't keep a promise before they were accepted in place of the money.
   claim if succeeds {
@@ -312,6 +394,12 @@ pub fn Part.unpaid_by(self, day: Date, receiver: Str) -> Amount {
 
 // The date of the earliest installment, in any unit, that isn't fully paid.
 pub fn Promise.next_installment(self) -> Date? {
+  claim every day: Date {
+    is_behind(self, day) == (result is some(first) and first < day)
+  }
+
+  claim if @plan is not none and not is_said_kept(self) { result is not none }
+
   if @plan is none { return none }
   @parts.filter_map(part => first_unpaid(part.installments, part.evidence.confirmed(@to))).min()
 }
@@ -387,6 +475,8 @@ pub fn Promise.is_claimed(self) -> Bool {
 
 // Whether it has a plan, and someone says that every installment before that day has been paid.
 pub fn Promise.is_claimed_before(self, day: Date) -> Bool {
+  claim result == (@plan is not none and not has_unreported(self, day))
+
   @plan is not none and @parts.all(part => part.is_claimed(total_before(part.installments, day)))
 }
 

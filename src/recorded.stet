@@ -2,7 +2,7 @@
 // code with this, so nothing here is built. `count` is how many entries to read, and `key` is a
 // unit's key, or none for an event or an act.
 import time { Date }
-import ./entries { Change, Entry, Party, Record, Terms }
+import ./entries { Change, Entry, Party, Plan, Record, Terms }
 import ./evidence { Account, has_conflict, upheld_by }
 import ./promise { amount_in, is_named, key_of }
 import ./words { Phrase, name_key }
@@ -127,10 +127,10 @@ pub spec fn recorded_owed(record: Record, count: Int, about: Int, key: Text?) ->
 }
 
 pub spec fn due_after(earlier: Date?, entry: Entry, about: Int) -> Date? {
-  if entry.change is :extension(extension) and extension.about == about {
-    extension.until
-  } else {
-    earlier
+  match entry.change {
+    :extension(extension) if extension.about == about => extension.until
+    :plan(plan) if plan.about == about => plan.first
+    else => earlier
   }
 }
 
@@ -140,6 +140,17 @@ pub spec fn recorded_due(record: Record, count: Int, about: Int) -> Date? {
   earlier = recorded_due(record, count - 1, about)
   entry = entry_at(record, count) else return earlier
   due_after(earlier, entry, about)
+}
+
+pub spec fn plan_after(earlier: Plan?, entry: Entry, about: Int) -> Plan? {
+  if entry.change is :plan(plan) and plan.about == about { plan } else { earlier }
+}
+
+pub spec fn recorded_plan(record: Record, count: Int, about: Int) -> Plan? {
+  if count <= 0 or count == about { return none }
+  earlier = recorded_plan(record, count - 1, about)
+  entry = entry_at(record, count) else return earlier
+  plan_after(earlier, entry, about)
 }
 
 pub spec fn agreed_after(earlier: Date, entry: Entry, about: Int) -> Date {
@@ -164,6 +175,7 @@ pub spec fn has_consent(record: Record, number: Int) -> Bool {
   match entry.change {
     :extension(change) => names_both_sides(record, change.about, change.agreed_by)
     :replacement(change) => names_both_sides(record, change.about, change.agreed_by)
+    :plan(change) => names_both_sides(record, change.about, change.agreed_by)
     else => true
   }
 }

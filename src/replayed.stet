@@ -7,8 +7,9 @@ import ./evidence { Account }
 import ./promise { Promise, accounts_in, is_named, owed_in, upheld_in }
 import ./recorded {
   accounts_after, agreed_after, due_after, entry_at, has_consent, is_event_at, names_of,
-  owed_change, promised_in, recorded_accounts, recorded_agreed_on, recorded_due, recorded_owed,
-  recorded_upheld, recorded_village, terms_at, upheld_after, village_after,
+  owed_change, plan_after, promised_in, recorded_accounts, recorded_agreed_on, recorded_due,
+  recorded_owed, recorded_plan, recorded_upheld, recorded_village, terms_at, upheld_after,
+  village_after,
 }
 import ./words { Phrase, name_key }
 
@@ -71,6 +72,7 @@ spec fn has_recorded_dates(agreement: Agreement, record: Record, count: Int) -> 
   agreement.made_on == record.made_on and every about, promise in agreement.promises {
     promise.due == recorded_due(record, count, about)
       and promise.agreed_on == recorded_agreed_on(record, count, about)
+      and promise.plan == recorded_plan(record, count, about)
   }
 }
 
@@ -132,6 +134,7 @@ spec fn changes_promises(before: Agreement, after: Agreement, entry: Entry) -> B
       and now.conditions == was.conditions
       and now.within == was.within
       and now.due == due_after(was.due, entry, about)
+      and now.plan == plan_after(was.plan, entry, about)
       and now.agreed_on == agreed_after(was.agreed_on, entry, about)
       and every key: Text? {
         owed_in(now, key) == owed_in(was, key) + owed_change(entry, about, key)
@@ -187,6 +190,7 @@ pub spec fn is_made_from(promise: Promise, terms: Terms, on: Date) -> Bool {
   has_terms(promise, terms)
     and promise.due == terms.due
     and promise.agreed_on == on
+    and promise.plan is none
     and every key: Text? { owed_in(promise, key) == promised_in(terms, key) }
 }
 
@@ -196,6 +200,7 @@ pub spec fn is_consented(agreement: Agreement, entry: Entry) -> Bool {
   match entry.change {
     :extension(change) => has_both_sides(agreement, change.about, change.agreed_by)
     :replacement(change) => has_both_sides(agreement, change.about, change.agreed_by)
+    :plan(change) => has_both_sides(agreement, change.about, change.agreed_by)
     else => true
   }
 }

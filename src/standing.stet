@@ -2,8 +2,9 @@
 import time { Date }
 import ./agreement { Agreement }
 import ./entries { Days }
-import ./evidence { is_established }
-import ./promise { Promise, is_kept, is_said_kept }
+import ./evidence { Account, is_established }
+import ./quantity { Amount }
+import ./promise { Promise, has_unreported, is_behind, is_kept, is_said_kept }
 
 const grace_days = 14
 
@@ -53,11 +54,42 @@ spec fn is_deadline(promise: Promise, since: Date, last: Date?) -> Bool {
   }
 }
 
-// Its time has run out, and nobody says that it was kept or disputes it.
+// Like `is_deadline`, but on a plan an unpaid installment's own date has to have passed too.
+spec fn is_next_deadline(promise: Promise, since: Date, last: Date?) -> Bool {
+  every day: Date {
+    (is_overdue(promise, since, day) and (promise.plan is none or is_behind(promise, day)))
+      == (last is some(end) and end < day)
+  }
+}
+
+// Its conditions were met, and its own deadline has passed.
+pub spec fn is_past_deadline(agreement: Agreement, promise: Promise, today: Date) -> Bool {
+  any since: Date {
+    is_start(agreement, promise, since) and is_overdue(promise, since, today)
+  }
+}
+
+// Its time has run out, or an installment's has, and nobody says that it was paid or disputes it.
 pub spec fn is_late(agreement: Agreement, promise: Promise, today: Date) -> Bool {
   opaque
-  not is_said_kept(promise) and not promise.is_disputed() and any since: Date {
-    is_start(agreement, promise, since) and is_overdue(promise, since, today)
+  not is_said_kept(promise)
+    and not promise.is_disputed()
+    and is_past_deadline(agreement, promise, today)
+    and (promise.plan is none or has_unreported(promise, today))
+}
+
+// Some installments are overdue, but each of them is said to be paid.
+spec fn is_said_paid_up(agreement: Agreement, promise: Promise, today: Date) -> Bool {
+  is_past_deadline(agreement, promise, today)
+    and is_behind(promise, today)
+    and not has_unreported(promise, today)
+}
+
+// Somebody has reported that total, and nobody has since said that less was given.
+spec fn has_standing_report(accounts: [Account], total: Amount) -> Bool {
+  total == 0 or any report in accounts {
+    every other in accounts { other.on <= report.on or other.total >= total }
+      and report.total >= total
   }
 }
 
@@ -85,16 +117,20 @@ pub fn standing(agreement: Agreement, promise: Promise, today: Date) -> Standing
   claim (result is :disputed) == promise.is_disputed()
   claim if result is :kept(day) { is_kept(promise, day) }
 
+  // Nobody is late who has paid all of their installments so far.
+  claim if result is :late(_) and promise.plan is not none { is_behind(promise, today) }
+
   // Nobody is left waiting once their conditions are met.
   claim if is_turn(agreement, promise, today) { result is not :waiting }
 
   // Once its date has passed, a promise is no longer merely due if its turn came by that date, or
-  // over two weeks ago.
+  // over two weeks ago, unless it's on a plan and paid up.
   claim every day: Date {
     if is_turn(agreement, promise, day)
         and promise.within is none
         and promise.due is some(due)
         and due < today
+        and (promise.plan is none or is_behind(promise, today))
         and (day <= due or time.days_between(day, today) > 14) {
       result is not :due(_, _)
     }
@@ -102,23 +138,29 @@ pub fn standing(agreement: Agreement, promise: Promise, today: Date) -> Standing
 
   // Nobody is told that it's their turn, or left waiting, except as their conditions say.
   claim if result is :due(since, last) {
-    is_start(agreement, promise, since) and is_deadline(promise, since, last)
+    is_start(agreement, promise, since) and is_next_deadline(promise, since, last)
   }
 
   claim if result is :waiting {
     every day: Date { not is_turn(agreement, promise, day) }
   }
 
-  // It's kept once it's confirmed, and until then it's to confirm only if all of it is reported.
+  // It's kept once it's confirmed, and until then it's to confirm only if all of it is reported, or
+  // all that's overdue on a plan.
   claim every day: Date { is_kept(promise, day) == (result is :kept(on) and on <= day) }
-  claim (result is :kept(_) | :to_confirm) == (is_said_kept(promise) and not promise.is_disputed())
+  claim (result is :kept(_) | :to_confirm)
+    == ((is_said_kept(promise) or is_said_paid_up(agreement, promise, today))
+      and not promise.is_disputed())
 
   // A report doesn't keep anyone from being late once somebody has since said that less was given.
   claim if result is :to_confirm {
     every part in promise.parts {
-      part.owed == 0 or any report in part.evidence.accounts {
-        every other in part.evidence.accounts { other.on <= report.on or other.total >= part.owed }
-          and report.total >= part.owed
+      if promise.plan is none or is_said_kept(promise) {
+        has_standing_report(part.evidence.accounts, part.owed)
+      } else {
+        every each in part.installments {
+          each.on >= today or has_standing_report(part.evidence.accounts, each.total)
+        }
       }
     }
   }
@@ -126,7 +168,7 @@ pub fn standing(agreement: Agreement, promise: Promise, today: Date) -> Standing
   claim (result is :late(_)) == is_late(agreement, promise, today)
   claim if result is :late(last) {
     any since: Date {
-      is_start(agreement, promise, since) and is_deadline(promise, since, last)
+      is_start(agreement, promise, since) and is_next_deadline(promise, since, last)
     }
   }
 
@@ -174,6 +216,8 @@ pub fn turn_began(agreement: Agreement, promise: Promise) -> Date? {
 
 // On a plan, that's the deadline of the earliest installment that isn't fully paid.
 fn next_deadline(promise: Promise, since: Date) -> Date? {
+  claim is_said_kept(promise) or is_next_deadline(promise, since, result)
+
   last = try deadline(promise, since)
   if promise.next_installment() is some(on) and on > last { on } else { last }
 }
