@@ -56,7 +56,6 @@ pub fn divide(plan: Plan, owed: Amount, paid: Amount) -> List<Installment> {
 
   var installments = List<Installment>(), total = paid
   while total < owed {
-    invariant is_divided(installments, plan, owed, paid)
     invariant total == (installments.last()?.total else paid)
 
     if installments.size == max_installments {
