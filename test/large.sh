@@ -42,6 +42,8 @@ followup note 1.2 --from Musa --so-far '3 bags of rice' > out
 grep -q DISPUTED out
 followup resolve 1.2 --so-far '4 bags of rice' --paralegal Aminata --why Counted > out
 followup extend 1.2 --until 2027-04-01 $both > out
+followup plan 1.2 --each '1 bag of rice' --every week --first 2027-04-01 $both > out
+grep -q 'Next: 1 of 6 bags of rice' out
 followup replace 1.2 '2 bags of rice' --with '1 goat' $both > out
 followup strike 1.4 --paralegal Aminata --why 'Typed twice' > out
 followup move 1 Musa Rokel > out
@@ -49,3 +51,34 @@ followup event 1 'the rains end' > out
 followup promise 1 --by Musa --to Fatu --do 'mend the fence' > out
 followup new Goats --village Rokel --party Sorie --party Isatu > out
 grep -q 'Recorded agreement 5001' out
+
+# Each of 5,000 agreements has the longest plan that's allowed. The first also has 500 replacements.
+awk 'BEGIN {
+  entry = "{\"on\":\"2027-01-04\",\"change\":{%s}}"
+  both = "\"agreed_by\":[\"Musa\",\"Fatu\"]"
+  printf "{\"agreements\":["
+  for (number = 1; number <= 5000; number++) {
+    if (number > 1) printf ","
+    printf "{\"title\":\"Farm %d\",\"made_on\":\"2027-01-04\",\"parties\":[", number
+    printf "{\"name\":\"Musa\",\"village\":\"Mabang\"},"
+    printf "{\"name\":\"Fatu\",\"village\":\"Rokel\"}],\"entries\":["
+    printf entry ",", "\"promise\":{\"by\":\"Musa\",\"to\":\"Fatu\"," \
+      "\"obligation\":{\"give\":\"1,000 leones\"}}"
+    printf entry, "\"plan\":{\"about\":1,\"each\":\"1 leone\",\"interval\":\"month\"," \
+      "\"first\":\"2027-01-31\"," both "}"
+    for (swap = 0; number == 1 && swap < 500; swap++) {
+      printf "," entry, "\"replacement\":{\"about\":1,\"removed\":\"1 leone\"," \
+        "\"added\":\"1 mat\"," both "}"
+    }
+    printf "]}"
+  }
+  print "]}"
+}' > agreements.json
+
+followup status > out
+[ "$(grep -c 'Overdue: 2 of 1,000 leones' out)" = 4999 ]
+grep -q 'Overdue: 2 of 500 mat$' out
+followup visits > out
+[ "$(grep -c 'Plan: 1 leone every month' out)" = 10000 ]
+followup plan 1.1 --each '0.50 mats' --every year --first 2027-03-01 $both > out
+grep -q 'Next: 0.50 of 500 mat$' out
