@@ -181,6 +181,11 @@ fn Agreement.apply(edit self, number: Int, entry: Entry) {
     @promises.get(extension.about) is some(now) and now.due == extension.until
   }
 
+  // A plan divides what was still owed on its own date.
+  claim if succeeds and entry.change is :plan(plan) {
+    @promises.get(plan.about) is some(now) and is_planned(now, plan, entry.on)
+  }
+
   if entry.on < @made_on {
     fail refusal("{entry.on} is before the agreement was made, on {@made_on}")
   }
