@@ -72,12 +72,12 @@
   pays installments, whatever its date, but striking out an earlier one divides the plan afresh.
   Everything else in the promise, in any unit, is an installment on the first date.
 - Each of a plan's dates is counted from the first, and a month without that day uses its last. The
-  last installment may be smaller. In each unit, the confirmed total pays them in date order.
+  last installment may be smaller.
 - A plan acts as an extension to its first date, which may also equal the promise's date. Each
   installment is due on its own date or the promise's deadline, whichever is later.
-- A promise on a plan is DUE or LATE by its earliest installment that isn't fully paid. It's TO CONFIRM
-  instead of LATE if, in each overdue unit, an account since that unit's last finding covers all
-  that's overdue. A promise that waits for it waits for all of it.
+- A promise on a plan is TO CONFIRM instead of LATE if, in each overdue unit, an account since that
+  unit's last finding covers all that's overdue. Then only its receiver is visited, even if the next
+  installment is near. A promise that waits for it waits for all of it.
 - On a plan, a replacement takes the place of the earliest amounts in its unit that are unpaid when
   it's typed in, whatever its own date. What it adds is one installment, with the date of the first
   that it replaces, even in part.
