@@ -1,10 +1,11 @@
 # Notes
 
 ## Open questions about the spec
-- **Should a plan be able to start before the promise's date?** It's refused, as the ticket for plans
-  says. So if Musa's 1,200 leones are already recorded as due in December, he can't be put on 100 a
-  month from January, even if both sides agree. The promise has to be struck, with its notes, and
-  recorded again with an earlier date or none.
+- **Should setting the next visit also put off a visit about something that's late or disputed?** It
+  doesn't. The ticket for `revisit` says that nobody is sent back before the date, but rules 6 and 11
+  say that these people are never left off, and it doesn't lift them. So if Musa is late, he's still
+  on tomorrow's list for that promise, and so is Fatu, who is waiting for it, whatever dates were set
+  for them. Only an extension or a plan that both agree to gives him more time.
 
 ## Rules that must always hold
 1. Nobody is shown as late while a condition of their promise is unmet.
@@ -15,7 +16,8 @@
    word is enough for both, so with three parties that word can start someone else's turn.
 5. Quantities are totaled in their own units, and goods replace money only by a recorded agreement
    of both sides.
-6. Nobody who is late or in a dispute is left off the visit list.
+6. Nobody who is late or in a dispute is left off the visit list, even if their next visit is set for
+   a later day.
 7. Nothing that was recorded is lost.
 8. A finding that only bears out what was confirmed and undisputed moves no deadline.
 9. No new finding or strike is recorded in the name of a party to that agreement. One that's already
@@ -24,6 +26,9 @@
 11. Both sides of a promise with an overdue installment that nobody says was paid are on the visit
     list.
 12. A plan needs both sides, and never changes how much is owed in any unit.
+13. Setting the next visit changes no promise's standing or deadline, and no total.
+14. Setting the next visit never takes another party off the visit list, or the same person for
+    another agreement.
 
 ## Other rules
 - A delivery counts on the word of the person who was to receive it. An event, such as the harvest,
@@ -71,6 +76,8 @@
   plan's own date. That goes by the dates that a finding keeps. A note that's typed in after the plan
   pays installments, whatever its date, but striking out an earlier one divides the plan afresh.
   Everything else in the promise, in any unit, is an installment on the first date.
+- A plan can't start before the promise's date, even if both sides agree. For that, the promise has
+  to be struck, with its notes, and recorded again with an earlier date or none.
 - Each of a plan's dates is counted from the first, and a month without that day uses its last. The
   last installment may be smaller.
 - A plan acts as an extension to its first date, which may also equal the promise's date. Each
@@ -84,9 +91,9 @@
 - The plan that was typed in last takes the place of any other. An earlier one still counts as an
   extension, so to start sooner than it did, strike it out.
 - A plan is refused for an act, for a promise that's disputed in any unit, for installments of zero,
-  for a first date before its own or the promise's, and if it has more than 1,000 installments or
-  runs past the year 9999. It's also refused if nothing is still owed in its unit when it's typed in,
-  even if it's dated before the last payment.
+  for a first date before its own, and if it has more than 1,000 installments or runs past the year
+  9999. It's also refused if nothing is still owed in its unit when it's typed in, even if it's dated
+  before the last payment.
 - Both sides are visited about a due promise if it has no deadline, the deadline is within `--ahead`
   days (7), or its maker hasn't been heard on it since its conditions were met. On the day when
   they were met, that goes by the order of the entries. A receiver is also visited to confirm what
@@ -95,6 +102,12 @@
   reports it. Every party is asked about a disputed event.
 - Both sides are asked about a disputed promise, and so is any other party who has given an account
   in the disputed unit since its last finding.
+- Before the date of a party's next visit, they're listed for that agreement only about what's late or
+  disputed, whether it became so before or after the date was set. That goes for both sides of a late
+  promise, and for everyone who is asked about a dispute. Their other questions wait, even about a
+  deadline that comes first, or a report that only they can confirm.
+- The next visit that was typed in last for a party holds, and striking it out brings back the one
+  before. It's refused for a date before today, and doesn't count as hearing from that party.
 - Villages with the most questions to late makers and about disputes come first.
 - A struck entry stays in the history. An entry can't be struck if a later one depends on it, or if
   it's an account or a finding about something that's disputed. Once a dispute is resolved, its
