@@ -1,6 +1,8 @@
 // The state of one agreement, and the rules for changing it.
 import time { Date }
-import ./entries { Entry, Extension, Finding, Note, Party, Plan, Record, Replacement, Terms }
+import ./entries {
+  Entry, Extension, Finding, Note, Party, Plan, Record, Replacement, Revisit, Terms,
+}
 import ./event { Event }
 import ./evidence { Account, has_conflict, is_confirmed }
 import ./promise {
@@ -24,6 +26,8 @@ pub type Agreement {
   pub readonly remarks: Map<Int, List<Remark>> = Map(),
   // When each promise's maker last spoke of it, or agreed to change it.
   pub readonly last_heard: Map<Int, Hearing> = Map(),
+  // The date that was last set for visiting each party, by their name.
+  pub readonly next_visits: Map<Text, Date> = Map(),
 }
   // A name means just one party, and both sides of a promise are parties.
   claim are_distinct(@parties)
@@ -199,6 +203,7 @@ fn Agreement.apply(edit self, number: Int, entry: Entry) {
     :plan(plan) => @add_plan(entry.on, plan)
     :replacement(replacement) => @replace(entry.on, replacement)
     :move(moved) => @parties[@position_of(moved.name)].village = moved.village
+    :revisit(revisit) => @set_next_visit(entry.on, revisit)
     :strike(_) => {}  // `replay` has already left out its entry.
   }
 }
@@ -368,6 +373,18 @@ fn Agreement.replace(edit self, on: Date, replacement: Replacement) {
   @heard_from(@promises[replacement.about].by, replacement.about, on)
 }
 
+fn Agreement.set_next_visit(edit self, on: Date, revisit: Revisit) {
+  party = @party(revisit.party).name
+  if revisit.date < on { fail refusal("{revisit.date} had already passed on {on}") }
+  @next_visits[party] = revisit.date
+}
+
+// The date of the next visit to that party, if it's still to come.
+pub fn Agreement.next_visit(self, party: Str, today: Date) -> Date? {
+  date = try @next_visits.get(party)
+  if date > today { date } else { none }
+}
+
 // A promise can only be changed by both of its sides.
 fn Agreement.check_consent(self, about: Int, agreed_by: [Phrase]) {
   claim if succeeds { has_both_sides(self, about, agreed_by) }
@@ -393,7 +410,7 @@ pub fn Agreement.is_disputed(self, about: Int) -> Bool {
     or (@promises.get(about) is some(promise) and promise.is_disputed())
 }
 
-fn Agreement.party(self, name: Str) -> Party {
+pub fn Agreement.party(self, name: Str) -> Party {
   claim if succeeds { result.name == spelling(names_of(@parties), name) }
 
   @parties[@position_of(name)]

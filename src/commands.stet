@@ -5,7 +5,7 @@ import ./agreement { Agreement, BadEntry }
 import ./changes { adds_only_impartial, is_impartial, may_follow, spares_disputes }
 import ./entries {
   Book, Change, Entry, Expectation, Extension, Finding, Note, Obligation, Party, Plan, Record,
-  Replacement, Strike, Terms,
+  Replacement, Revisit, Strike, Terms,
 }
 import ./options {
   New, NewEvent, NewExtension, NewFinding, NewNote, NewPlan, NewPromise, NewReplacement, NewStrike,
@@ -124,6 +124,13 @@ pub fn replace_goods(
 pub fn move_party(edit book: Book, agreement: Int, moved: Party, today: Date) -> Text {
   add_entry(edit book, agreement, Entry { on: today, change: :move(moved) }, today)
     + status.heading(agreement, storage.agreement(book, agreement))
+}
+
+// The name is saved as the agreement spells it, which is how the history prints it.
+pub fn revisit(edit book: Book, agreement: Int, name: Phrase, date: Date, today: Date) -> Text {
+  party = storage.agreement(book, agreement).party(name).name
+  entry = Entry { on: today, change: :revisit(Revisit { party, date }) }
+  add_entry(edit book, agreement, entry, today) + status.next_visit_line(party, date)
 }
 
 pub fn strike(edit book: Book, mistake: Reference, new: NewStrike, today: Date) -> Text {

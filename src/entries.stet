@@ -27,6 +27,7 @@ pub type Change =
   | move(Party)  // A party now lives in this village.
   | strike(Strike)
   | plan(Plan)
+  | revisit(Revisit)
 
 pub data Expectation { what: Phrase, expected: Date? = none }
 
@@ -64,6 +65,9 @@ pub data Plan {
 }
 
 pub type Interval = week | month | year
+
+// The date of the next visit to a party about this agreement.
+pub data Revisit { party: Phrase, date: Date }
 
 // An earlier entry was a mistake. It stays in the history, and no longer counts.
 pub data Strike { entry: Int, paralegal: Phrase, why: Phrase }

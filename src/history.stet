@@ -40,6 +40,7 @@ fn change_text(number: Int, change: Change) -> Text {
       "{plan.agreed_by.join(" and ")} agreed on a plan for {number}.{plan.about}: {status.plan_text(plan)}"
     }
     :move(party) => "{party.name} is now in {party.village}"
+    :revisit(revisit) => "Next visit to {revisit.party} set for {revisit.date}"
     :strike(strike) =>
       "Paralegal {strike.paralegal} struck out {number}.{strike.entry}: \"{strike.why}\""
     :replacement(swap) => {

@@ -74,6 +74,9 @@ fn run(command: Command, path: Path, today: Date) -> Text {
         (edit book) => commands.move_party(edit book, agreement, Party { name, village }, today),
       )
     }
+    :revisit(agreement, name, date) => {
+      storage.change(path, (edit book) => commands.revisit(edit book, agreement, name, date, today))
+    }
     :strike(entry, new) => {
       storage.change(path, (edit book) => commands.strike(edit book, entry, new, today))
     }

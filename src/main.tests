@@ -631,6 +631,7 @@ table Overlapping | arguments: Str {
   receiver        | "note 1.1 --from Fatu --so-far '350 leones'"
   replace         | "replace 1.1 '200 leones' --with '2 goats' --agreed-by Musa --agreed-by Fatu"
   plan            | "plan 1.1 --each '50 leones' --every week --first 2027-03-31 --agreed-by Musa --agreed-by Fatu"
+  revisit         | "revisit 1 Musa 2027-03-30"
   visits          | "visits"
 }
 
@@ -1314,5 +1315,92 @@ test "what's paid in a unit goes first to an earlier installment that's added to
       monthly,
       "Overdue: 20 of 1,120 leones",
     ]
+  })
+}
+
+// Musa owes Fatu rice by December, as 1.1, and has to mend Sorie's fence, as 2.1. The book is as it
+// was saved before there were next visits.
+fn start_two_agreements() {
+  write_file(
+    "agreements.json",
+    """
+      \{"agreements": [
+        \{"title": "The swamp field", "made_on": "2026-10-05",
+          "parties": [\{"name": "Musa", "village": "Mabang"}, \{"name": "Fatu", "village": "Rokel"}],
+          "entries": [\{"on": "2026-10-05", "change": \{"promise": \{"by": "Musa", "to": "Fatu",
+            "obligation": \{"give": "6 bags of rice"}, "conditions": [], "due": "2026-12-01"}}}]},
+        \{"title": "The fence", "made_on": "2026-10-05",
+          "parties": [\{"name": "Musa", "village": "Mabang"}, \{"name": "Sorie", "village": "Yoni"}],
+          "entries": [\{"on": "2026-10-05", "change": \{"promise": \{"by": "Musa", "to": "Sorie",
+            "obligation": \{"act": "mend the fence"}, "conditions": []}}}]}
+      ]}
+      """,
+  )
+}
+
+fn revisit(party: Str, date: Str, today: Str = "2026-11-25") -> Text {
+  output("revisit 1 {party} {date} --today {today}")
+}
+
+fn next_visits(today: Str) -> List<Text> {
+  lines = output("status --today {today}").lines().map(line => Text(line))
+  lines.filter(line => line.contains("Next visit"))
+}
+
+test "the next visit is recorded, and shown until its date" with scenarios {
+  with_tool(() => {
+    start_two_agreements()
+    expect revisit("Fatu", "2026-11-30") == "Recorded as 1.2.\n  Next visit to Fatu: 2026-11-30\n"
+    expect revisit("musa", "2026-11-28") == "Recorded as 1.3.\n  Next visit to Musa: 2026-11-28\n"
+    expect output("status 1 --today 2026-11-27") == """
+      Agreement 1: The swamp field
+        Made on 2026-10-05 by Musa of Mabang, Fatu of Rokel
+        1.1  Musa promised Fatu: 6 bags of rice
+             DUE: it's Musa's turn, by 2026-12-01
+             Received 0 of 6 bags of rice
+        Next visit to Musa: 2026-11-28
+        Next visit to Fatu: 2026-11-30
+
+      """
+    expect next_visits("2026-11-28") == ["  Next visit to Fatu: 2026-11-30"]
+    expect next_visits("2026-11-30") == []
+    expect output("history 1 --today 2026-11-27") == """
+      Agreement 1: The swamp field
+        Made on 2026-10-05 by Musa of Mabang, Fatu of Rokel
+        1.1  2026-10-05  Musa promised Fatu: 6 bags of rice, by 2026-12-01
+        1.2  2026-11-25  Next visit to Fatu set for 2026-11-30
+        1.3  2026-11-25  Next visit to Musa set for 2026-11-28
+
+      """
+  })
+}
+
+test "the next visit needs a party to that agreement, and a date that hasn't passed"
+    with scenarios {
+  with_tool(() => {
+    start_two_agreements()
+    expect refused("revisit 1 Musa 2026-11-26 --today 2026-11-27")
+      == "2026-11-26 had already passed on 2026-11-27"
+    expect refused("revisit 1 Sorie 2026-11-30 --today 2026-11-27")
+      == "Sorie isn't a party to this agreement, which is between Musa, Fatu"
+    expect refused("revisit 3 Musa 2026-11-30 --today 2026-11-27") == "there's no agreement 3"
+    expect run_command("revisit 1 Musa {each("", "2027-11-31")}").exit_code == 2
+  })
+}
+
+test "the next visit that was typed in last holds, until it's struck out" with scenarios {
+  with_tool(() => {
+    start_two_agreements()
+    _ = revisit("Musa", "9999-12-31")
+    _ = revisit("MUSA", "2026-11-28", today: "2026-11-20")
+    expect next_visits("2026-11-25") == ["  Next visit to Musa: 2026-11-28"]
+    expect revisit("Musa", "2026-11-25") == "Recorded as 1.4.\n  Next visit to Musa: 2026-11-25\n"
+    expect next_visits("2026-11-25") == []
+
+    expect output("strike 1.4 {by_mistake}") == "Recorded as 1.5.\n"
+    expect next_visits("2026-11-25") == ["  Next visit to Musa: 2026-11-28"]
+    _ = output("strike 1.3 {by_mistake}")
+    expect next_visits("2026-11-25") == ["  Next visit to Musa: 9999-12-31"]
+    expect output("history 1").contains("STRUCK OUT: Next visit to Musa set for 2026-11-28")
   })
 }

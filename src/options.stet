@@ -26,6 +26,8 @@ pub type Command =
   | replace(promise: Reference, quantity: Quantity, NewReplacement)
   // change the village where a party is visited
   | move(agreement: Int, party: Phrase, village: Phrase)
+  // set the date of the next visit to a party
+  | revisit(agreement: Int, party: Phrase, date: Date)
   | strike(entry: Reference, NewStrike)  // strike out an entry that was a mistake
   | visits(Visits)                       // list the villages to visit, and what to ask each party
   | status(agreement: Int?)              // show where each promise stands

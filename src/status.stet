@@ -12,7 +12,18 @@ import ./standing { Standing, grace, is_late, met_on, standing }
 const disputed = "DISPUTED until a paralegal resolves it"
 
 pub fn report(number: Int, agreement: Agreement, today: Date) -> Text {
-  heading(number, agreement) + sections(number, agreement, today).values().join("")
+  var text = heading(number, agreement) + sections(number, agreement, today).values().join("")
+  for party in agreement.parties {
+    if agreement.next_visit(party.name, today) is some(date) {
+      text.add(next_visit_line(party.name, date))
+    }
+  }
+
+  text
+}
+
+pub fn next_visit_line(party: Str, date: Date) -> Text {
+  paragraph("  ", "Next visit to {party}: {date}")
 }
 
 // The parts of the report that an entry has added or altered.
