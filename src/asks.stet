@@ -54,6 +54,20 @@ spec fn is_fair_for(ask: Ask, promise: Promise, stands: Standing) -> Bool {
   }
 }
 
+// Leaves out the questions that can wait for a party's next visit.
+pub fn asks_now(agreement: Agreement, today: Date, ahead: Int) -> List<Ask> {
+  asks(agreement, today, ahead).filter(ask => {
+    agreement.next_visit(ask.party, today) is none or is_pressing(agreement, ask.about, today)
+  })
+}
+
+// What's late or disputed is never left off the visit list, whatever date was set.
+fn is_pressing(agreement: Agreement, about: Int, today: Date) -> Bool {
+  agreement.is_disputed(about)
+    or (agreement.promises.get(about) is some(promise)
+      and standing(agreement, promise, today) is :late(_))
+}
+
 // `ahead` is how many days before a deadline its promise needs a visit.
 pub fn asks(agreement: Agreement, today: Date, ahead: Int) -> List<Ask> {
   // Both sides are asked about every promise that's late or disputed.

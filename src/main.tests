@@ -1404,3 +1404,121 @@ test "the next visit that was typed in last holds, until it's struck out" with s
     expect output("history 1").contains("STRUCK OUT: Next visit to Musa set for 2026-11-28")
   })
 }
+
+const see_musa_about_fence: Str = """
+  See Musa about agreement 2: The fence
+    2.1  Musa promised Sorie: mend the fence
+         DUE: it's Musa's turn, and no date was set
+         Ask: Have you done this for Sorie?
+         Ask: It's your turn. When will you keep this promise?
+
+  == Yoni ==
+
+  See Sorie about agreement 2: The fence
+    2.1  Musa promised Sorie: mend the fence
+         DUE: it's Musa's turn, and no date was set
+         Ask: Has Musa done this?
+  """
+
+test "nobody is sent back about an agreement before the next visit" with scenarios {
+  with_tool(() => {
+    start_two_agreements()
+    _ = revisit("Fatu", "2026-11-30")
+    _ = revisit("musa", "2026-11-28")
+    expect output("visits --today 2026-11-27") == """
+      Visit list for 2026-11-27
+
+      == Mabang ==
+
+      {see_musa_about_fence}
+
+      No visit needed: Rokel
+
+      """
+    expect output("visits --today 2026-11-28") == """
+      Visit list for 2026-11-28
+
+      == Mabang ==
+
+      See Musa about agreement 1: The swamp field
+        1.1  Musa promised Fatu: 6 bags of rice
+             DUE: it's Musa's turn, by 2026-12-01
+             Received 0 of 6 bags of rice
+             Ask: How many bags of rice have you given Fatu in all?
+             Ask: It's your turn. When will you keep this promise?
+
+      {see_musa_about_fence}
+
+      No visit needed: Rokel
+
+      """
+  })
+}
+
+// Who is listed about which parts of agreement 1, as in "Musa 1.1, Fatu 1.1".
+fn listed(today: Str) -> Text {
+  var items = List<Text>(), party = ""
+  for line in output("visits --today {today}").lines() {
+    if line.starts_with("See ") { party = line.words().list()[1] }
+    if line.starts_with("  1.") { items.push("{party} {line.words().list()[0]}") }
+  }
+
+  items.join(", ")
+}
+
+test "from the date of the next visit, a party is listed only if there's something to ask"
+    with scenarios {
+  with_tool(() => {
+    start_two_agreements()
+    _ = revisit("Musa", "2026-11-10", today: "2026-11-01")
+    expect listed("2026-11-10") == ""
+    expect listed("2026-11-25") == "Musa 1.1, Fatu 1.1"
+    _ = revisit("Musa", "2026-11-28")
+    expect listed("2026-11-25") == "Fatu 1.1"
+    _ = revisit("Musa", "2026-11-25")
+    expect listed("2026-11-25") == "Musa 1.1, Fatu 1.1"
+  })
+}
+
+test "a late promise doesn't wait for the next visit, and the other questions do" with scenarios {
+  with_tool(() => {
+    start_two_agreements()
+    _ = output("promise 1 --by Musa --to Fatu --do 'clear the drain'")
+    for party in ["Musa", "Fatu"] { _ = revisit(party, "2026-12-20") }
+    expect listed("2026-12-01") == ""
+    expect listed("2026-12-02") == "Musa 1.1, Fatu 1.1"
+    _ = revisit("Musa", "2026-12-20", today: "2026-12-02")
+    expect listed("2026-12-03") == "Musa 1.1, Fatu 1.1"
+
+    say_paid("Musa", "6 bags of rice", "2026-12-03")
+    expect listed("2026-12-03") == ""
+    expect listed("2026-12-20") == "Musa 1.2, Fatu 1.1, Fatu 1.2"
+  })
+}
+
+test "an overdue installment doesn't wait for the next visit" with scenarios {
+  with_tool(() => {
+    start_farm()
+    _ = output(plan_command())
+    for party in ["Musa", "Fatu"] { _ = revisit(party, "2026-06-01", today: "2026-01-10") }
+    expect listed("2026-01-31") == ""
+    expect listed("2026-02-01") == "Musa 1.1, Fatu 1.1"
+  })
+}
+
+test "a dispute doesn't wait for the next visit" with scenarios {
+  with_tool(() => {
+    start_swamp()
+    _ = output("event 1 'the harvest is in'")
+    for party in ["Musa", "Fatu", "Sorie"] { _ = revisit(party, "2026-08-30", today: "2026-08-02") }
+    say_paid("Sorie", "6 bags of rice", "2026-08-03")
+    say_paid("Fatu", "4 bags of rice", "2026-08-03")
+    expect listed("2026-08-26") == "Musa 1.1, Sorie 1.1, Fatu 1.1"
+    _ = count_rice(4, "2026-08-26")
+    expect listed("2026-08-26") == ""
+
+    _ = output("note 1.2 --from Musa --done --on 2026-08-26")
+    _ = output("note 1.2 --from Fatu --not-yet --on 2026-08-26")
+    expect listed("2026-08-26") == "Musa 1.2, Sorie 1.2, Fatu 1.2"
+  })
+}

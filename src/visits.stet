@@ -1,7 +1,7 @@
 // The visit list: each village, the people to see there, and what to ask them.
 import time { Date }
 import ./agreement { Agreement }
-import ./asks { Ask, asks, is_asked, needs_visit }
+import ./asks { Ask, asks_now, is_asked, needs_visit }
 import ./entries { Party }
 import ./promise { Promise }
 import ./status
@@ -113,7 +113,7 @@ fn villages(agreements: [(Int, Agreement)], today: Date, ahead: Int) -> Map<Text
       }
     }
 
-    found = asks(agreement, today, ahead)
+    found = asks_now(agreement, today, ahead)
     spec all = found
     by_party = found.sorted_by(ask => ask.about).group_by(ask => ask.party)
     for at, party in agreement.parties {
