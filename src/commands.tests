@@ -100,6 +100,7 @@ fn run_step(edit book: Book, agreement: Int, step: Step) -> Text {
       village = phrase(sim.one_of([Text(to.name), to.name.upper_ascii()]))
       move_party(edit book, agreement, Party { name: typed(person), village }, today)
     }
+    :revisit(person, day) => revisit(edit book, agreement, typed(person), date(day), today)
     :strike(entry) => {
       new = NewStrike { paralegal: "Aminata", why: "Mistyped" }
       strike(edit book, Reference { agreement, entry }, new, today)
@@ -174,7 +175,7 @@ fn draw_scheme(steps: [Step], about: Int) -> Scheme {
   }
 }
 
-type Kind = term | confirm | say | find | remark | extend | replace | plan | move | strike
+type Kind = term | confirm | say | find | remark | extend | replace | plan | move | revisit | strike
 
 fn draw_step(steps: [Step], kind: Kind) -> Step {
   match kind {
@@ -205,6 +206,7 @@ fn draw_step(steps: [Step], kind: Kind) -> Step {
       :plan(consent, draw_scheme(steps, consent.about))
     }
     :move => :move(sim.one_of(Person.all), sim.one_of(Village.all))
+    :revisit => :revisit(sim.one_of(Person.all), last_day - 1 + Sim.below(10))
     :strike => :strike(Sim.below(steps.size + 2))
   }
 }
@@ -246,6 +248,13 @@ fn Pair.expect_same(self, today: Int) {
       expect lines[min(2, lines.size)..].map(line => line.lower_ascii().trim_suffix("s") + "s")
         == model.installment_lines(steps, about, today)
     }
+
+    next_visits = Person.all.filter_map(person => {
+      "  Next visit to {person.text}: {date(try model.next_visit(steps, person, today))}\n"
+    })
+
+    shown = status.report(number, agreement, date(today))
+    expect shown.ends_with(next_visits.join("")) and shown.count("Next visit") == next_visits.size
   }
 
   ahead = Sim.below(4)
@@ -360,7 +369,7 @@ fn pair_with_debt() -> Pair {
   pair
 }
 
-type Dealing = plan | receipt | report | finding | extension | replacement | strike
+type Dealing = plan | receipt | report | finding | extension | replacement | revisit | strike
 type Dealings = List<Dealing> where it.size <= 16
 
 // Totals mostly grow, since a dispute would hide the installments.
@@ -379,6 +388,7 @@ fn draw_dealing(steps: [Step], dealing: Dealing, day: Int) -> Step {
       into = sim.one_of(Unit.all.filter(other => other != from))
       :replace(consent, Trade { from, removed: 1 + Sim.below(4), into, added: draw_count() })
     }
+    :revisit => :revisit(sim.one_of([Person.musa, Person.fatu]), last_day + Sim.below(60))
     :strike => :strike(3 + Sim.below(steps.size - 2))
   }
 }
@@ -503,6 +513,38 @@ test "a finding that only bears out what was confirmed moves no installment" (de
   checked.take_step(1, plan)
   expect storage.agreement(checked.book, 1).promises[2].parts.map(part => part.installments)
     == storage.agreement(pair.book, 1).promises[2].parts.map(part => part.installments)
+}
+
+// Each visit as it's printed, in no village's order, but for those whose heading starts that way.
+fn visits_except(agreements: [(Int, Agreement)], today: Date, heading: Str) -> List<Text> {
+  list = visits.report(agreements, today, 7, none)
+  blocks = list.split_text("\n\n").map(block => Text(block.trim()))
+  blocks.filter(block => block.starts_with("See ") and not block.starts_with(heading)).sorted()
+}
+
+// The same people are parties to both agreements. This needs no rule for who is visited.
+test "setting the next visit changes no standing, no total and no other visit" (
+  kinds: Kinds,
+  person: Person,
+) {
+  var pair = Pair {}
+  for at in 0..2 {
+    pair.start_agreement()
+    for kind in List.filled(1 + Sim.below(5), Kind.term) + kinds {
+      pair.take_step(at + 1, draw_step(pair.agreements[at], kind))
+    }
+  }
+
+  before = List.filled_by(2, at => (at + 1, storage.agreement(pair.book, at + 1)))
+  pair.take_step(1, :revisit(person, last_day + Sim.below(20)))
+  after = List.filled_by(2, at => (at + 1, storage.agreement(pair.book, at + 1)))
+
+  expect totals.report(after) == totals.report(before)
+  theirs = "See {person.text} about agreement 1:"
+  for day in 1..=last_day + 20 {
+    expect status.changes(1, before[0].1, after[0].1, date(day)) == ""
+    expect visits_except(after, date(day), theirs) == visits_except(before, date(day), theirs)
+  }
 }
 
 type Role = joining_word | letter | sign | comma | space | digit | other

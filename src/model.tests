@@ -45,6 +45,7 @@ pub type Step =
   | replace(Consent, Trade)
   | plan(Consent, Scheme)
   | move(Person, Village)
+  | revisit(Person, day: Int)  // It's typed in on the last day.
   | strike(Int)
   | struck  // This takes the place of a step that was struck out.
 
@@ -329,6 +330,7 @@ pub fn is_allowed(before: [Step], step: Step) -> Bool {
         and scheme.first >= consent.day
         and scheme.first >= (agreed_date(before, about) else 0)
     }
+    :revisit(_, day) => day >= last_day
     :strike(number) => may_strike(before, number)
   }
 }
@@ -455,6 +457,17 @@ fn home(steps: [Step], person: Person) -> Village {
   village
 }
 
+// The day that was last set for visiting this person, if it's after today.
+pub fn next_visit(steps: [Step], person: Person, today: Int) -> Int? {
+  for step in reverse steps {
+    if step is :revisit(who, day) and who == person {
+      return if day > today { day } else { none }
+    }
+  }
+
+  none
+}
+
 // An outline of the visit list: each village, each person to see there, and each thing to ask them
 // about, with the reason.
 pub fn visits(agreements: [List<Step>], today: Int, ahead: Int) -> List<Text> {
@@ -470,6 +483,10 @@ pub fn visits(agreements: [List<Step>], today: Int, ahead: Int) -> List<Text> {
           } else {
             promise_reason(steps, about, person, today, ahead)
           }) else continue
+
+          is_late = not is_event(steps, about) and verdict(steps, about, today) is :late(_)
+          can_wait = reason is not :dispute and not is_late
+          if can_wait and next_visit(steps, person, today) is not none { continue }
 
           asked.push("{at + 1}.{about} {reason.name}")
           if reason is :late | :dispute { urgent += 1 }

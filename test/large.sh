@@ -47,6 +47,8 @@ grep -q 'Next: 1 of 6 bags of rice' out
 followup replace 1.2 '2 bags of rice' --with '1 goat' $both > out
 followup strike 1.4 --paralegal Aminata --why 'Typed twice' > out
 followup move 1 Musa Rokel > out
+followup revisit 1 Musa 2027-03-20 > out
+grep -q 'Next visit to Musa: 2027-03-20' out
 followup event 1 'the rains end' > out
 followup promise 1 --by Musa --to Fatu --do 'mend the fence' > out
 followup new Goats --village Rokel --party Sorie --party Isatu > out
@@ -82,3 +84,32 @@ followup visits > out
 [ "$(grep -c 'Plan: 1 leone every month' out)" = 10000 ]
 followup plan 1.1 --each '0.50 mats' --every year --first 2027-03-01 $both > out
 grep -q 'Next: 0.50 of 500 mat$' out
+
+# Each of 5,000 agreements has 10 next visits for Musa, and the first has 5,000. Every tenth is late.
+awk 'BEGIN {
+  entry = "{\"on\":\"2027-01-04\",\"change\":{%s}}"
+  printf "{\"agreements\":["
+  for (number = 1; number <= 5000; number++) {
+    if (number > 1) printf ","
+    printf "{\"title\":\"Fence %d\",\"made_on\":\"2027-01-04\",\"parties\":[", number
+    printf "{\"name\":\"Musa\",\"village\":\"Mabang\"},"
+    printf "{\"name\":\"Fatu\",\"village\":\"Rokel\"}],\"entries\":["
+    printf entry, "\"promise\":{\"by\":\"Musa\",\"to\":\"Fatu\"," \
+      "\"obligation\":{\"act\":\"mend the fence\"}," \
+      "\"due\":\"" (number % 10 ? "2027-03-05" : "2027-02-15") "\"}"
+    for (visit = 0; visit < (number == 1 ? 5000 : 10); visit++) {
+      printf "," entry, "\"revisit\":{\"party\":\"Musa\",\"date\":\"2027-03-20\"}"
+    }
+    printf "]}"
+  }
+  print "]}"
+}' > agreements.json
+
+followup revisit 1 Musa 2027-03-01 > out
+followup status > out
+[ "$(grep -c 'Next visit to Musa: 2027-03-20' out)" = 4999 ]
+followup visits > out
+[ "$(grep -c '^See Musa' out)" = 501 ]
+[ "$(grep -c '^See Fatu' out)" = 5000 ]
+followup history 1 > out
+[ "$(grep -c 'Next visit to Musa set for' out)" = 5001 ]
