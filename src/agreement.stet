@@ -190,6 +190,9 @@ fn Agreement.apply(edit self, number: Int, entry: Entry) {
     @promises.get(plan.about) is some(now) and is_planned(now, plan, entry.on)
   }
 
+  // Setting the next visit changes nothing else.
+  claim if entry.change is :revisit(_) { differs_only_in_next_visits(old self, self) }
+
   if entry.on < @made_on {
     fail refusal("{entry.on} is before the agreement was made, on {@made_on}")
   }
@@ -373,7 +376,15 @@ fn Agreement.replace(edit self, on: Date, replacement: Replacement) {
   @heard_from(@promises[replacement.about].by, replacement.about, on)
 }
 
+pub spec fn differs_only_in_next_visits(before: Agreement, after: Agreement) -> Bool {
+  identical(after, Agreement { ..before, next_visits: after.next_visits })
+}
+
 fn Agreement.set_next_visit(edit self, on: Date, revisit: Revisit) {
+  claim if succeeds {
+    has_effect(old self, self, Entry { on, change: :revisit(revisit) })
+  }
+
   party = @party(revisit.party).name
   if revisit.date < on { fail refusal("{revisit.date} had already passed on {on}") }
   @next_visits[party] = revisit.date

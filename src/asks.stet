@@ -54,8 +54,44 @@ spec fn is_fair_for(ask: Ask, promise: Promise, stands: Standing) -> Bool {
   }
 }
 
+// That party's next visit is set for a later day.
+pub spec fn is_put_off(agreement: Agreement, party: Str, today: Date) -> Bool {
+  agreement.next_visits.get(party) is some(date) and today < date
+}
+
+// Before a party's next visit, they're only asked about what's late or disputed.
+pub spec fn is_timely(ask: Ask, agreement: Agreement, today: Date) -> Bool {
+  opaque
+  not is_put_off(agreement, ask.party, today)
+    or agreement.is_disputed(ask.about)
+    or (agreement.promises.get(ask.about) is some(promise) and is_late(agreement, promise, today))
+}
+
 // Leaves out the questions that can wait for a party's next visit.
 pub fn asks_now(agreement: Agreement, today: Date, ahead: Int) -> List<Ask> {
+  // No next visit hides anyone who is late or in a dispute.
+  claim every party in agreement.parties {
+    every about: Int {
+      not needs_visit(agreement, party, about, today) or is_asked(result, party.name, about)
+    }
+  }
+
+  // Nor either side of a promise with an overdue installment that nobody says was paid.
+  claim every about, promise in agreement.promises {
+    if is_past_deadline(agreement, promise, today) and has_unreported(promise, today) {
+      is_asked(result, promise.by, about) and is_asked(result, promise.to, about)
+    }
+  }
+
+  // A party only loses a question to their own next visit, and only before its date.
+  claim every ask in asks(agreement, today, ahead) {
+    is_put_off(agreement, ask.party, today) or result.has(ask)
+  }
+
+  claim every ask in result {
+    is_timely(ask, agreement, today) and is_fair(ask, agreement, today)
+  }
+
   asks(agreement, today, ahead).filter(ask => {
     agreement.next_visit(ask.party, today) is none or is_pressing(agreement, ask.about, today)
   })

@@ -199,3 +199,19 @@ pub spec fn village_after(earlier: Text, entry: Entry, name: Str) -> Text {
     earlier
   }
 }
+
+// The date that was last set for visiting the party whose name is spelled that way.
+pub spec fn recorded_next_visit(record: Record, count: Int, name: Str) -> Date? {
+  if count <= 0 { return none }
+  earlier = recorded_next_visit(record, count - 1, name)
+  entry = entry_at(record, count) else return earlier
+  next_visit_after(earlier, entry, names_of(record.parties), name)
+}
+
+pub spec fn next_visit_after(earlier: Date?, entry: Entry, names: [Text], name: Str) -> Date? {
+  if entry.change is :revisit(revisit) and spelling(names, revisit.party) == name {
+    revisit.date
+  } else {
+    earlier
+  }
+}

@@ -7,9 +7,9 @@ import ./evidence { Account }
 import ./promise { Promise, accounts_in, is_named, owed_in, upheld_in }
 import ./recorded {
   accounts_after, agreed_after, due_after, entry_at, has_consent, is_event_at, names_of,
-  owed_change, plan_after, promised_in, recorded_accounts, recorded_agreed_on, recorded_due,
-  recorded_owed, recorded_plan, recorded_upheld, recorded_village, terms_at, upheld_after,
-  village_after,
+  next_visit_after, recorded_next_visit, owed_change, plan_after, promised_in, recorded_accounts,
+  recorded_agreed_on, recorded_due, recorded_owed, recorded_plan, recorded_upheld, recorded_village,
+  terms_at, upheld_after, village_after,
 }
 import ./words { Phrase, name_key }
 
@@ -23,6 +23,7 @@ pub spec fn matches(agreement: Agreement, record: Record, count: Int) -> Bool {
     and has_recorded_debts(agreement, record, count)
     and has_recorded_accounts(agreement, record, count)
     and has_recorded_upheld(agreement, record, count)
+    and has_recorded_next_visits(agreement, record, count)
     and every number in 1..=count { has_consent(record, number) }
 }
 
@@ -108,6 +109,12 @@ spec fn has_recorded_upheld(agreement: Agreement, record: Record, count: Int) ->
   }
 }
 
+spec fn has_recorded_next_visits(agreement: Agreement, record: Record, count: Int) -> Bool {
+  every name: Text {
+    agreement.next_visits.get(name) == recorded_next_visit(record, count, name)
+  }
+}
+
 // The entry did what it says to the parties, the earlier promises and the accounts, and no more.
 pub spec fn has_effect(before: Agreement, after: Agreement, entry: Entry) -> Bool {
   opaque
@@ -116,6 +123,7 @@ pub spec fn has_effect(before: Agreement, after: Agreement, entry: Entry) -> Boo
     and changes_promises(before, after, entry)
     and changes_accounts(before, after, entry)
     and changes_upheld(before, after, entry)
+    and changes_next_visits(before, after, entry)
 }
 
 spec fn changes_parties(before: Agreement, after: Agreement, entry: Entry) -> Bool {
@@ -167,6 +175,13 @@ spec fn changes_upheld(before: Agreement, after: Agreement, entry: Entry) -> Boo
         key,
       )
     }
+  }
+}
+
+spec fn changes_next_visits(before: Agreement, after: Agreement, entry: Entry) -> Bool {
+  every name: Text {
+    after.next_visits.get(name)
+      == next_visit_after(before.next_visits.get(name), entry, names_of(before.parties), name)
   }
 }
 
@@ -238,5 +253,6 @@ pub proof fn matches_after_entry(
   prove has_recorded_debts(after, record, count + 1)
   prove has_recorded_accounts(after, record, count + 1)
   prove has_recorded_upheld(after, record, count + 1)
+  prove has_recorded_next_visits(after, record, count + 1)
   prove has_consent(record, count + 1)
 }

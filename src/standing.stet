@@ -1,6 +1,6 @@
 // Works out where a promise stands on a given day. Every report gets that from here.
 import time { Date }
-import ./agreement { Agreement }
+import ./agreement { Agreement, differs_only_in_next_visits }
 import ./entries { Days }
 import ./evidence { Account, is_established }
 import ./quantity { Amount }
@@ -183,6 +183,17 @@ pub fn standing(agreement: Agreement, promise: Promise, today: Date) -> Standing
   } else {
     :due(since, last_day)
   }
+}
+
+// Setting the next visit changes no promise's standing or deadline.
+pub proof fn ignores_next_visits(
+  before: Agreement,
+  after: Agreement,
+  promise: Promise,
+  today: Date,
+) {
+  require differs_only_in_next_visits(before, after)
+  claim standing(after, promise, today) == standing(before, promise, today)
 }
 
 // The first day on which the condition was known to be met.

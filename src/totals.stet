@@ -1,6 +1,6 @@
 // Adds up money and goods, each unit by itself.
 import unicode
-import ./agreement { Agreement }
+import ./agreement { Agreement, differs_only_in_next_visits }
 import ./promise { Part, Promise, key_of }
 import ./quantity { Amount, hundredths_text, unit_key, written_amount }
 
@@ -50,6 +50,16 @@ spec fn promises_sum(promises: [MapEntry<Int, Promise>], key: Str, column: Colum
 
 spec fn agreement_sum(agreement: Agreement, key: Str, column: Column) -> Int {
   promises_sum(agreement.promises.entry_list(), key, column)
+}
+
+// Setting the next visit changes no total.
+pub proof fn ignores_next_visits(before: Agreement, after: Agreement) {
+  require differs_only_in_next_visits(before, after)
+  claim every key: Text {
+    every column: Column {
+      agreement_sum(after, key, column) == agreement_sum(before, key, column)
+    }
+  }
 }
 
 spec fn grand_sum(agreements: [(Int, Agreement)], key: Str, column: Column) -> Int {
