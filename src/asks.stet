@@ -1,6 +1,6 @@
 // Decides who has to be asked about what.
 import time { Date }
-import ./agreement { Agreement, Hearing }
+import ./agreement { Agreement, Hearing, differs_only_in_next_visits }
 import ./entries { Party }
 import ./event { Event }
 import ./promise { Promise, has_unreported }
@@ -55,8 +55,22 @@ spec fn is_fair_for(ask: Ask, promise: Promise, stands: Standing) -> Bool {
 }
 
 // That party's next visit is set for a later day.
-pub spec fn is_put_off(agreement: Agreement, party: Str, today: Date) -> Bool {
+spec fn is_put_off(agreement: Agreement, party: Str, today: Date) -> Bool {
   agreement.next_visits.get(party) is some(date) and today < date
+}
+
+// There's something to ask that party about it, and their visit isn't put off.
+pub spec fn stays_asked(
+  agreement: Agreement,
+  party: Party,
+  about: Int,
+  today: Date,
+  ahead: Int,
+) -> Bool {
+  opaque
+  not is_put_off(agreement, party.name, today)
+    and asks(agreement, today, ahead) returns _
+    and is_asked(asks(agreement, today, ahead), party.name, about)
 }
 
 // Before a party's next visit, they're only asked about what's late or disputed.
@@ -84,6 +98,12 @@ pub fn asks_now(agreement: Agreement, today: Date, ahead: Int) -> List<Ask> {
   }
 
   // A party only loses a question to their own next visit, and only before its date.
+  claim every party in agreement.parties {
+    every about: Int {
+      not stays_asked(agreement, party, about, today, ahead) or is_asked(result, party.name, about)
+    }
+  }
+
   claim every ask in asks(agreement, today, ahead) {
     is_put_off(agreement, ask.party, today) or result.has(ask)
   }
@@ -163,6 +183,12 @@ pub fn asks(agreement: Agreement, today: Date, ahead: Int) -> List<Ask> {
   }
 
   found
+}
+
+// What there is to ask doesn't depend on anyone's next visit.
+pub proof fn ignores_next_visits(before: Agreement, after: Agreement, today: Date, ahead: Int) {
+  require differs_only_in_next_visits(before, after)
+  claim asks(after, today, ahead) == asks(before, today, ahead)
 }
 
 pub spec fn is_asked(found: [Ask], party: Str, about: Int) -> Bool {

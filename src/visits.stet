@@ -1,7 +1,7 @@
 // The visit list: each village, the people to see there, and what to ask them.
 import time { Date }
 import ./agreement { Agreement }
-import ./asks { Ask, asks_now, is_asked, needs_visit }
+import ./asks { Ask, asks_now, is_asked, is_timely, needs_visit, stays_asked }
 import ./entries { Party }
 import ./promise { Promise }
 import ./status
@@ -17,13 +17,16 @@ spec fn has_key(village: Str, key: Str) -> Bool {
   name_key(village) returns _ and name_key(village) == key
 }
 
-// Each visit is to a party who lives in this village, with questions that are for them.
-spec fn is_sound(village: Village, key: Str, agreements: [(Int, Agreement)]) -> Bool {
+// Each visit is to a party who lives in this village, with questions that are for them, and
+// that needn't wait for their next visit.
+spec fn is_sound(village: Village, key: Str, agreements: [(Int, Agreement)], today: Date) -> Bool {
   has_key(village.name, key) and every visit in village.visits {
     visit.place < agreements.size
       and agreements[visit.place].1.parties.has(visit.party)
       and has_key(visit.party.village, key)
-      and every ask in visit.asks { ask.party == visit.party.name }
+      and every ask in visit.asks {
+        ask.party == visit.party.name and is_timely(ask, agreements[visit.place].1, today)
+      }
   }
 }
 
@@ -40,9 +43,12 @@ spec fn covers(
   place: Int,
   party: Party,
   today: Date,
+  ahead: Int,
 ) -> Bool {
   every about: Int {
-    not needs_visit(agreement, party, about, today) or is_listed(by_key, place, party, about)
+    not (needs_visit(agreement, party, about, today)
+        or stays_asked(agreement, party, about, today, ahead))
+      or is_listed(by_key, place, party, about)
   }
 }
 
@@ -58,10 +64,11 @@ pub fn report(agreements: [(Int, Agreement)], today: Date, ahead: Int, only: Str
   claim if only is none { succeeds }
   claim if succeeds { last listing returned text and text == result }
 
-  // Nobody is listed under a village where they don't live.
+  // Nobody is listed under a village where they don't live, or sent back before their next visit
+  // about anything that's neither late nor disputed.
   claim before listing(listed, all, day) {
     identical(all, agreements) and day == today and every village in listed {
-      any key: Text { is_sound(village, key, agreements) }
+      any key: Text { is_sound(village, key, agreements, today) }
     }
   }
 
@@ -71,6 +78,21 @@ pub fn report(agreements: [(Int, Agreement)], today: Date, ahead: Int, only: Str
       every party in numbered.1.parties {
         every about: Int {
           if needs_visit(numbered.1, party, about, today) and is_wanted(party.village, only) {
+            any village in listed { lists(village, place, party, about) }
+          }
+        }
+      }
+    }
+  }
+
+  // Nor is anyone else who has something to be asked, unless their own next visit for that very
+  // agreement is still to come.
+  claim before listing(listed) {
+    every place, numbered in agreements {
+      every party in numbered.1.parties {
+        every about: Int {
+          if stays_asked(numbered.1, party, about, today, ahead)
+              and is_wanted(party.village, only) {
             any village in listed { lists(village, place, party, about) }
           }
         }
@@ -99,45 +121,57 @@ spec fn is_wanted(village: Str, only: Str?) -> Bool {
 
 // Every village where a party lives, by its name's key.
 fn villages(agreements: [(Int, Agreement)], today: Date, ahead: Int) -> Map<Text, Village> {
-  claim every key, village in result { is_sound(village, key, agreements) }
+  claim every key, village in result { is_sound(village, key, agreements, today) }
   claim every place, numbered in agreements {
-    every party in numbered.1.parties { covers(result, numbered.1, place, party, today) }
+    every party in numbered.1.parties { covers(result, numbered.1, place, party, today, ahead) }
   }
 
   var by_key = Map<Text, Village>()
   for place, (_, agreement) in agreements {
-    invariant every key, village in by_key { is_sound(village, key, agreements) }
+    invariant every key, village in by_key { is_sound(village, key, agreements, today) }
     invariant every done in 0..place {
       every party in agreements[done].1.parties {
-        covers(by_key, agreements[done].1, done, party, today)
+        covers(by_key, agreements[done].1, done, party, today, ahead)
       }
     }
 
     found = asks_now(agreement, today, ahead)
-    spec all = found
-    by_party = found.sorted_by(ask => ask.about).group_by(ask => ask.party)
+    by_party = grouped(found)
     for at, party in agreement.parties {
-      invariant every key, village in by_key { is_sound(village, key, agreements) }
+      invariant every key, village in by_key { is_sound(village, key, agreements, today) }
       invariant every done in 0..place {
         every other in agreements[done].1.parties {
-          covers(by_key, agreements[done].1, done, other, today)
+          covers(by_key, agreements[done].1, done, other, today, ahead)
         }
       }
 
       invariant every other in agreement.parties[..at] {
-        covers(by_key, agreement, place, other, today)
+        covers(by_key, agreement, place, other, today, ahead)
       }
 
       theirs = copy by_party.get(party.name) else []
       prove every about: Int {
-        not is_asked(all, party.name, about) or is_asked(theirs, party.name, about)
+        not is_asked(found, party.name, about) or is_asked(theirs, party.name, about)
       }
+
+      prove every ask in theirs { ask.party == party.name and is_timely(ask, agreement, today) }
 
       add_visit(edit by_key, Visit { place, party, asks: theirs })
     }
   }
 
   by_key
+}
+
+// Each party's questions, in the order of what they're about.
+fn grouped(found: [Ask]) -> Map<Text, List<Ask>> {
+  claim every party, theirs in result {
+    every ask in theirs { ask.party == party and found.has(ask) }
+  }
+
+  claim every ask in found { result.get(ask.party) is some(theirs) and theirs.has(ask) }
+
+  found.sorted_by(ask => ask.about).group_by(ask => ask.party)
 }
 
 // A party with nothing to be asked only has their village listed.
