@@ -124,7 +124,8 @@ fn is_pressing(agreement: Agreement, about: Int, today: Date) -> Bool {
       and standing(agreement, promise, today) is :late(_))
 }
 
-// `ahead` is how many days before a deadline its promise needs a visit.
+// All that there is to ask, before `asks_now` leaves out what can wait. `ahead` is how many days
+// before a deadline its promise needs a visit.
 pub fn asks(agreement: Agreement, today: Date, ahead: Int) -> List<Ask> {
   // Both sides are asked about every promise that's late or disputed.
   claim every about, promise in agreement.promises {
@@ -146,7 +147,7 @@ pub fn asks(agreement: Agreement, today: Date, ahead: Int) -> List<Ask> {
     }
   }
 
-  // A report that stops a promise from being late is always put to its receiver.
+  // A report that stops a promise from being late is put to its receiver.
   claim every about, promise in agreement.promises {
     if standing(agreement, promise, today) is :to_confirm { is_asked(result, promise.to, about) }
   }
