@@ -66,3 +66,71 @@ Earlier tickets asked for these, or settled them, so they only need another look
 - A disputed note that was dated ahead by a mistyped `--today` can't be struck until a finding has been
   recorded with that `--today` too.
 - If the last entry is deleted from the book by hand, nothing notices, even if it was a late promise.
+
+## 2027-01-09, a second look, at 4332128
+One small bug was found, which is like the one above but in names. The program hasn't changed since
+that review, so its bug is still there. Nothing that was tried lost an entry or panicked.
+
+**Tried,** on the built program, where the first review didn't look:
+- 2,000 random debts of 25 commands each, against a new model written from the tickets. They mix
+  plans, replacements in three units, extensions, findings and late conditions, with no disputes or
+  backdating. Every refusal, standing, deadline, and "Overdue" or "Next" amount agreed.
+- In those runs, about 7,000 entries struck out at once, which always restored `status`, `visits` and
+  `totals`. `visits --village` printed nothing but what the full list has.
+- 300 books written by three earlier versions. They read as before, but for what the ticket on fair
+  deadlines changed. Those versions refuse a book with a next visit, and leave it alone.
+- 200 saves sent a signal at a random moment, a save that runs out of room, and full or closed output.
+  Books from a pipe, in UTF-16, with Windows line ends, or with repeated or unknown fields.
+- 1,500 sets of names, units and remarks in odd Unicode, saved and read back. Text that looks like an
+  option, eight time zone settings, and README.md's examples.
+- One agreement with 20,000 notes. No command took a second.
+
+### Bug: names that differ only in spacing can count as two (minor)
+```sh
+followup new Field --village 'Mile 91' --party 'Abu Bakarr' --party Fatu@Rokel --on 2026-10-05
+followup promise 1 --by 'Abu Bakarr' --to Fatu --give '6 bags of rice' --due 2026-11-01
+followup new Fence --village Mile91 --party Sorie --party Isatu
+followup visits --village Mile91
+followup note 1.1 --from Abubakarr --text 'He was away'
+followup resolve 1.1 --so-far '6 bags of rice' --paralegal Abubakarr --why 'I paid'
+```
+**Right answer:** the list has Abu Bakarr, who is LATE. The note is recorded, and the finding is
+refused, since it's in a party's name. NOTES.md says "Names are matched without regard to capitals or
+spacing", and both spellings of each name are ordinary ones.
+
+**What it did:** the list says only "No visit needed: Mile91", with no warning. The full list has him
+under "Mile 91", and ends with that same line. The note is refused: "Abubakarr isn't a party to this
+agreement". The finding is recorded, and makes his own promise KEPT.
+
+If "spacing" was only meant to cover extra spaces, then it's NOTES.md that's wrong, here and for units.
+
+### For the owner to decide
+Each of these was seen, and could hurt a user. None is counted as a bug, since a ticket or NOTES.md
+describes it, or an owner could have wanted it.
+
+1. **Goods can be LATE on the day that they're agreed.** Musa pays 100 leones a month, and is 50 short
+   on 03-31. On 04-10 both agree on 3 goats for the remaining 950. He's at once "LATE by 10 days", with
+   "Overdue: 3 of 3 goats", though 900 of those leones weren't yet due. The ticket on plans asks for this.
+2. **A late party can restart their own time.** Fatu is LATE by 18 days after confirming Musa's six
+   bags. She then says five, and a paralegal counts six that same day. She's DUE, with 14 new days.
+   This follows from the ticket on fair deadlines, though nobody had told her to wait until that day.
+3. **An older plan that's typed in last overrides a newer one.** 50 leones a month was agreed on 01-20,
+   and Musa is paid up. Then the plan that it replaced, of 300 a month, is typed in with
+   `--on 2026-01-10`. He's LATE, with 250 overdue, and there's no warning about the later plan.
+4. **Paying the money after a replacement counts for nothing.** After 3 goats replace 1,200 leones,
+   Fatu confirms all 1,200 leones. Musa is LATE, with "Received 1,200 of 0 leones" and "Received 0 of 3
+   goats". The visit list doesn't show the replacement, so it doesn't say why goats are owed.
+5. **The list asks "When?" about an event, and it's unclear where the answer goes.** The help calls
+   `--on` the day of the visit. If Fatu's answer on 12-05 is typed in as `--on 2026-11-01`, she goes
+   from WAITING straight to "LATE by 20 days".
+6. **An agreement's own details can't be corrected,** such as a misspelled party or its date. If `--on`
+   is forgotten, an older `--due` is refused. It has to be recorded again, and the first one stays.
+7. **`history` loses the first village.** After `move 2 Sorie Yoni`, it says "Made on 2026-10-05 by
+   Sorie of Yoni" and "Sorie is now in Yoni". Where he lived then is only in the file.
+8. **A repeated `replace` counts twice.** Typing '400 leones' `--with '1 goat'` again on the same day
+   takes off 800 leones. Both lines are printed, with no warning.
+9. **Some ordinary spellings make another unit.** A note of '1 box of nails' on '3 boxes of nails' is
+   refused, and so is '500,000 leones' on '1.5 million leones'. `totals` gives each its own row.
+10. **A third party's notes can stop a dispute from being marked.** On one day, Fatu's 4 bags and then
+    Musa's 5 are DISPUTED. If Sorie says 4 and then 5 in between, Musa's 5 is only "Not confirmed".
+    That may be fair, as news of another delivery, but it isn't one of the exceptions in NOTES.md.
