@@ -1,11 +1,7 @@
 # Notes
 
 ## Open questions about the spec
-- **Should setting the next visit also put off a visit about something that's late or disputed?** It
-  doesn't. The ticket for `revisit` says that nobody is sent back before the date, but rules 6 and 11
-  say that these people are never left off, and it doesn't lift them. So if Musa is late, he's still
-  on tomorrow's list for that promise, and so is Fatu, who is waiting for it, whatever dates were set
-  for them. Only an extension or a plan that both agree to gives him more time.
+None.
 
 ## Rules that must always hold
 1. Nobody is shown as late while a condition of their promise is unmet.
@@ -16,8 +12,8 @@
    word is enough for both, so with three parties that word can start someone else's turn.
 5. Quantities are totaled in their own units, and goods replace money only by a recorded agreement
    of both sides.
-6. Nobody who is late or in a dispute is left off the visit list, even if their next visit is set for
-   a later day.
+6. Nobody who is late or in a dispute is left off the visit list. A next visit never puts off what's
+   late or disputed, for either side.
 7. Nothing that was recorded is lost.
 8. A finding that only bears out what was confirmed and undisputed moves no deadline.
 9. No new finding or strike is recorded in the name of a party to that agreement. One that's already
