@@ -1522,3 +1522,60 @@ test "a dispute doesn't wait for the next visit" with scenarios {
     expect listed("2026-08-26") == "Musa 1.2, Sorie 1.2, Fatu 1.2"
   })
 }
+
+test "the receiver of an overdue promise is asked to confirm it, whatever their next visit"
+    with scenarios {
+  with_tool(() => {
+    _ = output(
+      "new 'The swamp field' --village Mabang --party Musa --party Fatu@Rokel --on 2026-10-05"
+    )
+    _ = output("promise 1 --by Musa --to Fatu --give '6 bags of rice' --due 2026-11-20")
+    _ = output("promise 1 --by Musa --to Fatu --give '2 goats' --due 2026-11-27")
+    _ = revisit("Fatu", "2062-11-28")
+    say_paid("Musa", "6 bags of rice", "2026-11-26")
+    _ = output("note 1.2 --from Musa --so-far '2 goats' --on 2026-11-26")
+    expect output("visits --today 2026-11-27") == """
+      Visit list for 2026-11-27
+
+      == Rokel ==
+
+      See Fatu about agreement 1: The swamp field
+        1.1  Musa promised Fatu: 6 bags of rice
+             TO CONFIRM with Fatu
+             Received 0 of 6 bags of rice
+             Not confirmed: Musa said on 2026-11-26: 6 bags of rice so far
+             Ask: How many bags of rice have you received from Musa in all?
+
+      No visit needed: Mabang
+
+      """
+    expect listed("2027-11-27") == "Fatu 1.1, Fatu 1.2"
+  })
+}
+
+test "a report waits for the next visit until its conditions are met and its time has run out"
+    with scenarios {
+  with_tool(() => {
+    start_field("--due 2027-01-31")
+    for party in ["Musa", "Fatu"] { _ = revisit(party, "2062-01-01", today: "2027-01-04") }
+    rice = "note 1.2 --from Fatu --so-far '6 bags of rice' --on 2027-02-10"
+    for note in [rice, "note 1.3 --from Fatu --done"] { _ = output(note) }
+    expect listed("2030-01-01") == ""
+    _ = output("note 1.1 --from Fatu --done")
+    expect listed("2027-03-15") == ""
+    expect listed("2027-03-16") == "Musa 1.3"
+  })
+}
+
+test "on a plan, a report waits only until the first unconfirmed installment is overdue"
+    with scenarios {
+  with_tool(() => {
+    start_farm()
+    _ = output(plan_command())
+    _ = revisit("Fatu", "2062-01-01", today: "2026-01-10")
+    say_paid("Fatu", "100 leones", "2026-01-20")
+    say_paid("Musa", each("200 leones", "1,150 leones"), "2026-01-21")
+    expect not listed("2026-02-28").contains("Fatu")
+    expect listed("2026-03-01") == "Fatu 1.1"
+  })
+}
