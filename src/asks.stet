@@ -4,7 +4,7 @@ import ./agreement { Agreement, Hearing, differs_only_in_next_visits }
 import ./entries { Party }
 import ./event { Event }
 import ./promise { Promise, has_unreported }
-import ./standing { Standing, is_late, is_past_deadline, standing }
+import ./standing { Standing, is_late, is_past_deadline, is_unconfirmed_overdue, standing }
 
 pub type Reason =
   | dispute
@@ -23,11 +23,13 @@ pub spec fn needs_visit(agreement: Agreement, party: Party, about: Int, today: D
       and is_troubled(agreement, promise, party.name, today))
 }
 
-// They're a side of a late or disputed promise, or their account of it is disputed.
+// They're a side of a late or disputed promise, the receiver of one that's overdue and unconfirmed,
+// or their account of it is disputed.
 spec fn is_troubled(agreement: Agreement, promise: Promise, party: Str, today: Date) -> Bool {
   opaque
   ((party == promise.by or party == promise.to)
       and (is_late(agreement, promise, today) or promise.is_disputed()))
+    or (party == promise.to and is_unconfirmed_overdue(agreement, promise, today))
     or has_disputed_account(promise, party)
 }
 
@@ -83,7 +85,7 @@ pub spec fn is_timely(ask: Ask, agreement: Agreement, today: Date) -> Bool {
 
 // Leaves out the questions that can wait for a party's next visit.
 pub fn asks_now(agreement: Agreement, today: Date, ahead: Int) -> List<Ask> {
-  // No next visit hides anyone who is late or in a dispute.
+  // No next visit hides anyone who is late, in a dispute, or owed something that's overdue.
   claim every party in agreement.parties {
     every about: Int {
       not needs_visit(agreement, party, about, today) or is_asked(result, party.name, about)

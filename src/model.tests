@@ -468,6 +468,26 @@ pub fn next_visit(steps: [Step], person: Person, today: Int) -> Int? {
   none
 }
 
+// Whether this person's next visit puts off a question about something that isn't disputed.
+fn can_wait(steps: [Step], about: Int, person: Person, today: Int) -> Bool {
+  if next_visit(steps, person, today) is none { return false }
+  deal = deal_at(steps, about) else return true
+  match verdict(steps, about, today) {
+    :late(_) => false
+    :to_confirm => {
+      since = turn_day(steps, deal) else return true
+      last = if scheme_of(steps, about) is none {
+        deadline(steps, about, since)
+      } else {
+        units(steps, about).flat_map(unit => unpaid(steps, about, unit)).min()
+      }
+
+      today <= (last else today)
+    }
+    else => true
+  }
+}
+
 // An outline of the visit list: each village, each person to see there, and each thing to ask them
 // about, with the reason.
 pub fn visits(agreements: [List<Step>], today: Int, ahead: Int) -> List<Text> {
@@ -484,9 +504,7 @@ pub fn visits(agreements: [List<Step>], today: Int, ahead: Int) -> List<Text> {
             promise_reason(steps, about, person, today, ahead)
           }) else continue
 
-          is_late = not is_event(steps, about) and verdict(steps, about, today) is :late(_)
-          can_wait = reason is not :dispute and not is_late
-          if can_wait and next_visit(steps, person, today) is not none { continue }
+          if reason is not :dispute and can_wait(steps, about, person, today) { continue }
 
           asked.push("{at + 1}.{about} {reason.name}")
           if reason is :late | :dispute { urgent += 1 }

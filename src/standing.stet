@@ -78,6 +78,14 @@ pub spec fn is_late(agreement: Agreement, promise: Promise, today: Date) -> Bool
     and (promise.plan is none or has_unreported(promise, today))
 }
 
+// Its time has run out, or an installment's has, and it isn't confirmed as paid, whatever is said.
+pub spec fn is_unconfirmed_overdue(agreement: Agreement, promise: Promise, today: Date) -> Bool {
+  opaque
+  is_past_deadline(agreement, promise, today)
+    and (promise.plan is none or is_behind(promise, today))
+    and every day: Date { not is_kept(promise, day) }
+}
+
 // Some installments are overdue, but each of them is said to be paid.
 spec fn is_said_paid_up(agreement: Agreement, promise: Promise, today: Date) -> Bool {
   is_past_deadline(agreement, promise, today)
