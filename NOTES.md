@@ -25,6 +25,7 @@ None.
 13. Setting the next visit changes no promise's standing or deadline, and no total.
 14. Setting the next visit never takes another party off the visit list, or the same person for
     another agreement.
+15. No next visit keeps the receiver of an overdue, unconfirmed promise off the visit list.
 
 ## Other rules
 - A delivery counts on the word of the person who was to receive it. An event, such as the harvest,
@@ -98,10 +99,11 @@ None.
   reports it. Every party is asked about a disputed event.
 - Both sides are asked about a disputed promise, and so is any other party who has given an account
   in the disputed unit since its last finding.
-- Before the date of a party's next visit, they're listed for that agreement only about what's late or
-  disputed, whether it became so before or after the date was set. That goes for both sides of a late
-  promise, and for everyone who is asked about a dispute. Their other questions wait, even about a
-  deadline that comes first, or a report that only they can confirm.
+- Before the date of a party's next visit, their questions about that agreement wait, except for
+  these, whether they arose before or after the date was set:
+  - Both sides are asked about a late promise, and everyone in a dispute about that.
+  - The receiver is asked about a TO CONFIRM promise whose conditions are met and whose deadline has
+    passed. On a plan, that's the deadline of the earliest installment that isn't confirmed as paid.
 - The next visit that was typed in last for a party holds, and striking it out brings back the one
   before. It's refused for a date before today, and doesn't count as hearing from that party.
 - Villages with the most questions to late makers and about disputes come first.

@@ -4,7 +4,9 @@ import ./agreement { Agreement, Hearing, differs_only_in_next_visits }
 import ./entries { Party }
 import ./event { Event }
 import ./promise { Promise, has_unreported }
-import ./standing { Standing, is_late, is_past_deadline, is_unconfirmed_overdue, standing }
+import ./standing {
+  Standing, has_run_out, is_late, is_past_deadline, is_unconfirmed_overdue, standing,
+}
 
 pub type Reason =
   | dispute
@@ -75,12 +77,15 @@ pub spec fn stays_asked(
     and is_asked(asks(agreement, today, ahead), party.name, about)
 }
 
-// Before a party's next visit, they're only asked about what's late or disputed.
+// Before a party's next visit, they're only asked about what's late or disputed, or to confirm
+// what's overdue.
 pub spec fn is_timely(ask: Ask, agreement: Agreement, today: Date) -> Bool {
   opaque
   not is_put_off(agreement, ask.party, today)
     or agreement.is_disputed(ask.about)
-    or (agreement.promises.get(ask.about) is some(promise) and is_late(agreement, promise, today))
+    or (agreement.promises.get(ask.about) is some(promise)
+      and (is_late(agreement, promise, today)
+        or (ask.party == promise.to and is_unconfirmed_overdue(agreement, promise, today))))
 }
 
 // Leaves out the questions that can wait for a party's next visit.
@@ -115,15 +120,18 @@ pub fn asks_now(agreement: Agreement, today: Date, ahead: Int) -> List<Ask> {
   }
 
   asks(agreement, today, ahead).filter(ask => {
-    agreement.next_visit(ask.party, today) is none or is_pressing(agreement, ask.about, today)
+    agreement.next_visit(ask.party, today) is none or is_pressing(agreement, ask, today)
   })
 }
 
-// What's late or disputed is never left off the visit list, whatever date was set.
-fn is_pressing(agreement: Agreement, about: Int, today: Date) -> Bool {
-  agreement.is_disputed(about)
-    or (agreement.promises.get(about) is some(promise)
-      and standing(agreement, promise, today) is :late(_))
+// Whether a question can't wait for that party's next visit.
+fn is_pressing(agreement: Agreement, ask: Ask, today: Date) -> Bool {
+  promise = agreement.promises.get(ask.about) else return agreement.is_disputed(ask.about)
+  match standing(agreement, promise, today) {
+    :disputed | :late(_) => true
+    :to_confirm => ask.party == promise.to and has_run_out(agreement, promise, today)
+    :kept(_) | :waiting | :due(_, _) => false
+  }
 }
 
 // All that there is to ask, before `asks_now` leaves out what can wait. `ahead` is how many days

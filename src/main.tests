@@ -1491,7 +1491,7 @@ test "a late promise doesn't wait for the next visit, and the other questions do
     expect listed("2026-12-03") == "Musa 1.1, Fatu 1.1"
 
     say_paid("Musa", "6 bags of rice", "2026-12-03")
-    expect listed("2026-12-03") == ""
+    expect listed("2026-12-03") == "Fatu 1.1"
     expect listed("2026-12-20") == "Musa 1.2, Fatu 1.1, Fatu 1.2"
   })
 }

@@ -173,6 +173,10 @@ pub fn standing(agreement: Agreement, promise: Promise, today: Date) -> Standing
     }
   }
 
+  claim if is_unconfirmed_overdue(agreement, promise, today) {
+    result is :disputed | :to_confirm | :late(_)
+  }
+
   claim (result is :late(_)) == is_late(agreement, promise, today)
   claim if result is :late(last) {
     any since: Date {
@@ -233,12 +237,24 @@ pub fn turn_began(agreement: Agreement, promise: Promise) -> Date? {
   latest
 }
 
+// Whether its conditions are met and its deadline has passed.
+pub fn has_run_out(agreement: Agreement, promise: Promise, today: Date) -> Bool {
+  claim result
+    == (is_past_deadline(agreement, promise, today)
+      and (promise.plan is none or is_behind(promise, today)))
+
+  since = turn_began(agreement, promise) else return false
+  next_deadline(promise, since) is some(day) and day < today
+}
+
 // On a plan, that's the deadline of the earliest installment that isn't fully paid.
 fn next_deadline(promise: Promise, since: Date) -> Date? {
-  claim is_said_kept(promise) or is_next_deadline(promise, since, result)
+  claim is_next_deadline(promise, since, result)
 
   last = try deadline(promise, since)
-  if promise.next_installment() is some(on) and on > last { on } else { last }
+  if promise.plan is none { return last }
+  on = try promise.next_installment()
+  if on > last { on } else { last }
 }
 
 // The last day for keeping a promise whose turn began on `since`. Where there's a date and also a

@@ -65,7 +65,7 @@ pub fn report(agreements: [(Int, Agreement)], today: Date, ahead: Int, only: Str
   claim if succeeds { last listing returned text and text == result }
 
   // Nobody is listed under a village where they don't live, or sent back before their next visit
-  // about anything that's neither late nor disputed.
+  // about anything that can wait.
   claim before listing(listed, all, day) {
     identical(all, agreements) and day == today and every village in listed {
       any key: Text { is_sound(village, key, agreements, today) }
