@@ -1579,3 +1579,43 @@ test "on a plan, a report waits only until the first unconfirmed installment is 
     expect listed("2026-03-01") == "Fatu 1.1"
   })
 }
+
+test "a maker is told of their turn if its deadline won't wait for their next visit"
+    with scenarios {
+  with_tool(() => {
+    _ = output(
+      "new 'The swamp field' --village Mabang --party Musa --party Fatu@Rokel --on 2026-10-05"
+    )
+    _ = output("promise 1 --by Musa --to Fatu --give '6 bags of rice' --due 2026-11-20")
+    after_rice = "promise 1 --by Fatu --to Musa --after 1.1"
+    _ = output("{after_rice} --do 'return the field' --within 14")
+    _ = output("{after_rice} --do 'mend the fence' --within 28")
+    _ = output("{after_rice} --do 'clear the path' --within 29")
+    _ = output("{after_rice} --do apologize")
+    for party in ["Fatu", "Musa"] { _ = revisit(party, "2026-11-30", today: "2026-11-01") }
+    say_paid("Fatu", "6 bags of rice", "2026-11-02")
+    expect listed("2026-11-02") == "Fatu 1.2, Fatu 1.3"
+    expect output("visits --today 2026-11-03") == """
+      Visit list for 2026-11-03
+
+      == Rokel ==
+
+      See Fatu about agreement 1: The swamp field
+        1.2  Fatu promised Musa: return the field
+             DUE: it's Fatu's turn, by 2026-11-16
+             Ask: Have you done this for Musa?
+             Ask: It's your turn. When will you keep this promise?
+        1.3  Fatu promised Musa: mend the fence
+             DUE: it's Fatu's turn, by 2026-11-30
+             Ask: Have you done this for Musa?
+             Ask: It's your turn. When will you keep this promise?
+
+      No visit needed: Mabang
+
+      """
+
+    // Once she has been heard on it, even its last day waits.
+    _ = output("note 1.2 --from Fatu --text 'I will do it' --on 2026-11-03")
+    expect listed("2026-11-16") == "Fatu 1.3"
+  })
+}
