@@ -22,7 +22,20 @@ pub spec fn needs_visit(agreement: Agreement, party: Party, about: Int, today: D
   opaque
   (agreement.events.get(about) is some(event) and event.evidence.is_disputed)
     or (agreement.promises.get(about) is some(promise)
-      and is_troubled(agreement, promise, party.name, today))
+      and (is_troubled(agreement, promise, party.name, today)
+        or (party.name == promise.by and must_be_told(agreement, about, promise, today))))
+}
+
+// Its conditions have been met since its maker was last heard on it, and its deadline is today, or
+// no later than their next visit.
+spec fn must_be_told(agreement: Agreement, about: Int, promise: Promise, today: Date) -> Bool {
+  opaque
+  standing(agreement, promise, today) is :due(since, some(deadline))
+    and not promise.conditions.is_empty()
+    and not (agreement.last_heard.get(about) is some(heard)
+      and (heard.on > since or (heard.on == since and heard.was_turn)))
+    and (deadline == today
+      or (agreement.next_visits.get(promise.by) is some(visit) and deadline <= visit))
 }
 
 // They're a side of a late or disputed promise, the receiver of one that's overdue and unconfirmed,
@@ -90,7 +103,8 @@ pub spec fn is_timely(ask: Ask, agreement: Agreement, today: Date) -> Bool {
 
 // Leaves out the questions that can wait for a party's next visit.
 pub fn asks_now(agreement: Agreement, today: Date, ahead: Int) -> List<Ask> {
-  // No next visit hides anyone who is late, in a dispute, or owed something that's overdue.
+  // No next visit hides anyone who is late, in a dispute, owed something that's overdue, or about
+  // to be late with no word of their turn.
   claim every party in agreement.parties {
     every about: Int {
       not needs_visit(agreement, party, about, today) or is_asked(result, party.name, about)

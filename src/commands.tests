@@ -439,6 +439,41 @@ test "whoever's turn has just come is asked to take it" (talks: Talks) {
   }
 }
 
+// Fatu's promise waits for Musa's, and nobody speaks to her of it. This needs no rule for which
+// questions wait.
+test "whatever their next visit, nobody becomes late without being listed first" {
+  var pair = Pair {}
+  pair.start_agreement()
+  pair.take_step(1, :promise(Deal { by: :musa, to: :sorie, unit: none, amount: 1 }))
+  (due, within) = each((some(12), none), (some(4), none), (none, some(0)), (some(12), some(9)))
+  pair.take_step(1, :promise(Deal {
+    by: :fatu,
+    to: :musa,
+    unit: :mats,
+    amount: 3,
+    after: [1],
+    due,
+    within,
+  }))
+
+  if each(false, true) {
+    consent = Consent { about: 2, day: made_on, by: [:fatu, :musa] }
+    pair.take_step(1, :plan(consent, Scheme { unit: :mats, each: 1, period: :week, first: 14 }))
+  }
+
+  pair.take_step(1, :revisit(:fatu, last_day + each(0..20)))
+  pair.take_step(1, :say(Said { about: 1, by: :sorie, unit: none, day: last_day, total: 1 }))
+
+  real = [(1, storage.agreement(pair.book, 1))]
+  var was_listed = false, today = last_day
+  while model.verdict(pair.agreements[0], 2, today) is not :late(_) {
+    if outline(visits.report(real, date(today), 0, "Rokel")).has("1.2 turn") { was_listed = true }
+    today += 1
+  }
+
+  expect was_listed
+}
+
 // Each speaks on the day after the last. A paralegal is none.
 type Speakers = List<Person?> where it.size <= 8
 

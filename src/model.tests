@@ -470,7 +470,7 @@ pub fn next_visit(steps: [Step], person: Person, today: Int) -> Int? {
 
 // Whether this person's next visit puts off a question about something that isn't disputed.
 fn can_wait(steps: [Step], about: Int, person: Person, today: Int) -> Bool {
-  if next_visit(steps, person, today) is none { return false }
+  visit = next_visit(steps, person, today) else return false
   deal = deal_at(steps, about) else return true
   match verdict(steps, about, today) {
     :late(_) => false
@@ -484,6 +484,8 @@ fn can_wait(steps: [Step], about: Int, person: Person, today: Int) -> Bool {
 
       today <= (last else today)
     }
+    :due(since, some(last)) if person == deal.by and not deal.after.is_empty() =>
+      last > visit or has_been_heard(steps, about, person, since)
     else => true
   }
 }

@@ -72,8 +72,8 @@ pub fn report(agreements: [(Int, Agreement)], today: Date, ahead: Int, only: Str
     }
   }
 
-  // Nobody who is late, in a dispute, or owed something that's overdue is left off, unless another
-  // village was asked for.
+  // Nobody who is late, in a dispute, owed something that's overdue, or about to be late with no
+  // word of their turn is left off, unless another village was asked for.
   claim before listing(listed) {
     every place, numbered in agreements {
       every party in numbered.1.parties {
