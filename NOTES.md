@@ -104,6 +104,8 @@ None.
   - Both sides are asked about a late promise, and everyone in a dispute about that.
   - The receiver is asked about a TO CONFIRM promise whose conditions are met and whose deadline has
     passed. On a plan, that's the deadline of the earliest installment that isn't confirmed as paid.
+  - The maker is asked about a DUE promise with conditions, if they haven't been heard on it since
+    those were met, and its deadline is on or before that visit.
 - The next visit that was typed in last for a party holds, and striking it out brings back the one
   before. It's refused for a date before today, and doesn't count as hearing from that party.
 - Villages with the most questions to late makers and about disputes come first.

@@ -90,15 +90,16 @@ pub spec fn stays_asked(
     and is_asked(asks(agreement, today, ahead), party.name, about)
 }
 
-// Before a party's next visit, they're only asked about what's late or disputed, or to confirm
-// what's overdue.
+// Before a party's next visit, they're only asked about what's late or disputed, to confirm
+// what's overdue, or to take a turn that they have to be told of.
 pub spec fn is_timely(ask: Ask, agreement: Agreement, today: Date) -> Bool {
   opaque
   not is_put_off(agreement, ask.party, today)
     or agreement.is_disputed(ask.about)
     or (agreement.promises.get(ask.about) is some(promise)
       and (is_late(agreement, promise, today)
-        or (ask.party == promise.to and is_unconfirmed_overdue(agreement, promise, today))))
+        or (ask.party == promise.to and is_unconfirmed_overdue(agreement, promise, today))
+        or (ask.party == promise.by and must_be_told(agreement, ask.about, promise, today))))
 }
 
 // Leaves out the questions that can wait for a party's next visit.
@@ -134,17 +135,21 @@ pub fn asks_now(agreement: Agreement, today: Date, ahead: Int) -> List<Ask> {
   }
 
   asks(agreement, today, ahead).filter(ask => {
-    agreement.next_visit(ask.party, today) is none or is_pressing(agreement, ask, today)
+    visit = agreement.next_visit(ask.party, today) else return true
+    is_pressing(agreement, ask, visit, today)
   })
 }
 
 // Whether a question can't wait for that party's next visit.
-fn is_pressing(agreement: Agreement, ask: Ask, today: Date) -> Bool {
+fn is_pressing(agreement: Agreement, ask: Ask, visit: Date, today: Date) -> Bool {
   promise = agreement.promises.get(ask.about) else return agreement.is_disputed(ask.about)
   match standing(agreement, promise, today) {
     :disputed | :late(_) => true
     :to_confirm => ask.party == promise.to and has_run_out(agreement, promise, today)
-    :kept(_) | :waiting | :due(_, _) => false
+    :due(since, some(deadline)) => ask.party == promise.by
+      and deadline <= visit
+      and is_news(agreement, ask.about, promise, since)
+    :due(_, none) | :waiting | :kept(_) => false
   }
 }
 
@@ -231,6 +236,7 @@ spec fn follows_up(
   (every party: Text {
     not is_troubled(agreement, promise, party, today) or is_asked(found, party, about)
   })
+    and (not must_be_told(agreement, about, promise, today) or is_asked(found, promise.by, about))
     and (standing(agreement, promise, today) is not :to_confirm
       or is_asked(found, promise.to, about))
 }
