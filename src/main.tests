@@ -1619,3 +1619,47 @@ test "a maker is told of their turn if its deadline won't wait for their next vi
     expect listed("2026-11-16") == "Fatu 1.3"
   })
 }
+
+// Musa is paid up on 50 leones a month, which was agreed on 2026-01-20 and recorded as 1.3.
+fn start_smaller_plan() {
+  start_farm()
+  _ = output(plan_command("50 leones", on: "2026-01-20"))
+  say_paid("Fatu", "50 leones", "2026-01-31")
+}
+
+test "a plan can't take the place of one that was agreed later" with scenarios {
+  with_tool(() => {
+    start_smaller_plan()
+    older = plan_command("300 leones", on: "2026-01-10")
+    expect refused("{older} --today 2026-02-05")
+      == "the plan in 1.3 was agreed later, on 2026-01-20, so this one can't take its place"
+    expect debt_lines("2026-02-05")[0] == "DUE: it's Musa's turn, by 2026-02-28"
+
+    // Another promise's plan doesn't count, and nor does one that's struck out.
+    _ = output("promise 1 --by Fatu --to Musa --give '600 leones'")
+    _ = output(older.replace("1.1", "1.5"))
+    _ = output("strike 1.3 {by_mistake}")
+    expect output(older).contains("Plan: 300 leones")
+  })
+}
+
+test "of two plans on one day, the last that's typed in holds" with scenarios {
+  with_tool(() => {
+    start_smaller_plan()
+    expect output(plan_command("300 leones", on: "2026-01-20")).contains("Plan: 300 leones")
+  })
+}
+
+test "an older plan that's already last in a book still holds" with scenarios {
+  with_tool(() => {
+    start_smaller_plan()
+    _ = output(plan_command("300 leones", on: "2026-01-21"))
+    saved = read_file("agreements.json") else panic("it was just saved")
+    write_file("agreements.json", saved.replace("2026-01-21", "2026-01-10"))
+    expect debt_lines("2026-02-05")[1..3]
+      == ["Plan: 300 leones every month from 2026-01-31", "Overdue: 250 of 1,150 leones"]
+
+    // The plan that it replaced is still the one that was agreed last.
+    expect refused(plan_command(on: "2026-01-15")).contains("1.3 was agreed later")
+  })
+}
