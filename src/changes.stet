@@ -1,7 +1,7 @@
 // How a command may change the book. Nothing here is built.
 import ./entries { Book, Entry, Record }
 import ./evidence { has_conflict }
-import ./recorded { entry_at, is_in_dispute, recorded_accounts }
+import ./recorded { entry_at, is_in_dispute, is_struck, recorded_accounts }
 import ./words { name_key }
 
 // Every agreement is still there, under the same number.
@@ -29,6 +29,25 @@ pub spec fn is_impartial(record: Record, entry: Entry) -> Bool {
   }
 
   every party in record.parties { name_key(party.name) != name_key(paralegal) }
+}
+
+// No plan that's new, in any agreement, takes the place of one that was agreed later.
+pub spec fn keeps_later_plans(was: Book, now: Book) -> Bool {
+  every at, record in now.agreements {
+    every place in (was.agreements.get(at)?.entries.size else 0)..record.entries.size {
+      not is_outdated(record, record.entries[place])
+    }
+  }
+}
+
+// It's a plan, and another that counts for the same promise has a later date.
+pub spec fn is_outdated(record: Record, entry: Entry) -> Bool {
+  entry.change is :plan(plan) and any at, other in record.entries {
+    other.change is :plan(rival)
+      and rival.about == plan.about
+      and other.on > entry.on
+      and not is_struck(record, at + 1)
+  }
 }
 
 // All that differs is that entries have been added at the end.

@@ -2,7 +2,9 @@
 import time { Date }
 import unicode
 import ./agreement { Agreement, BadEntry }
-import ./changes { adds_only_impartial, is_impartial, may_follow, spares_disputes }
+import ./changes {
+  adds_only_impartial, is_impartial, keeps_later_plans, may_follow, spares_disputes,
+}
 import ./entries {
   Book, Change, Entry, Expectation, Extension, Finding, Note, Obligation, Party, Plan, Record,
   Replacement, Revisit, Strike, Terms,
@@ -182,6 +184,7 @@ fn add_entry(edit book: Book, number: Int, entry: Entry, today: Date) -> Text {
 
   claim may_follow(old book, book)
   claim adds_only_impartial(old book, book)
+  claim keeps_later_plans(old book, book)
 
   // What the paralegal is told was recorded is in the book.
   claim if succeeds {

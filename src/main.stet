@@ -8,7 +8,7 @@ import system
 import time { Date }
 import zone
 import ./agreement { Agreement }
-import ./changes { adds_only_impartial, may_follow }
+import ./changes { adds_only_impartial, keeps_later_plans, may_follow }
 import ./commands
 import ./entries { Party }
 import ./history
@@ -28,6 +28,11 @@ claim before storage.encode(now) {
 // Nor does any record a finding or a strike in the name of a party to that agreement.
 claim before storage.encode(now) {
   last storage.starting_book returned was and adds_only_impartial(was, now)
+}
+
+// Nor does any put a plan in the place of one that was agreed later.
+claim before storage.encode(now) {
+  last storage.starting_book returned was and keeps_later_plans(was, now)
 }
 
 claim never uses files except [files.read, storage.change]

@@ -329,6 +329,9 @@ pub fn is_allowed(before: [Step], step: Step) -> Bool {
           > admitted(before, about, scheme.unit, deal.to, last_day)
         and scheme.first >= consent.day
         and scheme.first >= (agreed_date(before, about) else 0)
+        and not before.any(
+          other => other is :plan(it, _) and it.about == about and it.day > consent.day
+        )
     }
     :revisit(_, day) => day >= last_day
     :strike(number) => may_strike(before, number)
