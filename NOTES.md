@@ -26,6 +26,7 @@ None.
 14. Setting the next visit never takes another party off the visit list, or the same person for
     another agreement.
 15. No next visit keeps the receiver of an overdue, unconfirmed promise off the visit list.
+16. No new plan takes the place of one that was agreed later.
 
 ## Other rules
 - A delivery counts on the word of the person who was to receive it. An event, such as the harvest,
@@ -85,8 +86,9 @@ None.
 - On a plan, a replacement takes the place of the earliest amounts in its unit that are unpaid when
   it's typed in, whatever its own date. What it adds is one installment, with the date of the first
   that it replaces, even in part.
-- The plan that was typed in last takes the place of any other. An earlier one still counts as an
-  extension, so to start sooner than it did, strike it out.
+- A new plan is refused if its promise has one with a later `--on` date that isn't struck out. The
+  plan that was typed in last takes the place of any other, even in a book where it's the older one.
+  An earlier one still counts as an extension, so to start sooner than it did, strike it out.
 - A plan is refused for an act, for a promise that's disputed in any unit, for installments of zero,
   for a first date before its own, and if it has more than 1,000 installments or runs past the year
   9999. It's also refused if nothing is still owed in its unit when it's typed in, even if it's dated

@@ -3,7 +3,7 @@ import time { Date }
 import unicode
 import ./agreement { Agreement, BadEntry }
 import ./changes {
-  adds_only_impartial, is_impartial, keeps_later_plans, may_follow, spares_disputes,
+  adds_only_impartial, is_impartial, is_outdated, keeps_later_plans, may_follow, spares_disputes,
 }
 import ./entries {
   Book, Change, Entry, Expectation, Extension, Finding, Note, Obligation, Party, Plan, Record,
@@ -156,8 +156,8 @@ pub fn strike(edit book: Book, mistake: Reference, new: NewStrike, today: Date) 
   add_entry(edit book, mistake.agreement, Entry { on: today, change: :strike(striking) }, today)
 }
 
-// This check and the next aren't among `replay`'s rules, since older books have entries that break
-// them, and those still count.
+// This check and the next two aren't among `replay`'s rules, since older books have entries that
+// break them, and those still count.
 fn check_one_kind(goods: Quantity) {
   if is_mixed(goods.unit) {
     fail refusal("'{goods}' is more than one kind of goods, so record each separately")
@@ -169,6 +169,21 @@ fn check_paralegal(record: Record, name: Str) {
     fail refusal(
       "{party.name} is a party to this agreement, so can't be its paralegal. A paralegal who shares that name can add a surname"
     )
+  }
+}
+
+fn check_no_later_plan(number: Int, record: Record, entry: Entry) {
+  claim fails == is_outdated(record, entry)
+
+  :plan(plan) = entry.change else return
+  struck = record.struck()
+  for at, other in record.entries {
+    :plan(rival) = other.change else continue
+    if rival.about == plan.about and other.on > entry.on and not struck.has(at + 1) {
+      fail refusal(
+        "the plan in {number}.{at + 1} was agreed later, on {other.on}, so this one can't take its place"
+      )
+    }
   }
 }
 
@@ -194,6 +209,7 @@ fn add_entry(edit book: Book, number: Int, entry: Entry, today: Date) -> Text {
 
   before = storage.agreement(book, number)
   edit record = book.agreements[number - 1]
+  check_no_later_plan(number, record, entry)
   record.entries.push(entry)
   proof changes.entry_keeps_disputes((old book).agreements[number - 1], record, entry)
   after = Agreement.replay(record) catch BadEntry(bad) {
