@@ -1663,3 +1663,46 @@ test "an older plan that's already last in a book still holds" with scenarios {
     expect refused(plan_command(on: "2026-01-15")).contains("1.3 was agreed later")
   })
 }
+
+// Abu Bakarr of Mile 91 is late with 1.1, and agreement 2 spells his village without its space.
+fn start_mile_91() {
+  parties = "--party 'Abu Bakarr' --party Fatu@Rokel"
+  _ = output("new 'The swamp field' --village 'Mile 91' {parties} --on 2026-10-05")
+  _ = output("promise 1 --by 'Abu Bakarr' --to Fatu --give '6 bags of rice' --due 2026-11-01")
+  _ = output("new 'The fence' --village Mile91 --party Sorie --party Isatu --on 2026-10-05")
+}
+
+test "a space doesn't make two villages of one" with scenarios {
+  with_tool(() => {
+    start_mile_91()
+    expect output("visits --village Mile91 --today 2026-11-05") == """
+      Visit list for 2026-11-05
+
+      == Mile 91 ==
+
+      See Abu Bakarr about agreement 1: The swamp field
+        1.1  Abu Bakarr promised Fatu: 6 bags of rice
+             LATE by 4 days: it's Abu Bakarr's turn, and was due by 2026-11-01
+             Received 0 of 6 bags of rice
+             Ask: How many bags of rice have you given Fatu in all?
+             Ask: What's holding it up? Do you want to ask Fatu for more time?
+
+      """
+
+    // A space still counts in the order of villages.
+    _ = output("new Goats --village Mabang --party Sorie --party 'Isatu@Ma Yoni'")
+    expect output("visits").ends_with("\nNo visit needed: Ma Yoni, Mabang\n")
+  })
+}
+
+test "a space doesn't make two people of one" with scenarios {
+  with_tool(() => {
+    start_mile_91()
+    rice = "--so-far '6 bags of rice'"
+    expect refused("resolve 1.1 {rice} --paralegal Abubakarr --why 'I paid'").contains("is a party")
+    expect output("note 1.1 --from Abubakarr {rice}").contains("Not confirmed: Abu Bakarr said")
+    expect output("history 1").contains("Abubakarr said of 1.1")
+    expect refused("new T --village V --party 'Abu Bakarr' --party Abubakarr")
+      == "two parties are called Abubakarr, so give their fuller names"
+  })
+}
