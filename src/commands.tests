@@ -20,7 +20,14 @@ fn day_of(on: Date) -> Int { time.days_between(day_zero, on) }
 fn phrase(text: Str) -> Phrase { Phrase.of(Text(text)) else panic("that's one line") }
 
 // Names and units are typed in any of the ways that mean the same.
-fn typed(person: Person) -> Phrase { phrase(sim.one_of([person.text, person.name])) }
+fn typed(person: Person) -> Phrase { phrase(spaced(sim.one_of([person.text, person.name]))) }
+
+// Now and then there's a space somewhere in it.
+fn spaced(word: Str) -> Text {
+  if Sim.below(4) < 3 { return word }
+  at = 1 + Sim.below(word.size - 1)
+  word[..at] + sim.one_of([" ", "  ", "\u{a0}"]) + word[at..]
+}
 
 fn quantity(count: Int, unit: Unit) -> Quantity {
   spelling =
@@ -656,5 +663,51 @@ test "goods are refused just if their unit begins a second count" {
     }
 
     expect (goods.unit, is_refused) == (goods.unit, has_second_count(pieces))
+  }
+}
+
+// Each way to put spaces between the letters of a word.
+fn spacings(word: Str) -> List<Text> {
+  var all: List<Text> = [word[..1]]
+  for at in 1..word.size {
+    all = all.flat_map(start => ["", " "].map(gap => start + gap + word[at..at + 1]))
+  }
+
+  all
+}
+
+test "any two spacings of a name are one person, and one village" {
+  (name, other) = (phrase(each(spacings("Abuk"))), phrase(each(spacings("abuk"))))
+  today = date(last_day)
+  var book = Book {}
+  twins = New { village: "Rokel", parties: [name, "Fatu", other], on: none }
+  expect new_agreement(edit book, "Twins", twins, today) fails words.Refusal { .. }
+
+  for village in [name, other] {
+    _ = new_agreement(edit book, "Field", New { village, parties: [name, "Fatu"], on: none }, today)
+    _ = run_step(edit book, book.agreements.size, :event(none))
+  }
+
+  about = Reference { agreement: 1, entry: 1 }
+  finding = NewFinding {
+    so_far: none,
+    done: true,
+    not_yet: false,
+    paralegal: other,
+    why: "Me",
+    on: none,
+  }
+
+  expect resolve(edit book, about, finding, today) fails words.Refusal { .. }
+  expect strike(
+    edit book,
+    about,
+    NewStrike { paralegal: other, why: "Me" },
+    today,
+  ) fails words.Refusal { .. }
+
+  real = List.filled_by(2, at => (at + 1, storage.agreement(book, at + 1)))
+  for only in [none, some(other[..])] {
+    expect visits.report(real, today, 7, only).ends_with("\nNo visit needed: {name}\n")
   }
 }
