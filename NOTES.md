@@ -27,6 +27,7 @@ None.
     another agreement.
 15. No next visit keeps the receiver of an overdue, unconfirmed promise off the visit list.
 16. No new plan takes the place of one that was agreed later.
+17. Every book that opened before still opens, with the same standings and deadlines.
 
 ## Other rules
 - A delivery counts on the word of the person who was to receive it. An event, such as the harvest,
@@ -42,7 +43,9 @@ None.
 - Two kinds of goods that are already in a book as one unit still count as that unit. Notes, findings,
   plans and the amount that a replacement removes may use it, but no new promise or replacement may
   add it.
-- Names are matched without regard to capitals or spacing.
+- The names of people and villages are matched without regard to capitals or spaces. Two parties
+  whose names differ only by a space stay two if they're already in a book. Each is reached by their
+  own spelling, and a third spelling, which could be either, is refused.
 - Nothing can be dated after today, which is the date that `--today` gives, if it's used, even if
   that's after the machine's date. If an account that was dated ahead in that way is disputed, it
   can't be struck, and `resolve` needs that `--today` too.

@@ -14,7 +14,7 @@ import ./replayed {
   accounts_of, adds_subject, has_both_sides, has_effect, is_consented, is_made_from, matches,
 }
 import ./standing { is_turn, turn_began }
-import ./words { Phrase, name_key, refusal }
+import ./words { Phrase, Refusal, name_key, refusal, strict_name_key }
 
 pub type Agreement {
   pub readonly title: Text,
@@ -29,7 +29,7 @@ pub type Agreement {
   // The date that was last set for visiting each party, by their name.
   pub readonly next_visits: Map<Text, Date> = Map(),
 }
-  // A name means just one party, and both sides of a promise are parties.
+  // Each party has a spelling of their own, and both sides of a promise are parties.
   claim are_distinct(@parties)
   claim every _, promise in @promises {
     has_party(@parties, promise.by) and has_party(@parties, promise.to)
@@ -38,7 +38,9 @@ pub type Agreement {
 
 spec fn are_distinct(parties: [Party]) -> Bool {
   every i in 0..parties.size {
-    every j in 0..i { name_key(parties[i].name) != name_key(parties[j].name) }
+    every j in 0..i {
+      strict_name_key(parties[i].name) != strict_name_key(parties[j].name)
+    }
   }
 }
 
@@ -55,6 +57,10 @@ pub Hearing is Ordered
 pub data BadEntry { number: Int, reason: Text }
 
 const no_such_thing = "there's no such promise or event"
+
+pub fn namesakes(name: Str) -> Refusal {
+  refusal("two parties are called {name}, so give their fuller names")
+}
 
 // Works out where an agreement stands. Fails if its record breaks a rule.
 pub fn Agreement.replay(record: Record) -> Agreement {
@@ -77,11 +83,9 @@ pub fn Agreement.replay(record: Record) -> Agreement {
   var names = Set<Text>()
   for at, party in record.parties {
     // So a name that is new to `names` differs from all the earlier ones.
-    invariant every earlier in record.parties[..at] { names.has(name_key(earlier.name)) }
+    invariant every earlier in record.parties[..at] { names.has(strict_name_key(earlier.name)) }
 
-    if not names.add(name_key(party.name)) {
-      fail refusal("two parties are called {party.name}, so give their fuller names")
-    }
+    if not names.add(strict_name_key(party.name)) { fail namesakes(party.name) }
   }
 
   var agreement = Agreement {
@@ -141,7 +145,7 @@ fn Agreement.apply(edit self, number: Int, entry: Entry) {
       and (owes_the_same(was, now)
         or (entry.change is :replacement(replacement)
           and replacement.about == about
-          and was.is_agreed_by(replacement.agreed_by)))
+          and has_both_sides(old self, about, replacement.agreed_by)))
   }
 
   // And then only in place of something that's known to be still owed.
@@ -156,12 +160,12 @@ fn Agreement.apply(edit self, number: Int, entry: Entry) {
       and (now.due == was.due
         or (entry.change is :extension(extension)
           and extension.about == about
-          and was.is_agreed_by(extension.agreed_by)
+          and has_both_sides(old self, about, extension.agreed_by)
           and (was.due is none or (was.due is some(due) and due < extension.until))
           and now.due == extension.until)
         or (entry.change is :plan(plan)
           and plan.about == about
-          and was.is_agreed_by(plan.agreed_by)
+          and has_both_sides(old self, about, plan.agreed_by)
           and (was.due is none or (was.due is some(due) and due < plan.first))
           and now.due == plan.first))
   }
@@ -218,7 +222,7 @@ fn Agreement.add_promise(edit self, number: Int, terms: Terms) {
   }
 
   claim if succeeds {
-    @promises.get(number) is some(made) and is_made_from(made, terms, @made_on)
+    @promises.get(number) is some(made) and is_made_from(made, terms, old self)
   }
 
   claim every about, was in old @promises { @promises.get(about) == was }
@@ -399,13 +403,19 @@ pub fn Agreement.next_visit(self, party: Str, today: Date) -> Date? {
 // A promise can only be changed by both of its sides.
 fn Agreement.check_consent(self, about: Int, agreed_by: [Phrase]) {
   claim if succeeds { has_both_sides(self, about, agreed_by) }
+
+  // Nobody can agree alone, however often or in whatever spelling they're named.
   claim if succeeds {
-    @promises.get(about) is some(promise) and promise.is_agreed_by(agreed_by)
+    any one in agreed_by {
+      any other in agreed_by {
+        spelling(names_of(@parties), one) != spelling(names_of(@parties), other)
+      }
+    }
   }
 
   promise = @promises.get(about) else fail refusal("there's no such promise")
-  for name in agreed_by { _ = @party(name) }
-  if not promise.is_agreed_by(agreed_by) {
+  names = agreed_by.map(name => Text(@party(name).name))
+  if not names.has(promise.by) or not names.has(promise.to) {
     fail refusal("both {promise.by} and {promise.to} have to agree, so give --agreed-by for each")
   }
 }
@@ -427,10 +437,26 @@ pub fn Agreement.party(self, name: Str) -> Party {
   @parties[@position_of(name)]
 }
 
+// An older agreement may have two parties whose names match, and each goes by their own spelling.
 fn Agreement.position_of(self, name: Str) -> Size {
+  claim if succeeds {
+    result < @parties.size and @parties[result].name == spelling(names_of(@parties), name)
+  }
+
+  strict_key = strict_name_key(name)
+  if @parties.find_where(party => strict_name_key(party.name) == strict_key) is some(at) {
+    return at
+  }
+
   key = name_key(name)
-  @parties.find_where(party => name_key(party.name) == key) else {
+  at = @parties.find_where(party => name_key(party.name) == key) else {
     names = @parties.map(party => party.name).join(", ")
     fail refusal("{name} isn't a party to this agreement, which is between {names}")
   }
+
+  if @parties[at + 1..].first_where(party => name_key(party.name) == key) is some(other) {
+    fail refusal("{name} could be {@parties[at].name} or {other.name}, so use their own spelling")
+  }
+
+  at
 }

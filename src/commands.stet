@@ -1,7 +1,7 @@
 // Turns each command into a change to the book, and returns what to tell the paralegal.
 import time { Date }
 import unicode
-import ./agreement { Agreement, BadEntry }
+import ./agreement { Agreement, BadEntry, namesakes }
 import ./changes {
   adds_only_impartial, is_impartial, is_outdated, keeps_later_plans, may_follow, spares_disputes,
 }
@@ -22,6 +22,7 @@ import ./words { Phrase, name_key, refusal }
 pub fn new_agreement(edit book: Book, title: Phrase, new: New, today: Date) -> Text {
   parties = new.parties.map(typed => read_party(typed, new.village))
   record = Record { title, made_on: date_of(new.on, today), parties }
+  check_names_differ(parties)
   agreement = Agreement.replay(record) catch BadEntry(_) { panic("it has no entries yet") }
   book.agreements.push(record)
   "Recorded agreement {book.agreements.size}.\n" + status.heading(book.agreements.size, agreement)
@@ -156,8 +157,15 @@ pub fn strike(edit book: Book, mistake: Reference, new: NewStrike, today: Date) 
   add_entry(edit book, mistake.agreement, Entry { on: today, change: :strike(striking) }, today)
 }
 
-// This check and the next two aren't among `replay`'s rules, since older books have entries that
-// break them, and those still count.
+// This check and the next three aren't among `replay`'s rules, since older books break them, and
+// what's in those still counts.
+fn check_names_differ(parties: [Party]) {
+  var names = Set<Text>()
+  for party in parties {
+    if not names.add(name_key(party.name)) { fail namesakes(party.name) }
+  }
+}
+
 fn check_one_kind(goods: Quantity) {
   if is_mixed(goods.unit) {
     fail refusal("'{goods}' is more than one kind of goods, so record each separately")

@@ -1706,3 +1706,25 @@ test "a space doesn't make two people of one" with scenarios {
       == "two parties are called Abubakarr, so give their fuller names"
   })
 }
+
+test "two parties whose names now match stay two in an older agreement" with scenarios {
+  with_tool(() => {
+    _ = output("new Rice --village Mabang --party 'Abu Bakarr' --party Fatu --on 2026-10-05")
+    _ = output("promise 1 --by 'Abu Bakarr' --to Fatu --give '6 bags of rice' --due 2026-11-01")
+    saved = read_file("agreements.json") else panic("it was just saved")
+    write_file("agreements.json", saved.replace("Fatu", "Abubakarr"))
+
+    extend = "extend 1.1 --until 2027-04-01 --agreed-by 'abu  bakarr'"
+    expect refused("{extend} --agreed-by 'Abu Bakarr'").starts_with("both Abu Bakarr and Abubakarr")
+    _ = output("{extend} --agreed-by ABUBAKARR")
+    expect output("move 1 Abubakarr Rokel").contains("Abu Bakarr of Mabang, Abubakarr of Rokel")
+    expect revisit("abubakarr", "2027-04-01").contains("Next visit to Abubakarr")
+    _ = output("promise 1 --by Abubakarr --to 'Abu Bakarr' --do apologize")
+
+    rice = "note 1.1 --so-far '6 bags of rice' --from"
+    expect refused("{rice} 'Abu Bak arr'")
+      == "Abu Bak arr could be Abu Bakarr or Abubakarr, so use their own spelling"
+    expect output("{rice} 'Abu Bakarr'").contains("TO CONFIRM with Abubakarr")
+    expect output("{rice} Abubakarr").contains("KEPT")
+  })
+}

@@ -8,7 +8,7 @@ import ./installments {
 }
 import ./quantity { Amount, Quantity, amount_text, unit_key }
 import ./recorded { promised_in }
-import ./words { Phrase, name_key, refusal }
+import ./words { strict_name_key, refusal }
 
 // What's owed in one unit. An act has no unit, and 1 of it is owed.
 pub data Part {
@@ -38,7 +38,7 @@ pub type Promise {
   pub readonly plan: Plan? = none,
 }
   // Its sides are two people, and each unit is counted in one place.
-  claim name_key(@by) != name_key(@to)
+  claim strict_name_key(@by) != strict_name_key(@to)
   claim every i in 0..@parts.size {
     every j in 0..i { key_of(@parts[i].unit) != key_of(@parts[j].unit) }
   }
@@ -141,11 +141,6 @@ pub spec fn owes_the_same(a: Promise, b: Promise) -> Bool {
   }
 }
 
-pub spec fn is_named(party: Str, names: [Phrase]) -> Bool {
-  opaque
-  any name in names { name_key(name) == name_key(party) }
-}
-
 // In hundredths, what's owed in the unit that has this key.
 pub spec fn owed_in(promise: Promise, key: Text?) -> Int {
   opaque
@@ -184,7 +179,7 @@ pub spec fn may_replace(promise: Promise, removed: Quantity, added: Quantity) ->
 
 // `by` and `to` are the parties' names as the agreement spells them.
 pub fn Promise.new(by: Str, to: Str, terms: Terms, agreed_on: Date) -> Promise {
-  proved require name_key(by) != name_key(to)
+  proved require strict_name_key(by) != strict_name_key(to)
   claim every key: Text? { owed_in(result, key) == promised_in(terms, key) }
 
   Terms { obligation, conditions, due, within, .. } = terms
@@ -198,6 +193,8 @@ pub fn Promise.new(by: Str, to: Str, terms: Terms, agreed_on: Date) -> Promise {
 
 pub fn Promise.hear(edit self, party: Str, on: Date, says: Statement) {
   claim if (old self).is_disputed() { @is_disputed() }
+  claim owes_the_same(old self, self)
+  claim every at, part in old @parts { @parts[at].installments == part.installments }
 
   // What's said in one unit never counts in another.
   claim every at, part in old @parts { is_same_unit(part.unit, says.unit()) or @parts[at] == part }
@@ -402,21 +399,6 @@ pub fn Promise.next_installment(self) -> Date? {
 
   if @plan is none { return none }
   @parts.filter_map(part => first_unpaid(part.installments, part.evidence.confirmed(@to))).min()
-}
-
-// Whether both the maker and the receiver are among these names.
-pub fn Promise.is_agreed_by(self, names: [Phrase]) -> Bool {
-  claim result == (is_named(@by, names) and is_named(@to, names))
-
-  // Nobody can agree alone, however often or in whatever spelling they're named.
-  claim if result {
-    any one in names {
-      any other in names { name_key(one) != name_key(other) }
-    }
-  }
-
-  names.any(name => name_key(name) == name_key(@by))
-    and names.any(name => name_key(name) == name_key(@to))
 }
 
 // Returns the position of the part that's counted in this unit.

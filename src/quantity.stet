@@ -1,6 +1,6 @@
 // Amounts of money or goods, each in its own unit. Nothing here converts between units.
 import unicode
-import ./words { is_one_line, name_key }
+import ./words { is_one_line, strict_name_key }
 
 pub type Hundredths = Decimal(2)
 pub type Amount = Hundredths where it >= 0
@@ -61,7 +61,7 @@ pub fn hundredths_text(hundredths: i128) -> Text {
 
 // Two units are the same if their keys are. A key ignores capitals, spacing and a plural's "s".
 pub fn unit_key(unit: Str) -> Text {
-  name_key(unit)
+  strict_name_key(unit)
     .words()
     .map(word => if word.size > 2 { word.trim_suffix("s") } else { word })
     .join(" ")
@@ -69,7 +69,7 @@ pub fn unit_key(unit: Str) -> Text {
 
 // Whether a unit goes on to count something else, as in "bags of rice and 2 goats".
 pub fn is_mixed(unit: Str) -> Bool {
-  key = name_key(unit)
+  key = strict_name_key(unit)
   unicode.char_indices(key)
     .any(((at, char)) => unicode.is_digit(char) and ends_in_joiner(key[..at]))
 }

@@ -4,8 +4,8 @@
 import time { Date }
 import ./entries { Change, Entry, Party, Plan, Record, Terms }
 import ./evidence { Account, has_conflict, upheld_by }
-import ./promise { amount_in, is_named, key_of }
-import ./words { Phrase, name_key }
+import ./promise { amount_in, key_of }
+import ./words { Phrase, name_key, strict_name_key }
 
 pub spec fn is_struck(record: Record, number: Int) -> Bool {
   opaque
@@ -19,9 +19,17 @@ pub spec fn entry_at(record: Record, number: Int) -> Entry? {
 
 pub spec fn names_of(parties: [Party]) -> [Text] { parties.map(party => party.name) }
 
-// The name as the agreement spells it.
+// The name as the agreement spells it. Of two that match, it's the one that's spaced the same way.
 pub spec fn spelling(names: [Text], typed: Str) -> Text {
-  names.first_where(name => name_key(name) == name_key(typed)) else ""
+  names.first_where(name => strict_name_key(name) == strict_name_key(typed))
+    else names.first_where(name => name_key(name) == name_key(typed))
+    else ""
+}
+
+// One of the names that were typed means that party.
+pub spec fn is_named(names: [Text], party: Str, typed: [Phrase]) -> Bool {
+  opaque
+  any name in typed { spelling(names, name) == party }
 }
 
 // A note adds an account of its own subject and unit, and a finding replaces those.
@@ -180,8 +188,11 @@ pub spec fn has_consent(record: Record, number: Int) -> Bool {
   }
 }
 
-spec fn names_both_sides(record: Record, about: Int, names: [Phrase]) -> Bool {
-  terms_at(record, about) is some(terms) and is_named(terms.by, names) and is_named(terms.to, names)
+spec fn names_both_sides(record: Record, about: Int, typed: [Phrase]) -> Bool {
+  names = names_of(record.parties)
+  terms_at(record, about) is some(terms)
+    and is_named(names, spelling(names, terms.by), typed)
+    and is_named(names, spelling(names, terms.to), typed)
 }
 
 // Where the party lives, after any moves.
@@ -189,11 +200,11 @@ pub spec fn recorded_village(record: Record, count: Int, party: Party) -> Text {
   if count <= 0 { return party.village }
   earlier = recorded_village(record, count - 1, party)
   entry = entry_at(record, count) else return earlier
-  village_after(earlier, entry, party.name)
+  village_after(earlier, entry, names_of(record.parties), party.name)
 }
 
-pub spec fn village_after(earlier: Text, entry: Entry, name: Str) -> Text {
-  if entry.change is :move(moved) and name_key(moved.name) == name_key(name) {
+pub spec fn village_after(earlier: Text, entry: Entry, names: [Text], name: Str) -> Text {
+  if entry.change is :move(moved) and spelling(names, moved.name) == name {
     moved.village
   } else {
     earlier

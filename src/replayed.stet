@@ -1,17 +1,16 @@
 // How an Agreement has to match its record, and why applying the entries in turn keeps that so.
 // Nothing here is built.
-import time { Date }
 import ./agreement { Agreement }
 import ./entries { Entry, Record, Terms }
 import ./evidence { Account }
-import ./promise { Promise, accounts_in, is_named, owed_in, upheld_in }
+import ./promise { Promise, accounts_in, owed_in, upheld_in }
 import ./recorded {
-  accounts_after, agreed_after, due_after, entry_at, has_consent, is_event_at, names_of,
+  accounts_after, agreed_after, due_after, entry_at, has_consent, is_event_at, is_named, names_of,
   next_visit_after, recorded_next_visit, owed_change, plan_after, promised_in, recorded_accounts,
   recorded_agreed_on, recorded_due, recorded_owed, recorded_plan, recorded_upheld, recorded_village,
-  terms_at, upheld_after, village_after,
+  spelling, terms_at, upheld_after, village_after,
 }
-import ./words { Phrase, name_key }
+import ./words { Phrase }
 
 // The agreement is just what the first `count` entries say, less those that are struck out.
 pub spec fn matches(agreement: Agreement, record: Record, count: Int) -> Bool {
@@ -56,16 +55,16 @@ spec fn has_recorded_subjects(agreement: Agreement, record: Record, count: Int) 
 }
 
 // The parts of a promise that never change.
-pub spec fn has_terms(promise: Promise, terms: Terms) -> Bool {
-  name_key(promise.by) == name_key(terms.by)
-    and name_key(promise.to) == name_key(terms.to)
+pub spec fn has_terms(promise: Promise, terms: Terms, names: [Text]) -> Bool {
+  promise.by == spelling(names, terms.by)
+    and promise.to == spelling(names, terms.to)
     and promise.conditions == terms.conditions
     and promise.within == terms.within
 }
 
 spec fn has_recorded_terms(agreement: Agreement, record: Record) -> Bool {
   every about, promise in agreement.promises {
-    terms_at(record, about) is some(terms) and has_terms(promise, terms)
+    terms_at(record, about) is some(terms) and has_terms(promise, terms, names_of(record.parties))
   }
 }
 
@@ -130,7 +129,8 @@ spec fn changes_parties(before: Agreement, after: Agreement, entry: Entry) -> Bo
   names_of(after.parties) == names_of(before.parties)
     and after.parties.size == before.parties.size
     and every at, was in before.parties {
-      after.parties[at].village == village_after(was.village, entry, was.name)
+      after.parties[at].village
+        == village_after(was.village, entry, names_of(before.parties), was.name)
     }
 }
 
@@ -195,16 +195,16 @@ pub spec fn adds_subject(before: Agreement, after: Agreement, number: Int, entry
         == (before.promises.has(about) or (about == number and entry.change is :promise(_)))
   })
     and if entry.change is :promise(terms) {
-      after.promises.get(number) is some(made) and is_made_from(made, terms, before.made_on)
+      after.promises.get(number) is some(made) and is_made_from(made, terms, before)
     } else {
       true
     }
 }
 
-pub spec fn is_made_from(promise: Promise, terms: Terms, on: Date) -> Bool {
-  has_terms(promise, terms)
+pub spec fn is_made_from(promise: Promise, terms: Terms, agreement: Agreement) -> Bool {
+  has_terms(promise, terms, names_of(agreement.parties))
     and promise.due == terms.due
-    and promise.agreed_on == on
+    and promise.agreed_on == agreement.made_on
     and promise.plan is none
     and every key: Text? { owed_in(promise, key) == promised_in(terms, key) }
 }
@@ -220,10 +220,10 @@ pub spec fn is_consented(agreement: Agreement, entry: Entry) -> Bool {
   }
 }
 
-pub spec fn has_both_sides(agreement: Agreement, about: Int, names: [Phrase]) -> Bool {
+pub spec fn has_both_sides(agreement: Agreement, about: Int, typed: [Phrase]) -> Bool {
   agreement.promises.get(about) is some(promise)
-    and is_named(promise.by, names)
-    and is_named(promise.to, names)
+    and is_named(names_of(agreement.parties), promise.by, typed)
+    and is_named(names_of(agreement.parties), promise.to, typed)
 }
 
 pub proof fn matches_past_struck(agreement: Agreement, record: Record, count: Int) {

@@ -5,7 +5,7 @@ import ./asks { Ask, asks_now, is_asked, is_timely, needs_visit, stays_asked }
 import ./entries { Party }
 import ./promise { Promise }
 import ./status
-import ./words { name_key, refusal }
+import ./words { name_key, refusal, strict_name_key }
 
 // One party, and what to ask them about the agreement that's at `place` in the list of agreements.
 data Visit { place: Size, party: Party, asks: List<Ask> }
@@ -109,7 +109,7 @@ pub fn report(agreements: [(Int, Agreement)], today: Date, ahead: Int, only: Str
   }
 
   listing(
-    by_key.values().sorted_by(village => (-village.urgent, name_key(village.name))),
+    by_key.values().sorted_by(village => (-village.urgent, strict_name_key(village.name))),
     agreements,
     today,
   )
