@@ -1728,3 +1728,41 @@ test "two parties whose names now match stay two in an older agreement" with sce
     expect output("{rice} Abubakarr").contains("KEPT")
   })
 }
+
+test "ordinary spellings of a unit are one unit" with scenarios {
+  with_tool(() => {
+    _ = output("new 'The burnt barn' --village Mabang --party Musa --party Fatu --on 2026-10-05")
+    _ = output("promise 1 --by Musa --to Fatu --give '3 boxes of nails' --due 2026-12-01")
+    pairs = [
+      ("2 goats, female", "1 goat, female"),
+      ("6 bags of 50kg rice", "2 bags of 50 kg rice"),
+      ("2 cutlasses", "1 cutlass"),
+      ("4 axes", "1 axe"),
+    ]
+    for (one, other) in pairs {
+      _ = output("promise 1 --by Musa --to Fatu --give '{one}'")
+      _ = output("promise 1 --by Fatu --to Musa --give '{other}'")
+    }
+
+    expect output("note 1.1 --from Fatu --so-far '1 box of nails' --today 2026-11-03") == """
+      Recorded as 1.10.
+        1.1  Musa promised Fatu: 3 boxes of nails
+             DUE: it's Musa's turn, by 2026-12-01
+             Received 1 of 3 boxes of nails
+
+      """
+    expect output("totals") == """
+      Unit               Promised  Received  Still owed
+      axes                      5         0           5
+      bags of 50kg rice         8         0           8
+      boxes of nails            3         1           2
+      cutlasses                 3         0           3
+      goats, female             3         0           3
+
+      """
+    for at, (one, other) in pairs {
+      expect output("note 1.{2 * at + 2} --from Fatu --so-far '{other}'")
+        .contains("Received {other[..1]} of {one}\n")
+    }
+  })
+}
