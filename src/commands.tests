@@ -30,9 +30,22 @@ fn spaced(word: Str) -> Text {
 }
 
 fn quantity(count: Int, unit: Unit) -> Quantity {
-  spelling =
-    sim.one_of([Text(unit.name), unit.name.upper_ascii(), Text(unit.name.trim_suffix("s"))])
+  name = if is_heads() { with_space(unit.name) } else { Text(unit.name) }
+  spelling = sim.one_of([name, name.upper_ascii(), Text(name.trim_suffix("s"))])
   Quantity { amount: Amount.units(100 * count), unit: spelling }
+}
+
+fn with_space(word: Str) -> Text { "{word[..1]} {word[1..]}" }
+
+// In small letters, and without the space that `quantity` may have put in a unit.
+fn plain(printed: Str) -> Text {
+  var text = printed.lower_ascii()
+  for unit in Unit.all {
+    singular = unit.name.trim_suffix("s")
+    text = text.replace(with_space(singular), singular)
+  }
+
+  text
 }
 
 fn run_step(edit book: Book, agreement: Int, step: Step) -> Text {
@@ -252,7 +265,7 @@ fn Pair.expect_same(self, today: Int) {
 
       lines = status.standing_lines(agreement, promise, date(today))
       expect (lines.size > 1) == (model.scheme_of(steps, about) is not none)
-      expect lines[min(2, lines.size)..].map(line => line.lower_ascii().trim_suffix("s") + "s")
+      expect lines[min(2, lines.size)..].map(line => plain(line).trim_suffix("s") + "s")
         == model.installment_lines(steps, about, today)
     }
 
@@ -268,7 +281,7 @@ fn Pair.expect_same(self, today: Int) {
   expect outline(visits.report(real, date(today), ahead, none))
     == model.visits(@agreements, today, ahead)
 
-  printed = totals.report(real).lower_ascii()
+  printed = plain(totals.report(real))
   rows = printed.lines().map(line => line.words().list())
   expect rows[1..].map(row => "{row[0].trim_suffix("s")}s {row[1..].join(" ")}")
     == model.totals(@agreements)
