@@ -38,8 +38,15 @@ None.
   receiver answers, even just after a finding of less.
 - An agreement can't be abandoned, or a promise forgiven. It's followed up until it's kept.
 - An amount has at most two decimal places, and is never rounded. Commas may only mark thousands.
-- Units that differ only in capitals, spacing or a plural "s" are the same unit. Any other spelling,
-  such as "Le" beside "leones", is another unit.
+- In a unit, a word of one or two letters has no plural "s", so "Rs" isn't "R". So that "axes" matches
+  "axe", and "shoelace" matches "shoe lace", an "e" after "x", "ch", "sh", "ss" or "o" is ignored
+  wherever it is, and "ss" counts as "s". That also makes one unit of "pots" and "poets".
+- Two units of one promise that were told apart before spaces and "es" were ignored stay two there.
+  Each is reached by its own spelling, and a third spelling, which could be either, is refused.
+  `totals` adds them into one row.
+- A report spells a village, or a unit in the totals or of a promise, as it first comes in the book.
+  The history, and the "Plan" and "Agreed on" lines, have what was typed. Villages and units are
+  sorted with their spaces.
 - Two kinds of goods that are already in a book as one unit still count as that unit. Notes, findings,
   plans and the amount that a replacement removes may use it, but no new promise or replacement may
   add it.

@@ -9,7 +9,7 @@ import ./promise {
   Promise, accounts_in, amount_in, is_borne_out, is_planned, is_replanned, may_replace, owed_in,
   owes_the_same,
 }
-import ./recorded { is_in_dispute, names_of, spelling }
+import ./recorded { is_in_dispute, names_of, promised_in, spelling }
 import ./replayed {
   accounts_of, adds_subject, has_both_sides, has_effect, is_consented, is_made_from, matches,
 }
@@ -24,6 +24,8 @@ pub type Agreement {
   pub readonly promises: Map<Int, Promise> = Map(),
   // By the number of what they're about.
   pub readonly remarks: Map<Int, List<Remark>> = Map(),
+  // What has been agreed in place of what, by the number of its promise.
+  pub readonly swaps: Map<Int, List<Swap>> = Map(),
   // When each promise's maker last spoke of it, or agreed to change it.
   pub readonly last_heard: Map<Int, Hearing> = Map(),
   // The date that was last set for visiting each party, by their name.
@@ -49,6 +51,8 @@ pub spec fn has_party(parties: [Party], name: Str) -> Bool {
 }
 
 pub data Remark { party: Text, on: Date, text: Text }
+
+pub data Swap { on: Date, replacement: Replacement }
 
 // `was_turn` puts a day's hearings before or after the entry that met the promise's conditions.
 pub data Hearing { on: Date, was_turn: Bool }
@@ -247,6 +251,7 @@ fn Agreement.add_promise(edit self, number: Int, terms: Terms) {
   }
 
   @promises[number] = Promise(by, to, terms, @made_on)
+  prove every key: Text? { owed_in(@promises[number], key) == promised_in(terms, key) }
 }
 
 // What people say, or a paralegal finds, never changes what was agreed.
@@ -377,6 +382,7 @@ fn Agreement.replace(edit self, on: Date, replacement: Replacement) {
 
   @check_consent(replacement.about, replacement.agreed_by)
   @promises[replacement.about].replace(on, replacement.removed, replacement.added)
+  @swaps.get_or_insert(replacement.about, []).push(Swap { on, replacement })
   @heard_from(@promises[replacement.about].by, replacement.about, on)
 }
 

@@ -66,12 +66,20 @@ fn add_term(edit book: Book, agreement: Int, change: Change, today: Date) -> Tex
 }
 
 pub fn add_note(edit book: Book, about: Reference, new: NewNote, today: Date) -> Text {
-  says = statements(new.so_far, new.done, new.not_yet).first()
+  so_far = new.so_far.map(typed => counted(book, about, typed))
+  says = statements(so_far?.quantity, new.done, new.not_yet).first()
   if says is none and new.text is none {
     fail refusal("a note needs --so-far, --done, --not-yet or --text")
   }
 
-  note = Note { about: about.entry, from: new.from, says, remark: new.text }
+  note = Note {
+    about: about.entry,
+    from: new.from,
+    says,
+    remark: new.text,
+    typed_unit: so_far?.typed_unit,
+  }
+
   add_entry(
     edit book,
     about.agreement,
@@ -82,8 +90,17 @@ pub fn add_note(edit book: Book, about: Reference, new: NewNote, today: Date) ->
 
 pub fn resolve(edit book: Book, about: Reference, new: NewFinding, today: Date) -> Text {
   check_paralegal(book.agreements[book.position_of(about.agreement)], new.paralegal)
-  [finds] = statements(new.so_far, new.done, new.not_yet) else panic("the command line has one")
-  finding = Finding { about: about.entry, paralegal: new.paralegal, finds, why: new.why }
+  so_far = new.so_far.map(typed => counted(book, about, typed))
+  [finds] =
+    statements(so_far?.quantity, new.done, new.not_yet) else panic("the command line has one")
+  finding = Finding {
+    about: about.entry,
+    paralegal: new.paralegal,
+    finds,
+    why: new.why,
+    typed_unit: so_far?.typed_unit,
+  }
+
   entry = Entry { on: date_of(new.on, today), change: :finding(finding) }
   add_entry(edit book, about.agreement, entry, today)
 }
@@ -96,7 +113,8 @@ pub fn extend(edit book: Book, about: Reference, new: NewExtension, today: Date)
 
 pub fn add_plan(edit book: Book, about: Reference, new: NewPlan, today: Date) -> Text {
   NewPlan { each, interval, first, agreed_by, on } = new
-  plan = Plan { about: about.entry, each, interval, first, agreed_by }
+  Counted { quantity, typed_unit } = counted(book, about, each)
+  plan = Plan { about: about.entry, each: quantity, interval, first, agreed_by, typed_unit }
   add_entry(
     edit book,
     about.agreement,
@@ -113,11 +131,14 @@ pub fn replace_goods(
   today: Date,
 ) -> Text {
   check_one_kind(new.goods)
+  (from, into) = (counted(book, about, removed), counted(book, about, new.goods))
   replacement = Replacement {
     about: about.entry,
-    removed,
-    added: new.goods,
+    removed: from.quantity,
+    added: into.quantity,
     agreed_by: new.agreed_by,
+    typed_removed: from.typed_unit,
+    typed_added: into.typed_unit,
   }
 
   entry = Entry { on: date_of(new.on, today), change: :replacement(replacement) }
@@ -155,6 +176,18 @@ pub fn strike(edit book: Book, mistake: Reference, new: NewStrike, today: Date) 
 
   striking = Strike { entry: mistake.entry, paralegal: new.paralegal, why: new.why }
   add_entry(edit book, mistake.agreement, Entry { on: today, change: :strike(striking) }, today)
+}
+
+data Counted { quantity: Quantity, typed_unit: Phrase? = none }
+
+// Which of a promise's units is meant is settled here, and saved. `replay` can't do it, since it
+// couldn't tell a new replacement from an older one whose unit has to stay apart.
+fn counted(book: Book, about: Reference, typed: Quantity) -> Counted {
+  agreement = storage.agreement(book, about.agreement)
+  promise = agreement.promises.get(about.entry) else return Counted { quantity: typed }
+  unit = promise.respelled(typed.unit) else return Counted { quantity: typed }
+  typed_unit = Phrase.of(typed.unit) else panic("a unit is one line")
+  Counted { quantity: Quantity { amount: typed.amount, unit }, typed_unit }
 }
 
 // This check and the next three aren't among `replay`'s rules, since older books break them, and

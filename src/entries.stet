@@ -45,15 +45,37 @@ pub type Days = Int where it >= 0
 pub type Obligation = give(Quantity) | act(Phrase)
 
 // What a party said on a visit. The remark is only for people to read.
-pub data Note { about: Int, from: Phrase, says: Statement? = none, remark: Phrase? = none }
+//
+// Here and below, a quantity's unit has the `strict_unit_key` of its promise's. If what was typed
+// doesn't, that's kept in a `typed_` field, which is only for printing.
+pub data Note {
+  about: Int,
+  from: Phrase,
+  says: Statement? = none,
+  remark: Phrase? = none,
+  typed_unit: Phrase? = none,
+}
 
 // What a paralegal has decided is true. It's the only thing that ends a dispute.
-pub data Finding { about: Int, paralegal: Phrase, finds: Statement, why: Phrase }
+pub data Finding {
+  about: Int,
+  paralegal: Phrase,
+  finds: Statement,
+  why: Phrase,
+  typed_unit: Phrase? = none,
+}
 
 pub data Extension { about: Int, until: Date, agreed_by: List<Phrase> }
 
 // `added` is owed from now on in place of `removed`. It sets no rate for anything else.
-pub data Replacement { about: Int, removed: Quantity, added: Quantity, agreed_by: List<Phrase> }
+pub data Replacement {
+  about: Int,
+  removed: Quantity,
+  added: Quantity,
+  agreed_by: List<Phrase>,
+  typed_removed: Phrase? = none,
+  typed_added: Phrase? = none,
+}
 
 // What's still owed in the unit of `each` is to be paid in installments of that much.
 pub data Plan {
@@ -62,6 +84,7 @@ pub data Plan {
   interval: Interval,
   first: Date,
   agreed_by: List<Phrase>,
+  typed_unit: Phrase? = none,
 }
 
 pub type Interval = week | month | year

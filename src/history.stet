@@ -2,6 +2,7 @@
 import ./agreement { Agreement }
 import ./entries { Change, Record, Statement }
 import ./status
+import ./words { Phrase }
 
 pub fn report(number: Int, agreement: Agreement, record: Record) -> Text {
   struck = record.struck()
@@ -26,12 +27,12 @@ fn change_text(number: Int, change: Change) -> Text {
     }
     :note(note) => {
       var said = List<Text>()
-      if note.says is some(says) { said.push(statement_text(says)) }
+      if note.says is some(says) { said.push(statement_text(says, note.typed_unit)) }
       if note.remark is some(remark) { said.push("\"{remark}\"") }
       "{note.from} said of {number}.{note.about}: {said.join(", ")}"
     }
     :finding(finding) => {
-      "Paralegal {finding.paralegal} found of {number}.{finding.about}: {statement_text(finding.finds)}, \"{finding.why}\""
+      "Paralegal {finding.paralegal} found of {number}.{finding.about}: {statement_text(finding.finds, finding.typed_unit)}, \"{finding.why}\""
     }
     :extension(extension) => {
       "{extension.agreed_by.join(" and ")} agreed to extend {number}.{extension.about} to {extension.until}"
@@ -44,14 +45,14 @@ fn change_text(number: Int, change: Change) -> Text {
     :strike(strike) =>
       "Paralegal {strike.paralegal} struck out {number}.{strike.entry}: \"{strike.why}\""
     :replacement(swap) => {
-      "{swap.agreed_by.join(" and ")} agreed on {swap.added} in place of {swap.removed} for {number}.{swap.about}"
+      "{swap.agreed_by.join(" and ")} agreed on {status.swap_text(swap)} for {number}.{swap.about}"
     }
   }
 }
 
-fn statement_text(statement: Statement) -> Text {
+fn statement_text(statement: Statement, typed_unit: Phrase?) -> Text {
   match statement {
-    :so_far(quantity) => "{quantity} so far"
+    :so_far(quantity) => "{quantity.as_typed(typed_unit)} so far"
     :done => "done"
     :not_yet => "not yet"
   }

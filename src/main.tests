@@ -1766,3 +1766,123 @@ test "ordinary spellings of a unit are one unit" with scenarios {
     }
   })
 }
+
+test "every command reaches a unit by another spelling, and prints what was typed" with scenarios {
+  with_tool(() => {
+    start_debt()
+    _ = output("replace 1.1 '50 leones' --with '3 boxes of nails' {both}")
+    expect refused("replace 1.1 '1 boxes of nails' --with '1 box of nails' {both}")
+      == "a replacement has to be in another unit"
+    _ = output("replace 1.1 '50 le ones' --with '1 box of nails' {both}")
+    _ = output("note 1.1 --from Fatu --so-far '1 box of nails'")
+    _ = output("resolve 1.1 --so-far '1 boxof nails' --paralegal Aminata --why Counted")
+    expect output(plan_command("1 box of nails", "week", "2027-03-31", "2027-03-01")) == """
+      Recorded as 1.7.
+        1.1  Musa promised Fatu: 500 leones
+             DUE: it's Musa's turn, by 2027-03-31
+             Plan: 1 box of nails every week from 2027-03-31
+             Next: 100 of 400 leones
+             Next: 1 of 4 boxes of nails
+             Agreed on 2027-03-01: 3 boxes of nails in place of 50 leones
+             Agreed on 2027-03-01: 1 box of nails in place of 50 le ones
+             Received 300 of 400 leones
+             Received 1 of 4 boxes of nails
+
+      """
+    history = output("history 1")
+    for typed in [
+      "1 box of nails in place of 50 le",
+      "1 box of nails so far",
+      "1 boxof nails so far",
+    ] {
+      expect history.contains(typed)
+    }
+  })
+}
+
+test "a space still counts in the order of the totals" with scenarios {
+  with_tool(() => {
+    start_agreement()
+    for goods in ["1 panel", "1 pan of salt"] {
+      _ = output("promise 1 --by Musa --to Fatu --give '{goods}'")
+    }
+
+    expect output("totals").lines()[1].starts_with("pan of salt")
+  })
+}
+
+// The first agreement has two parties and two units that now match, and the second has an older
+// plan that was typed in last.
+fn start_older_book() {
+  write_file(
+    "agreements.json",
+    """
+      \{"agreements": [
+        \{"title": "The burnt farm", "made_on": "2026-01-10",
+          "parties": [\{"name": "Abu Bakarr", "village": "Mabang"},
+            \{"name": "Abubakarr", "village": "Mabang"}],
+          "entries": [
+            \{"on": "2026-01-10", "change": \{"promise": \{"by": "Abu Bakarr", "to": "Abubakarr",
+              "obligation": \{"give": "3 boxes of nails"}, "conditions": [], "due": "2026-03-01"}}},
+            \{"on": "2026-01-20", "change": \{"replacement": \{"about": 1,
+              "removed": "1 boxes of nails", "added": "1 box of nails",
+              "agreed_by": ["Abu Bakarr", "Abubakarr"]}}},
+            \{"on": "2026-01-21", "change": \{"note": \{"about": 1, "from": "Abubakarr",
+              "says": \{"so_far": "2 boxes of nails"}}}},
+            \{"on": "2026-01-22", "change": \{"note": \{"about": 1, "from": "Abubakarr",
+              "says": \{"so_far": "1 box of nails"}}}}]},
+        \{"title": "The goats", "made_on": "2026-01-10",
+          "parties": [\{"name": "Musa", "village": "Mabang"}, \{"name": "Fatu", "village": "Rokel"}],
+          "entries": [
+            \{"on": "2026-01-10", "change": \{"promise": \{"by": "Musa", "to": "Fatu",
+              "obligation": \{"give": "1,200 leones"}, "conditions": []}}},
+            \{"on": "2026-01-20", "change": \{"plan": \{"about": 1, "each": "50 leones",
+              "interval": "month", "first": "2026-01-31", "agreed_by": ["Musa", "Fatu"]}}},
+            \{"on": "2026-01-10", "change": \{"plan": \{"about": 1, "each": "300 leones",
+              "interval": "month", "first": "2026-01-31", "agreed_by": ["Musa", "Fatu"]}}}]}
+      ]}
+      """,
+  )
+}
+
+test "an older book opens with the same standings and deadlines" with scenarios {
+  with_tool(() => {
+    start_older_book()
+    expect output("status --today 2026-02-05") == """
+      Agreement 1: The burnt farm
+        Made on 2026-01-10 by Abu Bakarr of Mabang, Abubakarr of Mabang
+        1.1  Abu Bakarr promised Abubakarr: 3 boxes of nails
+             KEPT, as confirmed on 2026-01-22
+             Agreed on 2026-01-20: 1 box of nails in place of 1 boxes of nails
+             Received 2 of 2 boxes of nails
+             Received 1 of 1 box of nails
+
+      Agreement 2: The goats
+        Made on 2026-01-10 by Musa of Mabang, Fatu of Rokel
+        2.1  Musa promised Fatu: 1,200 leones
+             LATE by 5 days: it's Musa's turn, and was due by 2026-01-31
+             Plan: 300 leones every month from 2026-01-31
+             Overdue: 300 of 1,200 leones
+             Received 0 of 1,200 leones
+
+      """
+  })
+}
+
+test "two units that now match stay two in an older promise, and are one row of the totals"
+    with scenarios {
+  with_tool(() => {
+    start_older_book()
+    expect output("totals 1").lines()[1..] == ["boxes of nails         3         3           0"]
+    expect refused("strike 1.2 {by_mistake}") == "1.4 depends on it, so strike that out first"
+    third = each("note 1.1 --from Abubakarr --so-far", "replace 1.1 '1 box of nails' {both} --with")
+    expect refused("{third} '1 boxof nails'")
+      == "boxof nails could be boxes of nails or box of nails, so use that unit's own spelling"
+
+    say_paid("Abubakarr", "0 Box of nails", "2026-02-01")
+    expect output("status").contains("Received 2 of 2 boxes of nails")
+    say_paid("Abubakarr", "1 boxes of nails", "2026-02-01")
+    expect output("totals 1").lines()[1..]
+      == ["boxes of nails         3         1           2  1 promise DISPUTED"]
+  })
+}

@@ -6,7 +6,7 @@ import ./installments {
   Installment, adds_up_to, divide, exceeds, first_unpaid, is_divided, is_put_on, is_taken_off,
   put_on, take_off, total_before, total_by,
 }
-import ./quantity { Amount, Quantity, amount_text, unit_key }
+import ./quantity { Amount, Quantity, amount_text, strict_unit_key, unit_key }
 import ./recorded { promised_in }
 import ./words { strict_name_key, refusal }
 
@@ -18,15 +18,11 @@ pub data Part {
   installments: List<Installment> = [],  // There are none without a plan.
 }
 
-pub data Swap { on: Date, removed: Quantity, added: Quantity }
-
 pub type Promise {
   pub readonly by: Text,
   pub readonly to: Text,
   pub readonly obligation: Obligation,
   pub readonly parts: List<Part>,
-  // What has been agreed in place of what.
-  pub readonly swaps: List<Swap> = [],
   pub readonly conditions: List<Int>,
   // The date that was agreed last, and the ones that it has extended.
   pub readonly due: Date?,
@@ -371,7 +367,6 @@ pub fn Promise.replace(edit self, on: Date, removed: Quantity, added: Quantity) 
     put_on(edit @parts[into].installments, added.amount, date)
   }
 
-  @swaps.push(Swap { on, removed, added })
   if on > @agreed_on { @agreed_on = on }
 }
 
@@ -401,6 +396,20 @@ pub fn Promise.next_installment(self) -> Date? {
   @parts.filter_map(part => first_unpaid(part.installments, part.evidence.confirmed(@to))).min()
 }
 
+// How this promise spells a unit that was typed, if it has that unit under another `key_of`. An
+// older promise may have two units that match, and each goes by its own spelling.
+pub fn Promise.respelled(self, typed: Str) -> Text? {
+  if @find_part(typed) is not none { return none }
+
+  key = unit_key(typed)
+  match @parts.filter_map(part => part.unit).filter(unit => unit_key(unit) == key) {
+    [] => none
+    [unit] => unit
+    [one, other, ..] =>
+      fail refusal("{typed} could be {one} or {other}, so use that unit's own spelling")
+  }
+}
+
 // Returns the position of the part that's counted in this unit.
 fn Promise.position_of(self, unit: Str?) -> Size {
   if @find_part(unit) is some(position) { return position }
@@ -422,7 +431,7 @@ fn Promise.find_part(self, unit: Str?) -> Size? {
 
 fn is_same_unit(a: Str?, b: Str?) -> Bool { key_of(a) == key_of(b) }
 
-pub fn key_of(unit: Str?) -> Text? { unit.map(name => unit_key(name)) }
+pub fn key_of(unit: Str?) -> Text? { unit.map(name => strict_unit_key(name)) }
 
 pub fn Promise.is_disputed(self) -> Bool {
   claim result == any part in @parts { has_conflict(part.evidence.accounts) }

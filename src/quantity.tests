@@ -53,12 +53,14 @@ test "a number is accepted just if it's a spelling of the amount that it's read 
   }
 }
 
-test "only capitals, spacing and plurals are ignored in a unit" {
+test "only capitals, spaces and plurals are ignored in a unit" {
   expect unit_key("Bags  of rice") == unit_key("bag of rice")
   expect unit_key("bags of rice") != unit_key("bags of groundnuts")
   expect unit_key("bags of rice") != unit_key("cups of rice")
   expect unit_key("leones") != unit_key("old leones")
   expect unit_key("leones") != unit_key("million leones")
+  expect unit_key("knife") != unit_key("knives")
+  expect unit_key("Rs, new") != unit_key("R, new")
 }
 
 // A word's singular, and then its plurals.
@@ -72,12 +74,11 @@ const nouns: List<List<Text>> = [
   ["ass", "asses"],
   ["mango", "mangoes", "mangos"],
   ["hoe", "hoes"],
+  ["egg", "eggs"],
   ["can", "cans"],
   ["cane", "canes"],
   ["50kg", "50 kg", "50kgs"],
   ["pɔt", "pɔts"],
-  ["knife"],
-  ["knives"],
 ]
 
 // Ways to write two nouns with that mark between them. With no mark, only a singular can run on.

@@ -2,7 +2,7 @@
 import time { Date }
 import unicode/wrapping
 import ./agreement { Agreement, Remark }
-import ./entries { Obligation, Plan }
+import ./entries { Obligation, Plan, Replacement }
 import ./event { Event }
 import ./evidence { Account, Evidence }
 import ./promise { Promise }
@@ -48,7 +48,7 @@ fn sections(number: Int, agreement: Agreement, today: Date) -> Map<Int, Text> {
   for entry, promise in agreement.promises {
     lines = standing_lines(agreement, promise, today)
       + conditions(number, agreement, promise)
-      + amendments(promise)
+      + amendments(agreement, entry, promise)
       + progress(promise)
       + remarks(agreement, entry)
     all[entry] = section("{number}.{entry}", promise_text(promise), lines)
@@ -146,7 +146,9 @@ fn unpaid_lines(label: Str, promise: Promise, last: Date?) -> List<Text> {
   })
 }
 
-pub fn plan_text(plan: Plan) -> Text { "{plan.each} every {plan.interval.name} from {plan.first}" }
+pub fn plan_text(plan: Plan) -> Text {
+  "{plan.each.as_typed(plan.typed_unit)} every {plan.interval.name} from {plan.first}"
+}
 
 pub fn standing_text(agreement: Agreement, promise: Promise, today: Date) -> Text {
   claim result.starts_with("LATE") == is_late(agreement, promise, today)
@@ -181,17 +183,21 @@ pub fn event_lines(event: Event) -> List<Text> {
   lines + accounts(event.evidence, none)
 }
 
-fn amendments(promise: Promise) -> List<Text> {
+fn amendments(agreement: Agreement, entry: Int, promise: Promise) -> List<Text> {
   var lines = List<Text>()
   if promise.due is some(due) and not promise.earlier_dates.is_empty() {
     lines.push("Extended from {promise.earlier_dates.map(day => "{day}").join(" to ")} to {due}")
   }
 
-  for swap in promise.swaps {
-    lines.push("Agreed on {swap.on}: {swap.added} in place of {swap.removed}")
+  for swap in agreement.swaps.get(entry) else [] {
+    lines.push("Agreed on {swap.on}: {swap_text(swap.replacement)}")
   }
 
   lines
+}
+
+pub fn swap_text(swap: Replacement) -> Text {
+  "{swap.added.as_typed(swap.typed_added)} in place of {swap.removed.as_typed(swap.typed_removed)}"
 }
 
 // How much has been received in each unit, and what's said beyond that.

@@ -1,8 +1,8 @@
 // Adds up money and goods, each unit by itself.
 import unicode
 import ./agreement { Agreement, differs_only_in_next_visits }
-import ./promise { Part, Promise, key_of }
-import ./quantity { Amount, hundredths_text, unit_key, written_amount }
+import ./promise { Part, Promise }
+import ./quantity { Amount, hundredths_text, strict_unit_key, unit_key, written_amount }
 
 // What one promise comes to in one unit.
 type Debt {
@@ -29,7 +29,7 @@ type Column = promises | owed | received | outstanding | disputes
 
 // What one promise's part adds to a column of the row for the unit with this key.
 spec fn share(part: Part, receiver: Str, key: Str, column: Column) -> Int {
-  if key_of(part.unit) != key { return 0 }
+  if not (part.unit is some(unit) and has_key(unit, key)) { return 0 }
   received = part.evidence.confirmed(receiver).units
   match column {
     :promises => 1
@@ -40,8 +40,14 @@ spec fn share(part: Part, receiver: Str, key: Str, column: Column) -> Int {
   }
 }
 
+// An older promise may have two parts in one row, and is still only one promise that's disputed.
+spec fn parts_sum(parts: [Part], receiver: Str, key: Str, column: Column) -> Int {
+  sum = parts.sum(part => share(part, receiver, key, column))
+  if column is :disputes { min(sum, 1) } else { sum }
+}
+
 spec fn promise_sum(promise: Promise, key: Str, column: Column) -> Int {
-  promise.parts.sum(part => share(part, promise.to, key, column))
+  parts_sum(promise.parts, promise.to, key, column)
 }
 
 spec fn promises_sum(promises: [MapEntry<Int, Promise>], key: Str, column: Column) -> Int {
@@ -117,7 +123,7 @@ fn rows(agreements: [(Int, Agreement)]) -> List<List<Text>> {
   claim is_table_of(result, agreements)
 
   totals = add_up(debts_in_all(agreements))
-  keys = totals.keys().sorted()
+  keys = totals.keys().sorted_by(key => strict_unit_key(totals[key].unit))
   prove every key: Text { keys.has(key) == totals.has(key) }
   prove every i in 0..keys.size {
     every j in 0..i { keys[i] != keys[j] }
@@ -225,19 +231,20 @@ fn debts_of(promise: Promise) -> List<Debt> {
   for at, part in promise.parts {
     invariant every key: Text {
       every column: Column {
-        debt_sum(debts, key, column)
-          == promise.parts[..at].sum(other => share(other, promise.to, key, column))
+        debt_sum(debts, key, column) == parts_sum(promise.parts[..at], promise.to, key, column)
       }
     }
 
     unit = part.unit else continue
+    key = unit_key(unit)
+    is_marked = debts.any(debt => debt.key == key and debt.is_disputed)
     debts.push(Debt {
-      key: unit_key(unit),
+      key,
       unit,
       owed: part.owed,
       received: part.evidence.confirmed(promise.to),
       outstanding: part.outstanding(promise.to),
-      is_disputed: part.evidence.is_disputed,
+      is_disputed: part.evidence.is_disputed and not is_marked,
     })
   }
 
