@@ -113,3 +113,35 @@ followup visits > out
 [ "$(grep -c '^See Fatu' out)" = 5000 ]
 followup history 1 > out
 [ "$(grep -c 'Next visit to Musa set for' out)" = 5001 ]
+
+# 5,000 agreements spell 500 villages and one unit in two ways, and the first has a unit of 90 KB.
+# Each debt is overdue and said to be paid, and its receiver's next visit is far off.
+awk 'BEGIN {
+  entry = "{\"on\":\"2027-01-04\",\"change\":{%s}}"
+  printf "{\"agreements\":["
+  for (number = 1; number <= 5000; number++) {
+    if (number > 1) printf ","
+    gap = number > 2500 ? "" : " "
+    goods = "3 boxes of 50" gap "mm nails"
+    printf "{\"title\":\"Barn %d\",\"made_on\":\"2027-01-04\",\"parties\":[", number
+    printf "{\"name\":\"Abu Bakarr\",\"village\":\"Mabang\"},"
+    printf "{\"name\":\"Fatu\",\"village\":\"Mile%s%d\"}],\"entries\":[", gap, number % 500
+    printf entry ",", "\"promise\":{\"by\":\"Abu Bakarr\",\"to\":\"Fatu\"," \
+      "\"obligation\":{\"give\":\"" goods "\"},\"due\":\"2027-02-15\"}"
+    printf entry ",", "\"revisit\":{\"party\":\"Fatu\",\"date\":\"2062-01-01\"}"
+    printf entry, "\"note\":{\"about\":1,\"from\":\"Abubakarr\",\"says\":{\"so_far\":\"" goods "\"}}"
+    printf "]}"
+  }
+  print "]}"
+}' > agreements.json
+
+followup visits > out
+[ "$(grep -c '^== ' out)" = 500 ]
+[ "$(grep -c '^See Fatu' out)" = 5000 ]
+long() { awk -v word="$1" 'BEGIN { for (n = 0; n < 9000; n++) printf "%s", word }'; }
+followup promise 1 --by Abubakarr --to Fatu --give "2 $(long 'cutlasses,')" > out
+followup note 1.4 --from Fatu --so-far "2 $(long 'cutlass, ')" > out
+grep -q KEPT out
+followup note 1.1 --from Fatu --so-far '1 box of 50mm nails' > out
+followup totals > out
+grep -q 'boxes of 50 mm nails  *15,000  *1  *14,999' out
