@@ -13,7 +13,7 @@ import ./options {
   New, NewEvent, NewExtension, NewFinding, NewNote, NewPlan, NewPromise, NewReplacement, NewStrike,
   statements,
 }
-import ./quantity { Quantity, is_mixed }
+import ./quantity { Quantity, is_mixed, strict_unit_key, unit_key }
 import ./reference { Reference }
 import ./status
 import ./storage
@@ -183,9 +183,17 @@ data Counted { quantity: Quantity, typed_unit: Phrase? = none }
 // Which of a promise's units is meant is settled here, and saved. `replay` can't do it, since it
 // couldn't tell a new replacement from an older one whose unit has to stay apart.
 fn counted(book: Book, about: Reference, typed: Quantity) -> Counted {
-  agreement = storage.agreement(book, about.agreement)
-  promise = agreement.promises.get(about.entry) else return Counted { quantity: typed }
-  unit = promise.respelled(typed.unit) else return Counted { quantity: typed }
+  units = book.agreements[book.position_of(about.agreement)].units_of(about.entry)
+  if units.has(strict_unit_key(typed.unit)) { return Counted { quantity: typed } }
+
+  key = unit_key(typed.unit)
+  unit = match units.values().filter(each => unit_key(each) == key) {
+    [] => return Counted { quantity: typed }
+    [only] => only
+    [one, other, ..] =>
+      fail refusal("{typed.unit} could be {one} or {other}, so use that unit's own spelling")
+  }
+
   typed_unit = Phrase.of(typed.unit) else panic("a unit is one line")
   Counted { quantity: Quantity { amount: typed.amount, unit }, typed_unit }
 }

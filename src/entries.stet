@@ -2,7 +2,7 @@
 // this on each run.
 import json { Json }
 import time { Date }
-import ./quantity { Amount, Quantity }
+import ./quantity { Amount, Quantity, strict_unit_key }
 import ./recorded { is_struck }
 import ./words { Phrase, refusal }
 
@@ -133,4 +133,21 @@ pub fn Record.struck(self) -> Set<Int> {
   } else {
     none
   }))
+}
+
+// The units that a promise is counted in, as it first spells them, by their `strict_unit_key`.
+pub fn Record.units_of(self, about: Int) -> Map<Text, Text> {
+  struck = @struck()
+  var units = Map<Text, Text>()
+  for at, entry in @entries {
+    unit = match entry.change {
+      :promise(terms) if at + 1 == about and terms.obligation is :give(goods) => goods.unit
+      :replacement(swap) if swap.about == about => swap.added.unit
+      else => continue
+    }
+
+    if not struck.has(at + 1) { _ = units.get_or_insert(strict_unit_key(unit), unit) }
+  }
+
+  units
 }

@@ -6,7 +6,7 @@ import ./installments {
   Installment, adds_up_to, divide, exceeds, first_unpaid, is_divided, is_put_on, is_taken_off,
   put_on, take_off, total_before, total_by,
 }
-import ./quantity { Amount, Quantity, amount_text, strict_unit_key, unit_key }
+import ./quantity { Amount, Quantity, amount_text, strict_unit_key }
 import ./recorded { promised_in }
 import ./words { strict_name_key, refusal }
 
@@ -394,20 +394,6 @@ pub fn Promise.next_installment(self) -> Date? {
 
   if @plan is none { return none }
   @parts.filter_map(part => first_unpaid(part.installments, part.evidence.confirmed(@to))).min()
-}
-
-// How this promise spells a unit that was typed, if it has that unit under another `key_of`. An
-// older promise may have two units that match, and each goes by its own spelling.
-pub fn Promise.respelled(self, typed: Str) -> Text? {
-  if @find_part(typed) is not none { return none }
-
-  key = unit_key(typed)
-  match @parts.filter_map(part => part.unit).filter(unit => unit_key(unit) == key) {
-    [] => none
-    [unit] => unit
-    [one, other, ..] =>
-      fail refusal("{typed} could be {one} or {other}, so use that unit's own spelling")
-  }
 }
 
 // Returns the position of the part that's counted in this unit.
