@@ -251,7 +251,10 @@ fn Agreement.add_promise(edit self, number: Int, terms: Terms) {
   }
 
   @promises[number] = Promise(by, to, terms, @made_on)
+  prove by == spelling(names_of(@parties), terms.by)
+    and to == spelling(names_of(@parties), terms.to)
   prove every key: Text? { owed_in(@promises[number], key) == promised_in(terms, key) }
+  prove is_made_from(@promises[number], terms, old self)
 }
 
 // What people say, or a paralegal finds, never changes what was agreed.
