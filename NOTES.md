@@ -1,7 +1,10 @@
 # Notes
 
 ## Open questions about the spec
-None.
+- **May two different words be one unit, if they differ only by an "e" after "x", "ch", "sh", "ss" or
+  "o", or by a doubled "s"?** They are, as with "pots" and "poets". Without a dictionary, that's what
+  it takes for "shoes" to match "shoe", "mangoes" to match "mango", and "shoelace" to match "shoe
+  lace". No two kinds of real goods are known to be joined by it.
 
 ## Rules that must always hold
 1. Nobody is shown as late while a condition of their promise is unmet.
@@ -38,9 +41,8 @@ None.
   receiver answers, even just after a finding of less.
 - An agreement can't be abandoned, or a promise forgiven. It's followed up until it's kept.
 - An amount has at most two decimal places, and is never rounded. Commas may only mark thousands.
-- In a unit, a word of one or two letters has no plural "s", so "Rs" isn't "R". So that "axes" matches
-  "axe", and "shoelace" matches "shoe lace", an "e" after "x", "ch", "sh", "ss" or "o" is ignored
-  wherever it is, and "ss" counts as "s". That also makes one unit of "pots" and "poets".
+- In a unit, a word of one or two letters has no plural "s", so "Rs" isn't "R". An "e" after "x",
+  "ch", "sh", "ss" or "o" is ignored wherever it is, and "ss" counts as "s".
 - Two units of one promise that were told apart before spaces and "es" were ignored stay two there.
   Each is reached by its own spelling, and a third spelling, which could be either, is refused.
   `totals` adds them into one row.
