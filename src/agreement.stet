@@ -7,7 +7,7 @@ import ./event { Event }
 import ./evidence { Account, has_conflict, is_confirmed }
 import ./promise {
   Promise, accounts_in, amount_in, is_borne_out, is_planned, is_replanned, may_replace, owed_in,
-  owes_the_same,
+  owes_the_same, upheld_in,
 }
 import ./recorded { is_in_dispute, names_of, promised_in, spelling }
 import ./replayed {
@@ -255,6 +255,9 @@ fn Agreement.add_promise(edit self, number: Int, terms: Terms) {
     and to == spelling(names_of(@parties), terms.to)
   prove every key: Text? { owed_in(@promises[number], key) == promised_in(terms, key) }
   prove is_made_from(@promises[number], terms, old self)
+  prove every key: Text? {
+    accounts_in(@promises[number], key).is_empty() and upheld_in(@promises[number], key).is_empty()
+  }
 }
 
 // What people say, or a paralegal finds, never changes what was agreed.
