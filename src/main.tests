@@ -22,10 +22,59 @@ fn refused(command: Str) -> Text {
   ran.stderr.trim_prefix("followup: ").trim()
 }
 
-fn start_agreement() {
+fn saved_book() -> Text { read_file("agreements.json") else panic("there's a book") }
+
+fn write_book(text: Str) { write_file("agreements.json", text) }
+
+// Edits the book by hand, to damage it or to make one that only an older version would save.
+fn alter_book(from: Str, to: Str) {
+  expect saved_book().contains(from)
+  write_book(saved_book().replace(from, to))
+}
+
+// Neither their order nor their capitals are the agreement's.
+const both = "--agreed-by Fatu --agreed-by musa"
+
+const by_mistake = "--paralegal Aminata --why Mistyped"
+
+// Agreement 1 is between Musa of Mabang and Fatu of Rokel. A third party lives in Mabang.
+fn start_agreement(on: Str = "2027-01-04", third_party: Str? = none) {
+  var parties = "--party Musa --party Fatu@Rokel"
+  if third_party is some(name) { parties.add(" --party {name}") }
+  _ = output("new 'The swamp field' --village Mabang {parties} --on {on}")
+}
+
+// Musa owes six bags of rice, as promise 1.1.
+fn start_rice(on: Str = "2027-01-04", due: Str = "2027-02-15", third_party: Str? = none) {
+  start_agreement(on, third_party)
+  _ = output("promise 1 --by Musa --to Fatu --give '6 bags of rice' --due {due}")
+}
+
+// The spec's example. Fatu returns the field (1.3) after the harvest (1.1), once Musa has delivered
+// six bags of rice (1.2).
+fn start_field(timing: Str) {
+  start_agreement()
+  _ = output("event 1 'the harvest is in'")
+  _ = output("promise 1 --by Musa --to Fatu --give '6 bags of rice' --due 2027-02-15")
   _ = output(
-    "new 'The swamp field' --village Mabang --party Musa --party Fatu@Rokel --on 2027-01-04"
+    "promise 1 --by Fatu --to Musa --do 'return the field' --after 1.1 --after 1.2 {timing}"
   )
+}
+
+// Musa owes 500 leones, as promise 1.1, and has paid 300.
+fn start_debt() {
+  start_agreement()
+  _ = output("promise 1 --by Musa --to Fatu --give '500 leones' --due 2027-03-31")
+  _ = output("note 1.1 --from Fatu --so-far '300 leones' --on 2027-02-01")
+}
+
+// Musa owes 1,150 leones, as promise 1.1, and then Fatu has 14 days to return the field, as 1.2.
+fn start_farm() {
+  _ = output(
+    "new 'The burnt farm' --village Mabang --party Musa --party Fatu@Rokel --on 2026-01-10"
+  )
+  _ = output("promise 1 --by Musa --to Fatu --give '1,150 leones'")
+  _ = output("promise 1 --by Fatu --to Musa --do 'return the field' --after 1.1 --within 14")
 }
 
 test "an agreement is recorded with its parties and their villages" with scenarios {
@@ -69,10 +118,10 @@ test "a missing book isn't taken for an empty one" with scenarios {
 test "a damaged book is reported, and isn't written over" with scenarios {
   with_tool(() => {
     damaged = each("", `{"agreements":[`, `{"newer":1}`)
-    write_file("agreements.json", damaged)
+    write_book(damaged)
     ran = run_command("new T --village V --party A --party B")
     expect ran.exit_code == 3 and ran.stderr.contains("agreements.json is damaged")
-    expect read_file("agreements.json") == damaged
+    expect saved_book() == damaged
   })
 }
 
@@ -115,12 +164,6 @@ test "a promise that makes no sense is refused" with scenarios {
     what = each("", "--give 6", "--give '6 bags' --do x")
     expect run_command("promise 1 --by Musa --to Fatu {what}").exit_code == 2
   })
-}
-
-// Musa owes six bags of rice, as promise 1.1.
-fn start_rice() {
-  start_agreement()
-  _ = output("promise 1 --by Musa --to Fatu --give '6 bags of rice' --due 2027-02-15")
 }
 
 test "partial deliveries are remembered, and count once the receiver confirms them" with scenarios {
@@ -216,17 +259,6 @@ test "an event can be noted, disputed and resolved" with scenarios {
   })
 }
 
-// The spec's example. Fatu returns the field (1.3) after the harvest (1.1), once Musa has delivered
-// six bags of rice (1.2).
-fn start_field(timing: Str) {
-  start_agreement()
-  _ = output("event 1 'the harvest is in'")
-  _ = output("promise 1 --by Musa --to Fatu --give '6 bags of rice' --due 2027-02-15")
-  _ = output(
-    "promise 1 --by Fatu --to Musa --do 'return the field' --after 1.1 --after 1.2 {timing}"
-  )
-}
-
 // The line that says where Fatu's promise stands.
 fn field_standing(today: Str) -> Text {
   (_, rest) = output("status --today {today}").cut_text("return the field\n")
@@ -296,8 +328,6 @@ test "a condition is an earlier part of the same agreement" with scenarios {
   })
 }
 
-const both = "--agreed-by Fatu --agreed-by musa"
-
 test "an extension that both sides agreed to moves the deadline" with scenarios {
   with_tool(() => {
     start_rice()
@@ -327,13 +357,6 @@ test "an extension needs both sides, and a later date" with scenarios {
       == "2027-02-20 had already passed on 2027-03-01"
     expect refused("extend 1.2 --until 2027-03-31 {both}") == "there's no such promise"
   })
-}
-
-// Musa owes 500 leones, as promise 1.1, and has paid 300.
-fn start_debt() {
-  start_agreement()
-  _ = output("promise 1 --by Musa --to Fatu --give '500 leones' --due 2027-03-31")
-  _ = output("note 1.1 --from Fatu --so-far '300 leones' --on 2027-02-01")
 }
 
 test "goods count in place of money only once both sides have agreed" with scenarios {
@@ -546,14 +569,11 @@ test "the history keeps every entry, including accounts that a finding has settl
 test "a book that was altered to break a rule is reported as damaged" with scenarios {
   with_tool(() => {
     start_debt()
-    saved = read_file("agreements.json") else panic("it was just saved")
-    write_file("agreements.json", saved.replace("300 leones", "300 goats"))
+    alter_book("300 leones", "300 goats")
     ran = run_command(each("status", "visits", "history 1", "note 1.1 --from Musa --text Hello"))
     expect ran.exit_code == 3 and ran.stderr.contains("damaged, and was left alone: entry 1.2")
   })
 }
-
-const by_mistake = "--paralegal Aminata --why Mistyped"
 
 test "a mistake that's struck out no longer counts, and stays in the history" with scenarios {
   with_tool(() => {
@@ -592,8 +612,7 @@ test "a book that was altered to strike out a later entry or a strike is damaged
   with_tool(() => {
     start_debt()
     _ = output("strike 1.2 {by_mistake}")
-    saved = read_file("agreements.json") else panic("it was just saved")
-    write_file("agreements.json", saved.replace(`"entry": 2`, `"entry": ` + each("0", "3", "4")))
+    alter_book(`"entry": 2`, `"entry": ` + each("0", "3", "4"))
 
     // Otherwise the note could be recorded as 1.4, and never count.
     ran = run_command("note 1.1 --from Fatu --so-far '500 leones'")
@@ -605,10 +624,10 @@ test "an agreement that breaks a rule is kept as it is while others are changed"
   with_tool(() => {
     start_debt()
     _ = output("new Goats --village Rokel --party Sorie --party Isatu")
-    saved = read_file("agreements.json") else panic("it was just saved")
-    write_file("agreements.json", saved.replace(`"Musa"`, `"fatu"`))
+    saved = saved_book()
+    alter_book(`"Musa"`, `"fatu"`)
     _ = output("event 2 'the rains end'")
-    expect read_file("agreements.json")?.count(`"fatu"`) == saved.count(`"Musa"`)
+    expect saved_book().count(`"fatu"`) == saved.count(`"Musa"`)
     ran = run_command(each("visits", "totals", "status", "event 1 'the rains end'"))
     expect ran.exit_code == 3 and ran.stderr.contains("agreement 1: two parties are called")
   })
@@ -629,8 +648,8 @@ table Overlapping | arguments: Str {
   new             | "new Goats --village Rokel --party Sorie --party Isatu"
   giver           | "note 1.1 --from Musa --so-far '400 leones'"
   receiver        | "note 1.1 --from Fatu --so-far '350 leones'"
-  replace         | "replace 1.1 '200 leones' --with '2 goats' --agreed-by Musa --agreed-by Fatu"
-  plan            | "plan 1.1 --each '50 leones' --every week --first 2027-03-31 --agreed-by Musa --agreed-by Fatu"
+  replace         | "replace 1.1 '200 leones' --with '2 goats' {both}"
+  plan            | "plan 1.1 --each '50 leones' --every week --first 2027-03-31 {both}"
   revisit         | "revisit 1 Musa 2027-03-30"
   visits          | "visits"
 }
@@ -737,16 +756,9 @@ test "a reader that goes away ends the tool with 141" with scenarios {
   })
 }
 
-// Musa owes Fatu six bags of rice, as promise 1.1. Sorie is a party too.
-fn start_swamp() {
-  parties = "--party Musa --party Fatu@Rokel --party Sorie"
-  _ = output("new 'The swamp field' --village Mabang {parties} --on 2026-08-01")
-  _ = output("promise 1 --by Musa --to Fatu --give '6 bags of rice' --due 2026-09-01")
-}
-
 // Fatu has 14 days after the rice to mend the fence, and has confirmed all of it on 2026-10-01.
-fn start_fence() {
-  start_swamp()
+fn confirm_rice_before_fence() {
+  start_rice(on: "2026-08-01", due: "2026-09-01", third_party: "Sorie")
   _ = output("promise 1 --by Fatu --to Musa --do 'mend the fence' --after 1.1 --within 14")
   _ = output("note 1.1 --from Fatu --so-far '6 bags of rice' --on 2026-10-01")
 }
@@ -757,7 +769,7 @@ fn count_rice(bags: Int, on: Str) -> Text {
 
 test "checking a delivery doesn't wipe out the next party's lateness" with scenarios {
   with_tool(() => {
-    start_fence()
+    confirm_rice_before_fence()
     _ = count_rice(6, "2026-11-02")
     expect output("status --today 2026-11-02") == """
       Agreement 1: The swamp field
@@ -776,7 +788,7 @@ test "checking a delivery doesn't wipe out the next party's lateness" with scena
 
 test "all of a finding that ends a dispute counts from its own date" with scenarios {
   with_tool(() => {
-    start_fence()
+    confirm_rice_before_fence()
     _ = output("note 1.1 --from Fatu --so-far '5 bags of rice' --on 2026-10-03")
     _ = count_rice(6, "2026-11-02")
     expect output("status --today 2026-11-02") == """
@@ -796,7 +808,7 @@ test "all of a finding that ends a dispute counts from its own date" with scenar
 
 test "a finding of less keeps the date of just what it finds" with scenarios {
   with_tool(() => {
-    start_fence()
+    confirm_rice_before_fence()
     expect count_rice(4, "2026-11-02").contains("WAITING")
     expect count_rice(6, "2026-11-09").contains("KEPT, as confirmed on 2026-11-09")
 
@@ -823,7 +835,7 @@ test "a finding on an event keeps each maker's own date" with scenarios {
 
 test "someone whose conditions are met after their date gets 14 days" with scenarios {
   with_tool(() => {
-    start_swamp()
+    start_rice(on: "2026-08-01", due: "2026-09-01", third_party: "Sorie")
     after_rice = "promise 1 --by Fatu --to Musa --after 1.1"
     _ = output("{after_rice} --do 'return the field' --due 2026-09-08")
     _ = output("{after_rice} --do 'clear the path' --due 2026-10-01")
@@ -882,7 +894,7 @@ test "an extension that reaches the day when the conditions were met holds, howe
 
 test "no party can act as the paralegal, whoever's promise it is" with scenarios {
   with_tool(() => {
-    start_fence()
+    confirm_rice_before_fence()
     command = each("resolve 1.2 --done", "strike 1.2")
     name = each("fatu", "Sorie", " MUSA\u{a0}")
     expect refused("{command} --paralegal '{name}' --why 'I did'").contains("is a party")
@@ -892,21 +904,20 @@ test "no party can act as the paralegal, whoever's promise it is" with scenarios
 
 test "a party to one agreement can be the paralegal for another" with scenarios {
   with_tool(() => {
-    start_fence()
+    confirm_rice_before_fence()
     _ = output("new Goats --village Rokel --party Isatu --party Aminata")
     expect count_rice(6, "2026-11-02") == "Recorded as 1.4.\n"
   })
 }
 
-test "a finding or a strike that's already in a party's name still counts" with scenarios {
+test "a finding or a strike in a party's name counts in an older book" with scenarios {
   with_tool(() => {
-    start_swamp()
+    start_rice(on: "2026-08-01", due: "2026-09-01", third_party: "Sorie")
     _ = count_rice(6, "2026-08-20")
     _ = output("promise 1 --by Musa --to Sorie --give '1 goat'")
     _ = output("strike 1.3 {by_mistake}")
     before = output("status")
-    saved = read_file("agreements.json") else panic("it was just saved")
-    write_file("agreements.json", saved.replace("Aminata", "Musa"))
+    alter_book("Aminata", "Musa")
     expect output("status") == before
     expect output("strike 1.2 {by_mistake}").contains("Received 0 of 6 bags of rice")
   })
@@ -914,7 +925,7 @@ test "a finding or a strike that's already in a party's name still counts" with 
 
 test "two kinds of goods have to be recorded separately" with scenarios {
   with_tool(() => {
-    start_swamp()
+    start_rice(on: "2026-08-01", due: "2026-09-01", third_party: "Sorie")
     command =
       each("promise 1 --by Sorie --to Fatu --give", "replace 1.1 '1 bag of rice' {both} --with")
     for goods in ["6 bags of rice and 2 goats", "1 OR 2 goats", "2 hoes+1 axe", "2 hoes, 1 axe"] {
@@ -934,17 +945,14 @@ test "two kinds of goods have to be recorded separately" with scenarios {
   })
 }
 
-test "a book with two kinds of goods as one, and a party's finding, is still followed up"
+test "an older book with two kinds of goods as one, and a party's finding, is followed up"
     with scenarios {
   with_tool(() => {
-    start_swamp()
+    start_rice(on: "2026-08-01", due: "2026-09-01", third_party: "Sorie")
     _ = output("promise 1 --by Musa --to Fatu --give '2 hoes' --due 2026-12-01")
     _ = count_rice(6, "2026-08-20")
-    saved = read_file("agreements.json") else panic("it was just saved")
-    write_file(
-      "agreements.json",
-      saved.replace("hoes", "hoes and 3 cutlasses").replace("Aminata", "Musa"),
-    )
+    alter_book("hoes", "hoes and 3 cutlasses")
+    alter_book("Aminata", "Musa")
 
     rice = "--give '3 bags of 50 kg rice' --after 1.1 --within 30"
     expect output("promise 1 --by Fatu --to Musa {rice} --today 2026-09-01") == """
@@ -962,17 +970,6 @@ test "a book with two kinds of goods as one, and a party's finding, is still fol
   })
 }
 
-// Musa owes 1,150 leones, as promise 1.1, and then Fatu has 14 days to return the field, as 1.2.
-fn start_farm() {
-  _ = output(
-    "new 'The burnt farm' --village Mabang --party Musa --party Fatu@Rokel --on 2026-01-10"
-  )
-  _ = output("promise 1 --by Musa --to Fatu --give '1,150 leones'")
-  _ = output("promise 1 --by Fatu --to Musa --do 'return the field' --after 1.1 --within 14")
-}
-
-const in_order = "--agreed-by Musa --agreed-by Fatu"
-
 // The command for a plan for 1.1, which both sides agreed on that day.
 fn plan_command(
   amount: Str = "100 leones",
@@ -980,7 +977,7 @@ fn plan_command(
   first: Str = "2026-01-31",
   on: Str = "2026-01-10",
 ) -> Text {
-  "plan 1.1 --each '{amount}' --every {interval} --first {first} {in_order} --on {on}"
+  "plan 1.1 --each '{amount}' --every {interval} --first {first} {both} --on {on}"
 }
 
 fn say_paid(from: Str, total: Str, on: Str) {
@@ -1005,7 +1002,7 @@ test "a plan follows the standing wherever its promise is shown, and can be stru
     }
 
     expect output("history 1").ends_with("""
-        1.3  2026-01-10  Musa and Fatu agreed on a plan for 1.1: 100 leones every
+        1.3  2026-01-10  Fatu and musa agreed on a plan for 1.1: 100 leones every
                          month from 2026-01-31
 
       """)
@@ -1030,7 +1027,7 @@ test "a plan needs both sides, and dates that an extension could have" with scen
   with_tool(() => {
     start_farm()
     one_side = each("", "--agreed-by Fatu", "--agreed-by Musa --agreed-by MUSA")
-    expect refused(plan_command().replace(in_order, one_side))
+    expect refused(plan_command().replace(both, one_side))
       == "both Musa and Fatu have to agree, so give --agreed-by for each"
     expect refused(plan_command(on: "2026-01-09"))
       == "2026-01-09 is before the agreement was made, on 2026-01-10"
@@ -1089,9 +1086,7 @@ test "a promise on a plan is due or late by its earliest unpaid installment" wit
 
 test "no installment is due before its promise's deadline" with scenarios {
   with_tool(() => {
-    _ = output(
-      "new 'The swamp field' --village Mabang --party Musa --party Fatu@Rokel --on 2026-08-01"
-    )
+    start_agreement(on: "2026-08-01")
     _ = output("event 1 'the harvest is in'")
     _ = output(
       "promise 1 --by Musa --to Fatu --give '10 bags of rice' --after 1.1 --due 2026-09-01"
@@ -1320,23 +1315,7 @@ test "what's paid in a unit goes first to an earlier installment that's added to
 
 // Musa owes Fatu rice by December, as 1.1, and has to mend Sorie's fence, as 2.1. The book is as it
 // was saved before there were next visits.
-fn start_two_agreements() {
-  write_file(
-    "agreements.json",
-    """
-      \{"agreements": [
-        \{"title": "The swamp field", "made_on": "2026-10-05",
-          "parties": [\{"name": "Musa", "village": "Mabang"}, \{"name": "Fatu", "village": "Rokel"}],
-          "entries": [\{"on": "2026-10-05", "change": \{"promise": \{"by": "Musa", "to": "Fatu",
-            "obligation": \{"give": "6 bags of rice"}, "conditions": [], "due": "2026-12-01"}}}]},
-        \{"title": "The fence", "made_on": "2026-10-05",
-          "parties": [\{"name": "Musa", "village": "Mabang"}, \{"name": "Sorie", "village": "Yoni"}],
-          "entries": [\{"on": "2026-10-05", "change": \{"promise": \{"by": "Musa", "to": "Sorie",
-            "obligation": \{"act": "mend the fence"}, "conditions": []}}}]}
-      ]}
-      """,
-  )
-}
+const two_agreements: Str = embed "../test/two_agreements.json"
 
 fn revisit(party: Str, date: Str, today: Str = "2026-11-25") -> Text {
   output("revisit 1 {party} {date} --today {today}")
@@ -1349,7 +1328,7 @@ fn next_visits(today: Str) -> List<Text> {
 
 test "the next visit is recorded, and shown until its date" with scenarios {
   with_tool(() => {
-    start_two_agreements()
+    write_book(two_agreements)
     expect revisit("Fatu", "2026-11-30") == "Recorded as 1.2.\n  Next visit to Fatu: 2026-11-30\n"
     expect revisit("musa", "2026-11-28") == "Recorded as 1.3.\n  Next visit to Musa: 2026-11-28\n"
     expect output("status 1 --today 2026-11-27") == """
@@ -1378,7 +1357,7 @@ test "the next visit is recorded, and shown until its date" with scenarios {
 test "the next visit needs a party to that agreement, and a date that hasn't passed"
     with scenarios {
   with_tool(() => {
-    start_two_agreements()
+    write_book(two_agreements)
     expect refused("revisit 1 Musa 2026-11-26 --today 2026-11-27")
       == "2026-11-26 had already passed on 2026-11-27"
     expect refused("revisit 1 Sorie 2026-11-30 --today 2026-11-27")
@@ -1390,7 +1369,7 @@ test "the next visit needs a party to that agreement, and a date that hasn't pas
 
 test "the next visit that was typed in last holds, until it's struck out" with scenarios {
   with_tool(() => {
-    start_two_agreements()
+    write_book(two_agreements)
     _ = revisit("Musa", "9999-12-31")
     _ = revisit("MUSA", "2026-11-28", today: "2026-11-20")
     expect next_visits("2026-11-25") == ["  Next visit to Musa: 2026-11-28"]
@@ -1422,7 +1401,7 @@ const see_musa_about_fence: Str = """
 
 test "nobody is sent back about an agreement before the next visit" with scenarios {
   with_tool(() => {
-    start_two_agreements()
+    write_book(two_agreements)
     _ = revisit("Fatu", "2026-11-30")
     _ = revisit("musa", "2026-11-28")
     expect output("visits --today 2026-11-27") == """
@@ -1469,7 +1448,7 @@ fn listed(today: Str) -> Text {
 test "from the date of the next visit, a party is listed only if there's something to ask"
     with scenarios {
   with_tool(() => {
-    start_two_agreements()
+    write_book(two_agreements)
     _ = revisit("Musa", "2026-11-10", today: "2026-11-01")
     expect listed("2026-11-10") == ""
     expect listed("2026-11-25") == "Musa 1.1, Fatu 1.1"
@@ -1482,7 +1461,7 @@ test "from the date of the next visit, a party is listed only if there's somethi
 
 test "a late promise doesn't wait for the next visit, and the other questions do" with scenarios {
   with_tool(() => {
-    start_two_agreements()
+    write_book(two_agreements)
     _ = output("promise 1 --by Musa --to Fatu --do 'clear the drain'")
     for party in ["Musa", "Fatu"] { _ = revisit(party, "2026-12-20") }
     expect listed("2026-12-01") == ""
@@ -1508,7 +1487,7 @@ test "an overdue installment doesn't wait for the next visit" with scenarios {
 
 test "a dispute doesn't wait for the next visit" with scenarios {
   with_tool(() => {
-    start_swamp()
+    start_rice(on: "2026-08-01", due: "2026-09-01", third_party: "Sorie")
     _ = output("event 1 'the harvest is in'")
     for party in ["Musa", "Fatu", "Sorie"] { _ = revisit(party, "2026-08-30", today: "2026-08-02") }
     say_paid("Sorie", "6 bags of rice", "2026-08-03")
@@ -1526,10 +1505,7 @@ test "a dispute doesn't wait for the next visit" with scenarios {
 test "the receiver of an overdue promise is asked to confirm it, whatever their next visit"
     with scenarios {
   with_tool(() => {
-    _ = output(
-      "new 'The swamp field' --village Mabang --party Musa --party Fatu@Rokel --on 2026-10-05"
-    )
-    _ = output("promise 1 --by Musa --to Fatu --give '6 bags of rice' --due 2026-11-20")
+    start_rice(on: "2026-10-05", due: "2026-11-20")
     _ = output("promise 1 --by Musa --to Fatu --give '2 goats' --due 2026-11-27")
     _ = revisit("Fatu", "2062-11-28")
     say_paid("Musa", "6 bags of rice", "2026-11-26")
@@ -1583,10 +1559,7 @@ test "on a plan, a report waits only until the first unconfirmed installment is 
 test "a maker is told of their turn if its deadline won't wait for their next visit"
     with scenarios {
   with_tool(() => {
-    _ = output(
-      "new 'The swamp field' --village Mabang --party Musa --party Fatu@Rokel --on 2026-10-05"
-    )
-    _ = output("promise 1 --by Musa --to Fatu --give '6 bags of rice' --due 2026-11-20")
+    start_rice(on: "2026-10-05", due: "2026-11-20")
     after_rice = "promise 1 --by Fatu --to Musa --after 1.1"
     _ = output("{after_rice} --do 'return the field' --within 14")
     _ = output("{after_rice} --do 'mend the fence' --within 28")
@@ -1621,7 +1594,7 @@ test "a maker is told of their turn if its deadline won't wait for their next vi
 }
 
 // Musa is paid up on 50 leones a month, which was agreed on 2026-01-20 and recorded as 1.3.
-fn start_smaller_plan() {
+fn pay_smaller_plan() {
   start_farm()
   _ = output(plan_command("50 leones", on: "2026-01-20"))
   say_paid("Fatu", "50 leones", "2026-01-31")
@@ -1629,7 +1602,7 @@ fn start_smaller_plan() {
 
 test "a plan can't take the place of one that was agreed later" with scenarios {
   with_tool(() => {
-    start_smaller_plan()
+    pay_smaller_plan()
     older = plan_command("300 leones", on: "2026-01-10")
     expect refused("{older} --today 2026-02-05")
       == "the plan in 1.3 was agreed later, on 2026-01-20, so this one can't take its place"
@@ -1645,17 +1618,16 @@ test "a plan can't take the place of one that was agreed later" with scenarios {
 
 test "of two plans on one day, the last that's typed in holds" with scenarios {
   with_tool(() => {
-    start_smaller_plan()
+    pay_smaller_plan()
     expect output(plan_command("300 leones", on: "2026-01-20")).contains("Plan: 300 leones")
   })
 }
 
-test "an older plan that's already last in a book still holds" with scenarios {
+test "in an older book, the plan that was typed in last holds, whatever its date" with scenarios {
   with_tool(() => {
-    start_smaller_plan()
+    pay_smaller_plan()
     _ = output(plan_command("300 leones", on: "2026-01-21"))
-    saved = read_file("agreements.json") else panic("it was just saved")
-    write_file("agreements.json", saved.replace("2026-01-21", "2026-01-10"))
+    alter_book("2026-01-21", "2026-01-10")
     expect debt_lines("2026-02-05")[1..3]
       == ["Plan: 300 leones every month from 2026-01-31", "Overdue: 250 of 1,150 leones"]
 
@@ -1665,7 +1637,7 @@ test "an older plan that's already last in a book still holds" with scenarios {
 }
 
 // Abu Bakarr of Mile 91 is late with 1.1, and agreement 2 spells his village without its space.
-fn start_mile_91() {
+fn spell_village_two_ways() {
   parties = "--party 'Abu Bakarr' --party Fatu@Rokel"
   _ = output("new 'The swamp field' --village 'Mile 91' {parties} --on 2026-10-05")
   _ = output("promise 1 --by 'Abu Bakarr' --to Fatu --give '6 bags of rice' --due 2026-11-01")
@@ -1674,7 +1646,7 @@ fn start_mile_91() {
 
 test "a space doesn't make two villages of one" with scenarios {
   with_tool(() => {
-    start_mile_91()
+    spell_village_two_ways()
     expect output("visits --village Mile91 --today 2026-11-05") == """
       Visit list for 2026-11-05
 
@@ -1689,7 +1661,7 @@ test "a space doesn't make two villages of one" with scenarios {
 
       """
 
-    // A space still counts in the order of villages.
+    // A space counts in the order of villages.
     _ = output("new Goats --village Mabang --party Sorie --party 'Isatu@Ma Yoni'")
     expect output("visits").ends_with("\nNo visit needed: Ma Yoni, Mabang\n")
   })
@@ -1697,7 +1669,7 @@ test "a space doesn't make two villages of one" with scenarios {
 
 test "a space doesn't make two people of one" with scenarios {
   with_tool(() => {
-    start_mile_91()
+    spell_village_two_ways()
     rice = "--so-far '6 bags of rice'"
     expect refused("resolve 1.1 {rice} --paralegal Abubakarr --why 'I paid'").contains("is a party")
     expect output("note 1.1 --from Abubakarr {rice}").contains("Not confirmed: Abu Bakarr said")
@@ -1707,12 +1679,11 @@ test "a space doesn't make two people of one" with scenarios {
   })
 }
 
-test "two parties whose names now match stay two in an older agreement" with scenarios {
+test "two parties to an older agreement stay two if their names match" with scenarios {
   with_tool(() => {
     _ = output("new Rice --village Mabang --party 'Abu Bakarr' --party Fatu --on 2026-10-05")
     _ = output("promise 1 --by 'Abu Bakarr' --to Fatu --give '6 bags of rice' --due 2026-11-01")
-    saved = read_file("agreements.json") else panic("it was just saved")
-    write_file("agreements.json", saved.replace("Fatu", "Abubakarr"))
+    alter_book("Fatu", "Abubakarr")
 
     extend = "extend 1.1 --until 2027-04-01 --agreed-by 'abu  bakarr'"
     expect refused("{extend} --agreed-by 'Abu Bakarr'").starts_with("both Abu Bakarr and Abubakarr")
@@ -1800,7 +1771,7 @@ test "every command reaches a unit by another spelling, and prints what was type
   })
 }
 
-test "a space still counts in the order of the totals" with scenarios {
+test "a space counts in the order of the totals" with scenarios {
   with_tool(() => {
     start_agreement()
     for goods in ["1 panel", "1 pan of salt"] {
@@ -1811,43 +1782,13 @@ test "a space still counts in the order of the totals" with scenarios {
   })
 }
 
-// The first agreement has two parties and two units that now match, and the second has an older
-// plan that was typed in last.
-fn start_older_book() {
-  write_file(
-    "agreements.json",
-    """
-      \{"agreements": [
-        \{"title": "The burnt farm", "made_on": "2026-01-10",
-          "parties": [\{"name": "Abu Bakarr", "village": "Mabang"},
-            \{"name": "Abubakarr", "village": "Mabang"}],
-          "entries": [
-            \{"on": "2026-01-10", "change": \{"promise": \{"by": "Abu Bakarr", "to": "Abubakarr",
-              "obligation": \{"give": "3 boxes of nails"}, "conditions": [], "due": "2026-03-01"}}},
-            \{"on": "2026-01-20", "change": \{"replacement": \{"about": 1,
-              "removed": "1 boxes of nails", "added": "1 box of nails",
-              "agreed_by": ["Abu Bakarr", "Abubakarr"]}}},
-            \{"on": "2026-01-21", "change": \{"note": \{"about": 1, "from": "Abubakarr",
-              "says": \{"so_far": "2 boxes of nails"}}}},
-            \{"on": "2026-01-22", "change": \{"note": \{"about": 1, "from": "Abubakarr",
-              "says": \{"so_far": "1 box of nails"}}}}]},
-        \{"title": "The goats", "made_on": "2026-01-10",
-          "parties": [\{"name": "Musa", "village": "Mabang"}, \{"name": "Fatu", "village": "Rokel"}],
-          "entries": [
-            \{"on": "2026-01-10", "change": \{"promise": \{"by": "Musa", "to": "Fatu",
-              "obligation": \{"give": "1,200 leones"}, "conditions": []}}},
-            \{"on": "2026-01-20", "change": \{"plan": \{"about": 1, "each": "50 leones",
-              "interval": "month", "first": "2026-01-31", "agreed_by": ["Musa", "Fatu"]}}},
-            \{"on": "2026-01-10", "change": \{"plan": \{"about": 1, "each": "300 leones",
-              "interval": "month", "first": "2026-01-31", "agreed_by": ["Musa", "Fatu"]}}}]}
-      ]}
-      """,
-  )
-}
+// The first agreement has two parties and two units whose spellings match, and the second has an
+// older plan that was typed in last.
+const older_book: Str = embed "../test/older_book.json"
 
 test "an older book opens with the same standings and deadlines" with scenarios {
   with_tool(() => {
-    start_older_book()
+    write_book(older_book)
     expect output("status --today 2026-02-05") == """
       Agreement 1: The burnt farm
         Made on 2026-01-10 by Abu Bakarr of Mabang, Abubakarr of Mabang
@@ -1869,10 +1810,10 @@ test "an older book opens with the same standings and deadlines" with scenarios 
   })
 }
 
-test "two units that now match stay two in an older promise, and are one row of the totals"
+test "two units of an older promise stay two if they match, and are one row of the totals"
     with scenarios {
   with_tool(() => {
-    start_older_book()
+    write_book(older_book)
     expect output("totals 1").lines()[1..] == ["boxes of nails         3         3           0"]
     expect refused("strike 1.2 {by_mistake}") == "1.4 depends on it, so strike that out first"
     third = each("note 1.1 --from Abubakarr --so-far", "replace 1.1 '1 box of nails' {both} --with")
