@@ -1,109 +1,14 @@
 // These tests run the real main on a simulated machine, where today is 2027-03-01.
 import server/scenarios {
   CommandResult, check_all_or_nothing, check_concurrent, read_file, run_command, start_command,
-  write_file,
+}
+import ./end_to_end/helpers {
+  alter_book, both, by_mistake, count_rice, older_book, output, plan_command, refused, revisit,
+  saved_book, say_paid, start_agreement, start_debt, start_farm, start_field, start_rice,
+  write_book,
 }
 
-fn with_tool(scene: fn()) { scenarios.run(main, autostart: false, scene) }
-
-// Runs a command that has to succeed, and returns what it prints.
-fn output(command: Str) -> Text {
-  ran = run_command(command)
-  expect (ran.exit_code, ran.stderr) == (0, "")
-  ran.stdout
-}
-
-// Runs a command that has to be refused and to change nothing, and returns the reason.
-fn refused(command: Str) -> Text {
-  before = read_file("agreements.json")
-  ran = run_command(command)
-  expect (ran.exit_code, ran.stdout) == (1, "")
-  expect read_file("agreements.json") == before
-  ran.stderr.trim_prefix("followup: ").trim()
-}
-
-fn saved_book() -> Text { read_file("agreements.json") else panic("there's a book") }
-
-fn write_book(text: Str) { write_file("agreements.json", text) }
-
-// Edits the book by hand, to damage it or to make one that only an older version would save.
-fn alter_book(from: Str, to: Str) {
-  expect saved_book().contains(from)
-  write_book(saved_book().replace(from, to))
-}
-
-// Neither their order nor their capitals are the agreement's.
-const both = "--agreed-by Fatu --agreed-by musa"
-
-const by_mistake = "--paralegal Aminata --why Mistyped"
-
-// Agreement 1 is between Musa of Mabang and Fatu of Rokel. A third party lives in Mabang.
-fn start_agreement(on: Str = "2027-01-04", third_party: Str? = none) {
-  var parties = "--party Musa --party Fatu@Rokel"
-  if third_party is some(name) { parties.add(" --party {name}") }
-  _ = output("new 'The swamp field' --village Mabang {parties} --on {on}")
-}
-
-// Musa owes six bags of rice, as promise 1.1.
-fn start_rice(on: Str = "2027-01-04", due: Str = "2027-02-15", third_party: Str? = none) {
-  start_agreement(on, third_party)
-  _ = output("promise 1 --by Musa --to Fatu --give '6 bags of rice' --due {due}")
-}
-
-// The spec's example. Fatu returns the field (1.3) after the harvest (1.1), once Musa has delivered
-// six bags of rice (1.2).
-fn start_field(timing: Str) {
-  start_agreement()
-  _ = output("event 1 'the harvest is in'")
-  _ = output("promise 1 --by Musa --to Fatu --give '6 bags of rice' --due 2027-02-15")
-  _ = output(
-    "promise 1 --by Fatu --to Musa --do 'return the field' --after 1.1 --after 1.2 {timing}"
-  )
-}
-
-// Musa owes 500 leones, as promise 1.1, and has paid 300.
-fn start_debt() {
-  start_agreement()
-  _ = output("promise 1 --by Musa --to Fatu --give '500 leones' --due 2027-03-31")
-  _ = output("note 1.1 --from Fatu --so-far '300 leones' --on 2027-02-01")
-}
-
-// Musa owes 1,150 leones, as promise 1.1, and then Fatu has 14 days to return the field, as 1.2.
-fn start_farm() {
-  _ = output(
-    "new 'The burnt farm' --village Mabang --party Musa --party Fatu@Rokel --on 2026-01-10"
-  )
-  _ = output("promise 1 --by Musa --to Fatu --give '1,150 leones'")
-  _ = output("promise 1 --by Fatu --to Musa --do 'return the field' --after 1.1 --within 14")
-}
-
-test "an agreement is recorded with its parties and their villages" with scenarios {
-  with_tool(() => {
-    start_agreement()
-    expect output("status") == """
-      Agreement 1: The swamp field
-        Made on 2027-01-04 by Musa of Mabang, Fatu of Rokel
-
-      """
-    expect output("new Goats --village Rokel --party A --party B").contains("agreement 2.")
-    expect output("status 2")
-      == "Agreement 2: Goats\n  Made on 2027-03-01 by A of Rokel, B of Rokel\n"
-    expect refused("status 3") == "there's no agreement 3"
-  })
-}
-
-test "an agreement needs two different parties, and a date that has come" with scenarios {
-  with_tool(() => {
-    expect refused("new T --village V --party A") == "an agreement needs at least two parties"
-    expect refused("new T --village V --party A --party ' a@W'")
-      == "two parties are called a, so give their fuller names"
-    expect refused("new T --village V --party A --party B@")
-      == "write a party as NAME or NAME@VILLAGE"
-    expect refused("new T --village V --party A --party B --on 2072-03-01")
-      == "2072-03-01 is in the future, since today is 2027-03-01"
-    expect run_command("new ' ' --village V --party A --party B").exit_code == 2
-  })
-}
+pub fn with_tool(scene: fn()) { scenarios.run(main, autostart: false, scene) }
 
 test "a missing book isn't taken for an empty one" with scenarios {
   with_tool(() => {
@@ -146,62 +51,6 @@ test "a promise is due up to its date, and late from the next day" with scenario
              DUE: it's Fatu's turn, and no date was set
 
       """
-  })
-}
-
-test "a promise that makes no sense is refused" with scenarios {
-  with_tool(() => {
-    start_agreement()
-    expect refused("promise 2 --by Musa --to Fatu --do x") == "there's no agreement 2"
-    expect refused("promise 1 --by Sorie --to Fatu --do x")
-      == "Sorie isn't a party to this agreement, which is between Musa, Fatu"
-    expect refused("promise 1 --by Musa --to musa --do x")
-      == "a promise is made by one party to another"
-    expect refused("promise 1 --by Musa --to Fatu --give '0 bags'")
-      == "a promise has to be for more than nothing"
-    expect refused("promise 1 --by Musa --to Fatu --do x --due 2027-01-03")
-      == "2027-01-03 is before the agreement was made, on 2027-01-04"
-    what = each("", "--give 6", "--give '6 bags' --do x")
-    expect run_command("promise 1 --by Musa --to Fatu {what}").exit_code == 2
-  })
-}
-
-test "partial deliveries are remembered, and count once the receiver confirms them" with scenarios {
-  with_tool(() => {
-    start_rice()
-    _ = output("note 1.1 --from Fatu --so-far '1 bag of rice' --on 2027-01-20")
-    expect output(
-      "note 1.1 --from Musa --so-far '4 bags of rice' --text 'Birds ate the rest' --on 2027-02-01"
-    ) == """
-      Recorded as 1.3.
-        1.1  Musa promised Fatu: 6 bags of rice
-             LATE by 14 days: it's Musa's turn, and was due by 2027-02-15
-             Received 1 of 6 bags of rice
-             Not confirmed: Musa said on 2027-02-01: 4 bags of rice so far
-             Musa on 2027-02-01: "Birds ate the rest"
-
-      """
-    expect output("note 1.1 --from Musa --so-far '6 bags of rice'").contains("TO CONFIRM with Fatu")
-    expect output("note 1.1 --from Fatu --so-far '6 bags of rice'")
-      .contains("KEPT, as confirmed on 2027-03-01")
-  })
-}
-
-test "a note has to fit its promise" with scenarios {
-  with_tool(() => {
-    start_rice()
-    _ = output("promise 1 --by Fatu --to Musa --do 'return the field'")
-    expect refused("note 1.1 --from Fatu --so-far '6 cups of rice'")
-      == "that promise is counted in bags of rice, and it hasn't been agreed that cups of rice will do instead"
-    expect refused("note 1.1 --from Fatu --done")
-      == "that promise is counted in bags of rice, so give the total with --so-far"
-    expect refused("note 1.2 --from Musa --so-far '1 field'")
-      == "that promise is an act, so use --done or --not-yet"
-    expect refused("note 1.3 --from Musa --done") == "there's no such promise or event"
-    expect refused("note 1.2 --from Musa") == "a note needs --so-far, --done, --not-yet or --text"
-    expect refused("note 1.2 --from Musa --done --on 2026-01-01")
-      == "2026-01-01 is before the agreement was made, on 2027-01-04"
-    expect run_command("note 1.2 --from Musa --done --not-yet").exit_code == 2
   })
 }
 
@@ -313,18 +162,6 @@ test "more days than the calendar has never run out" with scenarios {
     _ = output("note 1.1 --from Fatu --done")
     _ = output("note 1.2 --from Fatu --so-far '6 bags of rice'")
     expect field_standing("9999-12-31").starts_with("DUE")
-  })
-}
-
-test "a condition is an earlier part of the same agreement" with scenarios {
-  with_tool(() => {
-    start_rice()
-    promise = "promise 1 --by Fatu --to Musa --do x"
-    expect refused("{promise} --after 2.1") == "2.1 isn't part of agreement 1"
-    expect refused("{promise} --after 1.2")
-      == "a condition has to be an event or a promise that's already recorded"
-    expect refused("{promise} --within 7")
-      == "--within counts from when the conditions are met, so add --after or use --due"
   })
 }
 
@@ -442,15 +279,6 @@ test "each unit is totaled by itself, and a surplus hides nobody's debt" with sc
       leones           1,350       400         950  1 promise DISPUTED
 
       """
-  })
-}
-
-test "an amount that could be misread a thousandfold is refused" with scenarios {
-  with_tool(() => {
-    start_agreement()
-    amount = each("1.000 leones", "2.500 leones", "0,500 kg")
-    ran = run_command("promise 1 --by Musa --to Fatu --give '{amount}'")
-    expect ran.exit_code == 2 and ran.stderr.contains("at most two decimal places")
   })
 }
 
@@ -675,36 +503,6 @@ test "whatever fails, the first agreement is saved whole or not at all" with sce
   with_tool(() => check_all_or_nothing(Overlapping.new.arguments, reads: ["status"]))
 }
 
-test "an act with no date is followed up at once, and can't be replaced" with scenarios {
-  with_tool(() => {
-    start_agreement()
-    _ = output("promise 1 --by Fatu --to Musa --do apologize")
-    expect output("visits").contains("Ask: It's your turn.")
-    expect refused("replace 1.1 '1 apology' --with '1 goat' {both}")
-      == "only money or goods can be replaced"
-    expect refused("resolve 1.2 --done --paralegal Aminata --why Seen")
-      == "there's no such promise or event"
-    _ = output("note 1.1 --from Musa --not-yet --on 2027-02-01")
-    _ = output("note 1.1 --from Musa --done")
-    expect output("visits").ends_with("No visit needed: Mabang, Rokel\n")
-    expect output("history 1").lines().last_items(3) == [
-      "  1.1  2027-01-04  Fatu promised Musa: apologize, with no date set",
-      "  1.2  2027-02-01  Musa said of 1.1: not yet",
-      "  1.3  2027-03-01  Musa said of 1.1: done",
-    ]
-  })
-}
-
-test "a third party can't confirm a delivery or agree to a change" with scenarios {
-  with_tool(() => {
-    _ = output("new Rice --village Mabang --party Musa --party Fatu --party Sorie")
-    _ = output("promise 1 --by Musa --to Fatu --give '6 bags' --due 2027-03-10")
-    expect output("note 1.1 --from Sorie --so-far '6 bags'").contains("TO CONFIRM with Fatu")
-    expect refused("extend 1.1 --until 2027-04-01 --agreed-by Musa --agreed-by Sorie")
-      .starts_with("both Musa and Fatu")
-  })
-}
-
 test "a third party whose account is disputed is visited too" with scenarios {
   with_tool(() => {
     _ = output("new Rice --village Mabang --party Musa --party Fatu --party Sorie@Rokel")
@@ -761,10 +559,6 @@ fn confirm_rice_before_fence() {
   start_rice(on: "2026-08-01", due: "2026-09-01", third_party: "Sorie")
   _ = output("promise 1 --by Fatu --to Musa --do 'mend the fence' --after 1.1 --within 14")
   _ = output("note 1.1 --from Fatu --so-far '6 bags of rice' --on 2026-10-01")
-}
-
-fn count_rice(bags: Int, on: Str) -> Text {
-  output("resolve 1.1 --so-far '{bags} bags of rice' --paralegal Aminata --why Counted --on {on}")
 }
 
 test "checking a delivery doesn't wipe out the next party's lateness" with scenarios {
@@ -923,28 +717,6 @@ test "a finding or a strike in a party's name counts in an older book" with scen
   })
 }
 
-test "two kinds of goods have to be recorded separately" with scenarios {
-  with_tool(() => {
-    start_rice(on: "2026-08-01", due: "2026-09-01", third_party: "Sorie")
-    command =
-      each("promise 1 --by Sorie --to Fatu --give", "replace 1.1 '1 bag of rice' {both} --with")
-    for goods in ["6 bags of rice and 2 goats", "1 OR 2 goats", "2 hoes+1 axe", "2 hoes, 1 axe"] {
-      expect refused("{command} '{goods}'").contains("separately")
-    }
-
-    // The last is two kinds, but isn't noticed.
-    for goods in [
-      "3 bags of 50 kg rice",
-      "1 mortar and pestle",
-      "2 loads of sand 5 feet high",
-      "1 bale of 1,000 mats",
-      "6 bags of rice and a goat",
-    ] {
-      _ = output("{command} '{goods}'")
-    }
-  })
-}
-
 test "an older book with two kinds of goods as one, and a party's finding, is followed up"
     with scenarios {
   with_tool(() => {
@@ -968,20 +740,6 @@ test "an older book with two kinds of goods as one, and a party's finding, is fo
     _ = output("resolve 1.2 --so-far {one} --paralegal Aminata --why Counted")
     expect output("replace 1.2 {one} --with '1 goat' {both}").contains("Received 0 of 1 goat")
   })
-}
-
-// The command for a plan for 1.1, which both sides agreed on that day.
-fn plan_command(
-  amount: Str = "100 leones",
-  interval: Str = "month",
-  first: Str = "2026-01-31",
-  on: Str = "2026-01-10",
-) -> Text {
-  "plan 1.1 --each '{amount}' --every {interval} --first {first} {both} --on {on}"
-}
-
-fn say_paid(from: Str, total: Str, on: Str) {
-  _ = output("note 1.1 --from {from} --so-far '{total}' --on {on}")
 }
 
 // The lines that `status` prints below the title of promise 1.1.
@@ -1316,10 +1074,6 @@ test "what's paid in a unit goes first to an earlier installment that's added to
 // Musa owes Fatu rice by December, as 1.1, and has to mend Sorie's fence, as 2.1. The book is as it
 // was saved before there were next visits.
 const two_agreements: Str = embed "../test/two_agreements.json"
-
-fn revisit(party: Str, date: Str, today: Str = "2026-11-25") -> Text {
-  output("revisit 1 {party} {date} --today {today}")
-}
 
 fn next_visits(today: Str) -> List<Text> {
   lines = output("status --today {today}").lines().map(line => Text(line))
@@ -1781,10 +1535,6 @@ test "a space counts in the order of the totals" with scenarios {
     expect output("totals").lines()[1].starts_with("pan of salt")
   })
 }
-
-// The first agreement has two parties and two units whose spellings match, and the second has an
-// older plan that was typed in last.
-const older_book: Str = embed "../test/older_book.json"
 
 test "an older book opens with the same standings and deadlines" with scenarios {
   with_tool(() => {
