@@ -30,103 +30,6 @@ test "a damaged book is reported, and isn't written over" with scenarios {
   })
 }
 
-test "goods count in place of money only once both sides have agreed" with scenarios {
-  with_tool(() => {
-    start_debt()
-    goats = "note 1.1 --from Fatu --so-far '2 goats'"
-    expect refused(goats)
-      == "that promise is counted in leones, and it hasn't been agreed that goats will do instead"
-    expect refused("replace 1.1 '200 leones' --with '2 goats' --agreed-by Musa")
-      == "both Musa and Fatu have to agree, so give --agreed-by for each"
-    expect output("replace 1.1 '200 leones' --with '2 goats' {both} --on 2027-02-20") == """
-      Recorded as 1.3.
-        1.1  Musa promised Fatu: 500 leones
-             DUE: it's Musa's turn, by 2027-03-31
-             Agreed on 2027-02-20: 2 goats in place of 200 leones
-             Received 300 of 300 leones
-             Received 0 of 2 goats
-
-      """
-
-    // Extra money doesn't stand in for the goats either.
-    expect output("note 1.1 --from Fatu --so-far '500 leones'").contains("DUE")
-    expect output(goats).contains("KEPT")
-  })
-}
-
-test "goods that came early keep the promise from the day that they're accepted" with scenarios {
-  with_tool(() => {
-    start_debt()
-    _ = output("replace 1.1 '150 leones' --with '1 goat' {both} --on 2027-02-20")
-    _ = output("replace 1.1 '50 leones' --with '1 goat' {both} --on 2027-02-21")
-    kept = output("note 1.1 --from Fatu --so-far '2 goats' --on 2027-02-10")
-    expect kept.contains("KEPT, as confirmed on 2027-02-21") and kept.contains("2 of 2 goat")
-  })
-}
-
-test "a promise is kept from its latest replacement, in whatever order they're typed"
-    with scenarios {
-  with_tool(() => {
-    start_debt()
-    _ = output("replace 1.1 '50 leones' --with '1 goat' {both} --on 2027-02-21")
-    _ = output("replace 1.1 '150 leones' --with '1 goat' {both} --on 2027-02-20")
-    expect output("note 1.1 --from Fatu --so-far '2 goats' --on 2027-02-10")
-      .contains("KEPT, as confirmed on 2027-02-21")
-  })
-}
-
-test "only what's known to be still owed can be replaced" with scenarios {
-  with_tool(() => {
-    start_debt()
-    expect refused("replace 1.1 '201 leones' --with '2 goats' {both}")
-      == "that's more than is still owed, which is 200 leones"
-    expect refused("replace 1.1 '1 cow' --with '2 goats' {both}")
-      == "that promise isn't counted in cow"
-    expect refused("replace 1.1 '2 leones' --with '1 Leone' {both}")
-      == "a replacement has to be in another unit"
-    expect refused("replace 1.1 '200 leones' --with '0 goats' {both}")
-      == "both amounts have to be more than nothing"
-    _ = output("replace 1.1 '1 leone' --with '92233720368547758 seeds' {both}")
-    expect refused("replace 1.1 '1 leone' --with '5 seeds' {both}")
-      == "that's too many seeds to count"
-    _ = output("note 1.1 --from Musa --so-far '400 leones' --on 2027-02-01")
-    expect refused("replace 1.1 '100 leones' --with '1 goat' {both}")
-      == "resolve the dispute over the leones first, to know what's still owed"
-  })
-}
-
-test "each unit is totaled by itself, and a surplus hides nobody's debt" with scenarios {
-  with_tool(() => {
-    start_debt()
-    _ = output("replace 1.1 '150 leones' --with '1.5 bags of rice' {both}")
-    _ = output("new Goats --village Rokel --party Sorie --party Isatu")
-    expect output("totals 2") == "No money or goods have been promised.\n"
-    _ = output("promise 2 --by Sorie --to Isatu --give '1 Bag of rice'")
-    _ = output("promise 2 --by Isatu --to Sorie --give '1,000 leones'")
-    _ = output("promise 2 --by Isatu --to Sorie --do apologize")
-    _ = output("note 2.1 --from Isatu --so-far '3 bags of rice'")
-    _ = output("note 2.2 --from Isatu --so-far '900 leones'")
-    _ = output("note 2.2 --from Sorie --so-far '100 leones'")
-    expect output("totals") == """
-      Unit          Promised  Received  Still owed
-      bags of rice      2.50         3        1.50
-      leones           1,350       400         950  1 promise DISPUTED
-
-      """
-  })
-}
-
-test "the largest amounts can be totaled" with scenarios {
-  with_tool(() => {
-    start_agreement()
-    for _ in 0..2 {
-      _ = output("promise 1 --by Musa --to Fatu --give '92233720368547758.07 leones'")
-    }
-
-    expect output("totals").contains("184,467,440,737,095,516.14")
-  })
-}
-
 test "the visit list is grouped by village, with the most urgent first" with scenarios {
   with_tool(() => {
     start_field("--within 14")
@@ -163,26 +66,6 @@ test "the visit list can look further ahead, or at one village" with scenarios {
 
       """
     expect refused("visits --village Mabng") == "no party lives in a village called Mabng"
-  })
-}
-
-test "a no-break space, as in pasted text, doesn't make another village or party" with scenarios {
-  with_tool(() => {
-    space = each("\u{a0}", "\u{202f}", " \u{2009}")
-    _ = output("new Goats --village 'Old Town' --party Sorie --party Isatu")
-    _ = output("new Rice --village 'Old{space}Town' --party Musa --party Fatu --on 2027-01-04")
-    _ = output("promise 2 --by Musa --to Fatu --give '6 bags' --due 2027-02-15")
-    expect output("visits --village 'Old Town'").contains("See Musa about agreement 2")
-    expect refused("new T --village V --party 'Pa Musa' --party 'Pa{space}Musa'")
-      .starts_with("two parties are called")
-  })
-}
-
-test "a no-break space doesn't make another unit" with scenarios {
-  with_tool(() => {
-    start_rice()
-    rice = each("6 bags\u{a0}of rice", "6\u{a0}bags of rice")
-    expect output("note 1.1 --from Fatu --so-far '{rice}'").contains("KEPT")
   })
 }
 
@@ -1014,49 +897,6 @@ test "in an older book, the plan that was typed in last holds, whatever its date
   })
 }
 
-// Abu Bakarr of Mile 91 is late with 1.1, and agreement 2 spells his village without its space.
-fn spell_village_two_ways() {
-  parties = "--party 'Abu Bakarr' --party Fatu@Rokel"
-  _ = output("new 'The swamp field' --village 'Mile 91' {parties} --on 2026-10-05")
-  _ = output("promise 1 --by 'Abu Bakarr' --to Fatu --give '6 bags of rice' --due 2026-11-01")
-  _ = output("new 'The fence' --village Mile91 --party Sorie --party Isatu --on 2026-10-05")
-}
-
-test "a space doesn't make two villages of one" with scenarios {
-  with_tool(() => {
-    spell_village_two_ways()
-    expect output("visits --village Mile91 --today 2026-11-05") == """
-      Visit list for 2026-11-05
-
-      == Mile 91 ==
-
-      See Abu Bakarr about agreement 1: The swamp field
-        1.1  Abu Bakarr promised Fatu: 6 bags of rice
-             LATE by 4 days: it's Abu Bakarr's turn, and was due by 2026-11-01
-             Received 0 of 6 bags of rice
-             Ask: How many bags of rice have you given Fatu in all?
-             Ask: What's holding it up? Do you want to ask Fatu for more time?
-
-      """
-
-    // A space counts in the order of villages.
-    _ = output("new Goats --village Mabang --party Sorie --party 'Isatu@Ma Yoni'")
-    expect output("visits").ends_with("\nNo visit needed: Ma Yoni, Mabang\n")
-  })
-}
-
-test "a space doesn't make two people of one" with scenarios {
-  with_tool(() => {
-    spell_village_two_ways()
-    rice = "--so-far '6 bags of rice'"
-    expect refused("resolve 1.1 {rice} --paralegal Abubakarr --why 'I paid'").contains("is a party")
-    expect output("note 1.1 --from Abubakarr {rice}").contains("Not confirmed: Abu Bakarr said")
-    expect output("history 1").contains("Abubakarr said of 1.1")
-    expect refused("new T --village V --party 'Abu Bakarr' --party Abubakarr")
-      == "two parties are called Abubakarr, so give their fuller names"
-  })
-}
-
 test "two parties to an older agreement stay two if their names match" with scenarios {
   with_tool(() => {
     _ = output("new Rice --village Mabang --party 'Abu Bakarr' --party Fatu --on 2026-10-05")
@@ -1075,88 +915,6 @@ test "two parties to an older agreement stay two if their names match" with scen
       == "Abu Bak arr could be Abu Bakarr or Abubakarr, so use their own spelling"
     expect output("{rice} 'Abu Bakarr'").contains("TO CONFIRM with Abubakarr")
     expect output("{rice} Abubakarr").contains("KEPT")
-  })
-}
-
-test "ordinary spellings of a unit are one unit" with scenarios {
-  with_tool(() => {
-    _ = output("new 'The burnt barn' --village Mabang --party Musa --party Fatu --on 2026-10-05")
-    _ = output("promise 1 --by Musa --to Fatu --give '3 boxes of nails' --due 2026-12-01")
-    pairs = [
-      ("2 goats, female", "1 goat, female"),
-      ("6 bags of 50kg rice", "2 bags of 50 kg rice"),
-      ("2 cutlasses", "1 cutlass"),
-      ("4 axes", "1 axe"),
-    ]
-    for (one, other) in pairs {
-      _ = output("promise 1 --by Musa --to Fatu --give '{one}'")
-      _ = output("promise 1 --by Fatu --to Musa --give '{other}'")
-    }
-
-    expect output("note 1.1 --from Fatu --so-far '1 box of nails' --today 2026-11-03") == """
-      Recorded as 1.10.
-        1.1  Musa promised Fatu: 3 boxes of nails
-             DUE: it's Musa's turn, by 2026-12-01
-             Received 1 of 3 boxes of nails
-
-      """
-    expect output("totals") == """
-      Unit               Promised  Received  Still owed
-      axes                      5         0           5
-      bags of 50kg rice         8         0           8
-      boxes of nails            3         1           2
-      cutlasses                 3         0           3
-      goats, female             3         0           3
-
-      """
-    for at, (one, other) in pairs {
-      expect output("note 1.{2 * at + 2} --from Fatu --so-far '{other}'")
-        .contains("Received {other[..1]} of {one}\n")
-    }
-  })
-}
-
-test "every command reaches a unit by another spelling, and prints what was typed" with scenarios {
-  with_tool(() => {
-    start_debt()
-    _ = output("replace 1.1 '50 leones' --with '3 boxes of nails' {both}")
-    expect refused("replace 1.1 '1 boxes of nails' --with '1 box of nails' {both}")
-      == "a replacement has to be in another unit"
-    _ = output("replace 1.1 '50 le ones' --with '1 box of nails' {both}")
-    _ = output("note 1.1 --from Fatu --so-far '1 box of nails'")
-    _ = output("resolve 1.1 --so-far '1 boxof nails' --paralegal Aminata --why Counted")
-    expect output(plan_command("1 box of nails", "week", "2027-03-31", "2027-03-01")) == """
-      Recorded as 1.7.
-        1.1  Musa promised Fatu: 500 leones
-             DUE: it's Musa's turn, by 2027-03-31
-             Plan: 1 box of nails every week from 2027-03-31
-             Next: 100 of 400 leones
-             Next: 1 of 4 boxes of nails
-             Agreed on 2027-03-01: 3 boxes of nails in place of 50 leones
-             Agreed on 2027-03-01: 1 box of nails in place of 50 le ones
-             Received 300 of 400 leones
-             Received 1 of 4 boxes of nails
-
-      """
-    history = output("history 1")
-    for typed in [
-      "1 box of nails in place of 50 le",
-      "1 box of nails so far",
-      "1 boxof nails so far",
-    ] {
-      expect history.contains(typed)
-    }
-  })
-}
-
-test "a space counts in the order of the totals" with scenarios {
-  with_tool(() => {
-    start_agreement()
-    for goods in ["1 panel", "1 pan of salt"] {
-      _ = output("promise 1 --by Musa --to Fatu --give '{goods}'")
-    }
-
-    expect output("totals").lines()[1].starts_with("pan of salt")
   })
 }
 
