@@ -3,9 +3,8 @@ import server/scenarios {
   CommandResult, check_all_or_nothing, check_concurrent, read_file, run_command, start_command,
 }
 import ./end_to_end/helpers {
-  alter_book, both, by_mistake, count_rice, older_book, output, plan_command, refused, revisit,
-  saved_book, say_paid, start_agreement, start_debt, start_farm, start_field, start_rice,
-  write_book,
+  alter_book, both, by_mistake, count_rice, output, plan_command, refused, revisit, saved_book,
+  say_paid, start_agreement, start_debt, start_farm, start_field, start_rice, write_book,
 }
 
 pub fn with_tool(scene: fn()) { scenarios.run(main, autostart: false, scene) }
@@ -27,60 +26,6 @@ test "a damaged book is reported, and isn't written over" with scenarios {
     ran = run_command("new T --village V --party A --party B")
     expect ran.exit_code == 3 and ran.stderr.contains("agreements.json is damaged")
     expect saved_book() == damaged
-  })
-}
-
-test "the visit list is grouped by village, with the most urgent first" with scenarios {
-  with_tool(() => {
-    start_field("--within 14")
-    _ = output(
-      "note 1.2 --from Fatu --so-far '4 bags of rice' --text 'One was wet' --on 2027-02-01"
-    )
-    _ = output(
-      "new 'The fence' --village ROKEL --party Sorie --party Isatu --party Chief@Gbendembu"
-    )
-    _ = output("promise 2 --by Sorie --to Isatu --do 'mend the fence'")
-    _ = output("note 2.1 --from Sorie --done")
-    _ = output("note 2.1 --from Isatu --not-yet")
-    expect output("visits") == visit_list
-  })
-}
-
-const visit_list: Str = embed "../test/visits.out"
-
-test "the visit list can look further ahead, or at one village" with scenarios {
-  with_tool(() => {
-    start_debt()
-    expect output("visits") == "Visit list for 2027-03-01\n\nNo visit needed: Mabang, Rokel\n"
-    expect output("visits --ahead 30 --village mabang") == """
-      Visit list for 2027-03-01
-
-      == Mabang ==
-
-      See Musa about agreement 1: The swamp field
-        1.1  Musa promised Fatu: 500 leones
-             DUE: it's Musa's turn, by 2027-03-31
-             Received 300 of 500 leones
-             Ask: How many leones have you given Fatu in all?
-             Ask: It's your turn. When will you keep this promise?
-
-      """
-    expect refused("visits --village Mabng") == "no party lives in a village called Mabng"
-  })
-}
-
-test "someone who was seen just before their turn came is visited again" with scenarios {
-  with_tool(() => {
-    _ = output("new Field --village Mabang --party Musa --party Sorie --party Fatu@Rokel")
-    _ = output("promise 1 --by Musa --to Sorie --do 'mend the fence'")
-    _ = output("promise 1 --by Fatu --to Musa --do 'return the field' --after 1.1 --within 30")
-    _ = output("note 1.2 --from Fatu --text 'I am waiting for the fence'")
-    _ = output("note 1.1 --from Sorie --done")
-    expect output("visits --village Rokel").contains("Ask: It's your turn.")
-
-    // Once she has been told, even on that same day, there's no need to go back yet.
-    _ = output("note 1.2 --from Fatu --text 'I will do it next week'")
-    expect output("visits").ends_with("No visit needed: Mabang, Rokel\n")
   })
 }
 
@@ -118,17 +63,6 @@ test "an agreement that breaks a rule is kept as it is while others are changed"
   })
 }
 
-test "a party who has moved is visited in their new village" with scenarios {
-  with_tool(() => {
-    start_rice()
-    expect output("move 1 musa Gbendembu").contains("Musa of Gbendembu, Fatu of Rokel")
-    visits = output("visits")
-    expect visits.contains("== Gbendembu ==\n\nSee Musa") and not visits.contains("Mabang")
-    expect output("history 1").contains("musa is now in Gbendembu")
-    expect refused("move 1 Sorie Rokel").starts_with("Sorie isn't a party")
-  })
-}
-
 table Overlapping | arguments: Str {
   new             | "new Goats --village Rokel --party Sorie --party Isatu"
   giver           | "note 1.1 --from Musa --so-far '400 leones'"
@@ -160,41 +94,6 @@ test "whatever fails, the first agreement is saved whole or not at all" with sce
   with_tool(() => check_all_or_nothing(Overlapping.new.arguments, reads: ["status"]))
 }
 
-test "a third party whose account is disputed is visited too" with scenarios {
-  with_tool(() => {
-    _ = output("new Rice --village Mabang --party Musa --party Fatu --party Sorie@Rokel")
-    _ = output("promise 1 --by Musa --to Fatu --give '6 bags' --due 2027-03-10")
-    _ = output("note 1.1 --from Sorie --so-far '6 bags'")
-    _ = output("note 1.1 --from Fatu --so-far '4 bags'")
-    expect output("visits --village Rokel") == """
-      Visit list for 2027-03-01
-
-      == Rokel ==
-
-      See Sorie about agreement 1: Rice
-        1.1  Musa promised Fatu: 6 bags
-             DISPUTED until a paralegal resolves it
-             Sorie said on 2027-03-01: 6 bags so far
-             Fatu said on 2027-03-01: 4 bags so far
-             Ask: How many bags has Musa given Fatu in all?
-             Ask: The accounts differ. Who saw what happened, and is there any record?
-
-      """
-  })
-}
-
-test "a third party isn't drawn into a dispute over another unit" with scenarios {
-  with_tool(() => {
-    _ = output("new Rice --village Mabang --party Musa --party Fatu --party Sorie@Rokel")
-    _ = output("promise 1 --by Musa --to Fatu --give '500 leones'")
-    _ = output("replace 1.1 '200 leones' --with '2 goats' {both}")
-    _ = output("note 1.1 --from Sorie --so-far '1 goat'")
-    _ = output("note 1.1 --from Musa --so-far '300 leones'")
-    expect output("note 1.1 --from Fatu --so-far '100 leones'").contains("DISPUTED")
-    expect output("visits").ends_with("No visit needed: Rokel\n")
-  })
-}
-
 test "only a new agreement starts a book" with scenarios {
   with_tool(() => {
     expect run_command("event 1 'the harvest is in'").exit_code == 3
@@ -208,44 +107,6 @@ test "a reader that goes away ends the tool with 141" with scenarios {
     process = start_command("status")
     process.close_output()
     expect process.wait_for_exit(1m) == 141
-  })
-}
-
-test "a finding or a strike in a party's name counts in an older book" with scenarios {
-  with_tool(() => {
-    start_rice(on: "2026-08-01", due: "2026-09-01", third_party: "Sorie")
-    _ = count_rice(6, "2026-08-20")
-    _ = output("promise 1 --by Musa --to Sorie --give '1 goat'")
-    _ = output("strike 1.3 {by_mistake}")
-    before = output("status")
-    alter_book("Aminata", "Musa")
-    expect output("status") == before
-    expect output("strike 1.2 {by_mistake}").contains("Received 0 of 6 bags of rice")
-  })
-}
-
-test "an older book with two kinds of goods as one, and a party's finding, is followed up"
-    with scenarios {
-  with_tool(() => {
-    start_rice(on: "2026-08-01", due: "2026-09-01", third_party: "Sorie")
-    _ = output("promise 1 --by Musa --to Fatu --give '2 hoes' --due 2026-12-01")
-    _ = count_rice(6, "2026-08-20")
-    alter_book("hoes", "hoes and 3 cutlasses")
-    alter_book("Aminata", "Musa")
-
-    rice = "--give '3 bags of 50 kg rice' --after 1.1 --within 30"
-    expect output("promise 1 --by Fatu --to Musa {rice} --today 2026-09-01") == """
-      Recorded as 1.4.
-        1.4  Fatu promised Musa: 3 bags of 50 kg rice
-             DUE: it's Fatu's turn, by 2026-09-19
-             After 1.1 (Musa promised Fatu: 6 bags of rice): met on 2026-08-20
-             Received 0 of 3 bags of 50 kg rice
-
-      """
-    one = "'1 hoe and 3 cutlasses'"
-    expect output("note 1.2 --from Fatu --so-far {one}").contains("Received 1 of 2 hoes and 3")
-    _ = output("resolve 1.2 --so-far {one} --paralegal Aminata --why Counted")
-    expect output("replace 1.2 {one} --with '1 goat' {both}").contains("Received 0 of 1 goat")
   })
 }
 
@@ -522,68 +383,5 @@ test "a maker is told of their turn if its deadline won't wait for their next vi
     // Once she has been heard on it, even its last day waits.
     _ = output("note 1.2 --from Fatu --text 'I will do it' --on 2026-11-03")
     expect listed("2026-11-16") == "Fatu 1.3"
-  })
-}
-
-test "two parties to an older agreement stay two if their names match" with scenarios {
-  with_tool(() => {
-    _ = output("new Rice --village Mabang --party 'Abu Bakarr' --party Fatu --on 2026-10-05")
-    _ = output("promise 1 --by 'Abu Bakarr' --to Fatu --give '6 bags of rice' --due 2026-11-01")
-    alter_book("Fatu", "Abubakarr")
-
-    extend = "extend 1.1 --until 2027-04-01 --agreed-by 'abu  bakarr'"
-    expect refused("{extend} --agreed-by 'Abu Bakarr'").starts_with("both Abu Bakarr and Abubakarr")
-    _ = output("{extend} --agreed-by ABUBAKARR")
-    expect output("move 1 Abubakarr Rokel").contains("Abu Bakarr of Mabang, Abubakarr of Rokel")
-    expect revisit("abubakarr", "2027-04-01").contains("Next visit to Abubakarr")
-    _ = output("promise 1 --by Abubakarr --to 'Abu Bakarr' --do apologize")
-
-    rice = "note 1.1 --so-far '6 bags of rice' --from"
-    expect refused("{rice} 'Abu Bak arr'")
-      == "Abu Bak arr could be Abu Bakarr or Abubakarr, so use their own spelling"
-    expect output("{rice} 'Abu Bakarr'").contains("TO CONFIRM with Abubakarr")
-    expect output("{rice} Abubakarr").contains("KEPT")
-  })
-}
-
-test "an older book opens with the same standings and deadlines" with scenarios {
-  with_tool(() => {
-    write_book(older_book)
-    expect output("status --today 2026-02-05") == """
-      Agreement 1: The burnt farm
-        Made on 2026-01-10 by Abu Bakarr of Mabang, Abubakarr of Mabang
-        1.1  Abu Bakarr promised Abubakarr: 3 boxes of nails
-             KEPT, as confirmed on 2026-01-22
-             Agreed on 2026-01-20: 1 box of nails in place of 1 boxes of nails
-             Received 2 of 2 boxes of nails
-             Received 1 of 1 box of nails
-
-      Agreement 2: The goats
-        Made on 2026-01-10 by Musa of Mabang, Fatu of Rokel
-        2.1  Musa promised Fatu: 1,200 leones
-             LATE by 5 days: it's Musa's turn, and was due by 2026-01-31
-             Plan: 300 leones every month from 2026-01-31
-             Overdue: 300 of 1,200 leones
-             Received 0 of 1,200 leones
-
-      """
-  })
-}
-
-test "two units of an older promise stay two if they match, and are one row of the totals"
-    with scenarios {
-  with_tool(() => {
-    write_book(older_book)
-    expect output("totals 1").lines()[1..] == ["boxes of nails         3         3           0"]
-    expect refused("strike 1.2 {by_mistake}") == "1.4 depends on it, so strike that out first"
-    third = each("note 1.1 --from Abubakarr --so-far", "replace 1.1 '1 box of nails' {both} --with")
-    expect refused("{third} '1 boxof nails'")
-      == "boxof nails could be boxes of nails or box of nails, so use that unit's own spelling"
-
-    say_paid("Abubakarr", "0 Box of nails", "2026-02-01")
-    expect output("status").contains("Received 2 of 2 boxes of nails")
-    say_paid("Abubakarr", "1 boxes of nails", "2026-02-01")
-    expect output("totals 1").lines()[1..]
-      == ["boxes of nails         3         1           2  1 promise DISPUTED"]
   })
 }

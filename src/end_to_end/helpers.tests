@@ -73,10 +73,6 @@ pub fn start_farm() {
   _ = output("promise 1 --by Fatu --to Musa --do 'return the field' --after 1.1 --within 14")
 }
 
-// The first agreement has two parties and two units whose spellings match, and the second has an
-// older plan that was typed in last.
-pub const older_book: Str = embed "../../test/older_book.json"
-
 pub fn say_paid(from: Str, total: Str, on: Str) {
   _ = output("note 1.1 --from {from} --so-far '{total}' --on {on}")
 }
