@@ -4,8 +4,7 @@ import server/scenarios {
   CommandResult, check_all_or_nothing, check_concurrent, read_file, run_command, start_command,
 }
 import ./end_to_end/helpers {
-  alter_book, both, by_mistake, output, revisit, saved_book, start_agreement, start_debt,
-  write_book,
+  alter_book, both, by_mistake, output, saved_book, start_agreement, start_debt, write_book,
 }
 
 pub fn with_tool(scene: fn()) { scenarios.run(main, autostart: false, scene) }

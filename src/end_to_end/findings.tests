@@ -3,6 +3,7 @@ import server/scenarios
 import ../main { with_tool }
 import ./helpers {
   both, by_mistake, count_rice, output, refused, start_agreement, start_field, start_rice,
+  write_book,
 }
 
 test "a dispute lasts until a paralegal resolves it, even if the sides come to agree"
@@ -54,6 +55,73 @@ test "an event can be noted, disputed and resolved" with scenarios {
         1.1  Event: the harvest is in
              Expected from 2027-02-01
              Paralegal Aminata found on 2027-03-01: done
+
+      """
+  })
+}
+
+// Sorie and Fatu differ over the nails that Musa owes her, as 1.2, and she spelled them another
+// way.
+const disputed_nails: Str = embed "../../test/disputed_nails.json"
+
+test "a third party's dispute is followed from the visit list to the history" with scenarios {
+  with_tool(() => {
+    write_book(disputed_nails)
+    expect output("visits --village Yoni --today 2026-11-15") == """
+      Visit list for 2026-11-15
+
+      == Yoni ==
+
+      See Sorie about agreement 1: The swamp field
+        1.1  Event: the harvest is in
+             Expected from 2026-11-15
+             Ask: Has it happened yet? When?
+        1.2  Musa promised Fatu: 3 boxes of nails
+             DISPUTED until a paralegal resolves it
+             Sorie said on 2026-11-10: 3 boxes of nails so far
+             Fatu said on 2026-11-12: 1 boxes of nails so far
+             Fatu on 2026-11-12: "Two were empty"
+             Ask: How many boxes of nails has Musa given Fatu in all?
+             Ask: The accounts differ. Who saw what happened, and is there any record?
+
+      """
+    expect refused("strike 1.6 {by_mistake} --today 2026-11-16")
+      == "1.2 is disputed, so use resolve to say what's true"
+    finding = "--so-far '3 box of nails' --paralegal Aminata --why Counted"
+    expect output("resolve 1.2 {finding} --today 2026-11-16") == """
+      Recorded as 1.7.
+        1.2  Musa promised Fatu: 3 boxes of nails
+             KEPT, as confirmed on 2026-11-16
+             Received 3 of 3 boxes of nails
+             Fatu on 2026-11-12: "Two were empty"
+        1.3  Fatu promised Musa: return the field
+             DUE: it's Fatu's turn, by 2026-11-30
+             After 1.2 (Musa promised Fatu: 3 boxes of nails): met on 2026-11-16
+
+      """
+    expect output("strike 1.4 --paralegal Aminata --why 'Never agreed' --today 2026-11-17")
+      == "Recorded as 1.8.\n"
+    expect output("move 1 sorie 'Mile 91' --today 2026-11-18") == """
+      Recorded as 1.9.
+      Agreement 1: The swamp field
+        Made on 2026-10-05 by Musa of Mabang, Fatu of Rokel, Sorie of Mile 91
+
+      """
+    expect output("history 1 --today 2026-11-18") == """
+      Agreement 1: The swamp field
+        Made on 2026-10-05 by Musa of Mabang, Fatu of Rokel, Sorie of Mile 91
+        1.1  2026-10-05  Event: the harvest is in, expected from 2026-11-15
+        1.2  2026-10-05  Musa promised Fatu: 3 boxes of nails, by 2026-11-01
+        1.3  2026-10-05  Fatu promised Musa: return the field, after 1.2, within 14
+                         days
+        1.4  2026-10-05  STRUCK OUT: Musa promised Sorie: 2 goats, after 1.1, within 7
+                         days
+        1.5  2026-11-10  Sorie said of 1.2: 3 boxes of nails so far
+        1.6  2026-11-12  Fatu said of 1.2: 1 box of nails so far, "Two were empty"
+        1.7  2026-11-16  Paralegal Aminata found of 1.2: 3 box of nails so far,
+                         "Counted"
+        1.8  2026-11-17  Paralegal Aminata struck out 1.4: "Never agreed"
+        1.9  2026-11-18  sorie is now in Mile 91
 
       """
   })

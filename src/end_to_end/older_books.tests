@@ -110,3 +110,19 @@ test "two units of an older promise stay two if they match, and are one row of t
       == ["boxes of nails         3         1           2  1 promise DISPUTED"]
   })
 }
+
+// Promise 1.1 is counted in "boxes of nails" and in "box of nails", and both are disputed.
+const twin_units: Str = embed "../../test/twin_units.json"
+
+test "a promise that's disputed in two matching units is one dispute in the totals" with scenarios {
+  with_tool(() => {
+    write_book(twin_units)
+    expect output("totals --today 2026-02-05") == """
+      Unit            Promised  Received  Still owed
+      boxes of nails         7         3           4  1 promise DISPUTED
+
+      """
+    expect refused("note 1.1 --from Fatu --so-far '2 boxof nails' --today 2026-02-05")
+      == "boxof nails could be boxes of nails or box of nails, so use that unit's own spelling"
+  })
+}
