@@ -1,32 +1,47 @@
 #!/bin/sh
-# Runs each command on far more than one paralegal's caseload: 5,000 agreements in 500 villages,
-# with 12 notes each. The first agreement has 5,000 notes on one promise.
+# Runs the commands on books of 5,000 agreements, which is far more than one paralegal's caseload.
 set -eu
-
-awk 'BEGIN {
-  entry = "{\"on\":\"%s\",\"change\":{%s}}"
-  printf "{\"agreements\":["
-  for (number = 1; number <= 5000; number++) {
-    if (number > 1) printf ","
-    printf "{\"title\":\"Field %d\",\"made_on\":\"2027-01-04\",\"parties\":[", number
-    printf "{\"name\":\"Musa\",\"village\":\"Village %d\"},", number % 500
-    printf "{\"name\":\"Fatu\",\"village\":\"Village %d\"}],\"entries\":[", (number + 1) % 500
-    printf entry ",", "2027-01-04", "\"event\":{\"what\":\"the harvest is in\"}"
-    printf entry ",", "2027-01-04", "\"promise\":{\"by\":\"Musa\",\"to\":\"Fatu\"," \
-      "\"obligation\":{\"give\":\"6 bags of rice\"},\"due\":\"2027-02-15\"}"
-    printf entry, "2027-01-04", "\"promise\":{\"by\":\"Fatu\",\"to\":\"Musa\"," \
-      "\"obligation\":{\"act\":\"return the field\"},\"conditions\":[1,2],\"within\":14}"
-    for (note = 0; note < (number == 1 ? 5000 : 12); note++) {
-      printf "," entry, "2027-02-01", "\"note\":{\"about\":2,\"from\":\"Fatu\"," \
-        "\"says\":{\"so_far\":\"4 bags of rice\"},\"remark\":\"The rest is promised soon\"}"
-    }
-    printf "]}"
-  }
-  print "]}"
-}' > agreements.json
 
 followup() { "$PROGRAM" --today 2027-03-01 "$@"; }
 both='--agreed-by Musa --agreed-by Fatu'
+
+# Writes the book. $1 is awk code that calls `agreement` for each `number`, and then `entry` for each
+# of its entries. Their JSON has ` in place of ".
+write_book() {
+  awk '
+    function agreement(title, maker, village, other_village) {
+      printf "{`title`:`%s %d`,`made_on`:`2027-01-04`,`parties`:[", title, number
+      printf "{`name`:`%s`,`village`:`%s`},", maker, village
+      printf "{`name`:`Fatu`,`village`:`%s`}],`entries`:[", other_village
+      entries = 0
+    }
+    function entry(kind, fields, on) {
+      if (entries++) printf ","
+      printf "{`on`:`%s`,`change`:{`%s`:{%s}}}", on ? on : "2027-01-04", kind, fields
+    }
+    BEGIN {
+      printf "{`agreements`:["
+      for (number = 1; number <= 5000; number++) {
+        if (number > 1) printf ","
+        '"$1"'
+        printf "]}"
+      }
+      print "]}"
+    }' | tr '`' '"' > agreements.json
+}
+
+# There are 500 villages, and 12 notes in each agreement. The first has 5,000 notes on one promise.
+write_book '
+  agreement("Field", "Musa", "Village " number % 500, "Village " (number + 1) % 500)
+  entry("event", "`what`:`the harvest is in`")
+  entry("promise", "`by`:`Musa`,`to`:`Fatu`,`obligation`:{`give`:`6 bags of rice`}," \
+    "`due`:`2027-02-15`")
+  entry("promise", "`by`:`Fatu`,`to`:`Musa`,`obligation`:{`act`:`return the field`}," \
+    "`conditions`:[1,2],`within`:14")
+  for (n = 0; n < (number == 1 ? 5000 : 12); n++) {
+    entry("note", "`about`:2,`from`:`Fatu`,`says`:{`so_far`:`4 bags of rice`}," \
+      "`remark`:`The rest is promised soon`", "2027-02-01")
+  }'
 
 followup visits > out
 [ "$(grep -c '^== ' out)" = 500 ]
@@ -55,27 +70,14 @@ followup new Goats --village Rokel --party Sorie --party Isatu > out
 grep -q 'Recorded agreement 5001' out
 
 # Each of 5,000 agreements has the longest plan that's allowed. The first also has 500 replacements.
-awk 'BEGIN {
-  entry = "{\"on\":\"2027-01-04\",\"change\":{%s}}"
-  both = "\"agreed_by\":[\"Musa\",\"Fatu\"]"
-  printf "{\"agreements\":["
-  for (number = 1; number <= 5000; number++) {
-    if (number > 1) printf ","
-    printf "{\"title\":\"Farm %d\",\"made_on\":\"2027-01-04\",\"parties\":[", number
-    printf "{\"name\":\"Musa\",\"village\":\"Mabang\"},"
-    printf "{\"name\":\"Fatu\",\"village\":\"Rokel\"}],\"entries\":["
-    printf entry ",", "\"promise\":{\"by\":\"Musa\",\"to\":\"Fatu\"," \
-      "\"obligation\":{\"give\":\"1,000 leones\"}}"
-    printf entry, "\"plan\":{\"about\":1,\"each\":\"1 leone\",\"interval\":\"month\"," \
-      "\"first\":\"2027-01-31\"," both "}"
-    for (swap = 0; number == 1 && swap < 500; swap++) {
-      printf "," entry, "\"replacement\":{\"about\":1,\"removed\":\"1 leone\"," \
-        "\"added\":\"1 mat\"," both "}"
-    }
-    printf "]}"
-  }
-  print "]}"
-}' > agreements.json
+write_book '
+  both = "`agreed_by`:[`Musa`,`Fatu`]"
+  agreement("Farm", "Musa", "Mabang", "Rokel")
+  entry("promise", "`by`:`Musa`,`to`:`Fatu`,`obligation`:{`give`:`1,000 leones`}")
+  entry("plan", "`about`:1,`each`:`1 leone`,`interval`:`month`,`first`:`2027-01-31`," both)
+  for (n = 0; number == 1 && n < 500; n++) {
+    entry("replacement", "`about`:1,`removed`:`1 leone`,`added`:`1 mat`," both)
+  }'
 
 followup status > out
 [ "$(grep -c 'Overdue: 2 of 1,000 leones' out)" = 4999 ]
@@ -86,24 +88,13 @@ followup plan 1.1 --each '0.50 mats' --every year --first 2027-03-01 $both > out
 grep -q 'Next: 0.50 of 500 mat$' out
 
 # Each of 5,000 agreements has 10 next visits for Musa, and the first has 5,000. Every tenth is late.
-awk 'BEGIN {
-  entry = "{\"on\":\"2027-01-04\",\"change\":{%s}}"
-  printf "{\"agreements\":["
-  for (number = 1; number <= 5000; number++) {
-    if (number > 1) printf ","
-    printf "{\"title\":\"Fence %d\",\"made_on\":\"2027-01-04\",\"parties\":[", number
-    printf "{\"name\":\"Musa\",\"village\":\"Mabang\"},"
-    printf "{\"name\":\"Fatu\",\"village\":\"Rokel\"}],\"entries\":["
-    printf entry, "\"promise\":{\"by\":\"Musa\",\"to\":\"Fatu\"," \
-      "\"obligation\":{\"act\":\"mend the fence\"}," \
-      "\"due\":\"" (number % 10 ? "2027-03-05" : "2027-02-15") "\"}"
-    for (visit = 0; visit < (number == 1 ? 5000 : 10); visit++) {
-      printf "," entry, "\"revisit\":{\"party\":\"Musa\",\"date\":\"2027-03-20\"}"
-    }
-    printf "]}"
-  }
-  print "]}"
-}' > agreements.json
+write_book '
+  agreement("Fence", "Musa", "Mabang", "Rokel")
+  entry("promise", "`by`:`Musa`,`to`:`Fatu`,`obligation`:{`act`:`mend the fence`}," \
+    "`due`:`" (number % 10 ? "2027-03-05" : "2027-02-15") "`")
+  for (n = 0; n < (number == 1 ? 5000 : 10); n++) {
+    entry("revisit", "`party`:`Musa`,`date`:`2027-03-20`")
+  }'
 
 followup revisit 1 Musa 2027-03-01 > out
 followup status > out
@@ -116,24 +107,14 @@ followup history 1 > out
 
 # 5,000 agreements spell 500 villages and one unit in two ways, and the first has a unit of 90 KB.
 # Each debt is overdue and said to be paid, and its receiver's next visit is far off.
-awk 'BEGIN {
-  entry = "{\"on\":\"2027-01-04\",\"change\":{%s}}"
-  printf "{\"agreements\":["
-  for (number = 1; number <= 5000; number++) {
-    if (number > 1) printf ","
-    gap = number > 2500 ? "" : " "
-    goods = "3 boxes of 50" gap "mm nails"
-    printf "{\"title\":\"Barn %d\",\"made_on\":\"2027-01-04\",\"parties\":[", number
-    printf "{\"name\":\"Abu Bakarr\",\"village\":\"Mabang\"},"
-    printf "{\"name\":\"Fatu\",\"village\":\"Mile%s%d\"}],\"entries\":[", gap, number % 500
-    printf entry ",", "\"promise\":{\"by\":\"Abu Bakarr\",\"to\":\"Fatu\"," \
-      "\"obligation\":{\"give\":\"" goods "\"},\"due\":\"2027-02-15\"}"
-    printf entry ",", "\"revisit\":{\"party\":\"Fatu\",\"date\":\"2062-01-01\"}"
-    printf entry, "\"note\":{\"about\":1,\"from\":\"Abubakarr\",\"says\":{\"so_far\":\"" goods "\"}}"
-    printf "]}"
-  }
-  print "]}"
-}' > agreements.json
+write_book '
+  gap = number > 2500 ? "" : " "
+  goods = "`3 boxes of 50" gap "mm nails`"
+  agreement("Barn", "Abu Bakarr", "Mabang", "Mile" gap number % 500)
+  entry("promise", "`by`:`Abu Bakarr`,`to`:`Fatu`,`obligation`:{`give`:" goods "}," \
+    "`due`:`2027-02-15`")
+  entry("revisit", "`party`:`Fatu`,`date`:`2062-01-01`")
+  entry("note", "`about`:1,`from`:`Abubakarr`,`says`:{`so_far`:" goods "}")'
 
 followup visits > out
 [ "$(grep -c '^== ' out)" = 500 ]
