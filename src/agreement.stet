@@ -13,8 +13,9 @@ import ./recorded { is_in_dispute, names_of, promised_in, spelling }
 import ./replayed {
   accounts_of, adds_subject, has_both_sides, has_effect, is_consented, is_made_from, matches,
 }
+import ./spellings { name_match_key, party_id }
 import ./standing { is_turn, turn_began }
-import ./words { Phrase, Refusal, name_key, refusal, strict_name_key }
+import ./words { Phrase, Refusal, refusal }
 
 pub type Agreement {
   pub readonly title: Text,
@@ -40,9 +41,7 @@ pub type Agreement {
 
 spec fn are_distinct(parties: [Party]) -> Bool {
   every i in 0..parties.size {
-    every j in 0..i {
-      strict_name_key(parties[i].name) != strict_name_key(parties[j].name)
-    }
+    every j in 0..i { party_id(parties[i].name) != party_id(parties[j].name) }
   }
 }
 
@@ -87,9 +86,9 @@ pub fn Agreement.replay(record: Record) -> Agreement {
   var names = Set<Text>()
   for at, party in record.parties {
     // So a name that is new to `names` differs from all the earlier ones.
-    invariant every earlier in record.parties[..at] { names.has(strict_name_key(earlier.name)) }
+    invariant every earlier in record.parties[..at] { names.has(party_id(earlier.name)) }
 
-    if not names.add(strict_name_key(party.name)) { fail namesakes(party.name) }
+    if not names.add(party_id(party.name)) { fail namesakes(party.name) }
   }
 
   var agreement = Agreement {
@@ -253,10 +252,10 @@ fn Agreement.add_promise(edit self, number: Int, terms: Terms) {
   @promises[number] = Promise(by, to, terms, @made_on)
   prove by == spelling(names_of(@parties), terms.by)
     and to == spelling(names_of(@parties), terms.to)
-  prove every key: Text? { owed_in(@promises[number], key) == promised_in(terms, key) }
+  prove every id: Text? { owed_in(@promises[number], id) == promised_in(terms, id) }
   prove is_made_from(@promises[number], terms, old self)
-  prove every key: Text? {
-    accounts_in(@promises[number], key).is_empty() and upheld_in(@promises[number], key).is_empty()
+  prove every id: Text? {
+    accounts_in(@promises[number], id).is_empty() and upheld_in(@promises[number], id).is_empty()
   }
 }
 
@@ -433,7 +432,7 @@ fn Agreement.check_consent(self, about: Int, agreed_by: [Phrase]) {
 }
 
 pub fn Agreement.is_disputed(self, about: Int) -> Bool {
-  claim result == any key: Text? { has_conflict(accounts_of(self, about, key)) }
+  claim result == any id: Text? { has_conflict(accounts_of(self, about, id)) }
 
   prove if @events.get(about) is some(event) {
     accounts_of(self, about, none) == event.evidence.accounts
@@ -455,18 +454,16 @@ fn Agreement.position_of(self, name: Str) -> Size {
     result < @parties.size and @parties[result].name == spelling(names_of(@parties), name)
   }
 
-  strict_key = strict_name_key(name)
-  if @parties.find_where(party => strict_name_key(party.name) == strict_key) is some(at) {
-    return at
-  }
+  id = party_id(name)
+  if @parties.find_where(party => party_id(party.name) == id) is some(at) { return at }
 
-  key = name_key(name)
-  at = @parties.find_where(party => name_key(party.name) == key) else {
+  key = name_match_key(name)
+  at = @parties.find_where(party => name_match_key(party.name) == key) else {
     names = @parties.map(party => party.name).join(", ")
     fail refusal("{name} isn't a party to this agreement, which is between {names}")
   }
 
-  if @parties[at + 1..].first_where(party => name_key(party.name) == key) is some(other) {
+  if @parties[at + 1..].first_where(party => name_match_key(party.name) == key) is some(other) {
     fail refusal("{name} could be {@parties[at].name} or {other.name}, so use their own spelling")
   }
 

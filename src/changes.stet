@@ -2,7 +2,7 @@
 import ./entries { Book, Entry, Record }
 import ./evidence { has_conflict }
 import ./recorded { entry_at, is_in_dispute, is_struck, recorded_accounts }
-import ./words { name_key }
+import ./spellings { name_match_key }
 
 // Every agreement is still there, under the same number.
 pub spec fn may_follow(was: Book, now: Book) -> Bool {
@@ -28,7 +28,7 @@ pub spec fn is_impartial(record: Record, entry: Entry) -> Bool {
     else => return true
   }
 
-  every party in record.parties { name_key(party.name) != name_key(paralegal) }
+  every party in record.parties { name_match_key(party.name) != name_match_key(paralegal) }
 }
 
 // No plan that's new, in any agreement, takes the place of one that was agreed later.
@@ -91,14 +91,14 @@ pub proof fn entry_keeps_disputes(was: Record, now: Record, entry: Entry) {
   claim keeps_disputes(was, now)
 
   prove every about: Int {
-    every key: Text? {
-      if has_conflict(recorded_accounts(was, was.entries.size, about, key))
+    every id: Text? {
+      if has_conflict(recorded_accounts(was, was.entries.size, about, id))
           and not is_finding_on(entry, about) {
-        has_conflict(recorded_accounts(now, now.entries.size, about, key))
+        has_conflict(recorded_accounts(now, now.entries.size, about, id))
       }
     }
   } by {
-    earlier_accounts_stay(was, now, entry, was.entries.size, about, key)
+    earlier_accounts_stay(was, now, entry, was.entries.size, about, id)
   }
 }
 
@@ -108,13 +108,11 @@ proof fn earlier_accounts_stay(
   entry: Entry,
   count: Int,
   about: Int,
-  key: Text?,
+  id: Text?,
 ) {
   require now.parties == was.parties, now.entries == was.entries + [entry]
   require count <= was.entries.size, not strikes_account(was, entry, about)
-  claim recorded_accounts(now, count, about, key) == recorded_accounts(was, count, about, key)
+  claim recorded_accounts(now, count, about, id) == recorded_accounts(was, count, about, id)
 
-  if count > 0 {
-    earlier_accounts_stay(was, now, entry, count - 1, about, key)
-  }
+  if count > 0 { earlier_accounts_stay(was, now, entry, count - 1, about, id) }
 }

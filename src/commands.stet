@@ -13,11 +13,12 @@ import ./options {
   New, NewEvent, NewExtension, NewFinding, NewNote, NewPlan, NewPromise, NewReplacement, NewStrike,
   statements,
 }
-import ./quantity { Quantity, is_mixed, strict_unit_key, unit_key }
+import ./quantity { Quantity, is_mixed }
 import ./reference { Reference }
+import ./spellings { name_match_key, unit_id, unit_match_key }
 import ./status
 import ./storage
-import ./words { Phrase, name_key, refusal }
+import ./words { Phrase, refusal }
 
 pub fn new_agreement(edit book: Book, title: Phrase, new: New, today: Date) -> Text {
   parties = new.parties.map(typed => read_party(typed, new.village))
@@ -184,10 +185,10 @@ data Counted { quantity: Quantity, typed_unit: Phrase? = none }
 // couldn't tell a new replacement from an older one whose unit has to stay apart.
 fn counted(book: Book, about: Reference, typed: Quantity) -> Counted {
   units = book.agreements[book.position_of(about.agreement)].units_of(about.entry)
-  if units.has(strict_unit_key(typed.unit)) { return Counted { quantity: typed } }
+  if units.has(unit_id(typed.unit)) { return Counted { quantity: typed } }
 
-  key = unit_key(typed.unit)
-  unit = match units.values().filter(each => unit_key(each) == key) {
+  key = unit_match_key(typed.unit)
+  unit = match units.values().filter(each => unit_match_key(each) == key) {
     [] => return Counted { quantity: typed }
     [only] => only
     [one, other, ..] =>
@@ -203,7 +204,7 @@ fn counted(book: Book, about: Reference, typed: Quantity) -> Counted {
 fn check_names_differ(parties: [Party]) {
   var names = Set<Text>()
   for party in parties {
-    if not names.add(name_key(party.name)) { fail namesakes(party.name) }
+    if not names.add(name_match_key(party.name)) { fail namesakes(party.name) }
   }
 }
 
@@ -214,7 +215,8 @@ fn check_one_kind(goods: Quantity) {
 }
 
 fn check_paralegal(record: Record, name: Str) {
-  if record.parties.first_where(party => name_key(party.name) == name_key(name)) is some(party) {
+  if record.parties.first_where(party => name_match_key(party.name) == name_match_key(name))
+      is some(party) {
     fail refusal(
       "{party.name} is a party to this agreement, so can't be its paralegal. A paralegal who shares that name can add a surname"
     )

@@ -2,8 +2,9 @@
 // this on each run.
 import json { Json }
 import time { Date }
-import ./quantity { Amount, Quantity, strict_unit_key }
+import ./quantity { Amount, Quantity }
 import ./recorded { is_struck }
+import ./spellings { unit_id }
 import ./words { Phrase, refusal }
 
 pub data Book { agreements: List<Record> = [] }
@@ -46,8 +47,8 @@ pub type Obligation = give(Quantity) | act(Phrase)
 
 // What a party said on a visit. The remark is only for people to read.
 //
-// Here and below, a quantity's unit has the `strict_unit_key` of its promise's. If what was typed
-// doesn't, that's kept in a `typed_` field, which is only for printing.
+// Here and below, a quantity's unit has the `unit_id` of its promise's. If what was typed doesn't,
+// that's kept in a `typed_` field, which is only for printing.
 pub data Note {
   about: Int,
   from: Phrase,
@@ -135,7 +136,7 @@ pub fn Record.struck(self) -> Set<Int> {
   }))
 }
 
-// The units that a promise is counted in, as it first spells them, by their `strict_unit_key`.
+// The units that a promise is counted in, as it first spells them, by their `unit_id`.
 pub fn Record.units_of(self, about: Int) -> Map<Text, Text> {
   struck = @struck()
   var units = Map<Text, Text>()
@@ -146,7 +147,7 @@ pub fn Record.units_of(self, about: Int) -> Map<Text, Text> {
       else => continue
     }
 
-    if not struck.has(at + 1) { _ = units.get_or_insert(strict_unit_key(unit), unit) }
+    if not struck.has(at + 1) { _ = units.get_or_insert(unit_id(unit), unit) }
   }
 
   units

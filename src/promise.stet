@@ -6,9 +6,10 @@ import ./installments {
   Installment, adds_up_to, divide, exceeds, first_unpaid, is_divided, is_put_on, is_taken_off,
   put_on, take_off, total_before, total_by,
 }
-import ./quantity { Amount, Quantity, amount_text, strict_unit_key }
+import ./quantity { Amount, Quantity, amount_text }
 import ./recorded { promised_in }
-import ./words { strict_name_key, refusal }
+import ./spellings { part_id, party_id }
+import ./words { refusal }
 
 // What's owed in one unit. An act has no unit, and 1 of it is owed.
 pub data Part {
@@ -34,9 +35,9 @@ pub type Promise {
   pub readonly plan: Plan? = none,
 }
   // Its sides are two people, and each unit is counted in one place.
-  claim strict_name_key(@by) != strict_name_key(@to)
+  claim party_id(@by) != party_id(@to)
   claim every i in 0..@parts.size {
-    every j in 0..i { key_of(@parts[i].unit) != key_of(@parts[j].unit) }
+    every j in 0..i { part_id(@parts[i].unit) != part_id(@parts[j].unit) }
   }
   // A plan's installments come to just what's owed, in each unit.
   claim every part in @parts {
@@ -87,7 +88,7 @@ pub spec fn has_unreported(promise: Promise, day: Date) -> Bool {
 pub spec fn is_planned(promise: Promise, plan: Plan, on: Date) -> Bool {
   opaque
   every part in promise.parts {
-    if key_of(part.unit) == key_of(plan.each.unit) {
+    if part_id(part.unit) == part_id(plan.each.unit) {
       not part.evidence.is_disputed
         and is_divided(
           part.installments,
@@ -107,13 +108,13 @@ pub spec fn is_replanned(was: Promise, now: Promise, removed: Quantity, added: Q
   opaque
   any from in was.parts {
     paid = from.evidence.confirmed(was.to)
-    key_of(from.unit) == key_of(removed.unit)
+    part_id(from.unit) == part_id(removed.unit)
       and first_unpaid(from.installments, paid) is some(date)
       and every at, part in now.parts {
         before: [Installment] = if at < was.parts.size { was.parts[at].installments } else { [] }
-        if key_of(part.unit) == key_of(removed.unit) {
+        if part_id(part.unit) == part_id(removed.unit) {
           is_taken_off(before, part.installments, removed.amount, paid)
-        } else if key_of(part.unit) == key_of(added.unit) {
+        } else if part_id(part.unit) == part_id(added.unit) {
           is_put_on(before, part.installments, added.amount, date)
         } else {
           part.installments == before
@@ -126,7 +127,7 @@ pub spec fn is_replanned(was: Promise, now: Promise, removed: Quantity, added: Q
 pub spec fn is_borne_out(promise: Promise, finds: Statement) -> Bool {
   opaque
   every part in promise.parts {
-    key_of(part.unit) != key_of(finds.unit())
+    part_id(part.unit) != part_id(finds.unit())
       or is_confirmed(part.evidence, finds.total(), promise.to)
   }
 }
@@ -137,26 +138,26 @@ pub spec fn owes_the_same(a: Promise, b: Promise) -> Bool {
   }
 }
 
-// In hundredths, what's owed in the unit that has this key.
-pub spec fn owed_in(promise: Promise, key: Text?) -> Int {
+// In hundredths, what's owed in the unit that has this id.
+pub spec fn owed_in(promise: Promise, id: Text?) -> Int {
   opaque
-  promise.parts.sum(part => if key_of(part.unit) == key { part.owed.units } else { 0 })
+  promise.parts.sum(part => if part_id(part.unit) == id { part.owed.units } else { 0 })
 }
 
-pub spec fn accounts_in(promise: Promise, key: Text?) -> [Account] {
+pub spec fn accounts_in(promise: Promise, id: Text?) -> [Account] {
   opaque
-  part = promise.parts.first_where(each => key_of(each.unit) == key) else return []
+  part = promise.parts.first_where(each => part_id(each.unit) == id) else return []
   part.evidence.accounts
 }
 
-pub spec fn upheld_in(promise: Promise, key: Text?) -> [Account] {
+pub spec fn upheld_in(promise: Promise, id: Text?) -> [Account] {
   opaque
-  part = promise.parts.first_where(each => key_of(each.unit) == key) else return []
+  part = promise.parts.first_where(each => part_id(each.unit) == id) else return []
   part.evidence.upheld
 }
 
-pub spec fn amount_in(quantity: Quantity, key: Text?) -> Int {
-  if key_of(quantity.unit) == key { quantity.amount.units } else { 0 }
+pub spec fn amount_in(quantity: Quantity, id: Text?) -> Int {
+  if part_id(quantity.unit) == id { quantity.amount.units } else { 0 }
 }
 
 // Something takes the place of an undisputed amount, in another unit, that hasn't been received.
@@ -165,9 +166,9 @@ pub spec fn may_replace(promise: Promise, removed: Quantity, added: Quantity) ->
   promise.obligation is :give(_)
     and removed.amount > 0
     and added.amount > 0
-    and key_of(removed.unit) != key_of(added.unit)
+    and part_id(removed.unit) != part_id(added.unit)
     and any part in promise.parts {
-      key_of(part.unit) == key_of(removed.unit)
+      part_id(part.unit) == part_id(removed.unit)
         and not part.evidence.is_disputed
         and removed.amount.units + part.evidence.confirmed(promise.to).units <= part.owed.units
     }
@@ -175,8 +176,8 @@ pub spec fn may_replace(promise: Promise, removed: Quantity, added: Quantity) ->
 
 // `by` and `to` are the parties' names as the agreement spells them.
 pub fn Promise.new(by: Str, to: Str, terms: Terms, agreed_on: Date) -> Promise {
-  proved require strict_name_key(by) != strict_name_key(to)
-  claim every key: Text? { owed_in(result, key) == promised_in(terms, key) }
+  proved require party_id(by) != party_id(to)
+  claim every id: Text? { owed_in(result, id) == promised_in(terms, id) }
 
   Terms { obligation, conditions, due, within, .. } = terms
   part = match obligation {
@@ -195,18 +196,18 @@ pub fn Promise.hear(edit self, party: Str, on: Date, says: Statement) {
   // What's said in one unit never counts in another.
   claim every at, part in old @parts { is_same_unit(part.unit, says.unit()) or @parts[at] == part }
   claim if succeeds {
-    every key: Text? {
-      accounts_in(self, key)
-        == if key == key_of(says.unit()) {
-          accounts_in(old self, key) + [Account { source: :party(party), on, total: says.total() }]
+    every id: Text? {
+      accounts_in(self, id)
+        == if id == part_id(says.unit()) {
+          accounts_in(old self, id) + [Account { source: :party(party), on, total: says.total() }]
         } else {
-          accounts_in(old self, key)
+          accounts_in(old self, id)
         }
     }
   }
 
-  claim every key: Text? { owed_in(self, key) == owed_in(old self, key) }
-  claim every key: Text? { upheld_in(self, key) == upheld_in(old self, key) }
+  claim every id: Text? { owed_in(self, id) == owed_in(old self, id) }
+  claim every id: Text? { upheld_in(self, id) == upheld_in(old self, id) }
 
   edit part = @parts[@position_of(says.unit())]
   part.evidence.hear(party, on, says.total())
@@ -215,28 +216,28 @@ pub fn Promise.hear(edit self, party: Str, on: Date, says: Statement) {
 pub fn Promise.resolve(edit self, paralegal: Str, on: Date, finds: Statement) {
   claim every at, part in old @parts { is_same_unit(part.unit, finds.unit()) or @parts[at] == part }
   claim if succeeds {
-    every key: Text? {
-      accounts_in(self, key)
-        == if key == key_of(finds.unit()) {
+    every id: Text? {
+      accounts_in(self, id)
+        == if id == part_id(finds.unit()) {
           [Account { source: :paralegal(paralegal), on, total: finds.total() }]
         } else {
-          accounts_in(old self, key)
+          accounts_in(old self, id)
         }
     }
   }
 
   claim if succeeds {
-    every key: Text? {
-      upheld_in(self, key)
-        == if key == key_of(finds.unit()) {
-          upheld_by(finds.total(), upheld_in(old self, key), accounts_in(old self, key))
+    every id: Text? {
+      upheld_in(self, id)
+        == if id == part_id(finds.unit()) {
+          upheld_by(finds.total(), upheld_in(old self, id), accounts_in(old self, id))
         } else {
-          upheld_in(old self, key)
+          upheld_in(old self, id)
         }
     }
   }
 
-  claim every key: Text? { owed_in(self, key) == owed_in(old self, key) }
+  claim every id: Text? { owed_in(self, id) == owed_in(old self, id) }
   claim if succeeds and is_borne_out(old self, finds) {
     every day: Date { is_kept(self, day) == is_kept(old self, day) }
   }
@@ -267,9 +268,9 @@ pub fn Promise.start_plan(edit self, on: Date, plan: Plan) {
 
   // It changes nothing that's owed, or that has been said.
   claim owes_the_same(old self, self)
-  claim every key: Text? { owed_in(self, key) == owed_in(old self, key) }
-  claim every key: Text? { accounts_in(self, key) == accounts_in(old self, key) }
-  claim every key: Text? { upheld_in(self, key) == upheld_in(old self, key) }
+  claim every id: Text? { owed_in(self, id) == owed_in(old self, id) }
+  claim every id: Text? { accounts_in(self, id) == accounts_in(old self, id) }
+  claim every id: Text? { upheld_in(self, id) == upheld_in(old self, id) }
 
   unit = plan.each.unit
   if @obligation is :act(_) {
@@ -303,8 +304,8 @@ pub fn Promise.start_plan(edit self, on: Date, plan: Plan) {
 pub fn Promise.replace(edit self, on: Date, removed: Quantity, added: Quantity) {
   // Exactly the agreed amounts come off one unit and go onto the other.
   claim if succeeds {
-    every key: Text? {
-      owed_in(self, key) == owed_in(old self, key) - amount_in(removed, key) + amount_in(added, key)
+    every id: Text? {
+      owed_in(self, id) == owed_in(old self, id) - amount_in(removed, id) + amount_in(added, id)
     }
   }
 
@@ -312,16 +313,16 @@ pub fn Promise.replace(edit self, on: Date, removed: Quantity, added: Quantity) 
   claim if fails { self == old self }
   claim if succeeds { may_replace(old self, removed, added) }
   claim if may_replace(old self, removed, added)
-      and owed_in(old self, key_of(added.unit)) + added.amount.units <= Int.max_value() {
+      and owed_in(old self, part_id(added.unit)) + added.amount.units <= Int.max_value() {
     succeeds
   }
 
   claim if succeeds {
-    every key: Text? { accounts_in(self, key) == accounts_in(old self, key) }
+    every id: Text? { accounts_in(self, id) == accounts_in(old self, id) }
   }
 
   claim if succeeds {
-    every key: Text? { upheld_in(self, key) == upheld_in(old self, key) }
+    every id: Text? { upheld_in(self, id) == upheld_in(old self, id) }
   }
 
   claim if succeeds and @plan is not none { is_replanned(old self, self, removed, added) }
@@ -415,13 +416,11 @@ fn Promise.find_part(self, unit: Str?) -> Size? {
   @parts.find_where(part => is_same_unit(part.unit, unit))
 }
 
-fn is_same_unit(a: Str?, b: Str?) -> Bool { key_of(a) == key_of(b) }
-
-pub fn key_of(unit: Str?) -> Text? { unit.map(name => strict_unit_key(name)) }
+fn is_same_unit(a: Str?, b: Str?) -> Bool { part_id(a) == part_id(b) }
 
 pub fn Promise.is_disputed(self) -> Bool {
   claim result == any part in @parts { has_conflict(part.evidence.accounts) }
-  claim result == any key: Text? { has_conflict(accounts_in(self, key)) }
+  claim result == any id: Text? { has_conflict(accounts_in(self, id)) }
 
   @parts.any(part => part.evidence.is_disputed)
 }

@@ -1,11 +1,12 @@
 // What an agreement's entries say, once those that were struck out are left out. Claims compare the
-// code with this, so nothing here is built. `count` is how many entries to read, and `key` is a
-// unit's key, or none for an event or an act.
+// code with this, so nothing here is built. `count` is how many entries to read, and `id` is a
+// unit's id, which is none for an event or an act.
 import time { Date }
 import ./entries { Change, Entry, Party, Plan, Record, Terms }
 import ./evidence { Account, has_conflict, upheld_by }
-import ./promise { amount_in, key_of }
-import ./words { Phrase, name_key, strict_name_key }
+import ./promise { amount_in }
+import ./spellings { name_match_key, part_id, party_id }
+import ./words { Phrase }
 
 pub spec fn is_struck(record: Record, number: Int) -> Bool {
   opaque
@@ -21,8 +22,8 @@ pub spec fn names_of(parties: [Party]) -> [Text] { parties.map(party => party.na
 
 // The name as the agreement spells it. Of two that match, it's the one that's spaced the same way.
 pub spec fn spelling(names: [Text], typed: Str) -> Text {
-  names.first_where(name => strict_name_key(name) == strict_name_key(typed))
-    else names.first_where(name => name_key(name) == name_key(typed))
+  names.first_where(name => party_id(name) == party_id(typed))
+    else names.first_where(name => name_match_key(name) == name_match_key(typed))
     else ""
 }
 
@@ -38,16 +39,16 @@ pub spec fn accounts_after(
   entry: Entry,
   names: [Text],
   about: Int,
-  key: Text?,
+  id: Text?,
 ) -> [Account] {
   match entry.change {
     :note(note)
-        if note.about == about and note.says is some(says) and key_of(says.unit()) == key => {
+        if note.about == about and note.says is some(says) and part_id(says.unit()) == id => {
       earlier + [
         Account { source: :party(spelling(names, note.from)), on: entry.on, total: says.total() },
       ]
     }
-    :finding(finding) if finding.about == about and key_of(finding.finds.unit()) == key => {
+    :finding(finding) if finding.about == about and part_id(finding.finds.unit()) == id => {
       [
         Account {
           source: :paralegal(finding.paralegal),
@@ -60,11 +61,11 @@ pub spec fn accounts_after(
   }
 }
 
-pub spec fn recorded_accounts(record: Record, count: Int, about: Int, key: Text?) -> [Account] {
+pub spec fn recorded_accounts(record: Record, count: Int, about: Int, id: Text?) -> [Account] {
   if count <= 0 { return [] }
-  earlier = recorded_accounts(record, count - 1, about, key)
+  earlier = recorded_accounts(record, count - 1, about, id)
   entry = entry_at(record, count) else return earlier
-  accounts_after(earlier, entry, names_of(record.parties), about, key)
+  accounts_after(earlier, entry, names_of(record.parties), about, id)
 }
 
 // Only a finding changes what's upheld, and only in its own subject and unit.
@@ -73,27 +74,27 @@ pub spec fn upheld_after(
   accounts: [Account],
   entry: Entry,
   about: Int,
-  key: Text?,
+  id: Text?,
 ) -> [Account] {
   if entry.change is :finding(finding)
       and finding.about == about
-      and key_of(finding.finds.unit()) == key {
+      and part_id(finding.finds.unit()) == id {
     upheld_by(finding.finds.total(), earlier, accounts)
   } else {
     earlier
   }
 }
 
-pub spec fn recorded_upheld(record: Record, count: Int, about: Int, key: Text?) -> [Account] {
+pub spec fn recorded_upheld(record: Record, count: Int, about: Int, id: Text?) -> [Account] {
   if count <= 0 { return [] }
-  earlier = recorded_upheld(record, count - 1, about, key)
+  earlier = recorded_upheld(record, count - 1, about, id)
   entry = entry_at(record, count) else return earlier
-  upheld_after(earlier, recorded_accounts(record, count - 1, about, key), entry, about, key)
+  upheld_after(earlier, recorded_accounts(record, count - 1, about, id), entry, about, id)
 }
 
 pub spec fn is_in_dispute(record: Record, about: Int) -> Bool {
-  any key: Text? {
-    has_conflict(recorded_accounts(record, record.entries.size, about, key))
+  any id: Text? {
+    has_conflict(recorded_accounts(record, record.entries.size, about, id))
   }
 }
 
@@ -110,28 +111,28 @@ pub spec fn is_event_at(record: Record, number: Int) -> Bool {
 }
 
 // In hundredths. An act counts as one of something with no unit.
-pub spec fn promised_in(terms: Terms, key: Text?) -> Int {
+pub spec fn promised_in(terms: Terms, id: Text?) -> Int {
   match terms.obligation {
-    :give(quantity) => amount_in(quantity, key)
-    :act(_) => if key is none { 100 } else { 0 }
+    :give(quantity) => amount_in(quantity, id)
+    :act(_) => if id is none { 100 } else { 0 }
   }
 }
 
 // How much an entry adds to what's owed on an earlier promise.
-pub spec fn owed_change(entry: Entry, about: Int, key: Text?) -> Int {
+pub spec fn owed_change(entry: Entry, about: Int, id: Text?) -> Int {
   if entry.change is :replacement(swap) and swap.about == about {
-    amount_in(swap.added, key) - amount_in(swap.removed, key)
+    amount_in(swap.added, id) - amount_in(swap.removed, id)
   } else {
     0
   }
 }
 
-pub spec fn recorded_owed(record: Record, count: Int, about: Int, key: Text?) -> Int {
+pub spec fn recorded_owed(record: Record, count: Int, about: Int, id: Text?) -> Int {
   if count <= 0 { return 0 }
-  if count == about and terms_at(record, about) is some(terms) { return promised_in(terms, key) }
-  earlier = recorded_owed(record, count - 1, about, key)
+  if count == about and terms_at(record, about) is some(terms) { return promised_in(terms, id) }
+  earlier = recorded_owed(record, count - 1, about, id)
   entry = entry_at(record, count) else return earlier
-  earlier + owed_change(entry, about, key)
+  earlier + owed_change(entry, about, id)
 }
 
 pub spec fn due_after(earlier: Date?, entry: Entry, about: Int) -> Date? {

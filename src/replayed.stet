@@ -27,22 +27,18 @@ pub spec fn matches(agreement: Agreement, record: Record, count: Int) -> Bool {
 }
 
 // The accounts that are held about an event, or about a promise in one unit.
-pub spec fn accounts_of(agreement: Agreement, about: Int, key: Text?) -> [Account] {
-  if agreement.promises.get(about) is some(promise) { return accounts_in(promise, key) }
-  if key is none and agreement.events.get(about) is some(event) {
+pub spec fn accounts_of(agreement: Agreement, about: Int, id: Text?) -> [Account] {
+  if agreement.promises.get(about) is some(promise) { return accounts_in(promise, id) }
+  if id is none and agreement.events.get(about) is some(event) {
     event.evidence.accounts
   } else {
     []
   }
 }
 
-spec fn upheld_of(agreement: Agreement, about: Int, key: Text?) -> [Account] {
-  if agreement.promises.get(about) is some(promise) { return upheld_in(promise, key) }
-  if key is none and agreement.events.get(about) is some(event) {
-    event.evidence.upheld
-  } else {
-    []
-  }
+spec fn upheld_of(agreement: Agreement, about: Int, id: Text?) -> [Account] {
+  if agreement.promises.get(about) is some(promise) { return upheld_in(promise, id) }
+  if id is none and agreement.events.get(about) is some(event) { event.evidence.upheld } else { [] }
 }
 
 // It has just the events and promises of the first `count` entries, less those that are struck out.
@@ -78,8 +74,8 @@ spec fn has_recorded_dates(agreement: Agreement, record: Record, count: Int) -> 
 
 spec fn has_recorded_debts(agreement: Agreement, record: Record, count: Int) -> Bool {
   every about, promise in agreement.promises {
-    every key: Text? {
-      owed_in(promise, key) == recorded_owed(record, count, about, key)
+    every id: Text? {
+      owed_in(promise, id) == recorded_owed(record, count, about, id)
     }
   }
 }
@@ -94,16 +90,16 @@ spec fn has_recorded_parties(agreement: Agreement, record: Record, count: Int) -
 
 spec fn has_recorded_accounts(agreement: Agreement, record: Record, count: Int) -> Bool {
   every about: Int {
-    every key: Text? {
-      accounts_of(agreement, about, key) == recorded_accounts(record, count, about, key)
+    every id: Text? {
+      accounts_of(agreement, about, id) == recorded_accounts(record, count, about, id)
     }
   }
 }
 
 spec fn has_recorded_upheld(agreement: Agreement, record: Record, count: Int) -> Bool {
   every about: Int {
-    every key: Text? {
-      upheld_of(agreement, about, key) == recorded_upheld(record, count, about, key)
+    every id: Text? {
+      upheld_of(agreement, about, id) == recorded_upheld(record, count, about, id)
     }
   }
 }
@@ -144,21 +140,21 @@ spec fn changes_promises(before: Agreement, after: Agreement, entry: Entry) -> B
       and now.due == due_after(was.due, entry, about)
       and now.plan == plan_after(was.plan, entry, about)
       and now.agreed_on == agreed_after(was.agreed_on, entry, about)
-      and every key: Text? {
-        owed_in(now, key) == owed_in(was, key) + owed_change(entry, about, key)
+      and every id: Text? {
+        owed_in(now, id) == owed_in(was, id) + owed_change(entry, about, id)
       }
   }
 }
 
 spec fn changes_accounts(before: Agreement, after: Agreement, entry: Entry) -> Bool {
   every about: Int {
-    every key: Text? {
-      accounts_of(after, about, key) == accounts_after(
-        accounts_of(before, about, key),
+    every id: Text? {
+      accounts_of(after, about, id) == accounts_after(
+        accounts_of(before, about, id),
         entry,
         names_of(before.parties),
         about,
-        key,
+        id,
       )
     }
   }
@@ -166,13 +162,13 @@ spec fn changes_accounts(before: Agreement, after: Agreement, entry: Entry) -> B
 
 spec fn changes_upheld(before: Agreement, after: Agreement, entry: Entry) -> Bool {
   every about: Int {
-    every key: Text? {
-      upheld_of(after, about, key) == upheld_after(
-        upheld_of(before, about, key),
-        accounts_of(before, about, key),
+    every id: Text? {
+      upheld_of(after, about, id) == upheld_after(
+        upheld_of(before, about, id),
+        accounts_of(before, about, id),
         entry,
         about,
-        key,
+        id,
       )
     }
   }
@@ -206,7 +202,7 @@ pub spec fn is_made_from(promise: Promise, terms: Terms, agreement: Agreement) -
     and promise.due == terms.due
     and promise.agreed_on == agreement.made_on
     and promise.plan is none
-    and every key: Text? { owed_in(promise, key) == promised_in(terms, key) }
+    and every id: Text? { owed_in(promise, id) == promised_in(terms, id) }
 }
 
 // If the entry changes a promise, it names both of its sides.

@@ -1,19 +1,21 @@
-// Adds up money and goods, each unit by itself.
+// Adds up money and goods, each unit by itself. Spellings that match are one unit here, so a `key`
+// is always a unit's match key.
 import unicode
 import ./agreement { Agreement, differs_only_in_next_visits }
 import ./promise { Part, Promise }
-import ./quantity { Amount, hundredths_text, strict_unit_key, unit_key, written_amount }
+import ./quantity { Amount, hundredths_text, written_amount }
+import ./spellings { unit_id, unit_match_key }
 
 // What one promise comes to in one unit.
 type Debt {
-  key: Text,
+  match_key: Text,
   unit: Text,
   owed: Amount,
   received: Amount,
   outstanding: Amount,
   is_disputed: Bool,
 }
-  claim has_key(@unit, @key)
+  claim has_match_key(@unit, @match_key)
 
 // The sums are in hundredths.
 data Total {
@@ -29,7 +31,7 @@ type Column = promises | owed | received | outstanding | disputes
 
 // What one promise's part adds to a column of the row for the unit with this key.
 spec fn share(part: Part, receiver: Str, key: Str, column: Column) -> Int {
-  if not (part.unit is some(unit) and has_key(unit, key)) { return 0 }
+  if not (part.unit is some(unit) and has_match_key(unit, key)) { return 0 }
   received = part.evidence.confirmed(receiver).units
   match column {
     :promises => 1
@@ -72,11 +74,13 @@ spec fn grand_sum(agreements: [(Int, Agreement)], key: Str, column: Column) -> I
   agreements.sum(numbered => agreement_sum(numbered.1, key, column))
 }
 
-spec fn has_key(unit: Str, key: Str) -> Bool { unit_key(unit) returns _ and unit_key(unit) == key }
+spec fn has_match_key(unit: Str, key: Str) -> Bool {
+  unit_match_key(unit) returns _ and unit_match_key(unit) == key
+}
 
 spec fn is_row_for(row: [Text], agreements: [(Int, Agreement)], key: Str) -> Bool {
   row.size == (if grand_sum(agreements, key, :disputes) > 0 { 5 } else { 4 })
-    and has_key(row[0], key)
+    and has_match_key(row[0], key)
     and row[1].bytes == written_amount(grand_sum(agreements, key, :owed))
     and row[2].bytes == written_amount(grand_sum(agreements, key, :received))
     and row[3].bytes == written_amount(grand_sum(agreements, key, :outstanding))
@@ -123,7 +127,7 @@ fn rows(agreements: [(Int, Agreement)]) -> List<List<Text>> {
   claim is_table_of(result, agreements)
 
   totals = add_up(debts_in_all(agreements))
-  keys = totals.keys().sorted_by(key => strict_unit_key(totals[key].unit))
+  keys = totals.keys().sorted_by(key => unit_id(totals[key].unit))
   prove every key: Text { keys.has(key) == totals.has(key) }
   prove every i in 0..keys.size {
     every j in 0..i { keys[i] != keys[j] }
@@ -161,7 +165,7 @@ fn row_for(total: Total) -> List<Text> {
 }
 
 spec fn debt_sum(debts: [Debt], key: Str, column: Column) -> Int {
-  debts.sum(debt => if debt.key != key {
+  debts.sum(debt => if debt.match_key != key {
     0
   } else {
     match column {
@@ -236,10 +240,10 @@ fn debts_of(promise: Promise) -> List<Debt> {
     }
 
     unit = part.unit else continue
-    key = unit_key(unit)
-    is_marked = debts.any(debt => debt.key == key and debt.is_disputed)
+    key = unit_match_key(unit)
+    is_marked = debts.any(debt => debt.match_key == key and debt.is_disputed)
     debts.push(Debt {
-      key,
+      match_key: key,
       unit,
       owed: part.owed,
       received: part.evidence.confirmed(promise.to),
@@ -260,19 +264,19 @@ spec fn is_total_of(total: Total, debts: [Debt], key: Str) -> Bool {
 
 fn add_up(debts: [Debt]) -> Map<Text, Total> {
   // Each unit has a total, which counts all that's in that unit and nothing else.
-  claim every debt in debts { result.has(debt.key) }
+  claim every debt in debts { result.has(debt.match_key) }
   claim every key, total in result { is_total_of(total, debts, key) }
-  claim every key, total in result { has_key(total.unit, key) }
+  claim every key, total in result { has_match_key(total.unit, key) }
   claim every key: Text { result.has(key) == (debt_sum(debts, key, :promises) > 0) }
 
   var totals = Map<Text, Total>()
   for at, debt in debts {
-    invariant every earlier in debts[..at] { totals.has(earlier.key) }
+    invariant every earlier in debts[..at] { totals.has(earlier.match_key) }
     invariant every key: Text {
       is_total_of(totals.get(key) else Total { unit: "" }, debts[..at], key)
     }
 
-    edit total = totals.get_or_insert(debt.key, Total { unit: debt.unit })
+    edit total = totals.get_or_insert(debt.match_key, Total { unit: debt.unit })
     total.owed += debt.owed.units
     total.received += debt.received.units
     total.outstanding += debt.outstanding.units

@@ -4,8 +4,9 @@ import ./agreement { Agreement }
 import ./asks { Ask, asks_now, is_asked, is_timely, needs_visit, stays_asked }
 import ./entries { Party }
 import ./promise { Promise }
+import ./spellings { folded, name_match_key }
 import ./status
-import ./words { name_key, refusal, strict_name_key }
+import ./words { refusal }
 
 // One party, and what to ask them about the agreement that's at `place` in the list of agreements.
 data Visit { place: Size, party: Party, asks: List<Ask> }
@@ -13,17 +14,17 @@ data Visit { place: Size, party: Party, asks: List<Ask> }
 // `urgent` counts the questions that are to a late maker, or about a dispute.
 data Village { name: Text, urgent: Int = 0, visits: List<Visit> = [] }
 
-spec fn has_key(village: Str, key: Str) -> Bool {
-  name_key(village) returns _ and name_key(village) == key
+spec fn has_match_key(village: Str, key: Str) -> Bool {
+  name_match_key(village) returns _ and name_match_key(village) == key
 }
 
 // Each visit is to a party who lives in this village, with questions that are for them, and
 // that needn't wait for their next visit.
 spec fn is_sound(village: Village, key: Str, agreements: [(Int, Agreement)], today: Date) -> Bool {
-  has_key(village.name, key) and every visit in village.visits {
+  has_match_key(village.name, key) and every visit in village.visits {
     visit.place < agreements.size
       and agreements[visit.place].1.parties.has(visit.party)
-      and has_key(visit.party.village, key)
+      and has_match_key(visit.party.village, key)
       and every ask in visit.asks {
         ask.party == visit.party.name and is_timely(ask, agreements[visit.place].1, today)
       }
@@ -55,7 +56,7 @@ spec fn covers(
 spec fn is_listed(by_key: Map<Text, Village>, place: Int, party: Party, about: Int) -> Bool {
   opaque
   any key, village in by_key {
-    has_key(party.village, key) and lists(village, place, party, about)
+    has_match_key(party.village, key) and lists(village, place, party, about)
   }
 }
 
@@ -103,13 +104,13 @@ pub fn report(agreements: [(Int, Agreement)], today: Date, ahead: Int, only: Str
 
   var by_key = villages(agreements, today, ahead)
   if only is some(name) {
-    wanted = name_key(name)
+    wanted = name_match_key(name)
     by_key.retain((key, _) => key == wanted)
     if by_key.is_empty() { fail refusal("no party lives in a village called {name}") }
   }
 
   listing(
-    by_key.values().sorted_by(village => (-village.urgent, strict_name_key(village.name))),
+    by_key.values().sorted_by(village => (-village.urgent, folded(village.name))),
     agreements,
     today,
   )
@@ -117,10 +118,10 @@ pub fn report(agreements: [(Int, Agreement)], today: Date, ahead: Int, only: Str
 
 spec fn is_wanted(village: Str, only: Str?) -> Bool {
   name = only else return true
-  name_key(name) == name_key(village)
+  name_match_key(name) == name_match_key(village)
 }
 
-// Every village where a party lives, by its name's key.
+// Every village where a party lives, by its name's match key.
 fn villages(agreements: [(Int, Agreement)], today: Date, ahead: Int) -> Map<Text, Village> {
   claim every key, village in result { is_sound(village, key, agreements, today) }
   claim every place, numbered in agreements {
@@ -190,7 +191,8 @@ fn add_visit(edit by_key: Map<Text, Village>, take visit: Visit) {
   }
 
   edit village =
-    by_key.get_or_insert(name_key(visit.party.village), Village { name: visit.party.village })
+    by_key.get_or_insert(name_match_key(visit.party.village), Village { name: visit.party.village })
+
   if visit.asks.is_empty() { return }
   village.urgent += visit.asks.count(ask => ask.reason is :late | :dispute)
   village.visits.push(visit)

@@ -13,20 +13,6 @@ pub fn is_one_line(text: Str) -> Bool {
   not unicode.trim(text).is_empty() and not text.chars.any(char => char.is_unsafe_to_print())
 }
 
-// Names that differ only in capitals or spaces have the same key.
-pub fn name_key(name: Str) -> Text { strict_name_key(name).replace(" ", "") }
-
-// This keeps one space between words. It tells apart the parties of an older agreement, whose names
-// may have the same `name_key`, so books depend on it not to change.
-pub fn strict_name_key(name: Str) -> Text { unicode.words(unicode.name_key(name)).join(" ") }
-
-expect name_key(" Abu  Bakarr") == "abubakarr"
-
-test strict_name_key {
-  "Musa"             => "musa"
-  "  FATU   Kamara " => "fatu kamara"
-}
-
 test is_one_line {
   "the field" => true
   " "         => false

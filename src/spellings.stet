@@ -1,0 +1,75 @@
+// Which spellings are the same name or unit. Each has two keys:
+// - Its match key says whether two spellings mean the same. It's for what people type, and for
+//   grouping villages and totals. It's never saved.
+// - Its id tells apart the parties to one agreement, or the units of one promise. It's stricter,
+//   since an older book may have two whose match keys are equal. Changing it would change what
+//   saved books mean.
+import unicode
+
+// In small letters, with one space between words.
+pub fn folded(text: Str) -> Text { unicode.words(unicode.name_key(text)).join(" ") }
+
+test folded {
+  "Musa"             => "musa"
+  "  FATU   Kamara " => "fatu kamara"
+}
+
+pub fn party_id(name: Str) -> Text { folded(name) }
+
+// This ignores capitals, extra spaces and a word's last "s".
+pub fn unit_id(unit: Str) -> Text {
+  folded(unit)
+    .words()
+    .map(word => if word.size > 2 { word.trim_suffix("s") } else { word })
+    .join(" ")
+}
+
+// A promise has a part for each unit. The one part of an act has no unit, and so no id.
+pub fn part_id(unit: Str?) -> Text? { unit.map(name => unit_id(name)) }
+
+// This is for people and villages, and ignores capitals and spaces.
+pub fn name_match_key(name: Str) -> Text { folded(name).replace(" ", "") }
+
+expect name_match_key(" Abu  Bakarr") == "abubakarr"
+
+// This ignores capitals, spaces and plural endings.
+pub fn unit_match_key(unit: Str) -> Text { loosened(unit_id(unit)) }
+
+// Units with the same id always match.
+pub proof fn keeps_matches(one: Str, other: Str) {
+  claim if unit_id(one) == unit_id(other) { unit_match_key(one) == unit_match_key(other) }
+}
+
+// A plural adds "es" to these.
+const es_endings: List<Text> = ["x", "ch", "sh", "ss", "o"]
+
+// "axes" is the plural of "axe" as "boxes" is of "box", so the "e" goes from both. It even goes
+// from inside a word, or "shoelace" wouldn't match "shoe lace".
+fn loosened(strict_key: Str) -> Text {
+  // The strict key has "cutlas" for "cutlass". So that "s" comes back, and in the end counts once.
+  words = strict_key.replace("s ", "ss ")
+  var key = ""
+  for (at, char) in unicode.char_indices(words) {
+    is_ignored = match char {
+      ' ' => true
+      's' => is_plural_before_mark(words, at)
+      'e' => es_endings.any(ending => key.ends_with(ending))
+      else => false
+    }
+
+    if not is_ignored { key.push_char(char) }
+  }
+
+  while key.contains("ss") { key = key.replace("ss", "s") }
+  key
+}
+
+// Whether the "s" at that position ends a word like the first of "goats, female".
+fn is_plural_before_mark(words: Str, at: Size) -> Bool {
+  next = words[at + 1..].chars.first() else return false
+  if not is_mark(next) { return false }
+  (_, singular) = unicode.split_suffix_where(words[..at], char => char != ' ' and not is_mark(char))
+  singular.size > 1
+}
+
+fn is_mark(char: Char) -> Bool { unicode.is_punctuation_or_symbol(char) }
