@@ -13,7 +13,7 @@ import ./recorded { is_in_dispute, names_of, promised_in, spelling }
 import ./replayed {
   accounts_of, adds_subject, has_both_sides, has_effect, is_consented, is_made_from, matches,
 }
-import ./spellings { name_match_key, party_id }
+import ./spellings { party_id, party_meant }
 import ./standing { is_turn, turn_began }
 import ./words { Phrase, Refusal, refusal }
 
@@ -448,24 +448,19 @@ pub fn Agreement.party(self, name: Str) -> Party {
   @parties[@position_of(name)]
 }
 
-// An older agreement may have two parties whose names match, and each goes by their own spelling.
 fn Agreement.position_of(self, name: Str) -> Size {
   claim if succeeds {
     result < @parties.size and @parties[result].name == spelling(names_of(@parties), name)
   }
 
-  id = party_id(name)
-  if @parties.find_where(party => party_id(party.name) == id) is some(at) { return at }
-
-  key = name_match_key(name)
-  at = @parties.find_where(party => name_match_key(party.name) == key) else {
-    names = @parties.map(party => party.name).join(", ")
-    fail refusal("{name} isn't a party to this agreement, which is between {names}")
+  match party_meant(@parties, name) {
+    :own(at) | :only(at) => at
+    :either(one, other) => fail refusal(
+      "{name} could be {@parties[one].name} or {@parties[other].name}, so use their own spelling"
+    )
+    :unknown => {
+      names = @parties.map(party => party.name).join(", ")
+      fail refusal("{name} isn't a party to this agreement, which is between {names}")
+    }
   }
-
-  if @parties[at + 1..].first_where(party => name_match_key(party.name) == key) is some(other) {
-    fail refusal("{name} could be {@parties[at].name} or {other.name}, so use their own spelling")
-  }
-
-  at
 }

@@ -15,7 +15,7 @@ import ./options {
 }
 import ./quantity { Quantity, is_mixed }
 import ./reference { Reference }
-import ./spellings { name_match_key, unit_id, unit_match_key }
+import ./spellings { name_match_key, unit_meant }
 import ./status
 import ./storage
 import ./words { Phrase, refusal }
@@ -185,14 +185,12 @@ data Counted { quantity: Quantity, typed_unit: Phrase? = none }
 // couldn't tell a new replacement from an older one whose unit has to stay apart.
 fn counted(book: Book, about: Reference, typed: Quantity) -> Counted {
   units = book.agreements[book.position_of(about.agreement)].units_of(about.entry)
-  if units.has(unit_id(typed.unit)) { return Counted { quantity: typed } }
-
-  key = unit_match_key(typed.unit)
-  unit = match units.values().filter(each => unit_match_key(each) == key) {
-    [] => return Counted { quantity: typed }
-    [only] => only
-    [one, other, ..] =>
-      fail refusal("{typed.unit} could be {one} or {other}, so use that unit's own spelling")
+  unit = match unit_meant(units, typed.unit) {
+    :own(_) | :unknown => return Counted { quantity: typed }
+    :only(at) => units[at]
+    :either(one, other) => fail refusal(
+      "{typed.unit} could be {units[one]} or {units[other]}, so use that unit's own spelling"
+    )
   }
 
   typed_unit = Phrase.of(typed.unit) else panic("a unit is one line")

@@ -136,10 +136,10 @@ pub fn Record.struck(self) -> Set<Int> {
   }))
 }
 
-// The units that a promise is counted in, as it first spells them, by their `unit_id`.
-pub fn Record.units_of(self, about: Int) -> Map<Text, Text> {
+// The units that a promise is counted in, as it first spells them.
+pub fn Record.units_of(self, about: Int) -> List<Text> {
   struck = @struck()
-  var units = Map<Text, Text>()
+  var by_id = Map<Text, Text>()
   for at, entry in @entries {
     unit = match entry.change {
       :promise(terms) if at + 1 == about and terms.obligation is :give(goods) => goods.unit
@@ -147,8 +147,8 @@ pub fn Record.units_of(self, about: Int) -> Map<Text, Text> {
       else => continue
     }
 
-    if not struck.has(at + 1) { _ = units.get_or_insert(unit_id(unit), unit) }
+    if not struck.has(at + 1) { _ = by_id.get_or_insert(unit_id(unit), unit) }
   }
 
-  units
+  by_id.values()
 }

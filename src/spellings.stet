@@ -5,6 +5,7 @@
 //   since an older book may have two whose match keys are equal. Changing it would change what
 //   saved books mean.
 import unicode
+import ./entries { Party }
 
 // In small letters, with one space between words.
 pub fn folded(text: Str) -> Text { unicode.words(unicode.name_key(text)).join(" ") }
@@ -34,6 +35,39 @@ expect name_match_key(" Abu  Bakarr") == "abubakarr"
 
 // This ignores capitals, spaces and plural endings.
 pub fn unit_match_key(unit: Str) -> Text { loosened(unit_id(unit)) }
+
+// Which of an agreement's parties, or a promise's units, a typed spelling means, by its position.
+pub type Meant =
+  | own(Size)           // It's that one's own spelling.
+  | only(Size)          // It's nobody's own, and matches just that one.
+  | either(Size, Size)  // It's nobody's own, and matches both of these, so it has to be refused.
+  | unknown
+
+pub fn party_meant(parties: [Party], typed: Str) -> Meant {
+  meant(parties, typed, party => party.name[..], party_id, name_match_key)
+}
+
+pub fn unit_meant(units: [Text], typed: Str) -> Meant {
+  meant(units, typed, unit => unit[..], unit_id, unit_match_key)
+}
+
+fn meant<T>(
+  known: [T],
+  typed: Str,
+  spelling: fn(T) -> Str,
+  id_of: fn(Str) -> Text,
+  match_key_of: fn(Str) -> Text,
+) -> Meant {
+  id = id_of(typed)
+  if known.find_where(each => id_of(spelling(each)) == id) is some(at) { return :own(at) }
+
+  key = match_key_of(typed)
+  first = known.find_where(each => match_key_of(spelling(each)) == key) else return :unknown
+  match known[first + 1..].find_where(each => match_key_of(spelling(each)) == key) {
+    some(beyond) => :either(first, first + 1 + beyond)
+    none => :only(first)
+  }
+}
 
 // Units with the same id always match.
 pub proof fn keeps_matches(one: Str, other: Str) {

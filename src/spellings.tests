@@ -46,3 +46,11 @@ test "two phrases are the same unit just if they have the same nouns and marks" 
     }
   }
 }
+
+test "a spelling means the one whose own it is, or else the only one that it matches" {
+  units: List<Text> = ["goats", "boxes of nails", "hoes", "box of nails"]
+  expect unit_meant(units, "Box of  nails") == :own(3)
+  expect unit_meant(units, "go at") == :only(0)
+  expect unit_meant(units, "boxof nails") == :either(1, 3)
+  expect unit_meant(units, "axes") == :unknown
+}
