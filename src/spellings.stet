@@ -34,7 +34,7 @@ pub fn name_match_key(name: Str) -> Text { folded(name).replace(" ", "") }
 expect name_match_key(" Abu  Bakarr") == "abubakarr"
 
 // This ignores capitals, spaces and plural endings.
-pub fn unit_match_key(unit: Str) -> Text { loosened(unit_id(unit)) }
+pub fn unit_match_key(unit: Str) -> Text { without_spaces_or_plurals(unit_id(unit)) }
 
 // Which of an agreement's parties, or a promise's units, a typed spelling means, by its position.
 pub type Meant =
@@ -74,35 +74,43 @@ pub proof fn keeps_matches(one: Str, other: Str) {
   claim if unit_id(one) == unit_id(other) { unit_match_key(one) == unit_match_key(other) }
 }
 
-// A plural adds "es" to these.
-const es_endings: List<Text> = ["x", "ch", "sh", "ss", "o"]
+// A plural adds "es" to these, and to "ss".
+const es_endings: List<Text> = ["x", "ch", "sh", "o"]
 
-// "axes" is the plural of "axe" as "boxes" is of "box", so the "e" goes from both. It even goes
-// from inside a word, or "shoelace" wouldn't match "shoe lace".
-fn loosened(strict_key: Str) -> Text {
-  // The strict key has "cutlas" for "cutlass". So that "s" comes back, and in the end counts once.
-  words = strict_key.replace("s ", "ss ")
+// Copies a unit's id, which has already lost each word's last "s", and skips what else may differ.
+fn without_spaces_or_plurals(id: Str) -> Text {
   var key = ""
-  for (at, char) in unicode.char_indices(words) {
-    is_ignored = match char {
-      ' ' => true
-      's' => is_plural_before_mark(words, at)
-      'e' => es_endings.any(ending => key.ends_with(ending))
-      else => false
-    }
+  var ends_in_ss = false  // The key's last "s" stands for two.
+  for (at, char) in unicode.char_indices(id) {
+    match char {
+      // "50 kg" is "50kg". A word that still ends in "s" had two, like "cutlass".
+      ' ' => if key.ends_with("s") { ends_in_ss = true }
 
-    if not is_ignored { key.push_char(char) }
+      // "goats, female" is "goat, female".
+      's' if is_plural_before_mark(id, at) => {}
+
+      // "cutlasses" is "cutlass", whose id has only one "s".
+      's' if key.ends_with("s") => ends_in_ss = true
+
+      // "boxes" is "box", but "axes" is "axe", so the "e" goes from all of them. It even goes from
+      // inside a word, so that "shoelace" is "shoe lace".
+      'e' if ends_in_ss or es_endings.any(ending => key.ends_with(ending)) => {}
+
+      else => {
+        key.push_char(char)
+        ends_in_ss = false
+      }
+    }
   }
 
-  while key.contains("ss") { key = key.replace("ss", "s") }
   key
 }
 
 // Whether the "s" at that position ends a word like the first of "goats, female".
-fn is_plural_before_mark(words: Str, at: Size) -> Bool {
-  next = words[at + 1..].chars.first() else return false
+fn is_plural_before_mark(id: Str, at: Size) -> Bool {
+  next = id[at + 1..].chars.first() else return false
   if not is_mark(next) { return false }
-  (_, singular) = unicode.split_suffix_where(words[..at], char => char != ' ' and not is_mark(char))
+  (_, singular) = unicode.split_suffix_where(id[..at], char => char != ' ' and not is_mark(char))
   singular.size > 1
 }
 

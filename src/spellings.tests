@@ -1,3 +1,18 @@
+test unit_match_key {
+  "50 kg"         => "50kg"
+  "goats, female" => "goat,female"
+  "cutlass"       => "cutlas"
+  "cutlasses"     => "cutlas"
+  "cutlass edge"  => "cutlasdge"
+  "cutlassedge"   => "cutlasdge"
+  "cases"         => "case"
+  "boxes"         => "box"
+  "axe"           => "ax"
+  "shoe lace"     => "sholace"
+  "pots"          => "pot"
+  "poets"         => "pot"
+}
+
 test "only capitals, spaces and plurals are ignored in a unit" {
   expect unit_match_key("Bags  of rice") == unit_match_key("bag of rice")
   expect unit_match_key("bags of rice") != unit_match_key("bags of groundnuts")
