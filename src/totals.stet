@@ -6,13 +6,14 @@ import ./promise { Part, Promise }
 import ./quantity { Amount, hundredths_text, written_amount }
 import ./spellings { unit_id, unit_match_key }
 
-// What one promise comes to in one unit.
+// What one promise comes to in one unit, in hundredths. That's one of its parts, or several if it's
+// an older promise whose units match.
 type Debt {
   match_key: Text,
   unit: Text,
-  owed: Amount,
-  received: Amount,
-  outstanding: Amount,
+  owed: i128,
+  received: i128,
+  outstanding: i128,
   is_disputed: Bool,
 }
   claim has_match_key(@unit, @match_key)
@@ -42,10 +43,13 @@ spec fn share(part: Part, receiver: Str, key: Str, column: Column) -> Int {
   }
 }
 
-// An older promise may have two parts in one row, and is still only one promise that's disputed.
+// An older promise may have two parts in one row, and is still only one promise.
+spec fn for_one_promise(sum: Int, column: Column) -> Int {
+  if column is :promises | :disputes { min(sum, 1) } else { sum }
+}
+
 spec fn parts_sum(parts: [Part], receiver: Str, key: Str, column: Column) -> Int {
-  sum = parts.sum(part => share(part, receiver, key, column))
-  if column is :disputes { min(sum, 1) } else { sum }
+  for_one_promise(parts.sum(part => share(part, receiver, key, column)), column)
 }
 
 spec fn promise_sum(promise: Promise, key: Str, column: Column) -> Int {
@@ -170,9 +174,9 @@ spec fn debt_sum(debts: [Debt], key: Str, column: Column) -> Int {
   } else {
     match column {
       :promises => 1
-      :owed => debt.owed.units
-      :received => debt.received.units
-      :outstanding => debt.outstanding.units
+      :owed => debt.owed
+      :received => debt.received
+      :outstanding => debt.outstanding
       :disputes => if debt.is_disputed { 1 } else { 0 }
     }
   })
@@ -240,19 +244,39 @@ fn debts_of(promise: Promise) -> List<Debt> {
     }
 
     unit = part.unit else continue
-    key = unit_match_key(unit)
-    is_marked = debts.any(debt => debt.match_key == key and debt.is_disputed)
-    debts.push(Debt {
-      match_key: key,
+    add_debt(edit debts, Debt {
+      match_key: unit_match_key(unit),
       unit,
-      owed: part.owed,
-      received: part.evidence.confirmed(promise.to),
-      outstanding: part.outstanding(promise.to),
-      is_disputed: part.evidence.is_disputed and not is_marked,
+      owed: part.owed.units,
+      received: part.evidence.confirmed(promise.to).units,
+      outstanding: part.outstanding(promise.to).units,
+      is_disputed: part.evidence.is_disputed,
     })
   }
 
   debts
+}
+
+// Keeps one promise to one debt in each unit.
+fn add_debt(edit debts: List<Debt>, take new: Debt) {
+  proved require every key: Text { debt_sum(debts, key, :promises) <= 1 }
+  claim every key: Text {
+    every column: Column {
+      debt_sum(debts, key, column)
+        == for_one_promise(debt_sum(old debts, key, column) + debt_sum([new], key, column), column)
+    }
+  }
+
+  at = debts.find_where(debt => debt.match_key == new.match_key) else {
+    debts.push(new)
+    return
+  }
+
+  edit debt = debts[at]
+  debt.owed += new.owed
+  debt.received += new.received
+  debt.outstanding += new.outstanding
+  if new.is_disputed { debt.is_disputed = true }
 }
 
 spec fn is_total_of(total: Total, debts: [Debt], key: Str) -> Bool {
@@ -277,9 +301,9 @@ fn add_up(debts: [Debt]) -> Map<Text, Total> {
     }
 
     edit total = totals.get_or_insert(debt.match_key, Total { unit: debt.unit })
-    total.owed += debt.owed.units
-    total.received += debt.received.units
-    total.outstanding += debt.outstanding.units
+    total.owed += debt.owed
+    total.received += debt.received
+    total.outstanding += debt.outstanding
     if debt.is_disputed { total.disputes += 1 }
   }
 
