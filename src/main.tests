@@ -4,7 +4,8 @@ import server/scenarios {
   CommandResult, check_all_or_nothing, check_concurrent, read_file, run_command, start_command,
 }
 import ./end_to_end/helpers {
-  alter_book, both, by_mistake, output, saved_book, start_agreement, start_debt, write_book,
+  alter_book, both, by_mistake, output, refused, saved_book, start_agreement, start_debt,
+  write_book,
 }
 
 pub fn with_tool(scene: fn()) { scenarios.run(main, autostart: false, scene) }
@@ -67,6 +68,25 @@ test "an agreement that breaks a rule is kept as it is while others are changed"
     expect saved_book().count(`"fatu"`) == saved.count(`"Musa"`)
     ran = run_command(each("visits", "totals", "status", "event 1 'the rains end'"))
     expect ran.exit_code == 3 and ran.stderr.contains("agreement 1: two parties are called")
+  })
+}
+
+test "what's wrong with a command is reported first, and then damage to its agreement"
+    with scenarios {
+  with_tool(() => {
+    start_debt()
+    plan = "plan 1.1 --each '50 leones' --every week --first 2027-03-31 {both}"
+    _ = output(plan)
+    alter_book("300 leones", "300 goats")
+    expect refused("promise 9 --by Musa --to Fatu --give '2 hoes, 1 axe'").contains("separately")
+    expect refused("resolve 1.1 --done --paralegal Musa --why Mine --on 2072-01-01")
+      .contains("is a party")
+    expect refused("{plan} --on 2072-01-01").contains("is in the future")
+
+    // These would be refused for what the agreement holds.
+    for command in ["{plan} --on 2027-02-01", "strike 1.9 --paralegal Musa --why Mine"] {
+      expect run_command(command).exit_code == 3
+    }
   })
 }
 
