@@ -1,4 +1,5 @@
-// The state of one agreement, and the rules for changing it.
+// The state of one agreement, and the rules that its entries have to meet in every book. Those that
+// only a new entry has to meet are in admission.stet.
 import time { Date }
 import ./entries {
   Entry, Extension, Finding, Note, Party, Plan, Record, Replacement, Revisit, Terms,

@@ -1,10 +1,9 @@
 // Turns each command into a change to the book, and returns what to tell the paralegal.
 import time { Date }
 import unicode
-import ./agreement { Agreement, BadEntry, namesakes }
-import ./changes {
-  adds_only_impartial, is_impartial, is_outdated, keeps_later_plans, may_follow, spares_disputes,
-}
+import ./admission
+import ./agreement { Agreement, BadEntry }
+import ./changes { adds_only_impartial, is_impartial, keeps_later_plans, may_follow }
 import ./entries {
   Book, Change, Entry, Expectation, Extension, Finding, Note, Obligation, Party, Plan, Record,
   Replacement, Revisit, Strike, Terms,
@@ -13,9 +12,9 @@ import ./options {
   New, NewEvent, NewExtension, NewFinding, NewNote, NewPlan, NewPromise, NewReplacement, NewStrike,
   statements,
 }
-import ./quantity { Quantity, is_mixed }
+import ./quantity { Quantity }
 import ./reference { Reference }
-import ./spellings { name_match_key, unit_meant }
+import ./spellings { unit_meant }
 import ./status
 import ./storage
 import ./words { Phrase, refusal }
@@ -23,7 +22,7 @@ import ./words { Phrase, refusal }
 pub fn new_agreement(edit book: Book, title: Phrase, new: New, today: Date) -> Text {
   parties = new.parties.map(typed => read_party(typed, new.village))
   record = Record { title, made_on: date_of(new.on, today), parties }
-  check_names_differ(parties)
+  admission.check_names_differ(parties)
   agreement = Agreement.replay(record) catch BadEntry(_) { panic("it has no entries yet") }
   book.agreements.push(record)
   "Recorded agreement {book.agreements.size}.\n" + status.heading(book.agreements.size, agreement)
@@ -40,7 +39,7 @@ pub fn add_event(
 }
 
 pub fn add_promise(edit book: Book, agreement: Int, new: NewPromise, today: Date) -> Text {
-  if new.give is some(goods) { check_one_kind(goods) }
+  if new.give is some(goods) { admission.check_one_kind(goods) }
 
   obligation: Obligation = match (new.give, new.act) {
     (some(quantity), _) => :give(quantity)
@@ -69,10 +68,7 @@ fn add_term(edit book: Book, agreement: Int, change: Change, today: Date) -> Tex
 pub fn add_note(edit book: Book, about: Reference, new: NewNote, today: Date) -> Text {
   so_far = new.so_far.map(typed => counted(book, about, typed))
   says = statements(so_far?.quantity, new.done, new.not_yet).first()
-  if says is none and new.text is none {
-    fail refusal("a note needs --so-far, --done, --not-yet or --text")
-  }
-
+  admission.check_says_something(says, new.text)
   note = Note {
     about: about.entry,
     from: new.from,
@@ -90,7 +86,7 @@ pub fn add_note(edit book: Book, about: Reference, new: NewNote, today: Date) ->
 }
 
 pub fn resolve(edit book: Book, about: Reference, new: NewFinding, today: Date) -> Text {
-  check_paralegal(book.agreements[book.position_of(about.agreement)], new.paralegal)
+  admission.check_paralegal(book.agreements[book.position_of(about.agreement)], new.paralegal)
   so_far = new.so_far.map(typed => counted(book, about, typed))
   [finds] =
     statements(so_far?.quantity, new.done, new.not_yet) else panic("the command line has one")
@@ -131,7 +127,7 @@ pub fn replace_goods(
   new: NewReplacement,
   today: Date,
 ) -> Text {
-  check_one_kind(new.goods)
+  admission.check_one_kind(new.goods)
   (from, into) = (counted(book, about, removed), counted(book, about, new.goods))
   replacement = Replacement {
     about: about.entry,
@@ -159,22 +155,6 @@ pub fn revisit(edit book: Book, agreement: Int, name: Phrase, date: Date, today:
 }
 
 pub fn strike(edit book: Book, mistake: Reference, new: NewStrike, today: Date) -> Text {
-  agreement = storage.agreement(book, mistake.agreement)
-  record = book.agreements[mistake.agreement - 1]
-  check_paralegal(record, new.paralegal)
-  if not 1 <= mistake.entry <= record.entries.size { fail refusal("there's no entry {mistake}") }
-  if record.struck().has(mistake.entry) { fail refusal("{mistake} is already struck out") }
-
-  change = record.entries[mistake.entry - 1].change
-  if change is :strike(_) {
-    fail refusal("a strike can't be undone, so record the entry again")
-  }
-
-  // Otherwise a dispute could vanish with no finding.
-  if change.account_of() is some(about) and agreement.is_disputed(about) {
-    fail refusal("{mistake.agreement}.{about} is disputed, so use resolve to say what's true")
-  }
-
   striking = Strike { entry: mistake.entry, paralegal: new.paralegal, why: new.why }
   add_entry(edit book, mistake.agreement, Entry { on: today, change: :strike(striking) }, today)
 }
@@ -197,52 +177,10 @@ fn counted(book: Book, about: Reference, typed: Quantity) -> Counted {
   Counted { quantity: Quantity { amount: typed.amount, unit }, typed_unit }
 }
 
-// This check and the next three aren't among `replay`'s rules, since older books break them, and
-// what's in those still counts.
-fn check_names_differ(parties: [Party]) {
-  var names = Set<Text>()
-  for party in parties {
-    if not names.add(name_match_key(party.name)) { fail namesakes(party.name) }
-  }
-}
-
-fn check_one_kind(goods: Quantity) {
-  if is_mixed(goods.unit) {
-    fail refusal("'{goods}' is more than one kind of goods, so record each separately")
-  }
-}
-
-fn check_paralegal(record: Record, name: Str) {
-  if record.parties.first_where(party => name_match_key(party.name) == name_match_key(name))
-      is some(party) {
-    fail refusal(
-      "{party.name} is a party to this agreement, so can't be its paralegal. A paralegal who shares that name can add a surname"
-    )
-  }
-}
-
-fn check_no_later_plan(number: Int, record: Record, entry: Entry) {
-  claim fails == is_outdated(record, entry)
-
-  :plan(plan) = entry.change else return
-  struck = record.struck()
-  for at, other in record.entries {
-    :plan(rival) = other.change else continue
-    if rival.about == plan.about and other.on > entry.on and not struck.has(at + 1) {
-      fail refusal(
-        "the plan in {number}.{at + 1} was agreed later, on {other.on}, so this one can't take its place"
-      )
-    }
-  }
-}
-
-// Adds an entry if the rules allow it, and says what has changed as a result.
+// Adds an entry if it meets the rules for new ones and then those for every book, and says what has
+// changed as a result.
 fn add_entry(edit book: Book, number: Int, entry: Entry, today: Date) -> Text {
-  proved require if 1 <= number <= book.agreements.size {
-    spares_disputes(book.agreements[number - 1], entry)
-  }
-
-  proved require if 1 <= number <= book.agreements.size {
+  proved require if 1 <= number <= book.agreements.size and entry.change is :finding(_) {
     is_impartial(book.agreements[number - 1], entry)
   }
 
@@ -258,7 +196,7 @@ fn add_entry(edit book: Book, number: Int, entry: Entry, today: Date) -> Text {
 
   before = storage.agreement(book, number)
   edit record = book.agreements[number - 1]
-  check_no_later_plan(number, record, entry)
+  admission.check_entry(number, record, before, entry)
   record.entries.push(entry)
   proof changes.entry_keeps_disputes((old book).agreements[number - 1], record, entry)
   after = Agreement.replay(record) catch BadEntry(bad) {
@@ -279,12 +217,8 @@ fn read_party(typed: Str, home: Str) -> Party {
   }
 }
 
-// A date in the future is a typing mistake.
 fn date_of(given: Date?, today: Date) -> Date {
   on = given else today
-  if on > today {
-    fail refusal("{on} is in the future, since today is {today}")
-  }
-
+  admission.check_not_future(on, today)
   on
 }
