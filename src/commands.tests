@@ -1,341 +1,11 @@
 // Compares the commands with the model, on the spec's example and on agreements that are drawn.
-import json
 import sim
-import ./model {
-  Consent, Deal, Period, Person, Said, Scheme, Step, Trade, Unit, Verdict, Village, last_day,
-  made_on,
-}
-import ./entries { Interval }
-import ./quantity { Amount }
-import ./standing { Standing, standing, turn_began }
+import ./drawing { Dealing, Dealings, Kind, Kinds, draw_day, draw_dealing, draw_step, is_heads }
+import ./driver { Pair, date, outline, phrase, run_step }
+import ./model { Consent, Deal, Person, Said, Scheme, Step, Unit, last_day, made_on }
+import ./standing { turn_began }
 import ./totals
 import ./visits
-
-const day_zero = Date { year: 2027, month: 2, day: 28 }
-
-fn date(day: Int) -> Date { day_zero.plus_days(day) else panic("that's in the calendar") }
-
-fn day_of(on: Date) -> Int { time.days_between(day_zero, on) }
-
-fn phrase(text: Str) -> Phrase { Phrase.of(Text(text)) else panic("that's one line") }
-
-// Names and units are typed in any of the ways that mean the same.
-fn typed(person: Person) -> Phrase { phrase(spaced(sim.one_of([person.text, person.name]))) }
-
-// Now and then there's a space somewhere in it.
-fn spaced(word: Str) -> Text {
-  if Sim.below(4) < 3 { return word }
-  at = 1 + Sim.below(word.size - 1)
-  word[..at] + sim.one_of([" ", "  ", "\u{a0}"]) + word[at..]
-}
-
-fn quantity(count: Int, unit: Unit) -> Quantity {
-  name = if is_heads() { with_space(unit.name) } else { Text(unit.name) }
-  spelling = sim.one_of([name, name.upper_ascii(), Text(name.trim_suffix("s"))])
-  Quantity { amount: Amount.units(100 * count), unit: spelling }
-}
-
-fn with_space(word: Str) -> Text { "{word[..1]} {word[1..]}" }
-
-// In small letters, and without the space that `quantity` may have put in a unit.
-fn plain(printed: Str) -> Text {
-  var text = printed.lower_ascii()
-  for unit in Unit.all {
-    singular = unit.name.trim_suffix("s")
-    text = text.replace(with_space(singular), singular)
-  }
-
-  text
-}
-
-fn run_step(edit book: Book, agreement: Int, step: Step) -> Text {
-  today = date(last_day)
-  match step {
-    :event(expected) => {
-      new = NewEvent { expected: expected.map(day => date(day)) }
-      add_event(edit book, agreement, "the harvest", new, today)
-    }
-    :promise(deal) => {
-      new = NewPromise {
-        by: typed(deal.by),
-        to: typed(deal.to),
-        give: deal.unit.map(unit => quantity(deal.amount, unit)),
-        act: if deal.unit is none { phrase("the field") } else { none },
-        after: deal.after.map(entry => Reference { agreement, entry }),
-        due: deal.due.map(day => date(day)),
-        within: deal.within,
-      }
-
-      add_promise(edit book, agreement, new, today)
-    }
-    :say(said) => {
-      about = Reference { agreement, entry: said.about }
-      so_far = said.unit.map(unit => quantity(said.total, unit))
-      (done, not_yet) = (so_far is none and said.total > 0, so_far is none and said.total == 0)
-      on = date(said.day)
-      if said.by is some(person) {
-        new = NewNote { from: typed(person), so_far, done, not_yet, text: none, on }
-        return add_note(edit book, about, new, today)
-      }
-
-      new = NewFinding { so_far, done, not_yet, paralegal: "Aminata", why: "Seen", on }
-      resolve(edit book, about, new, today)
-    }
-    :remark(entry, by, day) => {
-      new = NewNote {
-        from: typed(by),
-        so_far: none,
-        done: false,
-        not_yet: false,
-        text: "Soon",
-        on: date(day),
-      }
-
-      add_note(edit book, Reference { agreement, entry }, new, today)
-    }
-    :extend(consent, until) => {
-      agreed_by = consent.by.map(person => typed(person))
-      new = NewExtension { until: date(until), agreed_by, on: date(consent.day) }
-      extend(edit book, Reference { agreement, entry: consent.about }, new, today)
-    }
-    :replace(consent, trade) => {
-      agreed_by = consent.by.map(person => typed(person))
-      goods = quantity(trade.added, trade.into)
-      new = NewReplacement { goods, agreed_by, on: date(consent.day) }
-      about = Reference { agreement, entry: consent.about }
-      replace_goods(edit book, about, quantity(trade.removed, trade.from), new, today)
-    }
-    :plan(consent, scheme) => {
-      new = NewPlan {
-        each: quantity(scheme.each, scheme.unit),
-        interval: Interval.from_name(scheme.period.name) else panic("they have the same names"),
-        first: date(scheme.first),
-        agreed_by: consent.by.map(person => typed(person)),
-        on: date(consent.day),
-      }
-
-      add_plan(edit book, Reference { agreement, entry: consent.about }, new, today)
-    }
-    :move(person, to) => {
-      village = phrase(sim.one_of([Text(to.name), to.name.upper_ascii()]))
-      move_party(edit book, agreement, Party { name: typed(person), village }, today)
-    }
-    :revisit(person, day) => revisit(edit book, agreement, typed(person), date(day), today)
-    :strike(entry) => {
-      new = NewStrike { paralegal: "Aminata", why: "Mistyped" }
-      strike(edit book, Reference { agreement, entry }, new, today)
-    }
-    :struck => panic("that isn't a command")
-  }
-}
-
-// Most of what's drawn fits the agreement so far, or hardly any step would be accepted.
-fn is_rare() -> Bool { Sim.below(12) == 11 }
-
-fn is_heads() -> Bool { Sim.below(2) == 1 }
-
-fn draw_day() -> Int {
-  if is_rare() { 1 + Sim.below(last_day + 1) } else { made_on + Sim.below(last_day - made_on + 1) }
-}
-
-fn draw_count() -> Int {
-  if is_rare() { 0 } else { 1 + Sim.below(3) }
-}
-
-fn draw_subject(steps: [Step]) -> Int {
-  all = model.subjects(steps)
-  if all.is_empty() or is_rare() { Sim.below(steps.size + 2) } else { sim.one_of(all) }
-}
-
-fn draw_unit(steps: [Step], about: Int) -> Unit? {
-  all = model.units(steps, about)
-  if not all.is_empty() and not is_rare() { return sim.one_of(all) }
-  if is_heads() { sim.one_of(Unit.all) } else { none }
-}
-
-fn draw_term(steps: [Step]) -> Step {
-  if Sim.below(4) == 3 {
-    return :event(if is_heads() { draw_day() } else { none })
-  }
-
-  by = sim.one_of(Person.all)
-  unit: Unit? = if Sim.below(3) < 2 { sim.one_of(Unit.all) } else { none }
-
-  // It often waits for the term before it, which makes long chains.
-  var after = List<Int>()
-  if is_heads() and model.subjects(steps).last() is some(previous) { after.push(previous) }
-  if Sim.below(4) == 3 { after.push(draw_subject(steps)) }
-  :promise(Deal {
-    by,
-    to: if is_rare() { by } else { sim.one_of(Person.all.filter(other => other != by)) },
-    unit,
-    amount: if unit is none { 1 } else { draw_count() },
-    after,
-    due: if is_heads() { draw_day() } else { none },
-    within: if is_heads() and (not after.is_empty() or is_rare()) { Sim.below(4) } else { none },
-  })
-}
-
-fn draw_consent(steps: [Step]) -> Consent {
-  about = draw_subject(steps)
-  by: List<Person> = match model.deal_at(steps, about) {
-    some(deal) if Sim.below(3) < 2 => [deal.to, deal.by]
-    else => List.filled_by(Sim.below(4), _ => sim.one_of(Person.all))
-  }
-
-  Consent { about, day: draw_day(), by }
-}
-
-fn draw_scheme(steps: [Step], about: Int) -> Scheme {
-  Scheme {
-    unit: draw_unit(steps, about) else :leones,
-    each: if is_heads() { 1 } else { draw_count() },
-    period: if is_heads() { sim.one_of(Period.all) } else { :week },
-    first: if is_rare() { 29 + Sim.below(3) } else { 1 + Sim.below(12) },
-  }
-}
-
-type Kind = term | confirm | say | find | remark | extend | replace | plan | move | revisit | strike
-
-fn draw_step(steps: [Step], kind: Kind) -> Step {
-  match kind {
-    :term => draw_term(steps)
-    :confirm | :say | :find => {
-      about = draw_subject(steps)
-      unit = draw_unit(steps, about)
-      var by: Person? = if kind is :find { none } else { sim.one_of(Person.all) }
-      var total = Sim.below(if unit is none { 2 } else { 4 })
-      if kind is :confirm {
-        if model.deal_at(steps, about) is some(deal) { by = deal.to }
-        total = if unit is none { 1 } else { model.owed(steps, about, unit) }
-      }
-
-      :say(Said { about, by, unit, day: draw_day(), total })
-    }
-    :remark => :remark(draw_subject(steps), sim.one_of(Person.all), draw_day())
-    :extend => :extend(draw_consent(steps), 1 + Sim.below(12))
-    :replace => {
-      consent = draw_consent(steps)
-      from = draw_unit(steps, consent.about) else :leones
-      into = if is_rare() { from } else { sim.one_of(Unit.all.filter(other => other != from)) }
-      removed = if is_heads() { 1 } else { draw_count() }
-      :replace(consent, Trade { from, removed, into, added: draw_count() })
-    }
-    :plan => {
-      consent = draw_consent(steps)
-      :plan(consent, draw_scheme(steps, consent.about))
-    }
-    :move => :move(sim.one_of(Person.all), sim.one_of(Village.all))
-    :revisit => :revisit(sim.one_of(Person.all), last_day - 1 + Sim.below(10))
-    :strike => :strike(Sim.below(steps.size + 2))
-  }
-}
-
-// The real book, and the model's steps for each of its agreements.
-type Pair { book: Book = Book {}, agreements: List<List<Step>> = [] }
-
-fn Pair.start_agreement(edit self) {
-  new = New { village: "Mabang", parties: ["Musa", "Fatu@Rokel", "Sorie"], on: date(made_on) }
-  _ = new_agreement(edit @book, "The field", new, date(last_day))
-  @agreements.push([])
-}
-
-// Keeps the change only if the command succeeds, as saving does.
-fn Pair.take_step(edit self, number: Int, step: Step) {
-  edit steps = @agreements[number - 1]
-  var changed = copy @book, is_recorded = true
-  _ = run_step(edit changed, number, step) catch words.Refusal(_) { is_recorded = false }
-  expect (step, is_recorded) == (step, model.is_allowed(steps, step))
-  if not is_recorded { return }
-
-  @book = json.decode_saved<Book>(json.encode(changed))
-  expect @book == changed
-  steps = model.after_step(steps, step)
-}
-
-fn Pair.expect_same(self, today: Int) {
-  real = List.filled_by(@agreements.size, at => (at + 1, storage.agreement(@book, at + 1)))
-  for (number, agreement) in real {
-    steps = @agreements[number - 1]
-    expect (agreement.events.keys() + agreement.promises.keys()).sorted() == model.subjects(steps)
-    for about, promise in agreement.promises {
-      expected = model.verdict(steps, about, today)
-      expect verdict_of(standing(agreement, promise, date(today))) == expected
-      expect status.standing_text(agreement, promise, date(today)).starts_with(label(expected))
-
-      lines = status.standing_lines(agreement, promise, date(today))
-      expect (lines.size > 1) == (model.scheme_of(steps, about) is not none)
-      expect lines[min(2, lines.size)..].map(line => plain(line).trim_suffix("s") + "s")
-        == model.installment_lines(steps, about, today)
-    }
-
-    next_visits = Person.all.filter_map(person => {
-      "  Next visit to {person.text}: {date(try model.next_visit(steps, person, today))}\n"
-    })
-
-    shown = status.report(number, agreement, date(today))
-    expect shown.ends_with(next_visits.join("")) and shown.count("Next visit") == next_visits.size
-  }
-
-  ahead = Sim.below(4)
-  expect outline(visits.report(real, date(today), ahead, none))
-    == model.visits(@agreements, today, ahead)
-
-  printed = plain(totals.report(real))
-  rows = printed.lines().map(line => line.words().list())
-  expect rows[1..].map(row => "{row[0].trim_suffix("s")}s {row[1..].join(" ")}")
-    == model.totals(@agreements)
-}
-
-// Reduces a printed visit list to the model's outline. An item's last question tells its reason.
-fn outline(list: Str) -> List<Text> {
-  var lines = List<Text>()
-  for line in list.lower_ascii().lines()[1..] {
-    words = line.words().list()
-    if line.starts_with("see ") {
-      lines.push(line.cut(':').0)
-    } else if not line.is_empty() and not line.starts_with(" ") {
-      lines.push(line)
-    } else if not line.is_empty() and not line.starts_with("   ") {
-      lines.push(words[0])
-    } else if words.first() == "ask:" {
-      item = lines.pop() else panic("a question is part of an item")
-      lines.push("{item.cut(' ').0} {reason_for(words[1..4].join(" "))}")
-    }
-  }
-
-  lines
-}
-
-table reason_for(question: Str) -> Str {
-  "the accounts differ." => "dispute"
-  "what's holding it"    => "late"
-  "it's your turn."      => "turn"
-  "has it happened"      => "event"
-  else                   => "receipt"
-}
-
-table label(verdict: Verdict) -> Str {
-  :disputed   => "DISPUTED"
-  :kept(_)    => "KEPT"
-  :to_confirm => "TO CONFIRM"
-  :waiting    => "WAITING"
-  :due(_, _)  => "DUE"
-  :late(_)    => "LATE"
-}
-
-fn verdict_of(real: Standing) -> Verdict {
-  match real {
-    :disputed => :disputed
-    :kept(on) => :kept(day_of(on))
-    :to_confirm => :to_confirm
-    :waiting => :waiting
-    :due(since, last) => :due(day_of(since), last.map(on => day_of(on)))
-    :late(last) => :late(day_of(last))
-  }
-}
-
-type Kinds = List<Kind> where it.size <= 24
 
 // Few random runs would meet both conditions, so half of them start that way.
 test "the spec's example agrees with the model" (starts_met: Bool, kinds: Kinds) {
@@ -387,30 +57,6 @@ fn pair_with_debt() -> Pair {
 
   pair.take_step(1, :say(Said { about: 1, by: :musa, unit: none, day: draw_day(), total: 1 }))
   pair
-}
-
-type Dealing = plan | receipt | report | finding | extension | replacement | revisit | strike
-type Dealings = List<Dealing> where it.size <= 16
-
-// Totals mostly grow, since a dispute would hide the installments.
-fn draw_dealing(steps: [Step], dealing: Dealing, day: Int) -> Step {
-  consent = Consent { about: 2, day: if is_heads() { draw_day() } else { day }, by: [:musa, :fatu] }
-  unit = sim.one_of(model.units(steps, 2))
-  total = model.most_said(steps, 2, unit) + Sim.below(3)
-  match dealing {
-    :plan => :plan(consent, Scheme { ..draw_scheme(steps, 2), first: day + Sim.below(23) })
-    :receipt => :say(Said { about: 2, by: :fatu, unit, day, total })
-    :report => :say(Said { about: 2, by: :musa, unit, day, total })
-    :finding => :say(Said { about: 2, by: none, unit, day, total: Sim.below(total + 1) })
-    :extension => :extend(consent, day + Sim.below(50))
-    :replacement => {
-      from = unit else panic("it isn't an act")
-      into = sim.one_of(Unit.all.filter(other => other != from))
-      :replace(consent, Trade { from, removed: 1 + Sim.below(4), into, added: draw_count() })
-    }
-    :revisit => :revisit(sim.one_of([Person.musa, Person.fatu]), last_day + Sim.below(60))
-    :strike => :strike(3 + Sim.below(steps.size - 2))
-  }
 }
 
 // Few of the runs above have a plan that's then paid, changed and overdue.
