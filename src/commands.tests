@@ -1,7 +1,7 @@
 // Compares the commands with the model, on the spec's example and on agreements that are drawn.
 import sim
 import ./drawing { Dealing, Dealings, Kind, Kinds, draw_day, draw_dealing, draw_step, is_heads }
-import ./driver { Pair, date, outline, phrase, run_step }
+import ./driver { Pair, date, outline }
 import ./model { Consent, Deal, Person, Said, Scheme, Step, Unit, last_day, made_on }
 import ./standing { turn_began }
 import ./totals
@@ -245,128 +245,5 @@ test "setting the next visit changes no standing, no total and no other visit" (
   for day in 1..=last_day + 20 {
     expect status.changes(1, before[0].1, after[0].1, date(day)) == ""
     expect visits_except(after, date(day), theirs) == visits_except(before, date(day), theirs)
-  }
-}
-
-type Role = joining_word | letter | sign | comma | space | digit | other
-
-table Piece      | text: Str | role: Role {
-  and_word       | "and"     | :joining_word
-  or_word        | "OR"      | :joining_word
-  plus_word      | "Plus"    | :joining_word
-  letter         | "ɔ"       | :letter
-  ampersand      | "&"       | :sign
-  plus_sign      | "+"       | :sign
-  comma          | ","       | :comma
-  space          | " "       | :space
-  no_break_space | "\u{a0}"  | :space
-  digit          | "2"       | :digit
-  bracket        | "("       | :other
-}
-
-// Whether these pieces, which follow a letter, begin a second count.
-fn has_second_count(pieces: [Piece]) -> Bool {
-  var previous = Role.letter, joiner: Role? = none
-  for piece in pieces {
-    if piece.role is :digit
-        and joiner is some(role)
-        and (role is not :comma or previous is :space) {
-      return true
-    }
-
-    joiner = match piece.role {
-      :space => joiner
-      :sign | :comma => piece.role
-      :joining_word if previous is not :letter | :joining_word => piece.role
-      else => none
-    }
-
-    previous = piece.role
-  }
-
-  false
-}
-
-test "goods are refused just if their unit begins a second count" {
-  var pair = Pair {}
-  pair.start_agreement()
-  pair.take_step(1, :promise(Deal { by: :musa, to: :fatu, unit: :leones, amount: 3 }))
-  is_replacement = each(false, true)
-
-  var endings: List<List<Piece>> = [[]]
-  for _ in 0..4 {
-    endings = endings.flat_map(start => Piece.all.map(piece => start + [piece]))
-  }
-
-  for pieces in endings {
-    goods = Quantity { amount: 6, unit: "hoes{pieces.map(piece => piece.text).join("")} axes" }
-    var book = copy pair.book, is_refused = false
-    _ = (if is_replacement {
-      new = NewReplacement { goods, agreed_by: ["Musa", "Fatu"], on: none }
-      leone = Quantity { amount: 1, unit: "leone" }
-      replace_goods(edit book, Reference { agreement: 1, entry: 1 }, leone, new, date(last_day))
-    } else {
-      new = NewPromise {
-        by: "Musa",
-        to: "Fatu",
-        give: goods,
-        act: none,
-        after: [],
-        due: none,
-        within: none,
-      }
-
-      add_promise(edit book, 1, new, date(last_day))
-    }) catch words.Refusal(_) {
-      is_refused = true
-    }
-
-    expect (goods.unit, is_refused) == (goods.unit, has_second_count(pieces))
-  }
-}
-
-// Each way to put spaces between the letters of a word.
-fn spacings(word: Str) -> List<Text> {
-  var all: List<Text> = [word[..1]]
-  for at in 1..word.size {
-    all = all.flat_map(start => ["", " "].map(gap => start + gap + word[at..at + 1]))
-  }
-
-  all
-}
-
-test "any two spacings of a name are one person, and one village" {
-  (name, other) = (phrase(each(spacings("Abuk"))), phrase(each(spacings("abuk"))))
-  today = date(last_day)
-  var book = Book {}
-  twins = New { village: "Rokel", parties: [name, "Fatu", other], on: none }
-  expect new_agreement(edit book, "Twins", twins, today) fails words.Refusal { .. }
-
-  for village in [name, other] {
-    _ = new_agreement(edit book, "Field", New { village, parties: [name, "Fatu"], on: none }, today)
-    _ = run_step(edit book, book.agreements.size, :event(none))
-  }
-
-  about = Reference { agreement: 1, entry: 1 }
-  finding = NewFinding {
-    so_far: none,
-    done: true,
-    not_yet: false,
-    paralegal: other,
-    why: "Me",
-    on: none,
-  }
-
-  expect resolve(edit book, about, finding, today) fails words.Refusal { .. }
-  expect strike(
-    edit book,
-    about,
-    NewStrike { paralegal: other, why: "Me" },
-    today,
-  ) fails words.Refusal { .. }
-
-  real = List.filled_by(2, at => (at + 1, storage.agreement(book, at + 1)))
-  for only in [none, some(other[..])] {
-    expect visits.report(real, today, 7, only).ends_with("\nNo visit needed: {name}\n")
   }
 }

@@ -1,3 +1,13 @@
+import ./commands
+import ./driver { date, phrase, run_step }
+import ./entries { Book }
+import ./model { last_day }
+import ./options { New, NewFinding, NewStrike }
+import ./reference { Reference }
+import ./storage
+import ./visits
+import ./words { Refusal }
+
 test unit_match_key {
   "50 kg"         => "50kg"
   "goats, female" => "goat,female"
@@ -68,4 +78,55 @@ test "a spelling means the one whose own it is, or else the only one that it mat
   expect unit_meant(units, "go at") == :only(0)
   expect unit_meant(units, "boxof nails") == :either(1, 3)
   expect unit_meant(units, "axes") == :unknown
+}
+
+// Each way to put spaces between the letters of a word.
+fn spacings(word: Str) -> List<Text> {
+  var all: List<Text> = [word[..1]]
+  for at in 1..word.size {
+    all = all.flat_map(start => ["", " "].map(gap => start + gap + word[at..at + 1]))
+  }
+
+  all
+}
+
+test "any two spacings of a name are one person, and one village" {
+  (name, other) = (phrase(each(spacings("Abuk"))), phrase(each(spacings("abuk"))))
+  today = date(last_day)
+  var book = Book {}
+  twins = New { village: "Rokel", parties: [name, "Fatu", other], on: none }
+  expect commands.new_agreement(edit book, "Twins", twins, today) fails Refusal { .. }
+
+  for village in [name, other] {
+    _ = commands.new_agreement(
+      edit book,
+      "Field",
+      New { village, parties: [name, "Fatu"], on: none },
+      today,
+    )
+    _ = run_step(edit book, book.agreements.size, :event(none))
+  }
+
+  about = Reference { agreement: 1, entry: 1 }
+  finding = NewFinding {
+    so_far: none,
+    done: true,
+    not_yet: false,
+    paralegal: other,
+    why: "Me",
+    on: none,
+  }
+
+  expect commands.resolve(edit book, about, finding, today) fails Refusal { .. }
+  expect commands.strike(
+    edit book,
+    about,
+    NewStrike { paralegal: other, why: "Me" },
+    today,
+  ) fails Refusal { .. }
+
+  real = List.filled_by(2, at => (at + 1, storage.agreement(book, at + 1)))
+  for only in [none, some(other[..])] {
+    expect visits.report(real, today, 7, only).ends_with("\nNo visit needed: {name}\n")
+  }
 }
