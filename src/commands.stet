@@ -17,6 +17,7 @@ import ./reference { Reference }
 import ./spellings { unit_meant }
 import ./status
 import ./storage
+import ./wording
 import ./words { Phrase, refusal }
 
 pub fn new_agreement(edit book: Book, title: Phrase, new: New, today: Date) -> Text {
@@ -25,7 +26,7 @@ pub fn new_agreement(edit book: Book, title: Phrase, new: New, today: Date) -> T
   admission.check_names_differ(parties)
   agreement = Agreement.replay(record) catch BadEntry(_) { panic("it has no entries yet") }
   book.agreements.push(record)
-  "Recorded agreement {book.agreements.size}.\n" + status.heading(book.agreements.size, agreement)
+  "Recorded agreement {book.agreements.size}.\n" + wording.heading(book.agreements.size, agreement)
 }
 
 pub fn add_event(
@@ -144,14 +145,14 @@ pub fn replace_goods(
 
 pub fn move_party(edit book: Book, agreement: Int, moved: Party, today: Date) -> Text {
   add_entry(edit book, agreement, Entry { on: today, change: :move(moved) }, today)
-    + status.heading(agreement, storage.agreement(book, agreement))
+    + wording.heading(agreement, storage.agreement(book, agreement))
 }
 
 // The name is saved as the agreement spells it, which is how the history prints it.
 pub fn revisit(edit book: Book, agreement: Int, name: Phrase, date: Date, today: Date) -> Text {
   party = storage.agreement(book, agreement).party(name).name
   entry = Entry { on: today, change: :revisit(Revisit { party, date }) }
-  add_entry(edit book, agreement, entry, today) + status.next_visit_line(party, date)
+  add_entry(edit book, agreement, entry, today) + wording.next_visit_line(party, date)
 }
 
 pub fn strike(edit book: Book, mistake: Reference, new: NewStrike, today: Date) -> Text {

@@ -16,6 +16,7 @@ import ./status
 import ./storage
 import ./totals
 import ./visits
+import ./wording
 import ./words { Phrase, Refusal }
 
 const day_zero = Date { year: 2027, month: 2, day: 28 }
@@ -166,9 +167,9 @@ pub fn Pair.expect_same(self, today: Int) {
     for about, promise in agreement.promises {
       expected = model.verdict(steps, about, today)
       expect verdict_of(standing(agreement, promise, date(today))) == expected
-      expect status.standing_text(agreement, promise, date(today)).starts_with(label(expected))
+      expect wording.standing_text(agreement, promise, date(today)).starts_with(label(expected))
 
-      lines = status.standing_lines(agreement, promise, date(today))
+      lines = wording.standing_lines(agreement, promise, date(today))
       expect (lines.size > 1) == (model.scheme_of(steps, about) is not none)
       expect lines[min(2, lines.size)..].map(line => plain(line).trim_suffix("s") + "s")
         == model.installment_lines(steps, about, today)

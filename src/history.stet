@@ -1,16 +1,17 @@
 // Everything that was recorded for an agreement, in the order it was typed.
 import ./agreement { Agreement }
 import ./entries { Change, Record, Statement }
-import ./status
+import ./layout
+import ./wording
 import ./words { Phrase }
 
 pub fn report(number: Int, agreement: Agreement, record: Record) -> Text {
   struck = record.struck()
-  var text = status.heading(number, agreement)
+  var text = wording.heading(number, agreement)
   for at, entry in record.entries {
     mark = if struck.has(at + 1) { "STRUCK OUT: " } else { "" }
     lead = "  {number}.{at + 1}  {entry.on}  "
-    text.add(status.paragraph(lead, mark + change_text(number, entry.change)))
+    text.add(layout.paragraph(lead, mark + change_text(number, entry.change)))
   }
 
   text
@@ -22,8 +23,8 @@ fn change_text(number: Int, change: Change) -> Text {
       + if event.expected is some(day) { ", expected from {day}" } else { "" }
     :promise(terms) => {
       after = terms.conditions.map(condition => ", after {number}.{condition}").join("")
-      timing = status.timing_text(terms.due, terms.within)
-      "{terms.by} promised {terms.to}: {status.obligation_text(terms.obligation)}{after}, {timing}"
+      timing = wording.timing_text(terms.due, terms.within)
+      "{terms.by} promised {terms.to}: {wording.obligation_text(terms.obligation)}{after}, {timing}"
     }
     :note(note) => {
       var said = List<Text>()
@@ -38,14 +39,14 @@ fn change_text(number: Int, change: Change) -> Text {
       "{extension.agreed_by.join(" and ")} agreed to extend {number}.{extension.about} to {extension.until}"
     }
     :plan(plan) => {
-      "{plan.agreed_by.join(" and ")} agreed on a plan for {number}.{plan.about}: {status.plan_text(plan)}"
+      "{plan.agreed_by.join(" and ")} agreed on a plan for {number}.{plan.about}: {wording.plan_text(plan)}"
     }
     :move(party) => "{party.name} is now in {party.village}"
     :revisit(revisit) => "Next visit to {revisit.party} set for {revisit.date}"
     :strike(strike) =>
       "Paralegal {strike.paralegal} struck out {number}.{strike.entry}: \"{strike.why}\""
     :replacement(swap) => {
-      "{swap.agreed_by.join(" and ")} agreed on {status.swap_text(swap)} for {number}.{swap.about}"
+      "{swap.agreed_by.join(" and ")} agreed on {wording.swap_text(swap)} for {number}.{swap.about}"
     }
   }
 }

@@ -3,9 +3,10 @@ import time { Date }
 import ./agreement { Agreement }
 import ./asks { Ask, asks_now, is_asked, is_timely, needs_visit, stays_asked }
 import ./entries { Party }
+import ./layout
 import ./promise { Promise }
 import ./spellings { folded, name_match_key }
-import ./status
+import ./wording
 import ./words { refusal }
 
 // One party, and what to ask them about the agreement that's at `place` in the list of agreements.
@@ -213,7 +214,7 @@ fn listing(listed: [Village], agreements: [(Int, Agreement)], today: Date) -> Te
   }
 
   if not quiet.is_empty() {
-    text.add("\n" + status.paragraph("No visit needed: ", quiet.join(", ")))
+    text.add("\n" + layout.paragraph("No visit needed: ", quiet.join(", ")))
   }
 
   text
@@ -242,13 +243,13 @@ fn visit_text(visit: Visit, agreements: [(Int, Agreement)], today: Date) -> Text
 }
 
 fn visit_heading(party: Party, number: Int, agreement: Agreement) -> Text {
-  "\n" + status.paragraph("See ", "{party.name} about agreement {number}: {agreement.title}")
+  "\n" + layout.paragraph("See ", "{party.name} about agreement {number}: {agreement.title}")
 }
 
 // What the paralegal needs to know, and then what to ask.
 fn item(number: Int, agreement: Agreement, ask: Ask, today: Date) -> Text {
   label = "{number}.{ask.about}"
-  last_remark = copy status.remarks(agreement, ask.about).last_items(1)
+  last_remark = copy wording.remarks(agreement, ask.about).last_items(1)
   if agreement.events.get(ask.about) is some(event) {
     question = if ask.reason is :dispute {
       "Ask: The accounts differ. Has it happened? When, and who saw it?"
@@ -256,17 +257,18 @@ fn item(number: Int, agreement: Agreement, ask: Ask, today: Date) -> Text {
       "Ask: Has it happened yet? When?"
     }
 
-    return status.section(
+    return layout.section(
       label,
       "Event: {event.what}",
-      status.event_lines(event) + last_remark + [question],
+      wording.event_lines(event) + last_remark + [question],
     )
   }
 
   promise = agreement.promises[ask.about]
-  facts = status.standing_lines(agreement, promise, today) + status.progress(promise) + last_remark
+  facts =
+    wording.standing_lines(agreement, promise, today) + wording.progress(promise) + last_remark
   asked = questions(promise, ask).map(question => "Ask: {question}")
-  status.section(label, status.promise_text(promise), facts + asked)
+  layout.section(label, wording.promise_text(promise), facts + asked)
 }
 
 fn questions(promise: Promise, ask: Ask) -> List<Text> {
