@@ -27,7 +27,7 @@ pub type Agreement {
   // By the number of what they're about.
   pub readonly remarks: Map<Int, List<Remark>> = Map(),
   // What has been agreed in place of what, by the number of its promise.
-  pub readonly swaps: Map<Int, List<Swap>> = Map(),
+  pub readonly replacements: Map<Int, List<DatedReplacement>> = Map(),
   // When each promise's maker last spoke of it, or agreed to change it.
   pub readonly last_heard: Map<Int, Hearing> = Map(),
   // The date that was last set for visiting each party, by their name.
@@ -52,7 +52,7 @@ pub spec fn has_party(parties: [Party], name: Str) -> Bool {
 
 pub data Remark { party: Text, on: Date, text: Text }
 
-pub data Swap { on: Date, replacement: Replacement }
+pub data DatedReplacement { on: Date, replacement: Replacement }
 
 // `was_turn` puts a day's hearings before or after the entry that met the promise's conditions.
 pub data Hearing { on: Date, was_turn: Bool }
@@ -153,8 +153,9 @@ fn Agreement.apply(edit self, number: Int, entry: Entry) {
   }
 
   // And then only in place of something that's known to be still owed.
-  claim if succeeds and entry.change is :replacement(swap) {
-    (old @promises).get(swap.about) is some(was) and may_replace(was, swap.removed, swap.added)
+  claim if succeeds and entry.change is :replacement(replacement) {
+    (old @promises).get(replacement.about) is some(was)
+      and may_replace(was, replacement.removed, replacement.added)
   }
 
   // An agreed date only ever moves later, and only by an extension or a plan that both sides agreed
@@ -388,7 +389,7 @@ fn Agreement.replace(edit self, on: Date, replacement: Replacement) {
 
   @check_consent(replacement.about, replacement.agreed_by)
   @promises[replacement.about].replace(on, replacement.removed, replacement.added)
-  @swaps.get_or_insert(replacement.about, []).push(Swap { on, replacement })
+  @replacements.get_or_insert(replacement.about, []).push(DatedReplacement { on, replacement })
   @heard_from(@promises[replacement.about].by, replacement.about, on)
 }
 

@@ -143,7 +143,7 @@ pub fn Record.units_of(self, about: Int) -> List<Text> {
   for at, entry in @entries {
     unit = match entry.change {
       :promise(terms) if at + 1 == about and terms.obligation is :give(goods) => goods.unit
-      :replacement(swap) if swap.about == about => swap.added.unit
+      :replacement(replacement) if replacement.about == about => replacement.added.unit
       else => continue
     }
 

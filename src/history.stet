@@ -45,8 +45,8 @@ fn change_text(number: Int, change: Change) -> Text {
     :revisit(revisit) => "Next visit to {revisit.party} set for {revisit.date}"
     :strike(strike) =>
       "Paralegal {strike.paralegal} struck out {number}.{strike.entry}: \"{strike.why}\""
-    :replacement(swap) => {
-      "{swap.agreed_by.join(" and ")} agreed on {wording.swap_text(swap)} for {number}.{swap.about}"
+    :replacement(replacement) => {
+      "{replacement.agreed_by.join(" and ")} agreed on {wording.replacement_text(replacement)} for {number}.{replacement.about}"
     }
   }
 }

@@ -120,8 +120,8 @@ pub spec fn promised_in(terms: Terms, id: Text?) -> Int {
 
 // How much an entry adds to what's owed on an earlier promise.
 pub spec fn owed_change(entry: Entry, about: Int, id: Text?) -> Int {
-  if entry.change is :replacement(swap) and swap.about == about {
-    amount_in(swap.added, id) - amount_in(swap.removed, id)
+  if entry.change is :replacement(replacement) and replacement.about == about {
+    amount_in(replacement.added, id) - amount_in(replacement.removed, id)
   } else {
     0
   }
@@ -163,7 +163,9 @@ pub spec fn recorded_plan(record: Record, count: Int, about: Int) -> Plan? {
 }
 
 pub spec fn agreed_after(earlier: Date, entry: Entry, about: Int) -> Date {
-  if entry.change is :replacement(swap) and swap.about == about and entry.on > earlier {
+  if entry.change is :replacement(replacement)
+      and replacement.about == about
+      and entry.on > earlier {
     entry.on
   } else {
     earlier

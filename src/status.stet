@@ -76,8 +76,8 @@ fn amendments(agreement: Agreement, entry: Int, promise: Promise) -> List<Text> 
     lines.push("Extended from {promise.earlier_dates.map(day => "{day}").join(" to ")} to {due}")
   }
 
-  for swap in agreement.swaps.get(entry) else [] {
-    lines.push("Agreed on {swap.on}: {wording.swap_text(swap.replacement)}")
+  for agreed in agreement.replacements.get(entry) else [] {
+    lines.push("Agreed on {agreed.on}: {wording.replacement_text(agreed.replacement)}")
   }
 
   lines

@@ -113,8 +113,8 @@ pub fn plan_text(plan: Plan) -> Text {
   "{plan.each.as_typed(plan.typed_unit)} every {plan.interval.name} from {plan.first}"
 }
 
-pub fn swap_text(swap: Replacement) -> Text {
-  "{swap.added.as_typed(swap.typed_added)} in place of {swap.removed.as_typed(swap.typed_removed)}"
+pub fn replacement_text(replacement: Replacement) -> Text {
+  "{replacement.added.as_typed(replacement.typed_added)} in place of {replacement.removed.as_typed(replacement.typed_removed)}"
 }
 
 pub fn event_lines(event: Event) -> List<Text> {
