@@ -63,20 +63,23 @@ pub fn standing_text(agreement: Agreement, promise: Promise, today: Date) -> Tex
     :disputed => disputed
     :kept(day) => "KEPT, as confirmed on {day}"
     :to_confirm => "TO CONFIRM with {promise.to}"
-    :waiting => {
-      timing = match grace(promise, today) {
-        some(days) => timing_text(none, days)
-        none => timing_text(promise.due, promise.within)
-      }
-
-      "WAITING for its conditions, and then due {timing}"
-    }
+    :waiting => "WAITING for its conditions, and then due {waiting_timing(promise, today)}"
     :due(_, none) => "DUE: it's {promise.by}'s turn, and no date was set"
     :due(_, some(deadline)) => "DUE: it's {promise.by}'s turn, by {deadline}"
     :late(deadline) => {
       days = time.days_between(deadline, today).with_noun("day", "days")
       "LATE by {days}: it's {promise.by}'s turn, and was due by {deadline}"
     }
+  }
+}
+
+// Nobody knows yet when a waiting promise's turn will begin, so this is the time that its maker
+// would have if it began today. A date that has already passed is then shown as the days that take
+// its place.
+fn waiting_timing(promise: Promise, today: Date) -> Text {
+  match grace(promise, since: today) {
+    some(days) => timing_text(none, days)
+    none => timing_text(promise.due, promise.within)
   }
 }
 
