@@ -5,7 +5,7 @@ import ./entries { Party }
 import ./event { Event }
 import ./promise { Promise, has_unreported }
 import ./standing {
-  Standing, has_run_out, is_late, is_past_deadline, is_unconfirmed_overdue, standing,
+  Standing, is_past_next_deadline, is_late, is_past_own_deadline, is_unconfirmed_overdue, standing,
 }
 
 pub type Reason =
@@ -114,7 +114,7 @@ pub fn asks_now(agreement: Agreement, today: Date, ahead: Int) -> List<Ask> {
 
   // Nor either side of a promise with an overdue installment that nobody says was paid.
   claim every about, promise in agreement.promises {
-    if is_past_deadline(agreement, promise, today) and has_unreported(promise, today) {
+    if is_past_own_deadline(agreement, promise, today) and has_unreported(promise, today) {
       is_asked(result, promise.by, about) and is_asked(result, promise.to, about)
     }
   }
@@ -145,7 +145,7 @@ fn is_pressing(agreement: Agreement, ask: Ask, visit: Date, today: Date) -> Bool
   promise = agreement.promises.get(ask.about) else return agreement.is_disputed(ask.about)
   match standing(agreement, promise, today) {
     :disputed | :late(_) => true
-    :to_confirm => ask.party == promise.to and has_run_out(agreement, promise, today)
+    :to_confirm => ask.party == promise.to and is_past_next_deadline(agreement, promise, today)
     :due(since, some(deadline)) => ask.party == promise.by
       and deadline <= visit
       and is_news(agreement, ask.about, promise, since)
@@ -165,7 +165,7 @@ pub fn asks(agreement: Agreement, today: Date, ahead: Int) -> List<Ask> {
 
   // That includes every promise with an overdue installment that nobody says was paid.
   claim every about, promise in agreement.promises {
-    if is_past_deadline(agreement, promise, today) and has_unreported(promise, today) {
+    if is_past_own_deadline(agreement, promise, today) and has_unreported(promise, today) {
       is_asked(result, promise.by, about) and is_asked(result, promise.to, about)
     }
   }

@@ -1,4 +1,8 @@
 // Works out where a promise stands on a given day. Every report gets that from here.
+//
+// A promise's own deadline comes from its date, its `within` and the day when its turn began. Its
+// next deadline is the one that its maker is held to. That's the same day, except on a plan, where
+// it moves on as installments are paid.
 import time { Date }
 import ./agreement { Agreement, differs_only_in_next_visits }
 import ./entries { Days }
@@ -41,31 +45,32 @@ spec fn days_allowed(promise: Promise, since: Date) -> Int {
 }
 
 // A time was agreed, and by that day all of it had gone by, for a turn that began on `since`.
-spec fn is_overdue(promise: Promise, since: Date, day: Date) -> Bool {
+spec fn is_time_up(promise: Promise, since: Date, day: Date) -> Bool {
   (promise.due is not none or promise.within is not none)
     and (promise.due is none or (promise.due is some(due) and due < day))
     and time.days_between(since, day) > days_allowed(promise, since)
 }
 
-// `last` is the last day that isn't overdue. It's none only if no day ever will be.
-spec fn is_deadline(promise: Promise, since: Date, last: Date?) -> Bool {
+// `last` is the last day before the time is up. It's none only if that never comes.
+spec fn is_own_deadline(promise: Promise, since: Date, last: Date?) -> Bool {
   every day: Date {
-    is_overdue(promise, since, day) == (last is some(end) and end < day)
+    is_time_up(promise, since, day) == (last is some(end) and end < day)
   }
 }
 
-// Like `is_deadline`, but on a plan an unpaid installment's own date has to have passed too.
+// Like `is_own_deadline`, but on a plan an unpaid installment's own date has to have passed too.
 spec fn is_next_deadline(promise: Promise, since: Date, last: Date?) -> Bool {
   every day: Date {
-    (is_overdue(promise, since, day) and (promise.plan is none or is_behind(promise, day)))
+    (is_time_up(promise, since, day) and (promise.plan is none or is_behind(promise, day)))
       == (last is some(end) and end < day)
   }
 }
 
-// Its conditions were met, and its own deadline has passed.
-pub spec fn is_past_deadline(agreement: Agreement, promise: Promise, today: Date) -> Bool {
+// Its conditions were met, and its own deadline has passed. On a plan, that's still so if every
+// installment has been paid on time.
+pub spec fn is_past_own_deadline(agreement: Agreement, promise: Promise, today: Date) -> Bool {
   any since: Date {
-    is_start(agreement, promise, since) and is_overdue(promise, since, today)
+    is_start(agreement, promise, since) and is_time_up(promise, since, today)
   }
 }
 
@@ -74,21 +79,21 @@ pub spec fn is_late(agreement: Agreement, promise: Promise, today: Date) -> Bool
   opaque
   not is_said_kept(promise)
     and not promise.is_disputed()
-    and is_past_deadline(agreement, promise, today)
+    and is_past_own_deadline(agreement, promise, today)
     and (promise.plan is none or has_unreported(promise, today))
 }
 
 // Its time has run out, or an installment's has, and it isn't confirmed as paid, whatever is said.
 pub spec fn is_unconfirmed_overdue(agreement: Agreement, promise: Promise, today: Date) -> Bool {
   opaque
-  is_past_deadline(agreement, promise, today)
+  is_past_own_deadline(agreement, promise, today)
     and (promise.plan is none or is_behind(promise, today))
     and every day: Date { not is_kept(promise, day) }
 }
 
 // Some installments are overdue, but each of them is said to be paid.
 spec fn is_said_paid_up(agreement: Agreement, promise: Promise, today: Date) -> Bool {
-  is_past_deadline(agreement, promise, today)
+  is_past_own_deadline(agreement, promise, today)
     and is_behind(promise, today)
     and not has_unreported(promise, today)
 }
@@ -237,10 +242,11 @@ pub fn turn_began(agreement: Agreement, promise: Promise) -> Date? {
   latest
 }
 
-// Whether its conditions are met and its deadline has passed.
-pub fn has_run_out(agreement: Agreement, promise: Promise, today: Date) -> Bool {
+// Whether its conditions are met and its next deadline has passed. On a plan, that takes an
+// installment that isn't confirmed as paid.
+pub fn is_past_next_deadline(agreement: Agreement, promise: Promise, today: Date) -> Bool {
   claim result
-    == (is_past_deadline(agreement, promise, today)
+    == (is_past_own_deadline(agreement, promise, today)
       and (promise.plan is none or is_behind(promise, today)))
 
   since = turn_began(agreement, promise) else return false
@@ -251,7 +257,7 @@ pub fn has_run_out(agreement: Agreement, promise: Promise, today: Date) -> Bool 
 fn next_deadline(promise: Promise, since: Date) -> Date? {
   claim is_next_deadline(promise, since, result)
 
-  last = try deadline(promise, since)
+  last = try own_deadline(promise, since)
   if promise.plan is none { return last }
   on = try promise.next_installment()
   if on > last { on } else { last }
@@ -259,12 +265,12 @@ fn next_deadline(promise: Promise, since: Date) -> Date? {
 
 // The last day for keeping a promise whose turn began on `since`. Where there's a date and also a
 // number of days, the later one holds. It's none if there's neither, or it's beyond the calendar.
-pub fn deadline(promise: Promise, since: Date) -> Date? {
+pub fn own_deadline(promise: Promise, since: Date) -> Date? {
   claim if result is some(last) {
     since <= last and time.days_between(since, last) >= (promise.within else 0)
   }
 
-  claim is_deadline(promise, since, result)
+  claim is_own_deadline(promise, since, result)
 
   if promise.due is none and promise.within is none { return none }
   earliest = try since.plus_days(grace(promise, since) else promise.within else 0)
