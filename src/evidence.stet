@@ -232,7 +232,7 @@ pub fn Evidence.confirmed_by(self, witness: Str, day: Date) -> Amount {
   known.map(account => account.total).max() else 0
 }
 
-// The latest account, if it claims more than is confirmed.
+// The latest account, if it reports more than is confirmed.
 pub fn Evidence.unconfirmed(self, witness: Str) -> Account? {
   account = try latest(@accounts)
   if account.total > @confirmed(witness) { account } else { none }

@@ -1,4 +1,7 @@
 // One promise, from one party to another, and how much of it has been kept.
+//
+// An amount is reported once anyone says that it was handed over. It's confirmed once its receiver
+// or a paralegal does.
 import time { Date }
 import ./entries { Days, Obligation, Plan, Statement, Terms }
 import ./evidence { Account, Evidence, has_conflict, is_confirmed, is_established, upheld_by }
@@ -57,8 +60,8 @@ pub spec fn is_kept(promise: Promise, day: Date) -> Bool {
   }
 }
 
-// In each unit, somebody has said that all that's owed has been handed over.
-pub spec fn is_said_kept(promise: Promise) -> Bool {
+// In each unit, all that's owed has been reported.
+pub spec fn is_reported_kept(promise: Promise) -> Bool {
   every part in promise.parts {
     part.owed == 0 or any account in part.evidence.accounts { account.total >= part.owed }
   }
@@ -73,7 +76,7 @@ pub spec fn is_behind(promise: Promise, day: Date) -> Bool {
   }
 }
 
-// Nobody has said that one of the installments before that day was paid.
+// One of the installments before that day hasn't been reported.
 pub spec fn has_unreported(promise: Promise, day: Date) -> Bool {
   any part in promise.parts {
     any each in part.installments {
@@ -391,7 +394,7 @@ pub fn Promise.next_installment(self) -> Date? {
     is_behind(self, day) == (result is some(first) and first < day)
   }
 
-  claim if @plan is not none and not is_said_kept(self) { result is not none }
+  claim if @plan is not none and not is_reported_kept(self) { result is not none }
 
   if @plan is none { return none }
   @parts.filter_map(part => first_unpaid(part.installments, part.evidence.confirmed(@to))).min()
@@ -442,20 +445,20 @@ pub fn Promise.kept_on(self) -> Date? {
   latest
 }
 
-// Whether someone says that all of it has been done, even if the receiver hasn't confirmed that.
-pub fn Promise.is_claimed(self) -> Bool {
-  claim result == is_said_kept(self)
+// Whether all of it has been reported, even if it isn't confirmed.
+pub fn Promise.is_all_reported(self) -> Bool {
+  claim result == is_reported_kept(self)
 
-  @parts.all(part => part.is_claimed(part.owed))
+  @parts.all(part => part.is_reported(part.owed))
 }
 
-// Whether it has a plan, and someone says that every installment before that day has been paid.
-pub fn Promise.is_claimed_before(self, day: Date) -> Bool {
+// Whether it has a plan, and every installment before that day has been reported.
+pub fn Promise.is_all_reported_before(self, day: Date) -> Bool {
   claim result == (@plan is not none and not has_unreported(self, day))
 
-  @plan is not none and @parts.all(part => part.is_claimed(total_before(part.installments, day)))
+  @plan is not none and @parts.all(part => part.is_reported(total_before(part.installments, day)))
 }
 
-fn Part.is_claimed(self, total: Amount) -> Bool {
+fn Part.is_reported(self, total: Amount) -> Bool {
   total == 0 or @evidence.accounts.any(account => account.total >= total)
 }

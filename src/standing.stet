@@ -8,14 +8,14 @@ import ./agreement { Agreement, differs_only_in_next_visits }
 import ./entries { Days }
 import ./evidence { Account, is_established }
 import ./quantity { Amount }
-import ./promise { Promise, has_unreported, is_behind, is_kept, is_said_kept }
+import ./promise { Promise, has_unreported, is_behind, is_kept, is_reported_kept }
 
 const grace_days = 14
 
 pub type Standing =
   | disputed
   | kept(on: Date)
-  | to_confirm                         // It's said to be kept or paid up, but not by its receiver.
+  | to_confirm                         // It's reported kept or paid up, but isn't confirmed.
   | waiting                            // One of its conditions is unmet.
   | due(since: Date, deadline: Date?)  // It's the maker's turn.
   | late(deadline: Date)
@@ -77,7 +77,7 @@ pub spec fn is_past_own_deadline(agreement: Agreement, promise: Promise, today: 
 // Its time has run out, or an installment's has, and nobody says that it was paid or disputes it.
 pub spec fn is_late(agreement: Agreement, promise: Promise, today: Date) -> Bool {
   opaque
-  not is_said_kept(promise)
+  not is_reported_kept(promise)
     and not promise.is_disputed()
     and is_past_own_deadline(agreement, promise, today)
     and (promise.plan is none or has_unreported(promise, today))
@@ -91,8 +91,8 @@ pub spec fn is_unconfirmed_overdue(agreement: Agreement, promise: Promise, today
     and every day: Date { not is_kept(promise, day) }
 }
 
-// Some installments are overdue, but each of them is said to be paid.
-spec fn is_said_paid_up(agreement: Agreement, promise: Promise, today: Date) -> Bool {
+// Some installments are overdue, but each of them has been reported.
+spec fn is_reported_paid_up(agreement: Agreement, promise: Promise, today: Date) -> Bool {
   is_past_own_deadline(agreement, promise, today)
     and is_behind(promise, today)
     and not has_unreported(promise, today)
@@ -162,13 +162,13 @@ pub fn standing(agreement: Agreement, promise: Promise, today: Date) -> Standing
   // all that's overdue on a plan.
   claim every day: Date { is_kept(promise, day) == (result is :kept(on) and on <= day) }
   claim (result is :kept(_) | :to_confirm)
-    == ((is_said_kept(promise) or is_said_paid_up(agreement, promise, today))
+    == ((is_reported_kept(promise) or is_reported_paid_up(agreement, promise, today))
       and not promise.is_disputed())
 
   // A report doesn't keep anyone from being late once somebody has since said that less was given.
   claim if result is :to_confirm {
     every part in promise.parts {
-      if promise.plan is none or is_said_kept(promise) {
+      if promise.plan is none or is_reported_kept(promise) {
         has_standing_report(part.evidence.accounts, part.owed)
       } else {
         every each in part.installments {
@@ -191,12 +191,12 @@ pub fn standing(agreement: Agreement, promise: Promise, today: Date) -> Standing
 
   if promise.is_disputed() { return :disputed }
   if promise.kept_on() is some(day) { return :kept(day) }
-  if promise.is_claimed() { return :to_confirm }
+  if promise.is_all_reported() { return :to_confirm }
 
   since = turn_began(agreement, promise) else return :waiting
   last_day = next_deadline(promise, since)
   if last_day is some(day) and day < today {
-    if promise.is_claimed_before(today) { :to_confirm } else { :late(day) }
+    if promise.is_all_reported_before(today) { :to_confirm } else { :late(day) }
   } else {
     :due(since, last_day)
   }
