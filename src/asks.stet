@@ -22,8 +22,23 @@ pub spec fn needs_visit(agreement: Agreement, party: Party, about: Int, today: D
   opaque
   (agreement.events.get(about) is some(event) and event.evidence.is_disputed)
     or (agreement.promises.get(about) is some(promise)
-      and (is_troubled(agreement, promise, party.name, today)
-        or (party.name == promise.by and must_be_told(agreement, about, promise, today))))
+      and must_be_asked(agreement, about, promise, party.name, today))
+}
+
+// Every reason why a party has to be asked about a promise, whatever their next visit.
+spec fn must_be_asked(
+  agreement: Agreement,
+  about: Int,
+  promise: Promise,
+  party: Str,
+  today: Date,
+) -> Bool {
+  opaque
+  is_side = party == promise.by or party == promise.to
+  (is_side and (is_late(agreement, promise, today) or promise.is_disputed()))
+    or has_disputed_account(promise, party)
+    or (party == promise.to and is_unconfirmed_overdue(agreement, promise, today))
+    or (party == promise.by and must_be_told(agreement, about, promise, today))
 }
 
 // Its conditions have been met since its maker was last heard on it, and its deadline is today, or
@@ -36,16 +51,6 @@ spec fn must_be_told(agreement: Agreement, about: Int, promise: Promise, today: 
       and (heard.on > since or (heard.on == since and heard.was_turn)))
     and (deadline == today
       or (agreement.next_visits.get(promise.by) is some(visit) and deadline <= visit))
-}
-
-// They're a side of a late or disputed promise, the receiver of one that's overdue and unconfirmed,
-// or their account of it is disputed.
-spec fn is_troubled(agreement: Agreement, promise: Promise, party: Str, today: Date) -> Bool {
-  opaque
-  ((party == promise.by or party == promise.to)
-      and (is_late(agreement, promise, today) or promise.is_disputed()))
-    or (party == promise.to and is_unconfirmed_overdue(agreement, promise, today))
-    or has_disputed_account(promise, party)
 }
 
 spec fn has_disputed_account(promise: Promise, party: Str) -> Bool {
@@ -77,7 +82,7 @@ spec fn is_put_off(agreement: Agreement, party: Str, today: Date) -> Bool {
 }
 
 // There's something to ask that party about it, and their visit isn't put off.
-pub spec fn stays_asked(
+pub spec fn has_question_not_put_off(
   agreement: Agreement,
   party: Party,
   about: Int,
@@ -92,7 +97,7 @@ pub spec fn stays_asked(
 
 // Before a party's next visit, they're only asked about what's late or disputed, to confirm
 // what's overdue, or to take a turn that they have to be told of.
-pub spec fn is_timely(ask: Ask, agreement: Agreement, today: Date) -> Bool {
+pub spec fn respects_next_visit(ask: Ask, agreement: Agreement, today: Date) -> Bool {
   opaque
   not is_put_off(agreement, ask.party, today)
     or agreement.is_disputed(ask.about)
@@ -122,7 +127,8 @@ pub fn asks_now(agreement: Agreement, today: Date, ahead: Int) -> List<Ask> {
   // A party only loses a question to their own next visit, and only before its date.
   claim every party in agreement.parties {
     every about: Int {
-      not stays_asked(agreement, party, about, today, ahead) or is_asked(result, party.name, about)
+      not has_question_not_put_off(agreement, party, about, today, ahead)
+        or is_asked(result, party.name, about)
     }
   }
 
@@ -131,7 +137,7 @@ pub fn asks_now(agreement: Agreement, today: Date, ahead: Int) -> List<Ask> {
   }
 
   claim every ask in result {
-    is_timely(ask, agreement, today) and is_fair(ask, agreement, today)
+    respects_next_visit(ask, agreement, today) and is_fair(ask, agreement, today)
   }
 
   asks(agreement, today, ahead).filter(ask => {
@@ -142,6 +148,12 @@ pub fn asks_now(agreement: Agreement, today: Date, ahead: Int) -> List<Ask> {
 
 // Whether a question can't wait for that party's next visit.
 fn is_pressing(agreement: Agreement, ask: Ask, visit: Date, today: Date) -> Bool {
+  proved require agreement.next_visits.get(ask.party) == visit and today < visit
+  claim if agreement.promises.get(ask.about) is some(promise)
+      and must_be_asked(agreement, ask.about, promise, ask.party, today) {
+    result
+  }
+
   promise = agreement.promises.get(ask.about) else return agreement.is_disputed(ask.about)
   match standing(agreement, promise, today) {
     :disputed | :late(_) => true
@@ -206,10 +218,10 @@ pub fn asks(agreement: Agreement, today: Date, ahead: Int) -> List<Ask> {
     found.append(event_asks(agreement, about, event, today))
   }
 
-  prove every _, promise in agreement.promises {
+  prove every about, promise in agreement.promises {
     not (is_late(agreement, promise, today) or promise.is_disputed())
-      or (is_troubled(agreement, promise, promise.by, today)
-        and is_troubled(agreement, promise, promise.to, today))
+      or (must_be_asked(agreement, about, promise, promise.by, today)
+        and must_be_asked(agreement, about, promise, promise.to, today))
   }
 
   found
@@ -234,9 +246,8 @@ spec fn follows_up(
   today: Date,
 ) -> Bool {
   (every party: Text {
-    not is_troubled(agreement, promise, party, today) or is_asked(found, party, about)
+    not must_be_asked(agreement, about, promise, party, today) or is_asked(found, party, about)
   })
-    and (not must_be_told(agreement, about, promise, today) or is_asked(found, promise.by, about))
     and (standing(agreement, promise, today) is not :to_confirm
       or is_asked(found, promise.to, about))
 }

@@ -1,7 +1,9 @@
 // The visit list: each village, the people to see there, and what to ask them.
 import time { Date }
 import ./agreement { Agreement }
-import ./asks { Ask, asks_now, is_asked, is_timely, needs_visit, stays_asked }
+import ./asks {
+  Ask, asks_now, is_asked, respects_next_visit, needs_visit, has_question_not_put_off,
+}
 import ./entries { Party }
 import ./layout
 import ./promise { Promise }
@@ -27,7 +29,7 @@ spec fn is_sound(village: Village, key: Str, agreements: [(Int, Agreement)], tod
       and agreements[visit.place].1.parties.has(visit.party)
       and has_match_key(visit.party.village, key)
       and every ask in visit.asks {
-        ask.party == visit.party.name and is_timely(ask, agreements[visit.place].1, today)
+        ask.party == visit.party.name and respects_next_visit(ask, agreements[visit.place].1, today)
       }
   }
 }
@@ -49,7 +51,7 @@ spec fn covers(
 ) -> Bool {
   every about: Int {
     not (needs_visit(agreement, party, about, today)
-        or stays_asked(agreement, party, about, today, ahead))
+        or has_question_not_put_off(agreement, party, about, today, ahead))
       or is_listed(by_key, place, party, about)
   }
 }
@@ -94,7 +96,7 @@ pub fn report(agreements: [(Int, Agreement)], today: Date, ahead: Int, only: Str
     every place, numbered in agreements {
       every party in numbered.1.parties {
         every about: Int {
-          if stays_asked(numbered.1, party, about, today, ahead)
+          if has_question_not_put_off(numbered.1, party, about, today, ahead)
               and is_wanted(party.village, only) {
             any village in listed { lists(village, place, party, about) }
           }
@@ -157,7 +159,9 @@ fn villages(agreements: [(Int, Agreement)], today: Date, ahead: Int) -> Map<Text
         not is_asked(found, party.name, about) or is_asked(theirs, party.name, about)
       }
 
-      prove every ask in theirs { ask.party == party.name and is_timely(ask, agreement, today) }
+      prove every ask in theirs {
+        ask.party == party.name and respects_next_visit(ask, agreement, today)
+      }
 
       add_visit(edit by_key, Visit { place, party, asks: theirs })
     }
