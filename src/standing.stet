@@ -107,65 +107,57 @@ spec fn has_standing_report(accounts: [Account], total: Amount) -> Bool {
 }
 
 pub fn standing(agreement: Agreement, promise: Promise, today: Date) -> Standing {
-  // Nobody is late while a condition is unmet, or on or before the agreed date.
+  // First, what must always hold. Nobody is late while a condition is unmet, on or before the
+  // agreed date, or while they've paid all of their installments so far.
   claim if result is :late(_) { is_turn(agreement, promise, today) }
   claim if result is :late(_) and promise.due is some(due) { due < today }
+  claim if result is :late(_) and promise.plan is not none { is_behind(promise, today) }
 
-  // The days that were allowed have all gone by since the conditions were met.
+  // Nor until the days that were agreed have all gone by since the conditions were met.
   claim if result is :late(_) and promise.within is some(days) {
     any day: Date {
       is_turn(agreement, promise, day) and time.days_between(day, today) > days
     }
   }
 
-  // Nobody is late for missing a date that others kept them from, until they've had two weeks.
+  // Nor for missing a date that others kept them from, until they've had two weeks.
   claim if result is :late(_) and promise.within is none and promise.due is some(due) {
     is_turn(agreement, promise, due) or any day: Date {
       is_turn(agreement, promise, day) and time.days_between(day, today) > 14
     }
   }
 
-  // Nobody is late with something that they've done, or that's in dispute.
-  claim if result is :late(_) { not is_kept(promise, today) and not promise.is_disputed() }
+  // Second, exactly when it has each standing, in the order that they're tried below. A dispute is
+  // always marked, and only the receiver's or a paralegal's word makes it kept.
   claim (result is :disputed) == promise.is_disputed()
-  claim if result is :kept(day) { is_kept(promise, day) }
-
-  // Nobody is late who has paid all of their installments so far.
-  claim if result is :late(_) and promise.plan is not none { is_behind(promise, today) }
-
-  // Nobody is left waiting once their conditions are met.
-  claim if is_turn(agreement, promise, today) { result is not :waiting }
-
-  // Once its date has passed, a promise is no longer merely due if its turn came by that date, or
-  // over two weeks ago, unless it's on a plan and paid up.
-  claim every day: Date {
-    if is_turn(agreement, promise, day)
-        and promise.within is none
-        and promise.due is some(due)
-        and due < today
-        and (promise.plan is none or is_behind(promise, today))
-        and (day <= due or time.days_between(day, today) > 14) {
-      result is not :due(_, _)
-    }
-  }
-
-  // Nobody is told that it's their turn, or left waiting, except as their conditions say.
-  claim if result is :due(since, last) {
-    is_start(agreement, promise, since) and is_next_deadline(promise, since, last)
-  }
-
-  claim if result is :waiting {
-    every day: Date { not is_turn(agreement, promise, day) }
-  }
-
-  // It's kept once it's confirmed, and until then it's to confirm only if all of it is reported, or
-  // all that's overdue on a plan.
   claim every day: Date { is_kept(promise, day) == (result is :kept(on) and on <= day) }
   claim (result is :kept(_) | :to_confirm)
     == ((is_reported_kept(promise) or is_reported_paid_up(agreement, promise, today))
       and not promise.is_disputed())
 
-  // A report doesn't keep anyone from being late once somebody has since said that less was given.
+  claim if result is :waiting {
+    every day: Date { not is_turn(agreement, promise, day) }
+  }
+
+  claim (result is :late(_)) == is_late(agreement, promise, today)
+  claim if result is :late(last) {
+    any since: Date {
+      is_start(agreement, promise, since) and is_next_deadline(promise, since, last)
+    }
+  }
+
+  claim if result is :due(since, last) {
+    is_start(agreement, promise, since)
+      and is_next_deadline(promise, since, last)
+      and today <= (last else today)
+  }
+
+  // Third, how far a report goes. What's overdue is never merely due or waiting, and a report
+  // doesn't keep anyone from being late once somebody has since said that less was given.
+  claim if is_unconfirmed_overdue(agreement, promise, today) {
+    result is :disputed | :to_confirm | :late(_)
+  }
+
   claim if result is :to_confirm {
     every part in promise.parts {
       if promise.plan is none or is_reported_kept(promise) {
@@ -175,17 +167,6 @@ pub fn standing(agreement: Agreement, promise: Promise, today: Date) -> Standing
           each.on >= today or has_standing_report(part.evidence.accounts, each.total)
         }
       }
-    }
-  }
-
-  claim if is_unconfirmed_overdue(agreement, promise, today) {
-    result is :disputed | :to_confirm | :late(_)
-  }
-
-  claim (result is :late(_)) == is_late(agreement, promise, today)
-  claim if result is :late(last) {
-    any since: Date {
-      is_start(agreement, promise, since) and is_next_deadline(promise, since, last)
     }
   }
 
