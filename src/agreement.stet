@@ -132,11 +132,13 @@ fn may_be_struck(earlier: [Entry], number: Int) -> Bool {
 fn Agreement.apply(edit self, number: Int, entry: Entry) {
   require not @events.has(number) and not @promises.has(number)
 
+  // First, exactly what an entry does, which is what `replay` relies on.
   claim if succeeds { has_effect(old self, self, entry) }
   claim if succeeds { adds_subject(old self, self, number, entry) }
   claim if succeeds { is_consented(old self, entry) }
 
-  // A dispute outlasts every entry but a paralegal's finding on that very thing.
+  // Second, what must always hold. A dispute outlasts every entry but a paralegal's finding on that
+  // very thing.
   claim every about: Int {
     if (old self).is_disputed(about) and not @is_disputed(about) {
       entry.change is :finding(finding) and finding.about == about
@@ -150,12 +152,6 @@ fn Agreement.apply(edit self, number: Int, entry: Entry) {
         or (entry.change is :replacement(replacement)
           and replacement.about == about
           and has_both_sides(old self, about, replacement.agreed_by)))
-  }
-
-  // And then only in place of something that's known to be still owed.
-  claim if succeeds and entry.change is :replacement(replacement) {
-    (old @promises).get(replacement.about) is some(was)
-      and may_replace(was, replacement.removed, replacement.added)
   }
 
   // An agreed date only ever moves later, and only by an extension or a plan that both sides agreed
@@ -175,32 +171,31 @@ fn Agreement.apply(edit self, number: Int, entry: Entry) {
           and now.due == plan.first))
   }
 
-  // A promise gets the conditions and the time that were agreed, and never loses a condition.
-  claim if succeeds and entry.change is :promise(terms) {
-    @promises.get(number) is some(made)
-      and made.conditions == terms.conditions
-      and made.due == terms.due
-      and made.within == terms.within
+  // Once an extension is accepted, its date is the one that holds.
+  claim if succeeds and entry.change is :extension(extension) {
+    @promises.get(extension.about) is some(now) and now.due == extension.until
   }
 
+  // A promise never loses a condition, or the days that were agreed.
   claim every about, was in old @promises {
     @promises.get(about) is some(now)
       and now.conditions == was.conditions
       and now.within == was.within
   }
 
-  // Once an extension is accepted, its date is the one that holds.
-  claim if succeeds and entry.change is :extension(extension) {
-    @promises.get(extension.about) is some(now) and now.due == extension.until
+  // Setting the next visit changes nothing else.
+  claim if entry.change is :revisit(_) { differs_only_in_next_visits(old self, self) }
+
+  // Third, the amounts. Only something that's known to be still owed is replaced.
+  claim if succeeds and entry.change is :replacement(replacement) {
+    (old @promises).get(replacement.about) is some(was)
+      and may_replace(was, replacement.removed, replacement.added)
   }
 
   // A plan divides what was still owed on its own date.
   claim if succeeds and entry.change is :plan(plan) {
     @promises.get(plan.about) is some(now) and is_planned(now, plan, entry.on)
   }
-
-  // Setting the next visit changes nothing else.
-  claim if entry.change is :revisit(_) { differs_only_in_next_visits(old self, self) }
 
   if entry.on < @made_on {
     fail refusal("{entry.on} is before the agreement was made, on {@made_on}")

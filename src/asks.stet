@@ -109,11 +109,10 @@ pub spec fn respects_next_visit(ask: Ask, agreement: Agreement, today: Date) -> 
 
 // Leaves out the questions that can wait for a party's next visit.
 pub fn asks_now(agreement: Agreement, today: Date, ahead: Int) -> List<Ask> {
-  // No next visit hides anyone who is late, in a dispute, owed something that's overdue, or about
-  // to be late with no word of their turn.
-  claim every party in agreement.parties {
-    every about: Int {
-      not needs_visit(agreement, party, about, today) or is_asked(result, party.name, about)
+  // No next visit hides either side of a promise that's late or disputed.
+  claim every about, promise in agreement.promises {
+    if is_late(agreement, promise, today) or promise.is_disputed() {
+      is_asked(result, promise.by, about) and is_asked(result, promise.to, about)
     }
   }
 
@@ -121,6 +120,18 @@ pub fn asks_now(agreement: Agreement, today: Date, ahead: Int) -> List<Ask> {
   claim every about, promise in agreement.promises {
     if is_past_own_deadline(agreement, promise, today) and has_unreported(promise, today) {
       is_asked(result, promise.by, about) and is_asked(result, promise.to, about)
+    }
+  }
+
+  // Nor the receiver of one that's overdue and unconfirmed.
+  claim every about, promise in agreement.promises {
+    if is_unconfirmed_overdue(agreement, promise, today) { is_asked(result, promise.to, about) }
+  }
+
+  // Nor anyone else who is in a dispute, or about to be late with no word of their turn.
+  claim every party in agreement.parties {
+    every about: Int {
+      not needs_visit(agreement, party, about, today) or is_asked(result, party.name, about)
     }
   }
 
@@ -136,6 +147,7 @@ pub fn asks_now(agreement: Agreement, today: Date, ahead: Int) -> List<Ask> {
     is_put_off(agreement, ask.party, today) or result.has(ask)
   }
 
+  // What's left can't wait, or isn't put off, and is asked of the right party.
   claim every ask in result {
     respects_next_visit(ask, agreement, today) and is_fair(ask, agreement, today)
   }
@@ -168,20 +180,7 @@ fn is_pressing(agreement: Agreement, ask: Ask, visit: Date, today: Date) -> Bool
 // All that there is to ask, before `asks_now` leaves out what can wait. `ahead` is how many days
 // before a deadline its promise needs a visit.
 pub fn asks(agreement: Agreement, today: Date, ahead: Int) -> List<Ask> {
-  // Both sides are asked about every promise that's late or disputed.
-  claim every about, promise in agreement.promises {
-    if is_late(agreement, promise, today) or promise.is_disputed() {
-      is_asked(result, promise.by, about) and is_asked(result, promise.to, about)
-    }
-  }
-
-  // That includes every promise with an overdue installment that nobody says was paid.
-  claim every about, promise in agreement.promises {
-    if is_past_own_deadline(agreement, promise, today) and has_unreported(promise, today) {
-      is_asked(result, promise.by, about) and is_asked(result, promise.to, about)
-    }
-  }
-
+  // Everyone who must never be left off the list is asked.
   claim every party in agreement.parties {
     every about: Int {
       not needs_visit(agreement, party, about, today) or is_asked(result, party.name, about)
@@ -216,12 +215,6 @@ pub fn asks(agreement: Agreement, today: Date, ahead: Int) -> List<Ask> {
     }
 
     found.append(event_asks(agreement, about, event, today))
-  }
-
-  prove every about, promise in agreement.promises {
-    not (is_late(agreement, promise, today) or promise.is_disputed())
-      or (must_be_asked(agreement, about, promise, promise.by, today)
-        and must_be_asked(agreement, about, promise, promise.to, today))
   }
 
   found
